@@ -1,0 +1,73 @@
+// The lanes that the player draws and cuts.
+import ./hats { Person }
+
+pub data Pair { a: Person, b: Person }
+
+// `neighbors` lists who stands next to each person, and `exits` those whom a lane leads to.
+pub type Lanes {
+  pub readonly neighbors: List<List<Person>>,
+  pub readonly exits: List<List<Person>>,
+}
+  claim @exits.size == @neighbors.size
+  // A lane joins two different people who are neighbors, and it runs both ways.
+  claim every a in 0..@exits.size {
+    every b in @exits[a] {
+      b < @exits.size and b != a and @neighbors[a].has(b) and @exits[b].has(a)
+    }
+  }
+
+pub fn Lanes.new(take neighbors: List<List<Person>>) -> Lanes {
+  claim result.neighbors == neighbors
+  claim every exits in result.exits { exits.is_empty() }
+
+  Lanes { exits: List.filled(neighbors.size, List<Person>()), neighbors }
+}
+
+pub fn Lanes.population(self) -> Size { @exits.size }
+
+pub fn Lanes.join(self, a: Person, b: Person) -> Bool { a < @population() and @exits[a].has(b) }
+
+pub fn Lanes.are_neighbors(self, a: Person, b: Person) -> Bool {
+  a != b and max(a, b) < @population() and @neighbors[a].has(b) and @neighbors[b].has(a)
+}
+
+// Does nothing unless the two are neighbors.
+pub fn Lanes.draw(edit self, a: Person, b: Person) {
+  claim @neighbors == old @neighbors
+  claim @join(a, b) == @are_neighbors(a, b)
+  claim @differ_only_at(old self, a, b)
+
+  if @join(a, b) or not @are_neighbors(a, b) { return }
+  @exits[a].push(b)
+  @exits[b].push(a)
+}
+
+pub fn Lanes.cut(edit self, a: Person, b: Person) {
+  claim @neighbors == old @neighbors
+  claim not @join(a, b)
+  claim @differ_only_at(old self, a, b)
+
+  if not @join(a, b) { return }
+  @exits[a].retain(other => other != b)
+  @exits[b].retain(other => other != a)
+}
+
+spec fn Lanes.differ_only_at(self, before: Lanes, a: Person, b: Person) -> Bool {
+  every x: Person {
+    every y: Person {
+      (x, y) == (a, b) or (x, y) == (b, a) or @join(x, y) == before.join(x, y)
+    }
+  }
+}
+
+// Lists each lane once.
+pub fn Lanes.all(self) -> List<Pair> {
+  var pairs = List<Pair>()
+  for a, exits in @exits {
+    for b in exits {
+      if a < b { pairs.push(Pair { a, b }) }
+    }
+  }
+
+  pairs
+}
