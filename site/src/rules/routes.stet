@@ -1,0 +1,117 @@
+// The tree of routes. It grows outward from the king along the lanes, and reaches each person by
+// a shortest way. Any group that's cut off from him grows a tree of its own.
+import ./hats { Person }
+import ./lanes { Lanes }
+
+part search
+
+// A person's place in a tree. `rank` says how many people were reached before them, so the
+// outermost have the highest ranks. A root is its own parent.
+pub data Node { rank: Size, parent: Person, root: Person }
+
+pub type Routes { pub readonly nodes: List<Node>, pub readonly by_rank: List<Person> }
+  claim @by_rank.size == @nodes.size
+  claim every rank, person in @by_rank { person < @nodes.size and @nodes[person].rank == rank }
+  claim every person in 0..@nodes.size { is_grafted(@nodes, @by_rank, person) }
+
+// A person has a rank, and is either a root or hangs from an earlier person in the same tree.
+spec fn is_grafted(nodes: [Node], by_rank: [Person], person: Person) -> Bool {
+  require person < nodes.size
+
+  Node { rank, parent, root } = nodes[person]
+  if rank >= by_rank.size or by_rank[rank] != person or max(parent, root) >= nodes.size {
+    return false
+  }
+
+  if parent == person { return root == person }
+  nodes[root].rank <= nodes[parent].rank < rank and nodes[parent].root == root
+}
+
+pub fn Routes.grow(lanes: Lanes, king: Person) -> Routes {
+  require king < lanes.population()
+  claim result.follow(lanes)
+
+  count = lanes.population()
+  var search = Search {
+    nodes: List.filled(count, Node { rank: 0, parent: 0, root: 0 }),
+    is_reached: List.filled(count, false),
+  }
+
+  search.grow_tree(lanes, king)
+  for person in 0..count {
+    invariant search.follows(lanes) and search.has_explored(lanes, search.by_rank.size)
+    invariant every earlier in 0..person { search.is_reached[earlier] }
+
+    if not search.is_reached[person] { search.grow_tree(lanes, person) }
+  }
+
+  Routes { nodes: search.nodes, by_rank: search.by_rank }
+}
+
+// Every branch is a lane, and no lane leads out of a tree.
+pub spec fn Routes.follow(self, lanes: Lanes) -> Bool {
+  @nodes.size == lanes.population()
+    and (every person, node in @nodes { node.parent == person or lanes.join(node.parent, person) })
+    and (every a in 0..@nodes.size {
+      every b in lanes.exits[a] { @connect(a, b) }
+    })
+}
+
+pub fn Routes.connect(self, a: Person, b: Person) -> Bool {
+  a < @nodes.size and b < @nodes.size and @nodes[a].root == @nodes[b].root
+}
+
+// How many lanes lie between two people who are in the same tree.
+pub spec fn Routes.distance(self, a: Person, b: Person) -> Int {
+  require @connect(a, b)
+  claim 0 <= result <= max(@nodes[a].rank, @nodes[b].rank)
+  claim (result == 0) == (a == b)
+  decreases @nodes[a].rank + @nodes[b].rank
+
+  if a == b { return 0 }
+  if @nodes[a].rank > @nodes[b].rank { return 1 + @distance(@nodes[a].parent, b) }
+  1 + @distance(a, @nodes[b].parent)
+}
+
+// The next person on the way from one person to another.
+pub fn Routes.next(self, from: Person, to: Person) -> Person {
+  require from != to and @connect(from, to)
+  claim @connect(result, to) and @distance(result, to) == @distance(from, to) - 1
+  claim result != from and (result == @nodes[from].parent or from == @nodes[result].parent)
+  claim @nodes[result].rank <= max(@nodes[from].rank, @nodes[to].rank)
+
+  // Climb from the far end. If that passes `from`, the way leads down, and otherwise it leads up.
+  above = @nodes[from].parent
+  var climber = to
+  while @nodes[climber].rank > @nodes[from].rank {
+    invariant climber != from
+      and @connect(from, climber)
+      and @nodes[climber].rank <= @nodes[to].rank
+    invariant @distance(from, to) - @distance(from, climber)
+      == @distance(above, to) - @distance(above, climber)
+    invariant every inner: Person {
+      if @connect(inner, to) and @nodes[inner].rank <= @nodes[climber].rank {
+        @distance(inner, to) == @distance(inner, climber) + @distance(climber, to)
+      }
+    }
+
+    decreases @nodes[climber].rank
+
+    if @nodes[climber].parent == from { return climber }
+    climber = @nodes[climber].parent
+  }
+
+  above
+}
+
+// Everyone on the way from one person to another, including both, or none if there's no way.
+pub fn Routes.way(self, from: Person, to: Person) -> List<Person>? {
+  if not @connect(from, to) { return none }
+  var way: List<Person> = [from], here = from
+  while here != to {
+    here = @next(here, to)
+    way.push(here)
+  }
+
+  way
+}
