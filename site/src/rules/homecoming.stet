@@ -1,0 +1,76 @@
+// The proof that every hat gets home. The page doesn't call this file, but it plays the same
+// `Town.beat` that's played here.
+import ./hats { Hat, Person }
+import ./lanes { Lanes, Pair }
+import ./town { Town }
+
+// This speaks only of lanes, so that a mistake in the tree of routes can't hide in it.
+pub spec fn is_walk(lanes: Lanes, walk: [Person], from: Person, to: Person) -> Bool {
+  walk.size > 0
+    and walk[0] == from
+    and walk[walk.size - 1] == to
+    and every step in 1..walk.size { lanes.join(walk[step - 1], walk[step]) }
+}
+
+pub spec fn can_walk(lanes: Lanes, from: Person, to: Person) -> Bool {
+  any walk: List<Person> { is_walk(lanes, walk, from, to) }
+}
+
+pub spec fn connect_everyone(lanes: Lanes) -> Bool {
+  every from in 0..lanes.population() {
+    every to in 0..lanes.population() { can_walk(lanes, from, to) }
+  }
+}
+
+// Leaves the lanes alone, and plays one beat for each list of wishes, whatever they ask for.
+pub fn leave_alone(edit town: Town, beats: [List<Pair>]) {
+  spec start = old town
+  spec is_long_enough = beats.size >= start.population() * start.population()
+
+  claim if is_long_enough and connect_everyone(start.lanes) { town.hats.are_all_home() }
+
+  // Even in a town that's in pieces, each hat that has a way home gets there.
+  claim every hat, wearer in start.hats.wearer_of {
+    if is_long_enough and can_walk(start.lanes, wearer, hat) { town.hats.worn_by[hat] == hat }
+  }
+
+  claim never panics
+  claim terminates
+
+  for played, wishes in beats {
+    invariant town.lanes == start.lanes and town.routes == start.routes and town.goal == start.goal
+    invariant town.is_at_rest() or work_left(town) + played < town.population() * town.population()
+
+    _ = town.beat(wishes)
+  }
+
+  prove every hat, wearer in start.hats.wearer_of {
+    if can_walk(start.lanes, wearer, hat) { start.goal.wearer_of[hat] == hat }
+  } by {
+    is_headed_home(start, hat)
+  }
+}
+
+// This falls on every beat, since an errand is always shorter than the population.
+spec fn work_left(town: Town) -> Int {
+  (town.unsettled - 1) * town.population() + town.errand_length()
+}
+
+proof fn is_headed_home(town: Town, hat: Hat) {
+  require hat < town.population()
+  claim if can_walk(town.lanes, town.hats.wearer_of[hat], hat) { town.goal.wearer_of[hat] == hat }
+
+  wearer = town.hats.wearer_of[hat]
+  prove every walk: List<Person> {
+    if is_walk(town.lanes, walk, wearer, hat) { town.routes.connect(wearer, hat) }
+  } by {
+    stays_in_one_tree(town, walk, wearer, hat)
+  }
+}
+
+proof fn stays_in_one_tree(town: Town, walk: [Person], from: Person, to: Person) {
+  require from < town.population() and is_walk(town.lanes, walk, from, to)
+  claim town.routes.connect(from, to)
+
+  prove every step in 0..walk.size { town.routes.connect(from, walk[step]) }
+}
