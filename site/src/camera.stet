@@ -1,0 +1,49 @@
+// The part of the world that the window shows. Pixels here are the page's, and not the screen's.
+import shading { Camera2d, Vec2, vec2 }
+import extra/gestures { Motion }
+import extra/zoomable/zoom { Extent, Zoom, point_at }
+
+// The island with its shore, and the room that's kept for the bars above and below it.
+const island_width = 92.0
+const island_height = 54.0
+const bars_pixels = 120.0
+
+// At the closest, neighbors are this many pixels apart.
+const most_pixels_apart = 110.0
+
+pub data Camera { width: F64 = 1280.0, height: F64 = 800.0, zoom: Zoom = Zoom() }
+
+// The pixels between neighbors when the whole island is in sight.
+fn Camera.fitted_unit(self) -> F64 {
+  max(min(@width / island_width, (@height - bars_pixels) / island_height), 1.0)
+}
+
+pub fn Camera.pixels_apart(self) -> F64 { @fitted_unit() * @zoom.scale }
+
+pub fn Camera.closest_scale(self) -> F64 { max(most_pixels_apart / @fitted_unit(), 1.0) }
+
+// The viewer can roam a little way out to sea.
+fn Camera.across(self) -> Extent {
+  Extent(@width, min(@width, island_width * 1.1 * @fitted_unit()))
+}
+
+fn Camera.down(self) -> Extent {
+  Extent(@height, min(@height, island_height * 1.2 * @fitted_unit()))
+}
+
+pub fn Camera.follow(edit self, motion: Motion) {
+  @zoom.follow(motion, @across(), @down(), @closest_scale())
+}
+
+pub fn Camera.place_under(self, x: F64, y: F64) -> Vec2 {
+  from_middle = vec2(
+    F32((point_at(x, @zoom.x, @zoom.scale, @across()) - 0.5) * @across().picture),
+    F32((point_at(y, @zoom.y, @zoom.scale, @down()) - 0.5) * @down().picture),
+  )
+  from_middle / F32(@fitted_unit())
+}
+
+pub fn Camera.bounds(self) -> Camera2d {
+  top_left = @place_under(0.0, 0.0)
+  Camera2d { top_left, size: @place_under(@width, @height) - top_left }
+}

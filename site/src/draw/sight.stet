@@ -1,0 +1,37 @@
+// What every shader needs to know about this frame, and the shapes that they share.
+import shading { Camera2d, Rgb, Rgba, Vec2, saturate, smoothstep, vec2 }
+import ../camera { Camera }
+
+// `pixel` is the size of one pixel in the world's units. `closeness` goes from 0.0, where the town
+// is seen from straight above, to 1.0, where the viewer has come down far enough to see faces.
+pub data Sight { bounds: Camera2d, pixel: F32, closeness: F32, time: F32 }
+
+pub fn Sight.new(lens: Camera, canvas_height: Int, time: F64) -> Sight {
+  bounds = lens.bounds()
+  Sight {
+    bounds,
+    pixel: bounds.size.y / F32(canvas_height),
+    closeness: min(
+      smoothstep(16, 42, F32(lens.pixels_apart())),
+      smoothstep(1, 2, F32(lens.zoom.scale)),
+    ),
+    // An F32 would grow too coarse after some hours.
+    time: F32(time % 7200.0),
+  }
+}
+
+// Paints a shape over premultiplied colors. Its edge fades over the width `blur`.
+pub fn layer(edit under: Rgba, outside: F32, blur: F32, color: Rgb, opacity: F32 = 1) {
+  under = under.mix(color.opaque(), saturate(0.5 - outside / blur) * opacity)
+}
+
+// Each of these says roughly how far a point is outside a shape, and is negative inside it.
+pub fn circle(at: Vec2, x: F32, y: F32, radius: F32) -> F32 { (at - vec2(x, y)).length() - radius }
+
+pub fn ellipse(at: Vec2, x: F32, y: F32, half_width: F32, half_height: F32) -> F32 {
+  (((at - vec2(x, y)) / vec2(half_width, half_height)).length() - 1) * min(half_width, half_height)
+}
+
+pub fn block(at: Vec2, x: F32, y: F32, half_width: F32, half_height: F32) -> F32 {
+  max((at.x - x).abs() - half_width, (at.y - y).abs() - half_height)
+}

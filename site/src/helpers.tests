@@ -1,0 +1,32 @@
+// For tests that look at the page. Its window is sized so that neighbors are ten pixels apart.
+import shading { Vec2 }
+import test_tabs { BrowserTab, TestColor, css, open_blank_tab, wait }
+
+pub fn open_town() -> BrowserTab {
+  tab = open_blank_tab()
+  tab.add_gpu()
+  tab.resize(920, 660)
+  tab.set_frame_rate(4)
+  tab.visit("/")
+  tab.set_gpu_drawing(false)
+  tab
+}
+
+// Drawing in software is slow, so it's only turned on for long enough to take a look.
+pub fn redraw(tab: BrowserTab) {
+  tab.set_gpu_drawing(true)
+  wait(500ms)
+}
+
+pub fn skip_ahead(tab: BrowserTab, time: Duration) {
+  tab.set_gpu_drawing(false)
+  wait(time)
+}
+
+pub fn color_of(tab: BrowserTab, place: Vec2) -> TestColor {
+  tab.color_at(css("canvas"), 460.0 + F64(place.x) * 10.0, 330.0 + F64(place.y) * 10.0)
+}
+
+pub fn is_gold(color: TestColor) -> Bool { color.r > 220 and 150 < color.g < 225 and color.b < 110 }
+
+pub fn is_red(color: TestColor) -> Bool { color.r > 180 and color.g < 80 and color.b < 90 }

@@ -1,0 +1,50 @@
+// What each hat looks like, and where it is between one beat and the next. None of this affects
+// the rules.
+import shading { Rgb, Vec2, mix, srgb }
+import ./art/pictures { Picture }
+import ./island/island { Island }
+import ./rules/hats { Hat, Hats }
+
+// A hat glides from `from` to `to` over one beat. `pride` eases toward 1.0 while it's at home, and
+// `haste` while it's on the move.
+pub data Look { color: Rgb, from: Vec2, to: Vec2, pride: F32 = 0, haste: F32 = 0 }
+
+pub type Wardrobe { pub readonly looks: List<Look> }
+
+pub fn Wardrobe.new(isle: Island, worn: Hats, picture: Picture) -> Wardrobe {
+  Wardrobe {
+    looks: List.filled_by(worn.count(), hat => {
+      at = isle.place_of(worn.wearer_of[hat])
+      Look { color: dye(isle, hat, picture), from: at, to: at }
+    }),
+  }
+}
+
+// The crown is always gold, and the baker's cap is always white.
+fn dye(isle: Island, hat: Hat, picture: Picture) -> Rgb {
+  if hat == isle.king { return srgb(0xffcc22) }
+  if hat == isle.baker { return srgb(0xffffff) }
+  picture.color_at(isle.place_of(hat))
+}
+
+// Sends each hat toward whoever has it now.
+pub fn Wardrobe.hand_over(edit self, isle: Island, worn: Hats) {
+  for hat, edit look in @looks {
+    look.from = look.to
+    look.to = isle.place_of(worn.wearer_of[hat])
+  }
+}
+
+pub fn Wardrobe.step(edit self, worn: Hats, seconds: F32) {
+  easing = 1 - (seconds * -7).exp()
+  for hat, edit look in @looks {
+    look.pride = mix(look.pride, if worn.wearer_of[hat] == hat { 1 } else { 0 }, easing)
+    look.haste = mix(look.haste, if look.from == look.to { 0 } else { 1 }, easing)
+  }
+}
+
+// Each of a pair keeps to its own side of the lane, so that both can be seen as they pass.
+pub fn Look.place(self, progress: F32) -> Vec2 {
+  aside = (@to - @from).normalize_or_zero().perpendicular()
+  @from.mix(@to, progress) + aside * (progress * (1 - progress))
+}
