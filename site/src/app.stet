@@ -3,7 +3,7 @@ import browser
 import gpu
 import graphics
 import ./camera { Camera }
-import ./draw/scene
+import ./draw/scene { Scene }
 import ./world { World }
 
 var screen: HTMLCanvasElement? = none
@@ -26,6 +26,7 @@ task play {
   run while @screen is some(canvas)
 
   var town = World(1)
+  var stage: Scene? = none
   var last_frame = await Window.next_frame()
   loop {
     now = await Window.next_frame()
@@ -33,10 +34,15 @@ task play {
     // A hidden tab gets no frames, so the gap is limited.
     seconds = F32(min(now - last_frame, 250.0) / 1000.0)
     last_frame = now
-    if @has_gpu != true { continue }
+    if @has_gpu != true {
+      stage = none
+      continue
+    }
+
+    if stage is none { stage = Scene(town.isle) }
     town.step(seconds, :dance)
     graphics.resize_to_display(canvas)
-    scene.draw(canvas, town, Camera {
+    stage?.draw(canvas, town, Camera {
       width: F64(canvas.client_width),
       height: F64(canvas.client_height),
     })

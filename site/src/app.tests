@@ -1,6 +1,7 @@
 import shading { vec2 }
 import test_tabs { open_tab }
 import ./helpers { color_of, is_gold, is_red, open_town, redraw, skip_ahead }
+import ./island/shore { boats }
 
 with test_tabs
 
@@ -15,4 +16,17 @@ test "the hats come to show the king" {
   redraw(tab)
   expect is_gold(color_of(tab, vec2(0, -15.6)))
   expect is_red(color_of(tab, vec2(0, -10.4)))
+}
+
+test "the island has a sea, a canal, a green shore, a castle and boats" {
+  tab = open_town()
+  redraw(tab)
+  (sea, canal, lawn) =
+    (color_of(tab, vec2(-44, 31)), color_of(tab, vec2(-19, -0.8)), color_of(tab, vec2(0, -22.7)))
+  expect sea.b > sea.g > sea.r and sea.b < 110
+  expect canal.b > 120 and canal.r < 70
+  expect lawn.g > lawn.r > lawn.b
+  roof = color_of(tab, vec2(0, -26))
+  expect roof.r > 170 and roof.b < 80
+  expect color_of(tab, boats(1)[2].at + vec2(0.25, -0.6)).r > 200
 }

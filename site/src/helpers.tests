@@ -8,6 +8,9 @@ pub fn open_town() -> BrowserTab {
   tab.resize(920, 660)
   tab.set_frame_rate(4)
   tab.visit("/")
+
+  // The map of the land is drawn just once, on one of the first frames.
+  wait(750ms)
   tab.set_gpu_drawing(false)
   tab
 }

@@ -1,17 +1,32 @@
 // Draws a frame, from the ground up.
 import browser
-import graphics { Frame }
-import shading { rgb }
+import gpu
+import graphics { Frame, Texture }
+import shading { black }
 import ../camera { Camera }
+import ../island/island { Island }
+import ../island/shore { Prop }
 import ../world { World }
+import ./ground
 import ./headwear
+import ./scenery
 import ./sight { Sight }
 
-pub fn draw(canvas: HTMLCanvasElement, world: World, lens: Camera) {
+// What never changes, and so can stay on the GPU.
+pub type Scene { map: Texture, props: gpu.Buffer<Prop> }
+
+pub fn Scene.new(isle: Island) -> Scene {
+  Scene { map: ground.chart(isle), props: gpu.Buffer.of(shore.props()) }
+}
+
+pub fn Scene.draw(self, canvas: HTMLCanvasElement, world: World, lens: Camera) {
   frame = Frame.new(canvas)
   seen = Sight(lens, frame.height, world.time)
-  frame.render_to_screen(rgb(0.02, 0.02, 0.04), (edit pass) => {
+  frame.render_to_screen(black, (edit pass) => {
     pass.camera = seen.bounds
+    ground.draw(edit pass, @map, seen)
+    scenery.draw(edit pass, gpu.Buffer.of(shore.boats(seen.time)), seen)
+    scenery.draw(edit pass, @props, seen)
     headwear.draw(edit pass, world, seen)
   })
 }

@@ -5,17 +5,17 @@ import ../rules/hats { Person }
 import ../rules/lanes { Pair }
 
 const row_height: F32 = 0.866
-const last_row = 25
-const last_column = 38
+const last_row = 32
+const last_column = 45
 
 // A quarter has the people who are nearest to its heart. They're all moved by `drift`, which opens
 // the canals and leaves those on opposite banks as neighbors.
 pub table Quarter | title: Str      | heart: Vec2    | drift: Vec2 {
   castle          | "Castle Square" | vec2(0, 0)     | vec2(0, 0)
-  bakers          | "Bakers' Row"   | vec2(-33, -11) | vec2(-2.7, -1.4)
-  weavers         | "Weavers' End"  | vec2(33, -9)   | vec2(2.7, -1.4)
-  fishers         | "Fishmarket"    | vec2(-33, 9)   | vec2(-2.7, 1.4)
-  orchard         | "Orchard Green" | vec2(33, 11)   | vec2(2.7, 1.4)
+  bakers          | "Bakers' Row"   | vec2(-33, -11) | vec2(-2.2, -1.1)
+  weavers         | "Weavers' End"  | vec2(33, -9)   | vec2(2.2, -1.1)
+  fishers         | "Fishmarket"    | vec2(-33, 9)   | vec2(-2.2, 1.1)
+  orchard         | "Orchard Green" | vec2(33, 11)   | vec2(2.2, 1.1)
 }
 
 pub data Spot { at: Vec2, quarter: Quarter }
@@ -29,19 +29,30 @@ pub type Island {
 }
 
 // A cell of the honeycomb. Its x counts half steps, so x and y are both odd or both even.
-data Cell { x: Int, y: Int }
+pub data Cell { x: Int, y: Int }
+
+pub fn Cell.place(self) -> Vec2 { vec2(F32(@x) / 2, F32(@y) * row_height) }
+
+// Enough cells to cover the crowd and the shore.
+pub fn honeycomb() -> List<Cell> {
+  var cells = List<Cell>()
+  for y in -last_row..=last_row {
+    for x in -2 * last_column..=2 * last_column {
+      if (x + y) % 2 == 0 { cells.push(Cell { x, y }) }
+    }
+  }
+
+  cells
+}
 
 const sides: [(Int, Int); 6] = [(2, 0), (1, 1), (-1, 1), (-2, 0), (-1, -1), (1, -1)]
 
 pub fn Island.new() -> Island {
   var people = Map<Cell, Person>(), spots = List<Spot>()
-  for y in -last_row..=last_row {
-    for x in -2 * last_column..=2 * last_column {
-      at = vec2(F32(x) / 2, F32(y) * row_height)
-      if (x + y) % 2 != 0 or not is_in_crowd(at) { continue }
-      people[Cell { x, y }] = spots.size
-      spots.push(spot_for(at))
-    }
+  for cell in honeycomb() {
+    if beyond_crowd(cell.place()) >= 0 { continue }
+    people[cell] = spots.size
+    spots.push(spot_for(cell.place()))
   }
 
   neighbors = people.map((cell, _) => sides.filter_map(((x, y)) => people.get(Cell {
@@ -57,10 +68,14 @@ pub fn Island.new() -> Island {
   }
 }
 
-// The crowd's outline is between an ellipse and a rectangle.
-fn is_in_crowd(at: Vec2) -> Bool { (at.x / 37.8).powi(4) + (at.y / 22).powi(4) < 1 }
+// Roughly how far a place is outside the crowd, before the quarters drift. The crowd's outline is
+// between an ellipse and a rectangle.
+pub fn beyond_crowd(at: Vec2) -> F32 {
+  outward = ((at.x / 37.8).powi(4) + (at.y / 22).powi(4)).sqrt().sqrt()
+  (outward - 1) * max(at.length() / max(outward, 0.01), 22)
+}
 
-fn spot_for(at: Vec2) -> Spot {
+pub fn spot_for(at: Vec2) -> Spot {
   meander = vec2(noise(at * 0.09 + 7), noise(at * 0.09 + 31)) * 5 - 2.5
   quarter = Quarter.all.min_by(each_one => (at + meander - each_one.heart).length())
     else panic("no quarters")
