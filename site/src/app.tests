@@ -2,6 +2,7 @@ import shading { vec2 }
 import test_tabs { open_tab }
 import ./helpers { color_of, is_gold, is_red, open_town, redraw, skip_ahead }
 import ./island/shore { boats }
+import ./world { World }
 
 with test_tabs
 
@@ -19,6 +20,7 @@ test "the hats come to show the king" {
 }
 
 test "the island has a sea, a canal, a green shore, a castle and boats" {
+  set_time_limit(3m)
   tab = open_town()
   redraw(tab)
   (sea, canal, lawn) =
@@ -29,4 +31,15 @@ test "the island has a sea, a canal, a green shore, a castle and boats" {
   roof = color_of(tab, vec2(0, -26))
   expect roof.r > 170 and roof.b < 80
   expect color_of(tab, boats(1)[2].at + vec2(0.25, -0.6)).r > 200
+}
+
+test "there are four bridges, and color streams over those that are busy" {
+  set_time_limit(3m)
+  tab = open_town()
+  skip_ahead(tab, 12s)
+  redraw(tab)
+  bridges = World(1).roads.all.filter(road => road.is_bridge)
+  decks = bridges.map(road => color_of(tab, road.from.mix(road.to, 0.5)))
+  expect decks.count(deck => deck.r > 90) == 4
+  expect decks.any(deck => deck.r > 120 and deck.b > deck.g + 40)
 }

@@ -3,6 +3,7 @@ import random { Rng }
 import ./art/pictures { Picture }
 import ./island/island { Island }
 import ./island/streets
+import ./roads { Roads }
 import ./rules/hats { Hats }
 import ./rules/signposts { Signposts }
 import ./rules/town { Town }
@@ -21,6 +22,7 @@ pub type World {
   pub readonly isle: Island,
   pub readonly town: Town,
   pub readonly wardrobe: Wardrobe,
+  pub readonly roads: Roads,
   pub readonly picture: Picture = :king,
   pub readonly beats: Int = 0,
   pub readonly progress: F32 = 1,
@@ -34,13 +36,21 @@ pub fn World.new(seed: Int) -> World {
   var rng = random.new(seed), worn = Hats(isle.population())
   for person in 0..worn.count() { worn.swap(person, rng.below(person + 1)) }
   town = Town(worn, streets.lay_out(:old_town, isle, edit rng), isle.king)
-  World { wardrobe: Wardrobe(isle, town.hats, :king), signs: Signposts(town), isle, town, rng }
+  World {
+    wardrobe: Wardrobe(isle, town.hats, :king),
+    roads: Roads(isle, town),
+    signs: Signposts(town),
+    isle,
+    town,
+    rng,
+  }
 }
 
 pub fn World.step(edit self, seconds: F32, tempo: Tempo) {
   @time += seconds
   @keep_time(seconds, tempo)
   @wardrobe.step(@town.hats, seconds)
+  @roads.fade(seconds)
 }
 
 fn World.keep_time(edit self, seconds: F32, tempo: Tempo) {
@@ -59,6 +69,9 @@ fn World.keep_time(edit self, seconds: F32, tempo: Tempo) {
 }
 
 fn World.beat(edit self) {
-  _ = @town.beat(traffic.wishes(@town, @signs))
+  for pair in @town.beat(traffic.wishes(@town, @signs)) {
+    @roads.carry(pair, @wardrobe.looks[@town.hats.worn_by[pair.b]].color)
+  }
+
   @beats += 1
 }

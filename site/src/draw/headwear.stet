@@ -55,7 +55,7 @@ fn sprite_for(hat: Hat, world: World, sight: Sight) -> Sprite {
       * (if is_crown {
         1
       } else {
-        mix(0.6, 1, max(sight.closeness, max(look.pride, look.haste)))
+        mix(0.42, 1, max(sight.closeness, max(look.pride, look.haste)))
       }),
     cut: cut_of(hat, world),
     is_crown,

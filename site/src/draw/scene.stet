@@ -9,6 +9,7 @@ import ../island/shore { Prop }
 import ../world { World }
 import ./ground
 import ./headwear
+import ./paths
 import ./scenery
 import ./sight { Sight }
 
@@ -27,6 +28,7 @@ pub fn Scene.draw(self, canvas: HTMLCanvasElement, world: World, lens: Camera) {
     ground.draw(edit pass, @map, seen)
     scenery.draw(edit pass, gpu.Buffer.of(shore.boats(seen.time)), seen)
     scenery.draw(edit pass, @props, seen)
+    paths.draw(edit pass, world.roads.all, seen)
     headwear.draw(edit pass, world, seen)
   })
 }

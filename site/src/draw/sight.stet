@@ -35,3 +35,8 @@ pub fn ellipse(at: Vec2, x: F32, y: F32, half_width: F32, half_height: F32) -> F
 pub fn block(at: Vec2, x: F32, y: F32, half_width: F32, half_height: F32) -> F32 {
   max((at.x - x).abs() - half_width, (at.y - y).abs() - half_height)
 }
+
+pub fn segment(at: Vec2, from: Vec2, to: Vec2) -> F32 {
+  along = saturate((at - from).dot(to - from) / max((to - from).length_squared(), 0.0001))
+  (at - from.mix(to, along)).length()
+}

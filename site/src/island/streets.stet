@@ -30,7 +30,8 @@ fn pave(isle: Island, edit rng: Rng) -> Lanes {
   }
 
   for quarter in Quarter.all {
-    if rng.choice(bridge_sites(isle, quarter)) is some(bridge) { paved.draw(bridge.a, bridge.b) }
+    sites = bridge_sites(isle, quarter).filter(site => 4 < isle.place_of(site.a).y.abs() < 16)
+    if rng.choice(sites) is some(bridge) { paved.draw(bridge.a, bridge.b) }
   }
 
   paved
