@@ -2,8 +2,9 @@
 import browser
 import gpu
 import graphics
-import ./camera { Camera }
+import extra/zoomable/buttons { Buttons }
 import ./draw/scene { Scene }
+import ./ui/controls
 import ./world { World }
 
 var screen: HTMLCanvasElement? = none
@@ -42,20 +43,28 @@ task play {
     if stage is none { stage = Scene(town.isle) }
     town.step(seconds, :dance)
     graphics.resize_to_display(canvas)
-    stage?.draw(canvas, town, Camera {
-      width: F64(canvas.client_width),
-      height: F64(canvas.client_height),
-    })
+    controls.resize(F64(canvas.client_width), F64(canvas.client_height))
+    stage?.draw(canvas, town, controls.lens)
   }
 }
 
 view Page() {
-  <main>
+  <main class="dark">
     <canvas
       role="img"
       aria-label="A town whose people are swapping hats"
       on.mount={@screen = element}
+      on.pointerdown={controls.press(event)}
+      on.pointermove={controls.move(event)}
+      on.pointerup={controls.lift(event)}
+      on.pointercancel={controls.cancel(event)}
+      on.wheel={controls.turn_wheel(event)}
     ></canvas>
-    if @has_gpu == false { <p>"This page needs WebGPU."</p> }
+    <Buttons
+      can_zoom_in={controls.lens.zoom.scale < controls.lens.closest_scale()}
+      can_zoom_out={controls.lens.zoom.scale > 1.0}
+      on.zoom={controls.zoom_by(value)}
+    />
+    if @has_gpu == false { <p class="no-gpu">"This page needs WebGPU."</p> }
   </main>
 }

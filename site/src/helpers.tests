@@ -26,8 +26,13 @@ pub fn skip_ahead(tab: BrowserTab, time: Duration) {
   wait(time)
 }
 
-pub fn color_of(tab: BrowserTab, place: Vec2) -> TestColor {
-  tab.color_at(css("canvas"), 460.0 + F64(place.x) * 10.0, 330.0 + F64(place.y) * 10.0)
+// `zoom` is how far the view has been enlarged about the king.
+pub fn color_of(tab: BrowserTab, place: Vec2, zoom: F64 = 1.0) -> TestColor {
+  tab.color_at(
+    css("canvas"),
+    460.0 + F64(place.x) * 10.0 * zoom,
+    330.0 + F64(place.y) * 10.0 * zoom,
+  )
 }
 
 pub fn is_gold(color: TestColor) -> Bool { color.r > 220 and 150 < color.g < 225 and color.b < 110 }

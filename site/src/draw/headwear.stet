@@ -1,10 +1,12 @@
 // Draws every hat where it is now.
 import gpu
 import graphics { RenderPass }
-import shading { Quad, Rgb, Rgba, Vec2, mix, random, vec2 }
+import shading { Quad, Rgb, Rgba, Vec2, mix, random, smoothstep, vec2 }
 import ../rules/hats { Hat }
+import ../wardrobe { Look }
 import ../world { World }
 import ./millinery { Cut }
+import ./people { common_size, kings_size }
 import ./sight { Sight }
 
 data Sprite { at: Vec2, radius: F32, lean: F32, color: Rgb, cut: Cut, is_crown: Bool }
@@ -12,54 +14,55 @@ data Sprite { at: Vec2, radius: F32, lean: F32, color: Rgb, cut: Cut, is_crown: 
 // A sprite's quad reaches this many brims from its middle, to leave room for the tallest hat.
 const reach: F32 = 1.5
 
-pub fn draw(edit pass: RenderPass, world: World, sight: Sight) {
+pub fn draw(edit pass: RenderPass, shown: [Hat], world: World, sight: Sight) {
   pass.draw_quads(
-    gpu.Buffer.of(back_to_front(world).map(hat => sprite_for(hat, world, sight))),
+    gpu.Buffer.of(shown.map(hat => sprite_for(hat, world, sight))),
     :premultiplied,
     sprite => Quad.rectangle(sprite.at, vec2(2, 2) * (reach * sprite.radius), sprite.lean),
     (pixel, sprite) => sprite.color_at((pixel.uv - 0.5) * (2 * reach), sight),
   )
 }
 
-// Hats on the move pass over those at rest, and nothing hides the crown.
-fn back_to_front(world: World) -> List<Hat> {
+// The hat that the king has on, and his crown. Nothing should hide these, so they're drawn last.
+pub fn royal_hats(world: World) -> List<Hat> {
+  (worn, crown) = (world.town.hats.worn_by[world.isle.king], world.isle.king)
+  if worn == crown { [crown] } else { [worn, crown] }
+}
+
+// All the others, with those on the move in front of those at rest.
+pub fn common_hats(world: World) -> List<Hat> {
   var resting = List<Hat>(), moving = List<Hat>()
-  for hat in world.town.hats.worn_by {
-    if hat == world.isle.king { continue }
+  for wearer, hat in world.town.hats.worn_by {
+    if hat == world.isle.king or wearer == world.isle.king { continue }
     if world.wardrobe.looks[hat].haste < 0.05 { resting.push(hat) } else { moving.push(hat) }
   }
 
-  resting + moving + [world.isle.king]
+  resting + moving
 }
 
-// From afar, a hat that's waiting is small and dull, and one that's home spreads to meet its
-// neighbors. That's what lets the streams and the picture stand out.
 fn sprite_for(hat: Hat, world: World, sight: Sight) -> Sprite {
   look = world.wardrobe.looks[hat]
   is_crown = hat == world.isle.king
-  far_radius = if is_crown {
-    mix(1.15, 0.8, look.pride)
-  } else {
-    mix(mix(0.28, 0.5, look.haste), 0.6, look.pride)
-  }
+  at = look.place(world.progress)
 
+  // The king is larger than his people, so a hat rises and grows as it reaches him.
+  royalty = smoothstep(0.9, 0.1, (at - world.isle.place_of(world.isle.king)).length())
+  head_size = mix(common_size(sight), kings_size(sight), royalty)
+  prominence = if is_crown { 1 } else { max(min(head_size, 1), max(look.pride, look.haste)) }
   Sprite {
-    at: look.place(world.progress) - vec2(0, 0.4 * sight.closeness),
-    radius: mix(
-      far_radius,
-      if is_crown { 0.36 } else { mix(0.29, 0.35, look.pride) },
-      sight.closeness,
-    ),
+    at: at - vec2(0, 0.35 * head_size),
+    radius: max(mix(far_radius(look, is_crown), 0.25, sight.closeness), 0.31 * head_size),
     lean: (random(hat) - 0.5) * 0.9 * (1 - look.pride),
-    color: look.color
-      * (if is_crown {
-        1
-      } else {
-        mix(0.42, 1, max(sight.closeness, max(look.pride, look.haste)))
-      }),
+    color: look.color * mix(0.42, 1, prominence),
     cut: cut_of(hat, world),
     is_crown,
   }
+}
+
+// From afar, a hat that's waiting is small, and one that's home spreads to meet its neighbors.
+// That's what lets the streams and the picture stand out.
+fn far_radius(look: Look, is_crown: Bool) -> F32 {
+  if is_crown { 1 } else { mix(mix(0.28, 0.5, look.haste), 0.6, look.pride) }
 }
 
 fn cut_of(hat: Hat, world: World) -> Cut {

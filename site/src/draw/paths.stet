@@ -40,9 +40,10 @@ fn paint_road(at: Vec2, road: Road, sight: Sight) -> Rgba {
   // The trunks of the tree are broad and bright, and its twigs are faint.
   importance = saturate((road.load + 1).ln() / 6)
   half_width = mix(0.04, 0.17, importance) + road.stain.glow * 0.12
-  surface = (if road.reaches_king { gravel } else { forsaken }) * mix(0.13, 0.75, importance)
+  surface = (if road.reaches_king { gravel } else { forsaken })
+    * mix(0.13 + sight.closeness * 0.25, 0.75, importance)
   stained = surface.mix(road.stain.color.mix(white, 0.08), smoothstep(0.03, 0.4, road.stain.glow))
-  layer(edit paint, off_center - half_width * mix(1, 0.7, sight.closeness), sight.pixel, stained)
+  layer(edit paint, off_center - half_width * mix(1, 0.85, sight.closeness), sight.pixel, stained)
   paint
 }
 

@@ -10,6 +10,7 @@ import ../world { World }
 import ./ground
 import ./headwear
 import ./paths
+import ./people { Crowd }
 import ./scenery
 import ./sight { Sight }
 
@@ -23,12 +24,17 @@ pub fn Scene.new(isle: Island) -> Scene {
 pub fn Scene.draw(self, canvas: HTMLCanvasElement, world: World, lens: Camera) {
   frame = Frame.new(canvas)
   seen = Sight(lens, frame.height, world.time)
+  crowd = Crowd(world)
   frame.render_to_screen(black, (edit pass) => {
     pass.camera = seen.bounds
     ground.draw(edit pass, @map, seen)
     scenery.draw(edit pass, gpu.Buffer.of(shore.boats(seen.time)), seen)
     scenery.draw(edit pass, @props, seen)
+    crowd.draw_rugs(edit pass, seen)
     paths.draw(edit pass, world.roads.all, seen)
-    headwear.draw(edit pass, world, seen)
+    crowd.draw(edit pass, seen)
+    headwear.draw(edit pass, headwear.common_hats(world), world, seen)
+    Crowd.of_king(world).draw(edit pass, seen)
+    headwear.draw(edit pass, headwear.royal_hats(world), world, seen)
   })
 }

@@ -12,7 +12,7 @@ pub fn Sight.new(lens: Camera, canvas_height: Int, time: F64) -> Sight {
     bounds,
     pixel: bounds.size.y / F32(canvas_height),
     closeness: min(
-      smoothstep(16, 42, F32(lens.pixels_apart())),
+      smoothstep(26, 46, F32(lens.pixels_apart())),
       smoothstep(1, 2, F32(lens.zoom.scale)),
     ),
     // An F32 would grow too coarse after some hours.
