@@ -3,8 +3,10 @@ import browser
 import gpu
 import graphics
 import extra/zoomable/buttons { Buttons }
+import widgets/tooltips { Tooltips }
 import ./draw/scene { Scene }
 import ./ui/controls
+import ./ui/toolbar { Toolbar }
 import ./world { World }
 
 var screen: HTMLCanvasElement? = none
@@ -41,7 +43,8 @@ task play {
     }
 
     if stage is none { stage = Scene(town.isle) }
-    town.step(seconds, :dance)
+    for order in controls.take_orders() { town.obey(order) }
+    town.step(seconds, controls.tempo)
     graphics.resize_to_display(canvas)
     controls.resize(F64(canvas.client_width), F64(canvas.client_height))
     stage?.draw(canvas, town, controls.lens)
@@ -49,8 +52,9 @@ task play {
 }
 
 view Page() {
-  <main class="dark">
+  <main class="dark" on.keydown={toolbar.press_key(event)}>
     <canvas
+      class="tool-{controls.tool.name}"
       role="img"
       aria-label="A town whose people are swapping hats"
       on.mount={@screen = element}
@@ -58,13 +62,16 @@ view Page() {
       on.pointermove={controls.move(event)}
       on.pointerup={controls.lift(event)}
       on.pointercancel={controls.cancel(event)}
+      on.contextmenu={event.prevent_default()}
       on.wheel={controls.turn_wheel(event)}
     ></canvas>
+    <Toolbar/>
     <Buttons
       can_zoom_in={controls.lens.zoom.scale < controls.lens.closest_scale()}
       can_zoom_out={controls.lens.zoom.scale > 1.0}
       on.zoom={controls.zoom_by(value)}
     />
+    <Tooltips/>
     if @has_gpu == false { <p class="no-gpu">"This page needs WebGPU."</p> }
   </main>
 }

@@ -1,6 +1,6 @@
 import shading { vec2 }
 import test_tabs { open_tab }
-import ./helpers { color_of, is_gold, is_red, open_town, redraw, skip_ahead }
+import ./helpers { color_of, drag, is_gold, is_red, is_water, open_town, redraw, skip_ahead }
 import ./island/shore { boats }
 import ./world { World }
 
@@ -26,7 +26,7 @@ test "the island has a sea, a canal, a green shore, a castle and boats" {
   (sea, canal, lawn) =
     (color_of(tab, vec2(-44, 31)), color_of(tab, vec2(-19, -0.8)), color_of(tab, vec2(0, -22.7)))
   expect sea.b > sea.g > sea.r and sea.b < 110
-  expect canal.b > 120 and canal.r < 70
+  expect is_water(canal)
   expect lawn.g > lawn.r > lawn.b
   roof = color_of(tab, vec2(0, -26))
   expect roof.r > 170 and roof.b < 80
@@ -56,4 +56,26 @@ test "zooming in shows the people, in coats that match their own hats" {
     (color_of(tab, vec2(3.5, -0.966), zoom: 8.0), color_of(tab, vec2(3.5, -0.72), zoom: 8.0))
   expect cheek.r > 120 and cheek.r > cheek.g > cheek.b
   expect coat.g < coat.r < coat.b < 70
+}
+
+test "a drag builds a bridge, and the scissors take it away" {
+  set_time_limit(3m)
+  tab = open_town()
+  tab.press("p")
+  tab.click("Lanes")
+  tab.click("No lanes")
+  site = World(1).roads.all.first_where(road => road.is_bridge) else panic("no bridges")
+  (middle, across) = (site.from.mix(site.to, 0.5), (site.to - site.from).perpendicular())
+  redraw(tab)
+  expect is_water(color_of(tab, middle))
+
+  drag(tab, site.from, site.to)
+  redraw(tab)
+  expect color_of(tab, middle).r > 150
+
+  tab.click("Cut")
+  drag(tab, middle - across, middle + across)
+  skip_ahead(tab, 5s)
+  redraw(tab)
+  expect is_water(color_of(tab, middle))
 }

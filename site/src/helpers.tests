@@ -38,3 +38,16 @@ pub fn color_of(tab: BrowserTab, place: Vec2, zoom: F64 = 1.0) -> TestColor {
 pub fn is_gold(color: TestColor) -> Bool { color.r > 220 and 150 < color.g < 225 and color.b < 110 }
 
 pub fn is_red(color: TestColor) -> Bool { color.r > 180 and color.g < 80 and color.b < 90 }
+
+pub fn point_to(tab: BrowserTab, place: Vec2) {
+  tab.point_at(css("canvas"), 460.0 + F64(place.x) * 10.0, 330.0 + F64(place.y) * 10.0)
+}
+
+pub fn drag(tab: BrowserTab, from: Vec2, to: Vec2) {
+  point_to(tab, from)
+  tab.pointer_down()
+  point_to(tab, to)
+  tab.pointer_up()
+}
+
+pub fn is_water(color: TestColor) -> Bool { color.r < 70 and 100 < color.g < color.b }

@@ -2,9 +2,11 @@
 import random { Rng }
 import ./art/pictures { Picture }
 import ./island/island { Island }
-import ./island/streets
+import ./island/streets { Layout }
+import ./island/strokes { Stroke }
 import ./roads { Roads }
 import ./rules/hats { Hats }
+import ./rules/lanes { Lanes }
 import ./rules/signposts { Signposts }
 import ./rules/town { Town }
 import ./rules/traffic
@@ -16,6 +18,9 @@ pub table Tempo | title: Str | beats_a_second: F32 {
   dance         | "Dance"    | 8
   gallop        | "Gallop"   | 40
 }
+
+// What the player can ask for.
+pub type Order = draw(Stroke) | cut(Stroke) | lay_out(Layout)
 
 // `progress` goes from 0.0 to 1.0 as the latest beat's hats cross their lanes.
 pub type World {
@@ -44,6 +49,23 @@ pub fn World.new(seed: Int) -> World {
     town,
     rng,
   }
+}
+
+pub fn World.obey(edit self, order: Order) {
+  var laid = copy @town.lanes
+  match order {
+    :draw(stroke) => for lane in stroke.lanes_drawn(@isle) { laid.draw(lane.a, lane.b) }
+    :cut(stroke) => for lane in stroke.lanes_cut(@isle, laid) { laid.cut(lane.a, lane.b) }
+    :lay_out(layout) => laid = streets.lay_out(layout, @isle, edit @rng)
+  }
+
+  if laid.exits != @town.lanes.exits { @replan(@town.hats, laid) }
+}
+
+fn World.replan(edit self, take worn: Hats, take laid: Lanes) {
+  @town = Town(worn, laid, @isle.king)
+  @signs = Signposts(@town)
+  @roads.resurvey(@isle, @town)
 }
 
 pub fn World.step(edit self, seconds: F32, tempo: Tempo) {

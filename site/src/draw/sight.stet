@@ -1,6 +1,7 @@
 // What every shader needs to know about this frame, and the shapes that they share.
 import shading { Camera2d, Rgb, Rgba, Vec2, saturate, smoothstep, vec2 }
 import ../camera { Camera }
+import ../island/strokes { Stroke }
 
 // `pixel` is the size of one pixel in the world's units. `closeness` goes from 0.0, where the town
 // is seen from straight above, to 1.0, where the viewer has come down far enough to see faces.
@@ -36,7 +37,4 @@ pub fn block(at: Vec2, x: F32, y: F32, half_width: F32, half_height: F32) -> F32
   max((at.x - x).abs() - half_width, (at.y - y).abs() - half_height)
 }
 
-pub fn segment(at: Vec2, from: Vec2, to: Vec2) -> F32 {
-  along = saturate((at - from).dot(to - from) / max((to - from).length_squared(), 0.0001))
-  (at - from.mix(to, along)).length()
-}
+pub fn segment(at: Vec2, from: Vec2, to: Vec2) -> F32 { Stroke { from, to }.distance_to(at) }

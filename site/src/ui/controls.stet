@@ -1,10 +1,33 @@
-// What the player is doing: where they're looking, and what their pointer means.
+// What the player is doing: where they're looking, which tool they hold, and what they've asked
+// the world for since the last frame.
 import extra/gestures { Motion }
 import ../camera { Camera }
+import ../island/strokes { Stroke }
+import ../world { Order, Tempo }
+
+pub table Tool | title: Str | hint: Str {
+  draw         | "Draw"     | "Drag between neighbors to draw lanes and bridges"
+  cut          | "Cut"      | "Drag across lanes to cut them"
+  look         | "Look"     | "Drag to look around"
+}
 
 pub var lens = Camera {}
+pub var tool = Tool.draw
+pub var tempo = Tempo.dance
 
+var orders: List<Order> = []
 var pointers = gestures.Pointers()
+
+// What the drag that's under way does, which isn't always the chosen tool.
+var held_tool = Tool.look
+
+pub fn choose_tool(chosen: Tool) { @tool = chosen }
+
+pub fn choose_tempo(chosen: Tempo) { @tempo = chosen }
+
+pub fn give(order: Order) { @orders.push(order) }
+
+pub fn take_orders() -> List<Order> { replace(edit @orders, []) }
 
 pub fn resize(width: F64, height: F64) {
   if (width, height) != (@lens.width, @lens.height) { @lens = Camera { ..@lens, width, height } }
@@ -19,12 +42,39 @@ pub fn turn_wheel(event: PointerEvent) {
   @lens.follow(gestures.wheel(event, always_zooms: true))
 }
 
-pub fn press(event: PointerEvent) { @pointers.press(event) }
-
-pub fn move(event: PointerEvent) {
-  if @pointers.move(event) is some(motion) { @lens.follow(motion) }
+pub fn steer(event: KeyEvent) {
+  if gestures.key(event, @lens.width, @lens.height) is some(motion) { @lens.follow(motion) }
 }
 
-pub fn lift(event: PointerEvent) { @pointers.lift(event) }
+pub fn press(event: PointerEvent) {
+  @pointers.press(event)
+  is_panning = @pointers.count() > 1 or event.button == 1 or event.shift
+  @held_tool = if is_panning { :look } else if event.button == 2 { :cut } else { @tool }
+}
+
+pub fn move(event: PointerEvent) {
+  motion = @pointers.move(event) else return
+  if @held_tool == :look {
+    @lens.follow(motion)
+    return
+  }
+
+  from = @lens.place_under(motion.x - motion.dx, motion.y - motion.dy)
+  use_tool(Stroke { from, to: @lens.place_under(motion.x, motion.y) })
+}
+
+pub fn lift(event: PointerEvent) {
+  is_tap = @pointers.lift(event)
+  place = @lens.place_under(event.x, event.y)
+  if is_tap { use_tool(Stroke { from: place, to: place }) }
+}
 
 pub fn cancel(event: PointerEvent) { @pointers.cancel(event) }
+
+fn use_tool(stroke: Stroke) {
+  match @held_tool {
+    :draw => give(:draw(stroke))
+    :cut => give(:cut(stroke))
+    :look => {}
+  }
+}

@@ -1,0 +1,79 @@
+// The bar of buttons along the bottom, and the keys that do the same things.
+import icons { Icon }
+import widgets/menus
+import widgets/shortcuts { Command }
+import ../island/streets { Layout }
+import ../world { Tempo }
+import ./controls { Tool }
+
+type Choice = tool(Tool) | tempo(Tempo)
+
+const commands: List<Command<Choice>> = [
+  Command { id: :tool(:draw), label: "Draw", keys: "d" },
+  Command { id: :tool(:cut), label: "Cut", keys: "c" },
+  Command { id: :tool(:look), label: "Look", keys: "l" },
+  Command { id: :tempo(:paused), label: "Pause", keys: "p" },
+  Command { id: :tempo(:stroll), label: "Stroll", keys: "1" },
+  Command { id: :tempo(:dance), label: "Dance", keys: "2" },
+  Command { id: :tempo(:gallop), label: "Gallop", keys: "3" },
+]
+
+var listener = shortcuts.Listener()
+
+pub fn press_key(event: KeyEvent) {
+  match @listener.press(event, commands) {
+    some(:tool(chosen)) => controls.choose_tool(chosen)
+    some(:tempo(chosen)) => controls.choose_tempo(chosen)
+    none => controls.steer(event)
+  }
+}
+
+fn key_for(choice: Choice) -> Text? {
+  commands.first_where(command => command.id == choice).map(command => command.keys.upper_ascii())
+}
+
+pub view Toolbar() {
+  <footer class="toolbar">
+    <div class="segmented" role="group" aria-label="Tool">
+      <ToolButton tool={:draw}><Icon name={icons.pencil}/></ToolButton>
+      <ToolButton tool={:cut}><Icon name={icons.scissors}/></ToolButton>
+      <ToolButton tool={:look}><Icon name={icons.hand}/></ToolButton>
+    </div>
+    <div class="segmented" role="group" aria-label="Tempo">
+      <TempoButton tempo={:paused}><Icon name={icons.pause}/></TempoButton>
+      <TempoButton tempo={:stroll}><Icon name={icons.snail}/></TempoButton>
+      <TempoButton tempo={:dance}><Icon name={icons.play}/></TempoButton>
+      <TempoButton tempo={:gallop}><Icon name={icons.rabbit}/></TempoButton>
+    </div>
+    <menus.Menu>
+      view label() { <Icon name={icons.route}/>"Lanes" }
+      for layout in Layout.all {
+        <menus.MenuItem on.click={controls.give(:lay_out(layout))}>{layout.title}</menus.MenuItem>
+      }
+    </menus.Menu>
+  </footer>
+}
+
+view ToolButton(tool: Tool, children: view()) {
+  <button
+    aria-pressed={controls.tool == tool}
+    data-tip={tool.hint}
+    data-tip-keys={key_for(:tool(tool))}
+    on.click={controls.choose_tool(tool)}
+  >
+    children()
+    {tool.title}
+  </button>
+}
+
+view TempoButton(tempo: Tempo, children: view()) {
+  <button
+    aria-label={tempo.title}
+    aria-pressed={controls.tempo == tempo}
+    data-tip={tempo.title}
+    data-tip-keys={key_for(:tempo(tempo))}
+    on.click={controls.choose_tempo(tempo)}
+  >
+    children()
+  </button>
+}
