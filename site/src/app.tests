@@ -1,5 +1,5 @@
 import shading { vec2 }
-import test_tabs { open_tab }
+import test_tabs { BrowserTab, open_tab }
 import ./helpers { color_of, drag, is_gold, is_red, is_water, open_town, redraw, skip_ahead }
 import ./island/shore { boats }
 import ./world { World }
@@ -10,13 +10,25 @@ test "a browser with no GPU is told so" {
   expect open_tab("/").is_visible("This page needs WebGPU.")
 }
 
-test "the hats come to show the king" {
-  set_time_limit(3m)
+test "a gale scatters the king's portrait, and the hats bring it back" {
+  set_time_limit(4m)
   tab = open_town()
-  skip_ahead(tab, 6m)
   redraw(tab)
-  expect is_gold(color_of(tab, vec2(0, -15.6)))
-  expect is_red(color_of(tab, vec2(0, -10.4)))
+  expect shows_portrait(tab)
+  skip_ahead(tab, 9s)
+  redraw(tab)
+  expect not shows_portrait(tab)
+
+  tab.click("Lanes")
+  tab.click("Every lane")
+  tab.click("Gallop")
+  skip_ahead(tab, 36s)
+  redraw(tab)
+  expect shows_portrait(tab)
+}
+
+fn shows_portrait(tab: BrowserTab) -> Bool {
+  is_gold(color_of(tab, vec2(0, -15.6))) and is_red(color_of(tab, vec2(0, -10.4)))
 }
 
 test "the island has a sea, a canal, a green shore, a castle and boats" {
@@ -33,14 +45,14 @@ test "the island has a sea, a canal, a green shore, a castle and boats" {
   expect color_of(tab, boats(1)[2].at + vec2(0.25, -0.6)).r > 200
 }
 
-test "there are four bridges, and color streams over those that are busy" {
+test "the gale leaves three bridges, and color streams over those that are busy" {
   set_time_limit(3m)
   tab = open_town()
-  skip_ahead(tab, 12s)
+  skip_ahead(tab, 20s)
   redraw(tab)
   bridges = World(1).roads.all.filter(road => road.is_bridge)
   decks = bridges.map(road => color_of(tab, road.from.mix(road.to, 0.5)))
-  expect decks.count(deck => deck.r > 90) == 4
+  expect decks.count(deck => deck.r > 90) == 3 and decks.count(is_water) == 1
   expect decks.any(deck => deck.r > 120 and deck.b > deck.g + 40)
 }
 

@@ -1,16 +1,18 @@
 // The town as time passes. It's all on the CPU, so it outlasts a lost GPU.
 import random { Rng }
 import ./art/pictures { Picture }
+import ./flight { gale_seconds }
 import ./island/island { Island }
 import ./island/streets { Layout }
 import ./island/strokes { Stroke }
 import ./roads { Roads }
 import ./rules/hats { Hats }
-import ./rules/lanes { Lanes }
+import ./rules/lanes { Lanes, Pair }
 import ./rules/signposts { Signposts }
 import ./rules/town { Town }
 import ./rules/traffic
 import ./wardrobe { Wardrobe }
+import ./wind
 
 pub table Tempo | title: Str | beats_a_second: F32 {
   paused        | "Pause"    | 0
@@ -20,9 +22,17 @@ pub table Tempo | title: Str | beats_a_second: F32 {
 }
 
 // What the player can ask for.
-pub type Order = draw(Stroke) | cut(Stroke) | lay_out(Layout)
+pub type Order = draw(Stroke) | cut(Stroke) | gust(Stroke) | lay_out(Layout) | gale
 
-// `progress` goes from 0.0 to 1.0 as the latest beat's hats cross their lanes.
+// The town is only `calm` at the very start, and then goes round from one gale to the next. It's
+// `stalled` if some hats have no way home, and all the others have got there.
+pub type Phase = calm | gale | sorting | stalled | festival
+
+const calm_seconds: F32 = 2.5
+const festival_seconds: F32 = 20
+
+// `progress` goes from 0.0 to 1.0 as the latest beat's hats cross their lanes. `idle_seconds` is
+// how long the town has played in this phase since the player last touched it.
 pub type World {
   pub readonly isle: Island,
   pub readonly town: Town,
@@ -32,15 +42,17 @@ pub type World {
   pub readonly beats: Int = 0,
   pub readonly progress: F32 = 1,
   pub readonly time: F64 = 0.0,
+  pub readonly phase: Phase = :calm,
+  pub readonly phase_seconds: F32 = 0,
+  idle_seconds: F32 = 0,
   signs: Signposts,
   rng: Rng,
 }
 
 pub fn World.new(seed: Int) -> World {
   isle = Island()
-  var rng = random.new(seed), worn = Hats(isle.population())
-  for person in 0..worn.count() { worn.swap(person, rng.below(person + 1)) }
-  town = Town(worn, streets.lay_out(:old_town, isle, edit rng), isle.king)
+  var rng = random.new(seed)
+  town = Town(Hats(isle.population()), streets.lay_out(:old_town, isle, edit rng), isle.king)
   World {
     wardrobe: Wardrobe(isle, town.hats, :king),
     roads: Roads(isle, town),
@@ -51,15 +63,54 @@ pub fn World.new(seed: Int) -> World {
   }
 }
 
+// ## Orders
+
 pub fn World.obey(edit self, order: Order) {
-  var laid = copy @town.lanes
+  @idle_seconds = 0
   match order {
-    :draw(stroke) => for lane in stroke.lanes_drawn(@isle) { laid.draw(lane.a, lane.b) }
-    :cut(stroke) => for lane in stroke.lanes_cut(@isle, laid) { laid.cut(lane.a, lane.b) }
-    :lay_out(layout) => laid = streets.lay_out(layout, @isle, edit @rng)
+    :draw(stroke) => @draw_lanes(stroke.lanes_drawn(@isle))
+    :cut(stroke) => @cut_lanes(stroke.lanes_cut(@isle, @town.lanes))
+    :gust(stroke) => @blow_gust(stroke)
+    :lay_out(layout) => @change_lanes(streets.lay_out(layout, @isle, edit @rng))
+    :gale => @blow_gale(@picture.next())
+  }
+}
+
+fn World.draw_lanes(edit self, drawn: [Pair]) {
+  var laid = copy @town.lanes
+  for lane in drawn { laid.draw(lane.a, lane.b) }
+  @change_lanes(laid)
+}
+
+fn World.cut_lanes(edit self, cut: [Pair]) {
+  var laid = copy @town.lanes
+  for lane in cut { laid.cut(lane.a, lane.b) }
+  @change_lanes(laid)
+}
+
+fn World.change_lanes(edit self, take laid: Lanes) {
+  if laid.exits != @town.lanes.exits { @replan(@town.hats, laid) }
+}
+
+fn World.blow_gust(edit self, path: Stroke) {
+  caught = wind.caught_in_gust(path, @isle)
+  var worn = copy @town.hats
+  wind.shuffle(edit worn, caught, edit @rng)
+  for person in caught {
+    @wardrobe.whirl(worn.worn_by[person], path.to, @isle.place_of(person), @progress)
   }
 
-  if laid.exits != @town.lanes.exits { @replan(@town.hats, laid) }
+  @replan(worn, @town.lanes)
+}
+
+fn World.blow_gale(edit self, picture: Picture) {
+  var worn = copy @town.hats, laid = copy @town.lanes
+  wind.scatter_hats(edit worn, @isle, edit @rng)
+  wind.wreck_bridges(edit laid, @isle, edit @rng)
+  @wardrobe.blow_away(@isle, worn, picture, @progress)
+  @replan(worn, laid)
+  (@picture, @beats) = (picture, 0)
+  @enter(:gale)
 }
 
 fn World.replan(edit self, take worn: Hats, take laid: Lanes) {
@@ -68,12 +119,36 @@ fn World.replan(edit self, take worn: Hats, take laid: Lanes) {
   @roads.resurvey(@isle, @town)
 }
 
+// ## Time
+
 pub fn World.step(edit self, seconds: F32, tempo: Tempo) {
   @time += seconds
-  @keep_time(seconds, tempo)
+  @phase_seconds += seconds
+  if tempo != :paused { @idle_seconds += seconds }
+  if @phase != :gale { @keep_time(seconds, tempo) }
   @wardrobe.step(@town.hats, seconds)
   @roads.fade(seconds)
+  @change_phase()
 }
+
+fn World.change_phase(edit self) {
+  match @phase {
+    :calm => if @idle_seconds >= calm_seconds { @blow_gale(@picture) }
+    :gale if @phase_seconds < gale_seconds => {}
+    :festival if @idle_seconds >= festival_seconds => @blow_gale(@picture.next())
+    else => if @phase != phase_of(@town) { @enter(phase_of(@town)) }
+  }
+}
+
+fn phase_of(town: Town) -> Phase {
+  // Nobody celebrates while a hat is still astray.
+  claim if result == :festival { town.hats.are_all_home() }
+
+  if not town.is_at_rest() { return :sorting }
+  if town.hats.count_home() == town.population() { :festival } else { :stalled }
+}
+
+fn World.enter(edit self, phase: Phase) { (@phase, @phase_seconds, @idle_seconds) = (phase, 0, 0) }
 
 fn World.keep_time(edit self, seconds: F32, tempo: Tempo) {
   // A pause lets the beat finish, so that no hat is left hanging between two heads.

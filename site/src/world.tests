@@ -1,3 +1,5 @@
+import shading { vec2 }
+
 fn run_for(edit world: World, seconds: Int, tempo: Tempo) {
   for _ in 0..seconds * 4 { world.step(0.25, tempo) }
 }
@@ -10,4 +12,49 @@ test "the tempo sets how many beats are played" {
   before = world.beats
   run_for(edit world, 2, tempo)
   expect world.beats - before == expected
+}
+
+test "the first gale leaves the king in the baker's cap, and one quarter cut off" {
+  var world = World(1)
+  expect world.town.hats.count_home() == world.isle.population()
+  run_for(edit world, 8, :dance)
+  expect world.phase == :gale and world.beats == 0
+  expect world.town.hats.worn_by[world.isle.king] == world.isle.baker
+  expect world.town.hats.count_home() < 10
+  expect world.roads.all.count(road => road.is_bridge) == 3
+}
+
+test "a town that's connected holds a festival, and then a gale brings the next picture" {
+  var world = World(1)
+  run_for(edit world, 9, :dance)
+  world.obey(:lay_out(:paved))
+  while world.phase == :sorting { world.step(0.25, :gallop) }
+  expect world.phase == :festival
+
+  run_for(edit world, 60, :paused)
+  expect world.phase == :festival
+  run_for(edit world, 21, :dance)
+  expect world.phase == :gale and world.picture == :ship
+}
+
+test "a gust mixes up the hats under it, and no others" {
+  var world = World(1)
+  eye = vec2(-25, 12)
+  world.obey(:gust(Stroke { from: eye, to: eye }))
+  expect world.isle.population() - world.town.hats.count_home() > 30
+  for person, hat in world.town.hats.worn_by {
+    expect hat == person or (world.isle.place_of(person) - eye).length() < 3.5
+  }
+}
+
+test "after a pause, every hat is shown on the head that the rules say it's on" {
+  var world = World(1)
+  run_for(edit world, each(4, 12), :dance)
+  world.obey(:gust(Stroke { from: vec2(-9, 0), to: vec2(9, 0) }))
+  world.step(0.2, :dance)
+  run_for(edit world, 6, :paused)
+  for hat, wearer in world.town.hats.wearer_of {
+    expect (world.wardrobe.looks[hat].place(world.progress) - world.isle.place_of(wearer)).length()
+      < 0.001
+  }
 }

@@ -9,7 +9,7 @@ import ./millinery { Cut }
 import ./people { common_size, kings_size }
 import ./sight { Sight }
 
-data Sprite { at: Vec2, radius: F32, lean: F32, color: Rgb, cut: Cut, is_crown: Bool }
+data Sprite { at: Vec2, radius: F32, lean: F32, tilt: F32, color: Rgb, cut: Cut, is_crown: Bool }
 
 // A sprite's quad reaches this many brims from its middle, to leave room for the tallest hat.
 const reach: F32 = 1.5
@@ -48,12 +48,20 @@ fn sprite_for(hat: Hat, world: World, sight: Sight) -> Sprite {
   // The king is larger than his people, so a hat rises and grows as it reaches him.
   royalty = smoothstep(0.9, 0.1, (at - world.isle.place_of(world.isle.king)).length())
   head_size = mix(common_size(sight), kings_size(sight), royalty)
-  prominence = if is_crown { 1 } else { max(min(head_size, 1), max(look.pride, look.haste)) }
+  prominence = if is_crown {
+    1
+  } else {
+    max(min(head_size, 1), max(look.pride, max(look.haste, look.height())))
+  }
+
   Sprite {
     at: at - vec2(0, 0.35 * head_size),
-    radius: max(mix(far_radius(look, is_crown), 0.25, sight.closeness), 0.31 * head_size),
-    lean: (random(hat) - 0.5) * 0.9 * (1 - look.pride),
-    color: look.color * mix(0.42, 1, prominence),
+    radius: max(mix(far_radius(look, is_crown), 0.25, sight.closeness), 0.31 * head_size)
+      + look.height() * (0.25 + random(hat).powi(8) * 0.6),
+    lean: (random(hat) - 0.5) * 0.9 * (1 - look.pride)
+      + (look.flight?.turn() else 0) * F32(hat % 5 - 2),
+    tilt: mix(0.2, 1, min(max(sight.closeness, royalty) + look.height(), 1)),
+    color: look.shade() * mix(0.42, 1, prominence),
     cut: cut_of(hat, world),
     is_crown,
   }
@@ -74,5 +82,5 @@ fn cut_of(hat: Hat, world: World) -> Cut {
 fn Sprite.color_at(self, at: Vec2, sight: Sight) -> Rgba {
   blur = sight.pixel / @radius * 1.2
   if @is_crown { return millinery.paint_crown(at, @color, blur) }
-  millinery.paint_hat(at, @cut, @color, mix(0.2, 1, sight.closeness), blur)
+  millinery.paint_hat(at, @cut, @color, @tilt, blur)
 }

@@ -38,7 +38,7 @@ fn figure_for(person: Person, world: World) -> Figure {
   is_king = person == world.isle.king
   Figure {
     at: world.isle.place_of(person),
-    coat: if is_king { royal_red } else { own.color },
+    coat: if is_king { royal_red } else { own.shade() },
     joy: own.pride,
     bustle: world.wardrobe.looks[world.town.hats.worn_by[person]].haste,
     variety: random(person + 20_000),

@@ -13,6 +13,7 @@ import ./paths
 import ./people { Crowd }
 import ./scenery
 import ./sight { Sight }
+import ./sky
 
 // What never changes, and so can stay on the GPU.
 pub type Scene { map: Texture, props: gpu.Buffer<Prop> }
@@ -23,7 +24,7 @@ pub fn Scene.new(isle: Island) -> Scene {
 
 pub fn Scene.draw(self, canvas: HTMLCanvasElement, world: World, lens: Camera) {
   frame = Frame.new(canvas)
-  seen = Sight(lens, frame.height, world.time)
+  seen = Sight(world, lens, frame.height)
   crowd = Crowd(world)
   frame.render_to_screen(black, (edit pass) => {
     pass.camera = seen.bounds
@@ -33,6 +34,7 @@ pub fn Scene.draw(self, canvas: HTMLCanvasElement, world: World, lens: Camera) {
     crowd.draw_rugs(edit pass, seen)
     paths.draw(edit pass, world.roads.all, seen)
     crowd.draw(edit pass, seen)
+    sky.draw_storm(edit pass, seen)
     headwear.draw(edit pass, headwear.common_hats(world), world, seen)
     Crowd.of_king(world).draw(edit pass, seen)
     headwear.draw(edit pass, headwear.royal_hats(world), world, seen)

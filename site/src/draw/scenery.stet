@@ -47,7 +47,7 @@ fn gable(at: Vec2, x: F32, eaves: F32, ridge: F32, half_width: F32) -> F32 {
 }
 
 fn paint_tree(edit paint: Rgba, at: Vec2, variety: F32, sight: Sight, blur: F32) {
-  swayed = at + vec2(at.y * sin(sight.time * 1.3 + variety * 20) * 0.05, 0)
+  swayed = at + vec2(at.y * (sin(sight.time * 1.3 + variety * 20) * 0.05 + sight.storm * 0.45), 0)
   leaves = dark_leaves.mix(light_leaves, variety)
   layer(edit paint, block(at, 0, -0.2, 0.07, 0.22), blur, timber)
   layer(edit paint, circle(vec2(swayed.x.abs(), swayed.y), 0.22, -0.56, 0.36), blur, leaves * 0.55)

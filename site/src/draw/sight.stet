@@ -1,15 +1,21 @@
 // What every shader needs to know about this frame, and the shapes that they share.
 import shading { Camera2d, Rgb, Rgba, Vec2, saturate, smoothstep, vec2 }
 import ../camera { Camera }
+import ../flight { gale_seconds }
 import ../island/strokes { Stroke }
+import ../world { World }
 
 // `pixel` is the size of one pixel in the world's units. `closeness` goes from 0.0, where the town
 // is seen from straight above, to 1.0, where the viewer has come down far enough to see faces.
-pub data Sight { bounds: Camera2d, pixel: F32, closeness: F32, time: F32 }
+// `storm` is 1.0 at the height of a gale.
+pub data Sight { bounds: Camera2d, pixel: F32, closeness: F32, storm: F32, time: F32 }
 
-pub fn Sight.new(lens: Camera, canvas_height: Int, time: F64) -> Sight {
+pub fn Sight.new(world: World, lens: Camera, canvas_height: Int) -> Sight {
   bounds = lens.bounds()
+  swell = smoothstep(0, 1, world.phase_seconds)
+    * smoothstep(gale_seconds, gale_seconds - 2, world.phase_seconds)
   Sight {
+    storm: if world.phase == :gale { swell } else { 0 },
     bounds,
     pixel: bounds.size.y / F32(canvas_height),
     closeness: min(
@@ -17,7 +23,7 @@ pub fn Sight.new(lens: Camera, canvas_height: Int, time: F64) -> Sight {
       smoothstep(1, 2, F32(lens.zoom.scale)),
     ),
     // An F32 would grow too coarse after some hours.
-    time: F32(time % 7200.0),
+    time: F32(world.time % 7200.0),
   }
 }
 

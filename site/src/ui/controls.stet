@@ -8,6 +8,7 @@ import ../world { Order, Tempo }
 pub table Tool | title: Str | hint: Str {
   draw         | "Draw"     | "Drag between neighbors to draw lanes and bridges"
   cut          | "Cut"      | "Drag across lanes to cut them"
+  gust         | "Gust"     | "Drag to blow hats about"
   look         | "Look"     | "Drag to look around"
 }
 
@@ -75,6 +76,7 @@ fn use_tool(stroke: Stroke) {
   match @held_tool {
     :draw => give(:draw(stroke))
     :cut => give(:cut(stroke))
+    :gust => give(:gust(stroke))
     :look => {}
   }
 }

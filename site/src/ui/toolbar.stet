@@ -6,16 +6,18 @@ import ../island/streets { Layout }
 import ../world { Tempo }
 import ./controls { Tool }
 
-type Choice = tool(Tool) | tempo(Tempo)
+type Choice = tool(Tool) | tempo(Tempo) | gale
 
 const commands: List<Command<Choice>> = [
   Command { id: :tool(:draw), label: "Draw", keys: "d" },
   Command { id: :tool(:cut), label: "Cut", keys: "c" },
+  Command { id: :tool(:gust), label: "Gust", keys: "g" },
   Command { id: :tool(:look), label: "Look", keys: "l" },
   Command { id: :tempo(:paused), label: "Pause", keys: "p" },
   Command { id: :tempo(:stroll), label: "Stroll", keys: "1" },
   Command { id: :tempo(:dance), label: "Dance", keys: "2" },
   Command { id: :tempo(:gallop), label: "Gallop", keys: "3" },
+  Command { id: :gale, label: "New gale", keys: "n" },
 ]
 
 var listener = shortcuts.Listener()
@@ -24,6 +26,7 @@ pub fn press_key(event: KeyEvent) {
   match @listener.press(event, commands) {
     some(:tool(chosen)) => controls.choose_tool(chosen)
     some(:tempo(chosen)) => controls.choose_tempo(chosen)
+    some(:gale) => controls.give(:gale)
     none => controls.steer(event)
   }
 }
@@ -37,6 +40,7 @@ pub view Toolbar() {
     <div class="segmented" role="group" aria-label="Tool">
       <ToolButton tool={:draw}><Icon name={icons.pencil}/></ToolButton>
       <ToolButton tool={:cut}><Icon name={icons.scissors}/></ToolButton>
+      <ToolButton tool={:gust}><Icon name={icons.wind}/></ToolButton>
       <ToolButton tool={:look}><Icon name={icons.hand}/></ToolButton>
     </div>
     <div class="segmented" role="group" aria-label="Tempo">
@@ -51,6 +55,13 @@ pub view Toolbar() {
         <menus.MenuItem on.click={controls.give(:lay_out(layout))}>{layout.title}</menus.MenuItem>
       }
     </menus.Menu>
+    <button
+      data-tip="Scatter every hat, and start on a new picture"
+      data-tip-keys={key_for(:gale)}
+      on.click={controls.give(:gale)}
+    >
+      <Icon name={icons.tornado}/>"New gale"
+    </button>
   </footer>
 }
 

@@ -1,0 +1,38 @@
+// What the wind does to the town. It can only swap hats, so it can't lose one.
+import random { Rng }
+import ./island/island { Island, Quarter }
+import ./island/strokes { Stroke }
+import ./rules/hats { Hats, Person }
+import ./rules/lanes { Lanes }
+
+pub const gust_radius: F32 = 3.5
+
+// Mixes up every hat, and always leaves the king in the baker's cap.
+pub fn scatter_hats(edit worn: Hats, isle: Island, edit rng: Rng) {
+  everyone: List<Person> = List.filled_by(worn.count(), person => person)
+  shuffle(edit worn, everyone, edit rng)
+  worn.swap(isle.king, worn.wearer_of[isle.baker])
+}
+
+// Cuts off one of the outer quarters.
+pub fn wreck_bridges(edit laid: Lanes, isle: Island, edit rng: Rng) {
+  unlucky = rng.choice(Quarter.all.filter(quarter => quarter != :castle))
+  for lane in laid.all() {
+    if (isle.spots[lane.a].quarter == unlucky) != (isle.spots[lane.b].quarter == unlucky) {
+      laid.cut(lane.a, lane.b)
+    }
+  }
+}
+
+pub fn caught_in_gust(path: Stroke, isle: Island) -> List<Person> {
+  var caught = List<Person>()
+  for person, spot in isle.spots {
+    if path.distance_to(spot.at) < gust_radius { caught.push(person) }
+  }
+
+  caught
+}
+
+pub fn shuffle(edit worn: Hats, people: [Person], edit rng: Rng) {
+  for index, person in people { worn.swap(person, people[rng.below(index + 1)]) }
+}
