@@ -6,6 +6,13 @@ import ./world { World }
 
 with test_tabs
 
+// The page's own world, as it is if nobody touches it.
+fn world_after(seconds: Int) -> World {
+  var twin = World(1)
+  for _ in 0..seconds * 4 { twin.step(0.25, :dance) }
+  twin
+}
+
 test "a browser with no GPU is told so" {
   expect open_tab("/").is_visible("This page needs WebGPU.")
 }
@@ -54,6 +61,12 @@ test "the gale leaves three bridges, and color streams over those that are busy"
   decks = bridges.map(road => color_of(tab, road.from.mix(road.to, 0.5)))
   expect decks.count(deck => deck.r > 90) == 3 and decks.count(is_water) == 1
   expect decks.any(deck => deck.r > 120 and deck.b > deck.g + 40)
+
+  // A white dot marks the middle of the bridge that's needed.
+  twin = world_after(9)
+  lane = twin.gap?.lane else panic("no quarter is cut off")
+  dot = color_of(tab, twin.isle.place_of(lane.a).mix(twin.isle.place_of(lane.b), 0.5))
+  expect min(dot.r, dot.b) > 240
 }
 
 test "zooming in shows the people, in coats that match their own hats" {

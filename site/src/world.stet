@@ -2,6 +2,7 @@
 import random { Rng }
 import ./art/pictures { Picture }
 import ./flight { gale_seconds }
+import ./island/gaps { Gap, worst_gap }
 import ./island/island { Island }
 import ./island/streets { Layout }
 import ./island/strokes { Stroke }
@@ -31,6 +32,9 @@ pub type Phase = calm | gale | sorting | stalled | festival
 const calm_seconds: F32 = 2.5
 const festival_seconds: F32 = 20
 
+// A stalled town waits this long for the player, and then its carpenters build one lane.
+const patience_seconds: F32 = 12
+
 // `progress` goes from 0.0 to 1.0 as the latest beat's hats cross their lanes. `idle_seconds` is
 // how long the town has played in this phase since the player last touched it.
 pub type World {
@@ -44,6 +48,7 @@ pub type World {
   pub readonly time: F64 = 0.0,
   pub readonly phase: Phase = :calm,
   pub readonly phase_seconds: F32 = 0,
+  pub readonly gap: Gap? = none,
   idle_seconds: F32 = 0,
   signs: Signposts,
   rng: Rng,
@@ -116,6 +121,7 @@ fn World.blow_gale(edit self, picture: Picture) {
 fn World.replan(edit self, take worn: Hats, take laid: Lanes) {
   @town = Town(worn, laid, @isle.king)
   @signs = Signposts(@town)
+  @gap = worst_gap(@isle, @town.routes)
   @roads.resurvey(@isle, @town)
 }
 
@@ -136,8 +142,14 @@ fn World.change_phase(edit self) {
     :calm => if @idle_seconds >= calm_seconds { @blow_gale(@picture) }
     :gale if @phase_seconds < gale_seconds => {}
     :festival if @idle_seconds >= festival_seconds => @blow_gale(@picture.next())
+    :stalled if @idle_seconds >= patience_seconds => @call_carpenters()
     else => if @phase != phase_of(@town) { @enter(phase_of(@town)) }
   }
+}
+
+fn World.call_carpenters(edit self) {
+  if @gap is some(gap) { @draw_lanes([gap.lane]) }
+  @enter(phase_of(@town))
 }
 
 fn phase_of(town: Town) -> Phase {

@@ -58,3 +58,16 @@ test "after a pause, every hat is shown on the head that the rules say it's on" 
       < 0.001
   }
 }
+
+test "if nobody mends the bridge, the carpenters do, but only once the town has stalled" {
+  set_time_limit(2m)
+  var world = World(1)
+  while world.phase != :stalled { world.step(0.25, :gallop) }
+  run_for(edit world, 11, :gallop)
+  expect world.gap is some(gap) and world.isle.is_bridge(gap.lane) and gap.people > 400
+
+  run_for(edit world, 2, :gallop)
+  expect world.gap is none and world.phase == :sorting
+  while world.phase == :sorting { world.step(0.25, :gallop) }
+  expect world.phase == :festival
+}

@@ -9,6 +9,7 @@ import ../island/shore { Prop }
 import ../world { World }
 import ./ground
 import ./headwear
+import ./marks
 import ./paths
 import ./people { Crowd }
 import ./scenery
@@ -36,6 +37,7 @@ pub fn Scene.draw(self, canvas: HTMLCanvasElement, world: World, lens: Camera) {
     crowd.draw(edit pass, seen)
     sky.draw_storm(edit pass, seen)
     headwear.draw(edit pass, headwear.common_hats(world), world, seen)
+    marks.draw(edit pass, world, seen)
     Crowd.of_king(world).draw(edit pass, seen)
     headwear.draw(edit pass, headwear.royal_hats(world), world, seen)
   })

@@ -1,0 +1,42 @@
+// The dots and rings that point things out to the player.
+import gpu
+import graphics { RenderPass }
+import shading { Quad, Rgb, Rgba, Vec2, black, fract, srgb, transparent }
+import ../world { World }
+import ./sight { Sight, layer }
+
+const beacon = srgb(0xffffff)
+
+// A dot is a ring that has no radius.
+data Ring { at: Vec2, radius: F32 = 0, half_width: F32, color: Rgb, opacity: F32 = 1 }
+
+pub fn draw(edit pass: RenderPass, world: World, sight: Sight) {
+  if world.phase is :calm | :gale { return }
+  pass.draw_quads(
+    gpu.Buffer.of(mark_gap(world, sight)),
+    :premultiplied,
+    ring => Quad.square(ring.at, ring.radius + ring.half_width + sight.pixel * 3),
+    (pixel, ring) => ring.color_at(pixel.position_2d(), sight),
+  )
+}
+
+// Ripples spread from a dotted line, where a lane is most needed.
+fn mark_gap(world: World, sight: Sight) -> List<Ring> {
+  gap = world.gap else return []
+  (from, to) = (world.isle.place_of(gap.lane.a), world.isle.place_of(gap.lane.b))
+  dots = List.filled_by(5, k => Ring { at: from.mix(to, F32(k) / 4), half_width: (to - from).length() * 0.07, color: beacon })
+  ripples = List.filled_by(2, k => {
+    spread = fract(sight.time * 0.5 + F32(k) / 2)
+    Ring { at: from.mix(to, 0.5), radius: 1.6 + spread * 1.6, half_width: 0.08, color: beacon, opacity: 1 - spread }
+  })
+
+  dots + ripples
+}
+
+fn Ring.color_at(self, at: Vec2, sight: Sight) -> Rgba {
+  outside = ((at - @at).length() - @radius).abs() - @half_width
+  var paint = transparent
+  layer(edit paint, outside - sight.pixel * 1.5, sight.pixel, black, opacity: 0.8)
+  layer(edit paint, outside, sight.pixel, @color)
+  paint * @opacity
+}
