@@ -26,3 +26,33 @@ canvas { position: absolute; inset: 0; width: 100%; height: 100%; touch-action: 
 .toolbar > * { pointer-events: auto; }
 .toolbar > .segmented, .toolbar > button { background: #0a1c30; border-color: transparent; }
 .toolbar [aria-pressed="true"] { background: var(--primary); color: var(--primary-foreground); }
+
+.banner {
+  position: absolute;
+  inset: 0.6rem 1.25rem auto;
+  display: flex;
+  justify-content: space-between;
+  gap: 0.5rem 2rem;
+  font-size: 0.875rem;
+  color: #e4eef6;
+  text-shadow: 0 1px 3px #04101c;
+  pointer-events: none;
+}
+.banner > div { border-radius: var(--radius); transition: background 0.3s, box-shadow 0.3s; }
+.zoomed .banner > div { background: #0a1c30e8; box-shadow: 0 0 0 0.45rem #0a1c30e8; }
+.banner h1 { margin: 0; font-size: 1.6rem; line-height: 1.25; color: #ffd36e; }
+.banner p { margin: 0; }
+.tally { flex: 0 1 27rem; font-variant-numeric: tabular-nums; }
+.tally progress { display: block; width: 100%; height: 4px; margin: 0.2rem 0; }
+.count { display: flex; justify-content: space-between; align-items: baseline; }
+.count strong { font-size: 1.1rem; color: #ffd36e; }
+.beat, .gossip { font-size: 0.75rem; color: #b8cede; }
+
+@media (max-width: 930px) {
+  .toolbar { bottom: 3.25rem; }
+}
+
+@media (max-width: 700px) {
+  .banner { flex-direction: column; }
+  .tally { flex: none; }
+}

@@ -5,10 +5,16 @@ import graphics
 import extra/zoomable/buttons { Buttons }
 import widgets/tooltips { Tooltips }
 import ./draw/scene { Scene }
+import ./report { Report }
+import ./ui/banner { Banner }
 import ./ui/controls
 import ./ui/toolbar { Toolbar }
 import ./world { World }
 
+// The words change no faster than this, so that they can be read.
+const news_milliseconds = 500.0
+
+var news: Report? = none
 var screen: HTMLCanvasElement? = none
 var has_gpu: Bool? = none
 
@@ -30,7 +36,7 @@ task play {
 
   var town = World(1)
   var stage: Scene? = none
-  var last_frame = await Window.next_frame()
+  var last_frame = await Window.next_frame(), news_due = 0.0
   loop {
     now = await Window.next_frame()
 
@@ -45,6 +51,7 @@ task play {
     if stage is none { stage = Scene(town.isle) }
     for order in controls.take_orders() { town.obey(order) }
     town.step(seconds, controls.tempo)
+    if now >= news_due { (@news, news_due) = (Report(town), now + news_milliseconds) }
     graphics.resize_to_display(canvas)
     controls.resize(F64(canvas.client_width), F64(canvas.client_height))
     stage?.draw(canvas, town, controls.lens)
@@ -52,7 +59,11 @@ task play {
 }
 
 view Page() {
-  <main class="dark" on.keydown={toolbar.press_key(event)}>
+  <main
+    class="dark"
+    class.zoomed={controls.lens.zoom.scale > 1.05}
+    on.keydown={toolbar.press_key(event)}
+  >
     <canvas
       class="tool-{controls.tool.name}"
       role="img"
@@ -65,6 +76,7 @@ view Page() {
       on.contextmenu={event.prevent_default()}
       on.wheel={controls.turn_wheel(event)}
     ></canvas>
+    if @news is some(news) { <Banner news={news}/> }
     <Toolbar/>
     <Buttons
       can_zoom_in={controls.lens.zoom.scale < controls.lens.closest_scale()}

@@ -1,5 +1,5 @@
 import shading { vec2 }
-import test_tabs { BrowserTab, open_tab }
+import test_tabs { BrowserTab, css, open_tab, role }
 import ./helpers { color_of, drag, is_gold, is_red, is_water, open_town, redraw, skip_ahead }
 import ./island/shore { boats }
 import ./world { World }
@@ -22,9 +22,22 @@ test "a gale scatters the king's portrait, and the hats bring it back" {
   tab = open_town()
   redraw(tab)
   expect shows_portrait(tab)
-  skip_ahead(tab, 9s)
+  expect tab.texts(role(:status)) == ["A fine day, but the wind is rising…"]
+
+  skip_ahead(tab, 4s)
+  redraw(tab)
+  expect tab.texts(role(:status)) == ["A gale! Hold on to your hats!"]
+  expect tab.has_text(css(".gossip"), "The king has the baker's cap.")
+  expect tab.texts(css(".count span"))
+    == ["{world_after(5).town.hats.count_home()} of 3,571 hats home", "Beat 0"]
+
+  // The storm dims the castle's roof.
+  expect color_of(tab, vec2(0, -26)).r < 160
+
+  skip_ahead(tab, 5s)
   redraw(tab)
   expect not shows_portrait(tab)
+  expect tab.has_text(role(:status), "people are cut off at Weavers' End. Draw them a bridge!")
 
   tab.click("Lanes")
   tab.click("Every lane")
@@ -32,6 +45,8 @@ test "a gale scatters the king's portrait, and the hats bring it back" {
   skip_ahead(tab, 36s)
   redraw(tab)
   expect shows_portrait(tab)
+  expect tab.texts(role(:status)) == ["Every hat is home. It's the king himself!"]
+  expect tab.texts(css(".count strong")) == ["3,571"]
 }
 
 fn shows_portrait(tab: BrowserTab) -> Bool {

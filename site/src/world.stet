@@ -1,5 +1,6 @@
 // The town as time passes. It's all on the CPU, so it outlasts a lost GPU.
 import random { Rng }
+import shading { Vec2 }
 import ./art/pictures { Picture }
 import ./flight { gale_seconds }
 import ./island/gaps { Gap, worst_gap }
@@ -7,7 +8,7 @@ import ./island/island { Island }
 import ./island/streets { Layout }
 import ./island/strokes { Stroke }
 import ./roads { Roads }
-import ./rules/hats { Hats }
+import ./rules/hats { Hats, Person }
 import ./rules/lanes { Lanes, Pair }
 import ./rules/signposts { Signposts }
 import ./rules/town { Town }
@@ -23,7 +24,7 @@ pub table Tempo | title: Str | beats_a_second: F32 {
 }
 
 // What the player can ask for.
-pub type Order = draw(Stroke) | cut(Stroke) | gust(Stroke) | lay_out(Layout) | gale
+pub type Order = draw(Stroke) | cut(Stroke) | gust(Stroke) | follow(Vec2) | lay_out(Layout) | gale
 
 // The town is only `calm` at the very start, and then goes round from one gale to the next. It's
 // `stalled` if some hats have no way home, and all the others have got there.
@@ -48,6 +49,7 @@ pub type World {
   pub readonly time: F64 = 0.0,
   pub readonly phase: Phase = :calm,
   pub readonly phase_seconds: F32 = 0,
+  pub readonly followed: Person,
   pub readonly gap: Gap? = none,
   idle_seconds: F32 = 0,
   signs: Signposts,
@@ -61,11 +63,17 @@ pub fn World.new(seed: Int) -> World {
   World {
     wardrobe: Wardrobe(isle, town.hats, :king),
     roads: Roads(isle, town),
+    followed: isle.king,
     signs: Signposts(town),
     isle,
     town,
     rng,
   }
+}
+
+// The way home for the hat of the person whom the player is following.
+pub fn World.followed_way(self) -> List<Person>? {
+  @signs.way(@town, @town.hats.wearer_of[@followed], @followed)
 }
 
 // ## Orders
@@ -76,6 +84,7 @@ pub fn World.obey(edit self, order: Order) {
     :draw(stroke) => @draw_lanes(stroke.lanes_drawn(@isle))
     :cut(stroke) => @cut_lanes(stroke.lanes_cut(@isle, @town.lanes))
     :gust(stroke) => @blow_gust(stroke)
+    :follow(place) => @followed = @isle.person_near(place, 1) else @isle.king
     :lay_out(layout) => @change_lanes(streets.lay_out(layout, @isle, edit @rng))
     :gale => @blow_gale(@picture.next())
   }

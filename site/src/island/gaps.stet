@@ -13,7 +13,9 @@ pub fn worst_gap(isle: Island, trees: Routes) -> Gap? {
   for a, others in isle.neighbors {
     if not trees.connect(a, isle.king) { continue }
     for b in others {
-      if not trees.connect(a, b) { found.push(Gap { lane: Pair { a, b }, people: sizes[trees.nodes[b].root] }) }
+      if not trees.connect(a, b) {
+        found.push(Gap { lane: Pair { a, b }, people: sizes[trees.nodes[b].root] })
+      }
     }
   }
 

@@ -103,15 +103,3 @@ pub fn Routes.next(self, from: Person, to: Person) -> Person {
 
   above
 }
-
-// Everyone on the way from one person to another, including both, or none if there's no way.
-pub fn Routes.way(self, from: Person, to: Person) -> List<Person>? {
-  if not @connect(from, to) { return none }
-  var way: List<Person> = [from], here = from
-  while here != to {
-    here = @next(here, to)
-    way.push(here)
-  }
-
-  way
-}

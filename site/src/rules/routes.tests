@@ -1,5 +1,12 @@
 import ./helpers { lanes_among }
 
+fn Routes.way(self, from: Person, to: Person) -> List<Person>? {
+  if not @connect(from, to) { return none }
+  var way: List<Person> = [from]
+  while way.last() is some(here) and here != to { way.push(@next(here, to)) }
+  way
+}
+
 test "the tree reaches the king's neighbors first, and leaves out the far side of a ring" {
   ring = lanes_among(5, [(0, 1), (1, 2), (2, 3), (3, 4), (4, 0)])
   tree = Routes.grow(ring, 2)

@@ -74,3 +74,16 @@ pub fn Signposts.point_along(self, routes: Routes, from: Person, next: Person, t
   if distances.is_empty() or @gates[from] == @gates[to] { return routes.next(from, to) == next }
   distances[next] < distances[from]
 }
+
+// Everyone whom a hat would pass if nothing held it up, including both ends.
+pub fn Signposts.way(self, town: Town, from: Person, to: Person) -> List<Person>? {
+  if not town.routes.connect(from, to) { return none }
+  var way: List<Person> = [from], here = from
+  while here != to {
+    here = town.lanes.exits[here].first_where(next => @point_along(town.routes, here, next, to))
+      else panic("the signposts lead nowhere")
+    way.push(here)
+  }
+
+  way
+}

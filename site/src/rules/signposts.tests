@@ -23,3 +23,16 @@ test "a hat takes a lane that isn't in the tree, if that's shorter" {
   expect signs.point_along(ring.routes, 2, 3, 3)
   expect not signs.point_along(ring.routes, 2, 1, 3)
 }
+
+test "on any lanes, the signposts lead to anyone who can be reached" (
+  drawn: List<(Villager, Villager)>,
+  ward_size: Villager,
+) {
+  village = town_wearing([0, 1, 2, 3, 4, 5, 6, 7], drawn.map(((a, b)) => (Size(a), Size(b))))
+  signs = Signposts(village, ward_size)
+  for from in 0..8 {
+    for to in 0..8 {
+      expect (signs.way(village, from, to)?.last() == to) == village.routes.connect(from, to)
+    }
+  }
+}

@@ -9,7 +9,7 @@ pub table Tool | title: Str | hint: Str {
   draw         | "Draw"     | "Drag between neighbors to draw lanes and bridges"
   cut          | "Cut"      | "Drag across lanes to cut them"
   gust         | "Gust"     | "Drag to blow hats about"
-  look         | "Look"     | "Drag to look around"
+  look         | "Look"     | "Drag to look around, or tap someone to follow their hat"
 }
 
 pub var lens = Camera {}
@@ -77,6 +77,6 @@ fn use_tool(stroke: Stroke) {
     :draw => give(:draw(stroke))
     :cut => give(:cut(stroke))
     :gust => give(:gust(stroke))
-    :look => {}
+    :look => give(:follow(stroke.to))
   }
 }

@@ -1,0 +1,26 @@
+import shading { vec2 }
+
+test "the gossip is of whoever was tapped, and a tap at sea goes back to the king" {
+  var world = World(1)
+  world.obey(:follow(world.isle.place_of(world.isle.baker)))
+  expect gossip(world) == "The baker has the right hat."
+
+  world.obey(:follow(vec2(60, 0)))
+  world.obey(:gale)
+  world.obey(:lay_out(:bare))
+  expect gossip(world) == "The king has the baker's cap. His crown has no way home."
+  expect advice(world) == "1 person is cut off at Castle Square. Draw them a lane!"
+}
+
+test "the crown's distance counts the lanes between it and the king" {
+  var world = World(1)
+  world.obey(:gale)
+  world.obey(:lay_out(:old_town))
+  var here = world.town.hats.wearer_of[world.isle.king], count = 0
+  while here != world.isle.king {
+    here = world.town.routes.nodes[here].parent
+    count += 1
+  }
+
+  expect gossip(world) == "The king has the baker's cap. His crown is {count} lanes away."
+}
