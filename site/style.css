@@ -27,7 +27,18 @@ canvas { position: absolute; inset: 0; width: 100%; height: 100%; touch-action: 
 .toolbar > .segmented, .toolbar > button { background: #0a1c30; border-color: transparent; }
 .toolbar [aria-pressed="true"] { background: var(--primary); color: var(--primary-foreground); }
 
+/* The sea darkens behind the words, so that a passing boat doesn't blot them out. */
+.banner::before {
+  content: "";
+  position: absolute;
+  inset: -0.6rem -1.25rem -1.5rem;
+  z-index: -1;
+  background: linear-gradient(#081c30e0, #081c3090 65%, transparent);
+  mask-image: linear-gradient(90deg, black 30%, transparent 45% 55%, black 70%);
+}
+
 .banner {
+  isolation: isolate;
   position: absolute;
   inset: 0.6rem 1.25rem auto;
   display: flex;

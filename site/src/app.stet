@@ -9,6 +9,7 @@ import ./report { Report }
 import ./ui/banner { Banner }
 import ./ui/controls
 import ./ui/toolbar { Toolbar }
+import ./viewer { Viewer }
 import ./world { World }
 
 // The words change no faster than this, so that they can be read.
@@ -34,7 +35,7 @@ task find_gpu {
 task play {
   run while @screen is some(canvas)
 
-  var town = World(1)
+  var town = World(1), eye = Viewer {}
   var stage: Scene? = none
   var last_frame = await Window.next_frame(), news_due = 0.0
   loop {
@@ -51,10 +52,11 @@ task play {
     if stage is none { stage = Scene(town.isle) }
     for order in controls.take_orders() { town.obey(order) }
     town.step(seconds, controls.tempo)
+    eye.step(seconds, controls.overlay, controls.lantern)
     if now >= news_due { (@news, news_due) = (Report(town), now + news_milliseconds) }
     graphics.resize_to_display(canvas)
     controls.resize(F64(canvas.client_width), F64(canvas.client_height))
-    stage?.draw(canvas, town, controls.lens)
+    stage?.draw(canvas, town, controls.lens, eye)
   }
 }
 

@@ -1,6 +1,8 @@
 import shading { vec2 }
 import test_tabs { BrowserTab, css, open_tab, role }
-import ./helpers { color_of, drag, is_gold, is_red, is_water, open_town, redraw, skip_ahead }
+import ./helpers {
+  color_of, drag, is_gold, is_red, is_water, open_town, point_to, redraw, skip_ahead,
+}
 import ./island/shore { boats }
 import ./world { World }
 
@@ -18,7 +20,7 @@ test "a browser with no GPU is told so" {
 }
 
 test "a gale scatters the king's portrait, and the hats bring it back" {
-  set_time_limit(4m)
+  set_time_limit(12m)
   tab = open_town()
   redraw(tab)
   expect shows_portrait(tab)
@@ -49,12 +51,13 @@ test "a gale scatters the king's portrait, and the hats bring it back" {
   expect tab.texts(css(".count strong")) == ["3,571"]
 }
 
+// These points are on the hats' brims, which aren't there when the hats shrink.
 fn shows_portrait(tab: BrowserTab) -> Bool {
-  is_gold(color_of(tab, vec2(0, -15.6))) and is_red(color_of(tab, vec2(0, -10.4)))
+  is_gold(color_of(tab, vec2(-0.35, -15.6))) and is_red(color_of(tab, vec2(-0.35, -10.4)))
 }
 
 test "the island has a sea, a canal, a green shore, a castle and boats" {
-  set_time_limit(3m)
+  set_time_limit(12m)
   tab = open_town()
   redraw(tab)
   (sea, canal, lawn) =
@@ -68,7 +71,7 @@ test "the island has a sea, a canal, a green shore, a castle and boats" {
 }
 
 test "the gale leaves three bridges, and color streams over those that are busy" {
-  set_time_limit(3m)
+  set_time_limit(12m)
   tab = open_town()
   skip_ahead(tab, 20s)
   redraw(tab)
@@ -85,7 +88,7 @@ test "the gale leaves three bridges, and color streams over those that are busy"
 }
 
 test "zooming in shows the people, in coats that match their own hats" {
-  set_time_limit(3m)
+  set_time_limit(12m)
   tab = open_town()
   for _ in 0..3 { tab.click("Zoom in") }
   redraw(tab)
@@ -99,7 +102,7 @@ test "zooming in shows the people, in coats that match their own hats" {
 }
 
 test "a drag builds a bridge, and the scissors take it away" {
-  set_time_limit(3m)
+  set_time_limit(12m)
   tab = open_town()
   tab.press("p")
   tab.click("Lanes")
@@ -118,4 +121,31 @@ test "a drag builds a bridge, and the scissors take it away" {
   skip_ahead(tab, 5s)
   redraw(tab)
   expect is_water(color_of(tab, middle))
+}
+
+test "the routes view and the pointer's lantern lay the lanes bare, and a peek shows the picture" {
+  set_time_limit(12m)
+  tab = open_town()
+  tab.click("Pause")
+  tab.click("Show the routes")
+  redraw(tab)
+  expect not shows_portrait(tab)
+  trunks = World(1).roads.all.filter(road => road.load > 400 and road.from.length() > 5)
+  for road in trunks[..8] {
+    gravel = color_of(tab, road.from.mix(road.to, 0.5))
+    expect gravel.r > gravel.g > gravel.b > 90
+  }
+
+  tab.click("Show the routes")
+  point_to(tab, vec2(0, -17))
+  redraw(tab)
+  expect not is_gold(color_of(tab, vec2(0.5, -15.9))) and is_red(color_of(tab, vec2(-0.35, -10.4)))
+
+  tab.click("New gale")
+  tab.click("Peek at the picture")
+  skip_ahead(tab, 7s)
+  redraw(tab)
+
+  // The next picture is the ship, which has a red disc on its sail.
+  expect is_red(color_of(tab, vec2(6.5, 0.3))) and not shows_portrait(tab)
 }

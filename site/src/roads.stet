@@ -60,7 +60,10 @@ pub fn Roads.resurvey(edit self, isle: Island, town: Town) {
 pub fn Roads.carry(edit self, lane: Pair, color: Rgb) {
   position = @positions.get(key_of(lane)) else panic("hats were swapped where there's no lane")
   edit stain = @all[position].stain
-  stain = Stain { color: color.mix(stain.color, stain.glow * 0.8), glow: mix(stain.glow, 1, 0.2) }
+
+  // Even a dark hat leaves a bright stain, or its stream wouldn't show.
+  bright = color / max(max(color.r, color.g), max(color.b, 0.01))
+  stain = Stain { color: bright.mix(stain.color, stain.glow * 0.8), glow: mix(stain.glow, 1, 0.2) }
 }
 
 pub fn Roads.fade(edit self, seconds: F32) {

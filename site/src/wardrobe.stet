@@ -1,15 +1,16 @@
 // What each hat looks like, and where it is between one beat and the next. None of this affects
 // the rules.
-import shading { Rgb, Vec2, mix, srgb }
+import shading { Rgb, Vec2, mix, random, srgb }
 import ./art/pictures { Picture }
 import ./flight { Flight }
 import ./island/island { Island }
 import ./rules/hats { Hat, Hats }
 
 // A hat glides from `from` to `to` over one beat. `pride` eases toward 1.0 while it's at home, and
-// `haste` while it's on the move.
+// `haste` while it's on the move. `quirk` is a random number from 0.0 to 1.0 that sets it apart.
 pub data Look {
   color: Rgb,
+  quirk: F32,
   from: Vec2,
   to: Vec2,
   pride: F32 = 0,
@@ -23,7 +24,7 @@ pub fn Wardrobe.new(isle: Island, worn: Hats, picture: Picture) -> Wardrobe {
   Wardrobe {
     looks: List.filled_by(worn.count(), hat => {
       at = isle.place_of(worn.wearer_of[hat])
-      Look { color: dye(isle, hat, picture), from: at, to: at }
+      Look { color: dye(isle, hat, picture), quirk: random(hat + 5000), from: at, to: at }
     }),
   }
 }

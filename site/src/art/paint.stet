@@ -10,7 +10,7 @@ pub fn Paint.mirror(edit self) { @at.x = @at.x.abs() }
 
 // Paints a shape, given how far the point is outside it. Its edge is a little soft.
 pub fn Paint.shape(edit self, outside: F32, color: Rgb) {
-  @color = @color.mix(color, smoothstep(0.4, -0.4, outside))
+  @color = @color.mix(color, smoothstep(0.22, -0.22, outside))
 }
 
 pub fn Paint.disc(edit self, center: Point, radius: F32, hex: u32) {

@@ -49,8 +49,9 @@ fn paint_king(edit brush: Paint) {
   brush.oval((0, 9), (9.5, 11), cream)
   brush.oval((0, -0.5), (8.6, 8), 0xf6b488)
   brush.disc((5.6, 2.4), 2.1, 0xf47c70)
-  brush.oval((0, 8), (2.8, 2), 0x9c1838)
-  brush.oval((3.8, 6), (4.6, 1.7), 0xd8d4e4, turn: 0.2)
+  brush.oval((0, 7), (4.6, 3.6), 0x7c1430)
+  brush.oval((0, 9.8), (2, 1), 0xf47c70)
+  brush.oval((3.8, 5.4), (5, 1.7), 0xd8d4e4, turn: -0.2)
   brush.disc((0, 2.6), 2, 0xe4805c)
   brush.disc((3.5, -0.9), 1.35, ink)
   brush.line((2.3, -3.6), (5.6, -3.4), 0.6, cream)

@@ -42,26 +42,22 @@ pub fn common_hats(world: World) -> List<Hat> {
 
 fn sprite_for(hat: Hat, world: World, sight: Sight) -> Sprite {
   look = world.wardrobe.looks[hat]
-  is_crown = hat == world.isle.king
-  at = look.place(world.progress)
+  (at, height, is_crown) = (look.place(world.progress), look.height(), hat == world.isle.king)
 
   // The king is larger than his people, so a hat rises and grows as it reaches him.
-  royalty = smoothstep(0.9, 0.1, (at - world.isle.place_of(world.isle.king)).length())
-  head_size = mix(common_size(sight), kings_size(sight), royalty)
-  prominence = if is_crown {
-    1
-  } else {
-    max(min(head_size, 1), max(look.pride, max(look.haste, look.height())))
-  }
-
+  royalty = smoothstep(1, 0.4, (at - world.isle.place_of(world.isle.king)).length_squared())
+  head_size = mix(common_size(at, sight), kings_size(sight), royalty)
+  from_front = max(sight.closeness, royalty)
+  from_above: F32 = if is_crown { 1 } else { far_radius(look, sight.viewer.bareness(at)) }
+  prominence: F32 = if is_crown { 1 } else { min(from_front + look.pride + look.haste + height, 1) }
   Sprite {
-    at: at - vec2(0, 0.35 * head_size),
-    radius: max(mix(far_radius(look, is_crown), 0.25, sight.closeness), 0.31 * head_size)
-      + look.height() * (0.25 + random(hat).powi(8) * 0.6),
-    lean: (random(hat) - 0.5) * 0.9 * (1 - look.pride)
+    at: at - vec2(0, 0.35 * head_size * from_front),
+    radius: mix(from_above, 0.31 * head_size, from_front)
+      + height * (0.25 + look.quirk.powi(8) * 0.6),
+    lean: (look.quirk - 0.5) * 0.9 * (1 - look.pride)
       + (look.flight?.turn() else 0) * F32(hat % 5 - 2),
-    tilt: mix(0.2, 1, min(max(sight.closeness, royalty) + look.height(), 1)),
-    color: look.shade() * mix(0.42, 1, prominence),
+    tilt: mix(0.2, 1, min(from_front + height, 1)),
+    color: look.shade() * mix(0.45, 1, prominence),
     cut: cut_of(hat, world),
     is_crown,
   }
@@ -69,8 +65,8 @@ fn sprite_for(hat: Hat, world: World, sight: Sight) -> Sprite {
 
 // From afar, a hat that's waiting is small, and one that's home spreads to meet its neighbors.
 // That's what lets the streams and the picture stand out.
-fn far_radius(look: Look, is_crown: Bool) -> F32 {
-  if is_crown { 1 } else { mix(mix(0.28, 0.5, look.haste), 0.6, look.pride) }
+fn far_radius(look: Look, bareness: F32) -> F32 {
+  mix(mix(0.27, 0.6, look.pride) * (1 - bareness * 0.7), mix(0.46, 0.3, bareness), look.haste)
 }
 
 fn cut_of(hat: Hat, world: World) -> Cut {

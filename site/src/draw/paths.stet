@@ -41,8 +41,11 @@ fn paint_road(at: Vec2, road: Road, sight: Sight) -> Rgba {
   importance = saturate((road.load + 1).ln() / 6)
   half_width = mix(0.04, 0.17, importance) + road.stain.glow * 0.12
   surface = (if road.reaches_king { gravel } else { forsaken })
-    * mix(0.13 + sight.closeness * 0.25, 0.75, importance)
-  stained = surface.mix(road.stain.color.mix(white, 0.08), smoothstep(0.03, 0.4, road.stain.glow))
+    * mix(0.11 + max(sight.closeness * 0.25, sight.viewer.bareness(at) * 0.3), 0.75, importance)
+  stained = surface.mix(
+    road.stain.color.mix(white, road.stain.glow * 0.4),
+    smoothstep(0.03, 0.4, road.stain.glow),
+  )
   layer(edit paint, off_center - half_width * mix(1, 0.85, sight.closeness), sight.pixel, stained)
   paint
 }

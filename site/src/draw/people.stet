@@ -52,12 +52,27 @@ pub fn Crowd.draw_rugs(self, edit pass: RenderPass, sight: Sight) {
     :premultiplied,
     figure => Quad.square(figure.at, figure.joy * 0.7),
     (pixel, figure) => {
-      var paint = transparent
-      outside = (pixel.position_2d() - figure.at).length() - figure.joy * 0.62
-      layer(edit paint, outside, sight.pixel, figure.coat * mix(0.5, 0.3, sight.closeness))
-      paint
+      light = mix(mix(0.5, 0.3, sight.closeness), 0.14, sight.viewer.bareness(figure.at))
+      figure.disc_at(pixel.position_2d(), figure.joy * 0.62, light, sight)
     },
   )
+}
+
+// Everyone holds up a card in the color of their own hat.
+pub fn Crowd.draw_picture(self, edit pass: RenderPass, sight: Sight) {
+  if sight.viewer.picture < 0.01 { return }
+  pass.draw_quads(
+    @figures,
+    :premultiplied,
+    figure => Quad.square(figure.at, sight.viewer.picture * 0.7),
+    (pixel, figure) => figure.disc_at(pixel.position_2d(), sight.viewer.picture * 0.62, 1, sight),
+  )
+}
+
+fn Figure.disc_at(self, at: Vec2, radius: F32, light: F32, sight: Sight) -> Rgba {
+  var paint = transparent
+  layer(edit paint, (at - @at).length() - radius, sight.pixel, @coat * light)
+  paint
 }
 
 pub fn Crowd.draw(self, edit pass: RenderPass, sight: Sight) {
@@ -69,13 +84,15 @@ pub fn Crowd.draw(self, edit pass: RenderPass, sight: Sight) {
   )
 }
 
-pub fn common_size(sight: Sight) -> F32 { sight.closeness * 0.8 }
+pub fn common_size(at: Vec2, sight: Sight) -> F32 {
+  mix(0.5, 0.8, sight.closeness) * (1 - sight.viewer.bareness(at) * mix(1, 0.4, sight.closeness))
+}
 
 // The king is drawn large enough to be found from any height.
 pub fn kings_size(sight: Sight) -> F32 { mix(3.4, 1.25, sight.closeness) }
 
 fn Figure.size(self, sight: Sight) -> F32 {
-  if @is_king { kings_size(sight) } else { common_size(sight) }
+  if @is_king { kings_size(sight) } else { common_size(@at, sight) }
 }
 
 fn Figure.color_at(self, at: Vec2, sight: Sight) -> Rgba {

@@ -6,6 +6,7 @@ import shading { black }
 import ../camera { Camera }
 import ../island/island { Island }
 import ../island/shore { Prop }
+import ../viewer { Viewer }
 import ../world { World }
 import ./ground
 import ./headwear
@@ -23,9 +24,9 @@ pub fn Scene.new(isle: Island) -> Scene {
   Scene { map: ground.chart(isle), props: gpu.Buffer.of(shore.props()) }
 }
 
-pub fn Scene.draw(self, canvas: HTMLCanvasElement, world: World, lens: Camera) {
+pub fn Scene.draw(self, canvas: HTMLCanvasElement, world: World, lens: Camera, eye: Viewer) {
   frame = Frame.new(canvas)
-  seen = Sight(world, lens, frame.height)
+  seen = Sight(world, lens, eye, frame.height)
   crowd = Crowd(world)
   frame.render_to_screen(black, (edit pass) => {
     pass.camera = seen.bounds
@@ -38,6 +39,7 @@ pub fn Scene.draw(self, canvas: HTMLCanvasElement, world: World, lens: Camera) {
     sky.draw_storm(edit pass, seen)
     headwear.draw(edit pass, headwear.common_hats(world), world, seen)
     marks.draw(edit pass, world, seen)
+    crowd.draw_picture(edit pass, seen)
     Crowd.of_king(world).draw(edit pass, seen)
     headwear.draw(edit pass, headwear.royal_hats(world), world, seen)
   })

@@ -3,20 +3,29 @@ import shading { Camera2d, Rgb, Rgba, Vec2, saturate, smoothstep, vec2 }
 import ../camera { Camera }
 import ../flight { gale_seconds }
 import ../island/strokes { Stroke }
+import ../viewer { Viewer }
 import ../world { World }
 
 // `pixel` is the size of one pixel in the world's units. `closeness` goes from 0.0, where the town
 // is seen from straight above, to 1.0, where the viewer has come down far enough to see faces.
 // `storm` is 1.0 at the height of a gale.
-pub data Sight { bounds: Camera2d, pixel: F32, closeness: F32, storm: F32, time: F32 }
+pub data Sight {
+  bounds: Camera2d,
+  pixel: F32,
+  closeness: F32,
+  storm: F32,
+  time: F32,
+  viewer: Viewer,
+}
 
-pub fn Sight.new(world: World, lens: Camera, canvas_height: Int) -> Sight {
+pub fn Sight.new(world: World, lens: Camera, viewer: Viewer, canvas_height: Int) -> Sight {
   bounds = lens.bounds()
   swell = smoothstep(0, 1, world.phase_seconds)
     * smoothstep(gale_seconds, gale_seconds - 2, world.phase_seconds)
   Sight {
     storm: if world.phase == :gale { swell } else { 0 },
     bounds,
+    viewer,
     pixel: bounds.size.y / F32(canvas_height),
     closeness: min(
       smoothstep(26, 46, F32(lens.pixels_apart())),

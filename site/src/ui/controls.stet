@@ -1,8 +1,10 @@
 // What the player is doing: where they're looking, which tool they hold, and what they've asked
 // the world for since the last frame.
+import shading { Vec2 }
 import extra/gestures { Motion }
 import ../camera { Camera }
 import ../island/strokes { Stroke }
+import ../viewer { Overlay }
 import ../world { Order, Tempo }
 
 pub table Tool | title: Str | hint: Str {
@@ -15,6 +17,8 @@ pub table Tool | title: Str | hint: Str {
 pub var lens = Camera {}
 pub var tool = Tool.draw
 pub var tempo = Tempo.dance
+pub var overlay = Overlay.plain
+pub var lantern: Vec2? = none
 
 var orders: List<Order> = []
 var pointers = gestures.Pointers()
@@ -25,6 +29,10 @@ var held_tool = Tool.look
 pub fn choose_tool(chosen: Tool) { @tool = chosen }
 
 pub fn choose_tempo(chosen: Tempo) { @tempo = chosen }
+
+pub fn toggle_overlay(chosen: Overlay) {
+  @overlay = if @overlay == chosen { :plain } else { chosen }
+}
 
 pub fn give(order: Order) { @orders.push(order) }
 
@@ -53,7 +61,17 @@ pub fn press(event: PointerEvent) {
   @held_tool = if is_panning { :look } else if event.button == 2 { :cut } else { @tool }
 }
 
+// The lantern goes out when the pointer rests, so that it doesn't leave a hole in the picture.
+action light_lantern(place: Vec2) {
+  restart if running
+
+  @lantern = place
+  await sleep(2s)
+  @lantern = none
+}
+
 pub fn move(event: PointerEvent) {
+  if @tool is :draw | :cut { light_lantern(@lens.place_under(event.x, event.y)) }
   motion = @pointers.move(event) else return
   if @held_tool == :look {
     @lens.follow(motion)

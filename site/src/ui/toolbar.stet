@@ -3,10 +3,11 @@ import icons { Icon }
 import widgets/menus
 import widgets/shortcuts { Command }
 import ../island/streets { Layout }
+import ../viewer { Overlay }
 import ../world { Tempo }
 import ./controls { Tool }
 
-type Choice = tool(Tool) | tempo(Tempo) | gale
+type Choice = tool(Tool) | tempo(Tempo) | overlay(Overlay) | gale
 
 const commands: List<Command<Choice>> = [
   Command { id: :tool(:draw), label: "Draw", keys: "d" },
@@ -17,6 +18,8 @@ const commands: List<Command<Choice>> = [
   Command { id: :tempo(:stroll), label: "Stroll", keys: "1" },
   Command { id: :tempo(:dance), label: "Dance", keys: "2" },
   Command { id: :tempo(:gallop), label: "Gallop", keys: "3" },
+  Command { id: :overlay(:routes), label: "Routes", keys: "r" },
+  Command { id: :overlay(:picture), label: "Peek", keys: "k" },
   Command { id: :gale, label: "New gale", keys: "n" },
 ]
 
@@ -26,6 +29,7 @@ pub fn press_key(event: KeyEvent) {
   match @listener.press(event, commands) {
     some(:tool(chosen)) => controls.choose_tool(chosen)
     some(:tempo(chosen)) => controls.choose_tempo(chosen)
+    some(:overlay(chosen)) => controls.toggle_overlay(chosen)
     some(:gale) => controls.give(:gale)
     none => controls.steer(event)
   }
@@ -48,6 +52,10 @@ pub view Toolbar() {
       <TempoButton tempo={:stroll}><Icon name={icons.snail}/></TempoButton>
       <TempoButton tempo={:dance}><Icon name={icons.play}/></TempoButton>
       <TempoButton tempo={:gallop}><Icon name={icons.rabbit}/></TempoButton>
+    </div>
+    <div class="segmented" role="group" aria-label="View">
+      <OverlayButton overlay={:routes}><Icon name={icons.git_fork}/></OverlayButton>
+      <OverlayButton overlay={:picture}><Icon name={icons.eye}/></OverlayButton>
     </div>
     <menus.Menu>
       view label() { <Icon name={icons.route}/>"Lanes" }
@@ -84,6 +92,18 @@ view TempoButton(tempo: Tempo, children: view()) {
     data-tip={tempo.title}
     data-tip-keys={key_for(:tempo(tempo))}
     on.click={controls.choose_tempo(tempo)}
+  >
+    children()
+  </button>
+}
+
+view OverlayButton(overlay: Overlay, children: view()) {
+  <button
+    aria-label={overlay.title}
+    aria-pressed={controls.overlay == overlay}
+    data-tip={overlay.title}
+    data-tip-keys={key_for(:overlay(overlay))}
+    on.click={controls.toggle_overlay(overlay)}
   >
     children()
   </button>
