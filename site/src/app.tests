@@ -49,6 +49,10 @@ test "a gale scatters the king's portrait, and the hats bring it back" {
   expect shows_portrait(tab)
   expect tab.texts(role(:status)) == ["Every hat is home. It's the king himself!"]
   expect tab.texts(css(".count strong")) == ["3,571"]
+
+  // Sparks light up the sea, over more of it than a boat's sail could.
+  sky = List.filled_by(60, k => color_of(tab, vec2(-45, F32(k) * 0.8 - 24)))
+  expect sky.count(color => color.r > 90) > 3
 }
 
 // These points are on the hats' brims, which aren't there when the hats shrink.

@@ -1,7 +1,7 @@
 // Draws every hat where it is now.
 import gpu
 import graphics { RenderPass }
-import shading { Quad, Rgb, Rgba, Vec2, mix, random, smoothstep, vec2 }
+import shading { Quad, Rgb, Rgba, Vec2, mix, modulo, random, saturate, smoothstep, vec2 }
 import ../rules/hats { Hat }
 import ../wardrobe { Look }
 import ../world { World }
@@ -50,17 +50,25 @@ fn sprite_for(hat: Hat, world: World, sight: Sight) -> Sprite {
   from_front = max(sight.closeness, royalty)
   from_above: F32 = if is_crown { 1 } else { far_radius(look, sight.viewer.bareness(at)) }
   prominence: F32 = if is_crown { 1 } else { min(from_front + look.pride + look.haste + height, 1) }
+  toss = toss_at(at, sight)
   Sprite {
-    at: at - vec2(0, 0.35 * head_size * from_front),
+    at: at - vec2(0, 0.35 * head_size * from_front + toss * (0.7 + look.quirk * 0.6)),
     radius: mix(from_above, 0.31 * head_size, from_front)
       + height * (0.25 + look.quirk.powi(8) * 0.6),
     lean: (look.quirk - 0.5) * 0.9 * (1 - look.pride)
       + (look.flight?.turn() else 0) * F32(hat % 5 - 2),
-    tilt: mix(0.2, 1, min(from_front + height, 1)),
-    color: look.shade() * mix(0.45, 1, prominence),
+    tilt: mix(0.2, 1, min(from_front + height + toss, 1)),
+    color: look.shade() * (mix(0.45, 1, prominence) + toss * 0.3),
     cut: cut_of(hat, world),
     is_crown,
   }
+}
+
+// At a festival, people throw their hats up in a wave that spreads from the king.
+fn toss_at(at: Vec2, sight: Sight) -> F32 {
+  if sight.festival_seconds == 0 { return 0 }
+  airborne = saturate((modulo(sight.festival_seconds, 7) * 12 - at.length()) / 7)
+  4 * airborne * (1 - airborne)
 }
 
 // From afar, a hat that's waiting is small, and one that's home spreads to meet its neighbors.

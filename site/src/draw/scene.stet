@@ -42,5 +42,6 @@ pub fn Scene.draw(self, canvas: HTMLCanvasElement, world: World, lens: Camera, e
     crowd.draw_picture(edit pass, seen)
     Crowd.of_king(world).draw(edit pass, seen)
     headwear.draw(edit pass, headwear.royal_hats(world), world, seen)
+    sky.draw_fireworks(edit pass, seen)
   })
 }

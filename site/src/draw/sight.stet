@@ -8,12 +8,13 @@ import ../world { World }
 
 // `pixel` is the size of one pixel in the world's units. `closeness` goes from 0.0, where the town
 // is seen from straight above, to 1.0, where the viewer has come down far enough to see faces.
-// `storm` is 1.0 at the height of a gale.
+// `storm` is 1.0 at the height of a gale, and `festival_seconds` is 0.0 unless there's a festival.
 pub data Sight {
   bounds: Camera2d,
   pixel: F32,
   closeness: F32,
   storm: F32,
+  festival_seconds: F32,
   time: F32,
   viewer: Viewer,
 }
@@ -24,6 +25,7 @@ pub fn Sight.new(world: World, lens: Camera, viewer: Viewer, canvas_height: Int)
     * smoothstep(gale_seconds, gale_seconds - 2, world.phase_seconds)
   Sight {
     storm: if world.phase == :gale { swell } else { 0 },
+    festival_seconds: if world.phase == :festival { world.phase_seconds } else { 0 },
     bounds,
     viewer,
     pixel: bounds.size.y / F32(canvas_height),
