@@ -85,7 +85,7 @@ pub fn World.obey(edit self, order: Order) {
     :cut(stroke) => @cut_lanes(stroke.lanes_cut(@isle, @town.lanes))
     :gust(stroke) => @blow_gust(stroke)
     :follow(place) => @followed = @isle.person_near(place, 1) else @isle.king
-    :lay_out(layout) => @change_lanes(streets.lay_out(layout, @isle, edit @rng))
+    :lay_out(layout) => @lay_out(layout)
     :gale => @blow_gale(@picture.next())
   }
 }
@@ -102,6 +102,13 @@ fn World.cut_lanes(edit self, cut: [Pair]) {
   @change_lanes(laid)
 }
 
+fn World.lay_out(edit self, layout: Layout) {
+  @change_lanes(streets.lay_out(layout, @isle, edit @rng))
+
+  // Thousands of new lanes would flash too brightly.
+  @roads.fade(4)
+}
+
 fn World.change_lanes(edit self, take laid: Lanes) {
   if laid.exits != @town.lanes.exits { @replan(@town.hats, laid) }
 }
@@ -114,7 +121,8 @@ fn World.blow_gust(edit self, path: Stroke) {
     @wardrobe.whirl(worn.worn_by[person], path.to, @isle.place_of(person), @progress)
   }
 
-  @replan(worn, @town.lanes)
+  // The lanes haven't changed, so neither have the signposts.
+  @town = Town(worn, @town.lanes, @isle.king)
 }
 
 fn World.blow_gale(edit self, picture: Picture) {
@@ -142,7 +150,9 @@ pub fn World.step(edit self, seconds: F32, tempo: Tempo) {
   if tempo != :paused { @idle_seconds += seconds }
   if @phase != :gale { @keep_time(seconds, tempo) }
   @wardrobe.step(@town.hats, seconds)
-  @roads.fade(seconds)
+
+  // Stains fade sooner at a gallop, so that the busy lanes still stand out.
+  @roads.fade(seconds * max(tempo.beats_a_second / Tempo.dance.beats_a_second, 0.4))
   @change_phase()
 }
 

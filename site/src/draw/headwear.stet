@@ -34,7 +34,8 @@ pub fn common_hats(world: World) -> List<Hat> {
   var resting = List<Hat>(), moving = List<Hat>()
   for wearer, hat in world.town.hats.worn_by {
     if hat == world.isle.king or wearer == world.isle.king { continue }
-    if world.wardrobe.looks[hat].haste < 0.05 { resting.push(hat) } else { moving.push(hat) }
+    look = world.wardrobe.looks[hat]
+    if look.haste < 0.05 and look.flight is none { resting.push(hat) } else { moving.push(hat) }
   }
 
   resting + moving

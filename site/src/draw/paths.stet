@@ -24,9 +24,11 @@ pub fn draw(edit pass: RenderPass, all: [Road], sight: Sight) {
     ),
     (pixel, road) => paint_road(pixel.position_2d(), road, sight),
   )
+
+  // Halos don't add up, or a place that has many lanes would be washed out.
   pass.draw_quads(
     buffer,
-    :add,
+    :max,
     road => Quad.stroke(road.from, road.to, halo_radius(road)),
     (pixel, road) => paint_halo(pixel.position_2d(), road, sight),
   )
@@ -70,5 +72,5 @@ fn halo_radius(road: Road) -> F32 {
 
 fn paint_halo(at: Vec2, road: Road, sight: Sight) -> Rgba {
   nearness = smoothstep(1.2, 0, segment(at, road.from, road.to))
-  road.stain.color.with_alpha((nearness * road.stain.glow).powi(2) * mix(1.3, 0.3, sight.closeness))
+  (road.stain.color * ((nearness * road.stain.glow).powi(2) * mix(1.3, 0.5, sight.closeness))).opaque()
 }
