@@ -59,11 +59,18 @@ canvas { position: absolute; inset: 0; width: 100%; height: 100%; touch-action: 
 .count strong { font-size: 1.1rem; color: #ffd36e; }
 .beat, .gossip { font-size: 0.75rem; color: #b8cede; }
 
-@media (max-width: 930px) {
-  .toolbar { bottom: 3.25rem; }
+/* In a narrow window the buttons keep only their icons, though a screen reader still has the words. */
+@media (max-width: 990px) {
+  .toolbar .label { position: absolute; width: 1px; overflow: hidden; clip-path: inset(50%); }
 }
 
-@media (max-width: 700px) {
+@media (max-width: 750px) {
+  .toolbar { right: 7.5rem; }
+}
+
+@media (max-width: 750px) and (orientation: portrait) {
+  .toolbar { inset: auto 0.5rem 4rem; }
   .banner { flex-direction: column; }
+  .banner::before { mask-image: none; }
   .tally { flex: none; }
 }

@@ -3,6 +3,7 @@ import test_tabs { BrowserTab, css, open_tab, role }
 import ./helpers {
   color_of, drag, is_gold, is_red, is_water, open_town, point_to, redraw, skip_ahead,
 }
+import ./island/names
 import ./island/shore { boats }
 import ./world { World }
 
@@ -152,4 +153,72 @@ test "the routes view and the pointer's lantern lay the lanes bare, and a peek s
 
   // The next picture is the ship, which has a red disc on its sail.
   expect is_red(color_of(tab, vec2(6.5, 0.3))) and not shows_portrait(tab)
+}
+
+test "on a phone, the controls fit, and a pinch zooms without cutting anything" {
+  set_time_limit(12m)
+  tab = open_town()
+  tab.resize(390, 760)
+  tab.click("Cut")
+  skip_ahead(tab, 9s)
+  tab.click("Lanes")
+  tab.click("Old town")
+  expect tab.bounding_boxes(css("button")).all(box => box.x >= 0.0 and box.x + box.width <= 390.0)
+  expect not tab.bounding_box(css(".toolbar")).overlaps(tab.bounding_box("Zoom in"))
+
+  tab.finger_down(css("canvas"), 170.0, 380.0)
+  tab.finger_down(css("canvas"), 220.0, 380.0, finger: 2)
+  tab.finger_move(css("canvas"), 300.0, 380.0, finger: 2)
+  tab.finger_up(finger: 2)
+  tab.finger_move(css("canvas"), 100.0, 400.0)
+  tab.finger_up()
+  skip_ahead(tab, 1s)
+  expect tab.is_enabled("Zoom out")
+  expect tab.has_text(role(:status), "Everyone is connected.")
+}
+
+test "a thread leads from the crown to the king, even after the GPU has been lost" {
+  set_time_limit(12m)
+  tab = open_town()
+  tab.click("Pause")
+  tab.click("New gale")
+  tab.click("Lanes")
+  tab.click("Maze")
+  skip_ahead(tab, 7s)
+  tab.lose_gpu(missing_for: 1s)
+  for _ in 0..6 { redraw(tab) }
+
+  var twin = World(1)
+  twin.obey(:gale)
+  twin.obey(:lay_out(:maze))
+  way = (twin.followed_way() else panic("the maze is in pieces")).map(
+    person => twin.isle.place_of(person)
+  )
+  expect tab.has_text(css(".gossip"), "His crown is {way.size - 1} lanes away.")
+  expect is_gold(color_of(tab, way[0] + vec2(0.35, -0.1)))
+
+  // The baker's cap is on the king's head.
+  expect color_of(tab, vec2(0, -2)).b > 240
+
+  // The dots creep along, so one could be anywhere on a lane.
+  thread = List.filled_by(12, k => color_of(tab, way[9].mix(way[10], F32(k) / 12)))
+  expect thread.any(color => color.r > 215 and color.g > 195 and 130 < color.b < 175)
+}
+
+test "a gust scatters the hats under it, and a tap with Look gives someone's news" {
+  set_time_limit(12m)
+  tab = open_town()
+  tab.click("Pause")
+  for tool in ["Gust", "Look"] {
+    tab.click(tool)
+    drag(tab, vec2(0, -10.4), vec2(0, -10.4))
+  }
+
+  skip_ahead(tab, 2s)
+  redraw(tab)
+  expect not shows_portrait(tab) and is_gold(color_of(tab, vec2(-0.35, -15.6)))
+  isle = World(1).isle
+  name = names.of_person(isle.person_near(vec2(0, -10.4), 1) else panic("nobody is there"), isle)
+  expect tab.has_text(css(".gossip"), "{name} has ")
+    and tab.has_text(css(".gossip"), "Their own is")
 }

@@ -72,5 +72,7 @@ fn halo_radius(road: Road) -> F32 {
 
 fn paint_halo(at: Vec2, road: Road, sight: Sight) -> Rgba {
   nearness = smoothstep(1.2, 0, segment(at, road.from, road.to))
-  (road.stain.color * ((nearness * road.stain.glow).powi(2) * mix(1.3, 0.5, sight.closeness))).opaque()
+  (
+    road.stain.color * ((nearness * road.stain.glow).powi(2) * mix(1.3, 0.5, sight.closeness))
+  ).opaque()
 }

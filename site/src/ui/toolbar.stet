@@ -58,7 +58,9 @@ pub view Toolbar() {
       <OverlayButton overlay={:picture}><Icon name={icons.eye}/></OverlayButton>
     </div>
     <menus.Menu>
-      view label() { <Icon name={icons.route}/>"Lanes" }
+      view label() {
+        <Icon name={icons.route}/><span class="label">"Lanes"</span>
+      }
       for layout in Layout.all {
         <menus.MenuItem on.click={controls.give(:lay_out(layout))}>{layout.title}</menus.MenuItem>
       }
@@ -68,7 +70,7 @@ pub view Toolbar() {
       data-tip-keys={key_for(:gale)}
       on.click={controls.give(:gale)}
     >
-      <Icon name={icons.tornado}/>"New gale"
+      <Icon name={icons.tornado}/><span class="label">"New gale"</span>
     </button>
   </footer>
 }
@@ -81,7 +83,7 @@ view ToolButton(tool: Tool, children: view()) {
     on.click={controls.choose_tool(tool)}
   >
     children()
-    {tool.title}
+    <span class="label">{tool.title}</span>
   </button>
 }
 
