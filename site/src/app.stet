@@ -18,6 +18,7 @@ const news_milliseconds = 500.0
 var news: Report? = none
 var screen: HTMLCanvasElement? = none
 var has_gpu: Bool? = none
+var stage: Scene? = none
 
 // A browser may take its GPU away, as after a long sleep, and then have none for a while.
 task find_gpu {
@@ -25,7 +26,7 @@ task find_gpu {
     @has_gpu = await gpu.start()
     if @has_gpu == true {
       await gpu.lost()
-      @has_gpu = none
+      (@has_gpu, @stage) = (none, none)
     }
 
     await sleep(2s)
@@ -36,7 +37,6 @@ task play {
   run while @screen is some(canvas)
 
   var town = World(1), eye = Viewer {}
-  var stage: Scene? = none
   var last_frame = await Window.next_frame(), news_due = 0.0
   loop {
     now = await Window.next_frame()
@@ -44,19 +44,17 @@ task play {
     // A hidden tab gets no frames, so the gap is limited.
     seconds = F32(min(now - last_frame, 250.0) / 1000.0)
     last_frame = now
-    if @has_gpu != true {
-      stage = none
-      continue
-    }
+    if @has_gpu != true { continue }
 
-    if stage is none { stage = Scene(town.isle) }
     for order in controls.take_orders() { town.obey(order) }
     town.step(seconds, controls.tempo)
     eye.step(seconds, controls.overlay, controls.lantern)
     if now >= news_due { (@news, news_due) = (Report(town), now + news_milliseconds) }
+
     graphics.resize_to_display(canvas)
     controls.resize(F64(canvas.client_width), F64(canvas.client_height))
-    stage?.draw(canvas, town, controls.lens, eye)
+    if @stage is none { @stage = Scene(town.isle) }
+    @stage?.draw(canvas, town, controls.lens, eye)
   }
 }
 

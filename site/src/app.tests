@@ -177,7 +177,7 @@ test "on a phone, the controls fit, and a pinch zooms without cutting anything" 
   expect tab.has_text(role(:status), "Everyone is connected.")
 }
 
-test "a thread leads from the crown to the king, even after the GPU has been lost" {
+test "a thread leads from the crown to the king, even after a hidden tab has lost its GPU" {
   set_time_limit(12m)
   tab = open_town()
   tab.click("Pause")
@@ -185,8 +185,12 @@ test "a thread leads from the crown to the king, even after the GPU has been los
   tab.click("Lanes")
   tab.click("Maze")
   skip_ahead(tab, 7s)
+  tab.hide()
   tab.lose_gpu(missing_for: 1s)
-  for _ in 0..6 { redraw(tab) }
+  skip_ahead(tab, 5s)
+  tab.set_gpu_drawing(true)
+  tab.show()
+  redraw(tab)
 
   var twin = World(1)
   twin.obey(:gale)
