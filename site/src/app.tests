@@ -97,11 +97,11 @@ test "zooming in shows the people, in coats that match their own hats" {
   tab = open_town()
   for _ in 0..3 { tab.click("Zoom in") }
   redraw(tab)
-  expect is_red(color_of(tab, vec2(-0.05, 0.24), zoom: 8.0))
+  expect is_red(color_of(tab, vec2(-0.08, 0.28), zoom: 8.0))
 
   // This one stands in the picture's eye, so their coat is dark.
   (cheek, coat) =
-    (color_of(tab, vec2(3.5, -0.966), zoom: 8.0), color_of(tab, vec2(3.5, -0.72), zoom: 8.0))
+    (color_of(tab, vec2(3.5, -0.966), zoom: 8.0), color_of(tab, vec2(3.47, -0.66), zoom: 8.0))
   expect cheek.r > 120 and cheek.r > cheek.g > cheek.b
   expect coat.g < coat.r < coat.b < 70
 }

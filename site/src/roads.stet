@@ -36,6 +36,7 @@ pub fn Roads.new(isle: Island, town: Town) -> Roads {
   surveyed
 }
 
+// It's the same from either end, and is unique since there are fewer than 10,000 people.
 fn key_of(lane: Pair) -> Int { min(lane.a, lane.b) * 10_000 + max(lane.a, lane.b) }
 
 fn count_loads(routes: Routes) -> List<F32> {

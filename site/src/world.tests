@@ -71,3 +71,32 @@ test "if nobody mends the bridge, the carpenters do, but only once the town has 
   while world.phase == :sorting { world.step(0.25, :gallop) }
   expect world.phase == :festival
 }
+
+fn random_order(edit rng: Rng) -> Order {
+  ends = List.filled_by(2, _ => vec2(F32(rng.between(-60, 60)), F32(rng.between(-35, 35))))
+  stroke = Stroke { from: ends[0], to: ends[rng.below(2)] }
+  match rng.below(20) {
+    0 => :gale
+    1 => :lay_out(Layout.all[rng.below(3)])
+    2..=4 => :follow(stroke.to)
+    5..=8 => :gust(stroke)
+    9..=12 => :cut(stroke)
+    else => :draw(stroke)
+  }
+}
+
+test "after any meddling, the town comes to rest with every hat home that has a way there" {
+  set_time_limit(5m)
+  seed = each(0..4)
+  var world = World(seed), rng = random.new(seed)
+  for _ in 0..120 {
+    world.obey(random_order(edit rng))
+    world.step(0.25, Tempo.all[rng.below(4)])
+    _ = world.followed_way()
+  }
+
+  while not world.town.is_at_rest() { world.step(0.25, :gallop) }
+  for hat, wearer in world.town.hats.wearer_of {
+    expect wearer == hat or not world.town.routes.connect(wearer, hat)
+  }
+}

@@ -23,22 +23,26 @@ pub fn draw(edit pass: RenderPass, shown: [Hat], world: World, sight: Sight) {
   )
 }
 
-// The hat that the king has on, and his crown. Nothing should hide these, so they're drawn last.
-pub fn royal_hats(world: World) -> List<Hat> {
-  (worn, crown) = (world.town.hats.worn_by[world.isle.king], world.isle.king)
-  if worn == crown { [crown] } else { [worn, crown] }
-}
+// Each list is from back to front. The king is drawn between the two, so `royal` has the hats that
+// he's putting on or taking off, and his crown.
+pub data Layers { common: List<Hat>, royal: List<Hat> }
 
-// All the others, with those on the move in front of those at rest.
-pub fn common_hats(world: World) -> List<Hat> {
-  var resting = List<Hat>(), moving = List<Hat>()
-  for wearer, hat in world.town.hats.worn_by {
-    if hat == world.isle.king or wearer == world.isle.king { continue }
+pub fn Layers.new(world: World) -> Layers {
+  throne = world.isle.place_of(world.isle.king)
+  var resting = List<Hat>(), moving = List<Hat>(), royal = List<Hat>()
+  for hat in world.town.hats.worn_by {
+    if hat == world.isle.king { continue }
     look = world.wardrobe.looks[hat]
-    if look.haste < 0.05 and look.flight is none { resting.push(hat) } else { moving.push(hat) }
+    if look.from == throne or look.to == throne {
+      royal.push(hat)
+    } else if look.haste < 0.05 and look.flight is none {
+      resting.push(hat)
+    } else {
+      moving.push(hat)
+    }
   }
 
-  resting + moving
+  Layers { common: resting + moving, royal: royal + [world.isle.king] }
 }
 
 fn sprite_for(hat: Hat, world: World, sight: Sight) -> Sprite {

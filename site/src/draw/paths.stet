@@ -12,6 +12,9 @@ const forsaken = srgb(0x6c84b0)
 const planks = srgb(0xb8844c)
 const railing = srgb(0x40261c)
 
+const halo_reach: F32 = 1.4
+const faintest_halo: F32 = 0.08
+
 pub fn draw(edit pass: RenderPass, all: [Road], sight: Sight) {
   buffer = gpu.Buffer.of(all)
   pass.draw_quads(
@@ -67,12 +70,11 @@ fn paint_bridge(edit paint: Rgba, at: Vec2, road: Road, sight: Sight) {
 }
 
 fn halo_radius(road: Road) -> F32 {
-  if road.stain.glow > 0.08 { 1.2 } else { 0 }
+  if road.stain.glow > faintest_halo { halo_reach } else { 0 }
 }
 
 fn paint_halo(at: Vec2, road: Road, sight: Sight) -> Rgba {
-  nearness = smoothstep(1.2, 0, segment(at, road.from, road.to))
-  (
-    road.stain.color * ((nearness * road.stain.glow).powi(2) * mix(1.3, 0.5, sight.closeness))
-  ).opaque()
+  nearness = smoothstep(halo_reach, 0, segment(at, road.from, road.to))
+  strength = smoothstep(faintest_halo, 0.7, road.stain.glow) * mix(0.8, 0.3, sight.closeness)
+  (road.stain.color * (nearness * nearness * strength)).opaque()
 }

@@ -7,7 +7,7 @@ import shading {
 }
 import ../rules/hats { Person }
 import ../world { World }
-import ./sight { Sight, circle, ellipse, layer, segment }
+import ./sight { Sight, block, circle, ellipse, layer, segment }
 
 const fair_skin = srgb(0xffd2ac)
 const dark_skin = srgb(0x84502f)
@@ -107,7 +107,8 @@ fn Figure.color_at(self, at: Vec2, sight: Sight) -> Rgba {
   layer(edit paint, ellipse(at, 0.03, 0.33, 0.26, 0.08), blur + 0.05, black, opacity: 0.5)
   layer(edit paint, ellipse(half, 0.08, 0.32, 0.07, 0.04), blur, features)
   layer(edit paint, min(body, head) - 0.02, blur, features)
-  layer(edit paint, body, blur, @coat * (0.85 - at.x * 1.2))
+  layer(edit paint, body, blur, @coat * (0.75 - at.x * 1.2))
+  paint_trimmings(edit paint, half, @coat, blur)
   layer(
     edit paint,
     min(head, circle(half, hand.x, hand.y, 0.045)),
@@ -117,6 +118,13 @@ fn Figure.color_at(self, at: Vec2, sight: Sight) -> Rgba {
   if @is_king { paint_regalia(edit paint, half, blur) }
   @paint_face(edit paint, half, sight, blur)
   paint
+}
+
+// A collar, and a belt with a buckle.
+fn paint_trimmings(edit paint: Rgba, half: Vec2, coat: Rgb, blur: F32) {
+  layer(edit paint, ellipse(half, 0.06, 0.02, 0.075, 0.05), blur, white * 0.85)
+  layer(edit paint, block(half, 0, 0.17, 0.165, 0.03), blur, coat * 0.12)
+  layer(edit paint, block(half, 0, 0.17, 0.03, 0.03), blur, gold)
 }
 
 fn paint_regalia(edit paint: Rgba, half: Vec2, blur: F32) {

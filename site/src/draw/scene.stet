@@ -28,6 +28,7 @@ pub fn Scene.draw(self, canvas: HTMLCanvasElement, world: World, lens: Camera, e
   frame = Frame.new(canvas)
   seen = Sight(world, lens, eye, frame.height)
   crowd = Crowd(world)
+  layers = headwear.Layers(world)
   frame.render_to_screen(black, (edit pass) => {
     pass.camera = seen.bounds
     ground.draw(edit pass, @map, seen)
@@ -37,11 +38,11 @@ pub fn Scene.draw(self, canvas: HTMLCanvasElement, world: World, lens: Camera, e
     paths.draw(edit pass, world.roads.all, seen)
     crowd.draw(edit pass, seen)
     sky.draw_storm(edit pass, seen)
-    headwear.draw(edit pass, headwear.common_hats(world), world, seen)
+    headwear.draw(edit pass, layers.common, world, seen)
     marks.draw(edit pass, world, seen)
     crowd.draw_picture(edit pass, seen)
     Crowd.of_king(world).draw(edit pass, seen)
-    headwear.draw(edit pass, headwear.royal_hats(world), world, seen)
+    headwear.draw(edit pass, layers.royal, world, seen)
     sky.draw_fireworks(edit pass, seen)
   })
 }

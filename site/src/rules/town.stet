@@ -41,6 +41,8 @@ spec fn is_frontier(rank: Size, routes: Routes, hats: Hats, goal: Hats) -> Bool 
 pub fn Town.new(take hats: Hats, take lanes: Lanes, king: Person) -> Town {
   require king < hats.count() and hats.count() == lanes.population()
   claim result.hats == hats and result.lanes == lanes
+  claim never panics
+  claim terminates
 
   routes = Routes.grow(lanes, king)
   goal = nearest_to_home(hats, routes)
