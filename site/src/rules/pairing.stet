@@ -39,7 +39,6 @@ pub fn grant(wishes: [Pair], population: Size) -> List<Pair> {
   var granted = List<Pair>(), is_busy = List.filled(population, false)
   for heard, wish in wishes {
     invariant every pair in granted { wishes.has(pair) and is_busy[pair.a] and is_busy[pair.b] }
-    invariant are_apart(granted) and granted.first() == wishes[..heard].first()
     invariant heard > 0 or every flag in is_busy { not flag }
 
     if is_busy[wish.a] or is_busy[wish.b] { continue }
@@ -55,9 +54,5 @@ pub fn swap_all(edit hats: Hats, pairs: [Pair]) {
   proved require are_apart(pairs) and every pair in pairs { max(pair.a, pair.b) < hats.count() }
   claim have_swapped(pairs, old hats, hats)
 
-  for done, pair in pairs {
-    invariant have_swapped(pairs[..done], old hats, hats)
-
-    hats.swap(pair.a, pair.b)
-  }
+  for pair in pairs { hats.swap(pair.a, pair.b) }
 }

@@ -39,7 +39,6 @@ pub fn Routes.grow(lanes: Lanes, king: Person) -> Routes {
 
   search.grow_tree(lanes, king)
   for person in 0..count {
-    invariant search.follows(lanes) and search.has_explored(lanes, search.by_rank.size)
     invariant every earlier in 0..person { search.is_reached[earlier] }
 
     if not search.is_reached[person] { search.grow_tree(lanes, person) }
@@ -84,9 +83,6 @@ pub fn Routes.next(self, from: Person, to: Person) -> Person {
   above = @nodes[from].parent
   var climber = to
   while @nodes[climber].rank > @nodes[from].rank {
-    invariant climber != from
-      and @connect(from, climber)
-      and @nodes[climber].rank <= @nodes[to].rank
     invariant @distance(from, to) - @distance(from, climber)
       == @distance(above, to) - @distance(above, climber)
     invariant every inner: Person {

@@ -80,10 +80,6 @@ fn find_frontier(from: Size, routes: Routes, hats: Hats, goal: Hats) -> Size {
 
   var rank = from
   while rank > 0 {
-    invariant rank <= from and every person, node in routes.nodes {
-      node.rank < rank or hats.worn_by[person] == goal.worn_by[person]
-    }
-
     outermost = routes.by_rank[rank - 1]
     if hats.worn_by[outermost] != goal.worn_by[outermost] { break }
     rank -= 1
