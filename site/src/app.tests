@@ -1,4 +1,4 @@
-import shading { vec2 }
+import shading { direction, vec2 }
 import test_tabs { BrowserTab, css, open_tab, role }
 import ./helpers {
   color_of, drag, is_gold, is_red, is_water, open_town, point_to, redraw, skip_ahead,
@@ -36,6 +36,10 @@ test "a gale scatters the king's portrait, and the hats bring it back" {
 
   // The storm dims the castle's roof.
   expect color_of(tab, vec2(0, -26)).r < 160
+
+  // The hats are in the air, where they're brighter than any that waits on a head.
+  air = List.filled_by(20, k => color_of(tab, vec2(F32(k) - 10, 4)))
+  expect air.count(color => max(color.r, color.b) > 205) > 3
 
   skip_ahead(tab, 5s)
   redraw(tab)
@@ -104,6 +108,8 @@ test "zooming in shows the people, in coats that match their own hats" {
     (color_of(tab, vec2(3.5, -0.966), zoom: 8.0), color_of(tab, vec2(3.47, -0.66), zoom: 8.0))
   expect cheek.r > 120 and cheek.r > cheek.g > cheek.b
   expect coat.g < coat.r < coat.b < 70
+  rug = color_of(tab, vec2(2, 0.55), zoom: 8.0)
+  expect rug.r > 130 and rug.r > rug.g > rug.b
 }
 
 test "a drag builds a bridge, and the scissors take it away" {
@@ -221,6 +227,9 @@ test "a gust scatters the hats under it, and a tap with Look gives someone's new
   skip_ahead(tab, 2s)
   redraw(tab)
   expect not shows_portrait(tab) and is_gold(color_of(tab, vec2(-0.35, -15.6)))
+  ring = List.filled_by(12, k => color_of(tab, vec2(0, -10.39) + direction(F32(k) / 2)))
+  expect ring.count(color => color.g > 170 and color.b > 110) > 6
+
   isle = World(1).isle
   name = names.of_person(isle.person_near(vec2(0, -10.4), 1) else panic("nobody is there"), isle)
   expect tab.has_text(css(".gossip"), "{name} has ")

@@ -12,7 +12,7 @@ const thread = srgb(0xffe9a0)
 data Ring { at: Vec2, radius: F32 = 0, half_width: F32, color: Rgb, opacity: F32 = 1 }
 
 pub fn draw(edit pass: RenderPass, world: World, sight: Sight) {
-  if world.phase is :calm | :gale { return }
+  if world.phase == :gale { return }
   pass.draw_quads(
     gpu.Buffer.of(mark_followed(world, sight) + mark_gap(world, sight)),
     :premultiplied,
