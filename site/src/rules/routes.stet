@@ -13,6 +13,12 @@ pub type Routes { pub readonly nodes: List<Node>, pub readonly by_rank: List<Per
   claim @by_rank.size == @nodes.size
   claim every rank, person in @by_rank { person < @nodes.size and @nodes[person].rank == rank }
   claim every person in 0..@nodes.size { is_grafted(@nodes, @by_rank, person) }
+  // People are reached in the order that their parents were.
+  claim every a in @nodes {
+    every b in @nodes {
+      a.rank > b.rank or @nodes[a.parent].rank <= @nodes[b.parent].rank
+    }
+  }
 
 // A person has a rank, and is either a root or hangs from an earlier person in the same tree.
 spec fn is_grafted(nodes: [Node], by_rank: [Person], person: Person) -> Bool {
@@ -29,7 +35,7 @@ spec fn is_grafted(nodes: [Node], by_rank: [Person], person: Person) -> Bool {
 
 pub fn Routes.grow(lanes: Lanes, king: Person) -> Routes {
   require king < lanes.population()
-  claim result.follow(lanes)
+  claim result.follow(lanes) and result.nodes[king].rank == 0
 
   count = lanes.population()
   var search = Search {
@@ -40,6 +46,7 @@ pub fn Routes.grow(lanes: Lanes, king: Person) -> Routes {
   search.grow_tree(lanes, king)
   for person in 0..count {
     invariant every earlier in 0..person { search.is_reached[earlier] }
+    invariant search.is_reached[king] and search.nodes[king].rank == 0
 
     if not search.is_reached[person] { search.grow_tree(lanes, person) }
   }
@@ -47,12 +54,15 @@ pub fn Routes.grow(lanes: Lanes, king: Person) -> Routes {
   Routes { nodes: search.nodes, by_rank: search.by_rank }
 }
 
-// Every branch is a lane, and no lane leads out of a tree.
+// Every branch is a lane, and no lane leads out of a tree. Of those who have a lane to a person,
+// the parent is the first that was reached.
 pub spec fn Routes.follow(self, lanes: Lanes) -> Bool {
   @nodes.size == lanes.population()
     and (every person, node in @nodes { node.parent == person or lanes.join(node.parent, person) })
     and (every a in 0..@nodes.size {
-      every b in lanes.exits[a] { @connect(a, b) }
+      every b in lanes.exits[a] {
+        @connect(a, b) and @nodes[@nodes[b].parent].rank <= @nodes[a].rank
+      }
     })
 }
 

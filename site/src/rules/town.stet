@@ -40,7 +40,7 @@ spec fn is_frontier(rank: Size, routes: Routes, hats: Hats, goal: Hats) -> Bool 
 // Plans the routes afresh, so this is also how a change of lanes or a gust takes effect.
 pub fn Town.new(take hats: Hats, take lanes: Lanes, king: Person) -> Town {
   require king < hats.count() and hats.count() == lanes.population()
-  claim result.hats == hats and result.lanes == lanes
+  claim result.hats == hats and result.lanes == lanes and result.routes.nodes[king].rank == 0
   claim never panics
   claim terminates
 
