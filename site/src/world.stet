@@ -55,6 +55,8 @@ pub type World {
   signs: Signposts,
   rng: Rng,
 }
+  // The signposts are never out of date.
+  claim @signs.fit(@town.routes, @town.lanes)
 
 pub fn World.new(seed: Int) -> World {
   isle = Island()
@@ -121,8 +123,7 @@ fn World.blow_gust(edit self, path: Stroke) {
     @wardrobe.whirl(worn.worn_by[person], path.to, @isle.place_of(person), @progress)
   }
 
-  // The lanes haven't changed, so neither have the signposts.
-  @town = Town(worn, @town.lanes, @isle.king)
+  @town.replace_hats(worn)
 }
 
 fn World.blow_gale(edit self, picture: Picture) {

@@ -3,8 +3,12 @@
 // follows those along any lanes until it's in the right ward, and follows the tree from there.
 // Where the lanes have no loops, that's the same as following the tree all the way.
 import ./hats { Person }
+import ./homecoming { is_walk }
+import ./lanes { Lanes }
 import ./routes { Routes }
 import ./town { Town }
+
+part signpost_proofs
 
 // Smaller wards find more shortcuts, but take longer to signpost after each change of lanes.
 const usual_ward_size = 40
@@ -16,7 +20,41 @@ const unreached = u16.max_value()
 // and for a root, since the tree is already the shortest way to one.
 pub type Signposts { gates: List<Person>, distances: List<List<u16>> }
 
+// The signposts are up to date: on these lanes, every one of them leads to its gate.
+pub spec fn Signposts.fit(self, routes: Routes, lanes: Lanes) -> Bool {
+  are_wards(@gates, routes)
+    and @distances.size == routes.nodes.size
+    and every gate, distances in @distances {
+      distances.is_empty() or lead_to(gate, distances, routes, lanes)
+    }
+}
+
+// Each person is a gate, or is in their parent's ward.
+spec fn are_wards(gates: [Person], routes: Routes) -> Bool {
+  gates.size == routes.nodes.size and every person, node in routes.nodes {
+    routes.connect(gates[person], person)
+      and gates[gates[person]] == gates[person]
+      and routes.nodes[gates[person]].rank <= node.rank
+      and (gates[person] == person
+        or (node.parent != person and gates[person] == gates[node.parent]))
+  }
+}
+
+// Everyone else in the gate's tree has a lane to someone who's nearer to it.
+spec fn lead_to(gate: Person, distances: [u16], routes: Routes, lanes: Lanes) -> Bool {
+  distances.size == lanes.population() and every person in 0..distances.size {
+    if person != gate and routes.connect(person, gate) {
+      any next in lanes.exits[person] { distances[next] < distances[person] }
+    }
+  }
+}
+
 pub fn Signposts.new(town: Town, ward_size: Size = usual_ward_size) -> Signposts {
+  require town.population() < unreached
+  claim result.fit(town.routes, town.lanes)
+  claim never panics
+  claim terminates
+
   gates = find_gates(town.routes, ward_size)
   distances = List.filled_by(gates.size, person => {
     is_signposted = gates[person] == person and town.routes.nodes[person].parent != person
@@ -28,14 +66,21 @@ pub fn Signposts.new(town: Town, ward_size: Size = usual_ward_size) -> Signposts
 
 // Works inward, closing off each branch as soon as it's large enough to be a ward.
 fn find_gates(routes: Routes, ward_size: Size) -> List<Person> {
-  var sizes = List.filled(routes.nodes.size, 1)
+  claim are_wards(result, routes)
+
+  var sizes = List.filled(routes.nodes.size, Size(1))
   for person in reverse routes.by_rank {
     parent = routes.nodes[person].parent
-    if sizes[person] < ward_size and parent != person { sizes[parent] += sizes[person] }
+    if sizes[person] < ward_size and parent != person {
+      sizes[parent] = min(sizes[parent] + sizes[person], ward_size)
+    }
   }
 
   var gates: List<Person> = List.filled_by(sizes.size, person => person)
-  for person in routes.by_rank {
+  for rank, person in routes.by_rank {
+    invariant are_wards(gates, routes)
+    invariant every later, node in routes.nodes { node.rank < rank or gates[later] == later }
+
     if sizes[person] < ward_size { gates[person] = gates[routes.nodes[person].parent] }
   }
 
@@ -45,14 +90,33 @@ fn find_gates(routes: Routes, ward_size: Size) -> List<Person> {
 // Those who are farther out than the gate may have settled by the time that its hats are due, so a
 // way may lead inward among them but never outward.
 fn distances_to(gate: Person, town: Town) -> List<u16> {
+  require gate < town.population() < unreached
+  claim lead_to(gate, result, town.routes, town.lanes)
+  claim never panics
+  claim terminates
+
   nodes = town.routes.nodes
   var distances = List.filled(town.population(), unreached)
   var queue: List<Person> = [gate]
   var explored = 0
   distances[gate] = 0
   while queue.get(explored) is some(person) {
+    invariant 0 <= explored <= queue.size
+    invariant is_queue_of(queue, distances) and distances[gate] == 0
+    invariant lead_back(gate, distances, town.lanes)
+    invariant every done in 0..explored { has_spread(queue[done], gate, distances, town) }
+    decreases town.population() - explored
+
     rank = nodes[person].rank
-    for other in town.lanes.exits[person] {
+    for tried, other in town.lanes.exits[person] {
+      invariant explored < queue.size and queue[explored] == person
+      invariant is_queue_of(queue, distances) and distances[gate] == 0
+      invariant lead_back(gate, distances, town.lanes)
+      invariant every done in 0..explored { has_spread(queue[done], gate, distances, town) }
+      invariant every exit in 0..tried {
+        has_crossed(person, town.lanes.exits[person][exit], gate, distances, town)
+      }
+
       if distances[other] != unreached or rank > max(nodes[gate].rank, nodes[other].rank) {
         continue
       }
@@ -64,6 +128,7 @@ fn distances_to(gate: Person, town: Town) -> List<u16> {
     explored += 1
   }
 
+  proof spreads_everywhere(gate, distances, town)
   distances
 }
 
@@ -77,9 +142,19 @@ pub fn Signposts.point_along(self, routes: Routes, from: Person, next: Person, t
 
 // Everyone whom a hat would pass if nothing held it up, including both ends.
 pub fn Signposts.way(self, town: Town, from: Person, to: Person) -> List<Person>? {
+  proved require @fit(town.routes, town.lanes)
+  claim (result is none) == not town.routes.connect(from, to)
+  claim if result is some(found) { is_walk(town.lanes, found, from, to) }
+  claim never panics
+  claim terminates
+
   if not town.routes.connect(from, to) { return none }
   var way: List<Person> = [from], here = from
   while here != to {
+    invariant town.routes.connect(here, to) and is_walk(town.lanes, way, from, here)
+    decreases @remoteness(town.routes, here, to)
+
+    proof point_nearer(self, town, here, to)
     here = town.lanes.exits[here].first_where(next => @point_along(town.routes, here, next, to))
       else panic("the signposts lead nowhere")
     way.push(here)

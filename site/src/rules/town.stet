@@ -37,7 +37,7 @@ spec fn is_frontier(rank: Size, routes: Routes, hats: Hats, goal: Hats) -> Bool 
   }
 }
 
-// Plans the routes afresh, so this is also how a change of lanes or a gust takes effect.
+// Plans the routes afresh, so this is also how a change of lanes takes effect.
 pub fn Town.new(take hats: Hats, take lanes: Lanes, king: Person) -> Town {
   require king < hats.count() and hats.count() == lanes.population()
   claim result.hats == hats and result.lanes == lanes and result.routes.nodes[king].rank == 0
@@ -47,6 +47,16 @@ pub fn Town.new(take hats: Hats, take lanes: Lanes, king: Person) -> Town {
   routes = Routes.grow(lanes, king)
   goal = nearest_to_home(hats, routes)
   Town { unsettled: find_frontier(hats.count(), routes, hats, goal), hats, lanes, routes, goal }
+}
+
+// The wind has moved the hats, but the routes are still good.
+pub fn Town.replace_hats(edit self, take hats: Hats) {
+  require hats.count() == @population()
+  claim @hats == hats and @lanes == old @lanes and @routes == old @routes
+
+  @hats = hats
+  @goal = nearest_to_home(@hats, @routes)
+  @unsettled = find_frontier(@hats.count(), @routes, @hats, @goal)
 }
 
 // Sends home each hat that has a way there. The others end up lodging with the people whose own

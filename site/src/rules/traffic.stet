@@ -8,6 +8,10 @@ import ./town { Town }
 // Trades, which help both hats, come first. After those, a hat may push past one that's less
 // urgent. The farther out a hat is headed, the more urgent it is.
 pub fn wishes(town: Town, signs: Signposts) -> List<Pair> {
+  proved require signs.fit(town.routes, town.lanes)
+  claim never panics
+  claim terminates
+
   var trades = List<Pair>(), pushes = List<Pair>()
   for urgency in reverse 0..town.unsettled {
     to = town.routes.by_rank[urgency]
