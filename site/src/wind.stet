@@ -9,6 +9,9 @@ pub const gust_radius: F32 = 3.5
 
 // Mixes up every hat, and always leaves the king in the baker's cap.
 pub fn scatter_hats(edit worn: Hats, isle: Island, edit rng: Rng) {
+  claim worn.count() == old worn.count()
+  claim worn.worn_by.get(isle.king) == isle.baker
+
   everyone: List<Person> = List.filled_by(worn.count(), person => person)
   shuffle(edit worn, everyone, edit rng)
   worn.swap(isle.king, worn.wearer_of[isle.baker])
@@ -33,6 +36,14 @@ pub fn caught_in_gust(path: Stroke, isle: Island) -> List<Person> {
   caught
 }
 
+// Everyone else has the hat that they had.
+pub spec fn moved_only(people: [Person], before: Hats, after: Hats) -> Bool {
+  after.count() == before.count()
+    and every person, hat in before.worn_by { people.has(person) or after.worn_by[person] == hat }
+}
+
 pub fn shuffle(edit worn: Hats, people: [Person], edit rng: Rng) {
+  claim moved_only(people, old worn, worn)
+
   for index, person in people { worn.swap(person, people[rng.below(index + 1)]) }
 }

@@ -78,9 +78,33 @@ pub fn World.followed_way(self) -> List<Person>? {
   @signs.way(@town, @town.hats.wearer_of[@followed], @followed)
 }
 
+pub spec fn World.has_king_in_bakers_cap(self) -> Bool {
+  @town.hats.worn_by.get(@isle.king) == @isle.baker
+}
+
 // ## Orders
 
 pub fn World.obey(edit self, order: Order) {
+  // No order moves a hat, unless it calls up the wind. A gust moves only those that it catches.
+  claim order is :gust(_) | :gale or @town.hats == old @town.hats
+  claim if order is :gust(path) {
+    wind.moved_only(wind.caught_in_gust(path, old @isle), old @town.hats, @town.hats)
+  }
+
+  claim if order is :gale {
+    @phase == :gale and @has_king_in_bakers_cap()
+  } else {
+    @phase == old @phase and @beats == old @beats
+  }
+
+  // The pen never cuts, and the scissors never draw.
+  claim match order {
+    :draw(_) => @town.lanes.include(old @town.lanes)
+    :cut(_) => (old @town.lanes).include(@town.lanes)
+    :gust(_) | :follow(_) => @town.lanes == old @town.lanes
+    :lay_out(_) | :gale => true
+  }
+
   @idle_seconds = 0
   match order {
     :draw(stroke) => @draw_lanes(stroke.lanes_drawn(@isle))
@@ -93,12 +117,16 @@ pub fn World.obey(edit self, order: Order) {
 }
 
 fn World.draw_lanes(edit self, drawn: [Pair]) {
+  claim @town.lanes.include(old @town.lanes)
+
   var laid = copy @town.lanes
   for lane in drawn { laid.draw(lane.a, lane.b) }
   @change_lanes(laid)
 }
 
 fn World.cut_lanes(edit self, cut: [Pair]) {
+  claim (old @town.lanes).include(@town.lanes)
+
   var laid = copy @town.lanes
   for lane in cut { laid.cut(lane.a, lane.b) }
   @change_lanes(laid)

@@ -24,6 +24,43 @@ test "the first gale leaves the king in the baker's cap, and one quarter cut off
   expect world.roads.all.count(road => road.is_bridge) == 3
 }
 
+test "every gale scatters the hats, and wrecks all of one quarter's bridges and nothing else" {
+  var world = World(1), pictures = Set<Picture>()
+  for _ in 0..6 {
+    world.obey(:lay_out(:paved))
+    world.obey(:draw(Stroke { from: vec2(-30, -15), to: vec2(-30, 15) }))
+    before = world.town.lanes.all()
+    world.obey(:gale)
+    pictures.add(world.picture)
+    expect world.town.hats.count_home() < 10
+
+    spots = world.isle.spots
+    expect island.Quarter.all.any(
+      unlucky => unlucky != :castle
+        and world.town.lanes.all() == before.filter(
+          lane => (spots[lane.a].quarter == unlucky) == (spots[lane.b].quarter == unlucky)
+        )
+    )
+    expect world.gap is not none
+  }
+
+  expect pictures.size == 6
+}
+
+test "a stroke draws or cuts just the lanes that it's on, and moves no hat" {
+  var world = World(1)
+  world.obey(:gale)
+  (king, worn) = (world.isle.king, world.town.hats)
+  world.obey(:lay_out(:bare))
+  world.obey(:draw(Stroke { from: vec2(0, 0), to: vec2(2, 0) }))
+  expect world.town.lanes.all()
+    == [Pair { a: king, b: king + 1 }, Pair { a: king + 1, b: king + 2 }]
+
+  world.obey(:cut(Stroke { from: vec2(0.5, -1), to: vec2(0.5, 1) }))
+  expect world.town.lanes.all() == [Pair { a: king + 1, b: king + 2 }]
+  expect world.town.hats == worn
+}
+
 test "a town that's connected holds a festival, and then a gale brings the next picture" {
   var world = World(1)
   run_for(edit world, 9, :dance)

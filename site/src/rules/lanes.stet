@@ -31,6 +31,15 @@ pub fn Lanes.are_neighbors(self, a: Person, b: Person) -> Bool {
   a != b and max(a, b) < @population() and @neighbors[a].has(b) and @neighbors[b].has(a)
 }
 
+// Every one of the other's lanes is here too.
+pub spec fn Lanes.include(self, other: Lanes) -> Bool {
+  every a: Person {
+    every b: Person {
+      if other.join(a, b) { @join(a, b) }
+    }
+  }
+}
+
 // Does nothing unless the two are neighbors.
 pub fn Lanes.draw(edit self, a: Person, b: Person) {
   claim @neighbors == old @neighbors
