@@ -8,6 +8,7 @@ import ./island/island { Island }
 import ./island/streets { Layout }
 import ./island/strokes { Stroke }
 import ./roads { Roads }
+import ./rules/beats { are_beats_apart, is_one_beat, one_more_beat, swaps_make_a_beat }
 import ./rules/hats { Hats, Person }
 import ./rules/lanes { Lanes, Pair }
 import ./rules/signposts { Signposts }
@@ -174,6 +175,29 @@ fn World.replan(edit self, take worn: Hats, take laid: Lanes) {
 // ## Time
 
 pub fn World.step(edit self, seconds: F32, tempo: Tempo) {
+  spec before = old self
+  spec due = before.beats_due(seconds, tempo)
+
+  // Only a gale or a beat moves a hat, and no more beats are played than are due.
+  claim if @has_new_gale(before) {
+    before.phase is :calm | :festival and @has_king_in_bakers_cap()
+  } else {
+    are_beats_apart(before.town.lanes, before.town.hats, @town.hats, @beats - before.beats)
+      and @beats <= before.beats + due
+  }
+
+  // Only a gale takes a lane away, and only the carpenters of a stalled town add one.
+  claim @has_new_gale(before)
+    or @town.lanes == before.town.lanes
+    or (before.phase == :stalled and @town.lanes.include(before.town.lanes))
+
+  // While the town is sorting, nothing disturbs it, and it plays every beat until it's at rest.
+  claim if before.phase == :sorting {
+    @keeps_the_plan(before) and (@beats == before.beats + due or @town.is_at_rest())
+  }
+
+  claim @phase is :calm | :gale or @phase == phase_of(@town)
+
   @time += seconds
   @phase_seconds += seconds
   if tempo != :paused { @idle_seconds += seconds }
@@ -185,7 +209,31 @@ pub fn World.step(edit self, seconds: F32, tempo: Tempo) {
   @change_phase()
 }
 
+pub spec fn World.has_new_gale(self, before: World) -> Bool {
+  @phase == :gale and before.phase != :gale
+}
+
+pub spec fn World.keeps_the_plan(self, before: World) -> Bool {
+  @town.lanes == before.town.lanes
+    and @town.routes == before.town.routes
+    and @town.goal == before.town.goal
+}
+
 fn World.change_phase(edit self) {
+  spec before = old self
+
+  claim if @has_new_gale(before) {
+    before.phase is :calm | :festival and @has_king_in_bakers_cap()
+  } else if before.phase == :stalled {
+    @town.hats == before.town.hats
+      and @beats == before.beats
+      and @town.lanes.include(before.town.lanes)
+  } else {
+    @town == before.town and @beats == before.beats
+  }
+
+  claim @phase is :calm | :gale or @phase == phase_of(@town)
+
   match @phase {
     :calm => if @idle_seconds >= calm_seconds { @blow_gale(@picture) }
     :gale if @phase_seconds < gale_seconds => {}
@@ -210,7 +258,20 @@ fn phase_of(town: Town) -> Phase {
 
 fn World.enter(edit self, phase: Phase) { (@phase, @phase_seconds, @idle_seconds) = (phase, 0, 0) }
 
+// A beat falls due each time that the progress passes a whole number.
+pub spec fn World.beats_due(self, seconds: F32, tempo: Tempo) -> Int {
+  if tempo == :paused or @phase == :gale { return 0 }
+  max((@progress + seconds * tempo.beats_a_second).to_int_clamped(), 0)
+}
+
 fn World.keep_time(edit self, seconds: F32, tempo: Tempo) {
+  spec due_by_now = old @beats + (old self).beats_due(seconds, tempo)
+
+  proved require @phase != :gale
+  claim @keeps_the_plan(old self) and @phase == old @phase
+  claim are_beats_apart(@town.lanes, old @town.hats, @town.hats, @beats - old @beats)
+  claim @beats == due_by_now or (@beats < due_by_now and @town.is_at_rest())
+
   // A pause lets the beat finish, so that no hat is left hanging between two heads.
   if tempo == :paused {
     @progress = min(@progress + seconds * 4, 1)
@@ -218,15 +279,37 @@ fn World.keep_time(edit self, seconds: F32, tempo: Tempo) {
   }
 
   @progress += seconds * tempo.beats_a_second
-  while @progress >= 1 {
-    @progress -= 1
-    if not @town.is_at_rest() { @beat() }
+  due = @progress.to_int_clamped()
+  @progress -= F32(due)
+  for counted in 0..due {
+    invariant @keeps_the_plan(old self) and @phase == old @phase
+    invariant are_beats_apart(@town.lanes, old @town.hats, @town.hats, @beats - old @beats)
+    invariant @beats == old @beats + counted
+      or (@beats < old @beats + counted and @town.is_at_rest())
+
+    if not @town.is_at_rest() {
+      spec previous = @town.hats
+      @beat()
+      proof one_more_beat(
+        @town.lanes,
+        old @town.hats,
+        previous,
+        @town.hats,
+        @beats - 1 - old @beats,
+      )
+    }
+
     @wardrobe.hand_over(@isle, @town.hats)
   }
 }
 
 fn World.beat(edit self) {
-  for pair in @town.beat(traffic.wishes(@town, @signs)) {
+  claim is_one_beat(@town.lanes, old @town.hats, @town.hats) and @beats == old @beats + 1
+  claim @keeps_the_plan(old self) and @phase == old @phase
+
+  pairs = @town.beat(traffic.wishes(@town, @signs))
+  proof swaps_make_a_beat(@town.lanes, pairs, old @town.hats, @town.hats)
+  for pair in pairs {
     @roads.carry(pair, @wardrobe.looks[@town.hats.worn_by[pair.b]].color)
   }
 
