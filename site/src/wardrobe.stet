@@ -4,7 +4,7 @@ import shading { Rgb, Vec2, mix, random, srgb }
 import ./art/pictures { Picture }
 import ./flight { Flight }
 import ./island/island { Island }
-import ./rules/hats { Hat, Hats }
+import ./rules/hats { Hat, Hats, Person }
 
 // A hat glides from `from` to `to` over one beat. `pride` eases toward 1.0 while it's at home, and
 // `haste` while it's on the move. `quirk` is a random number from 0.0 to 1.0 that sets it apart.
@@ -20,7 +20,23 @@ pub data Look {
 
 pub type Wardrobe { pub readonly looks: List<Look> }
 
+// Every hat is drawn on its way to whoever wears it.
+pub spec fn Wardrobe.heads_for(self, isle: Island, worn: Hats) -> Bool {
+  @looks.size == worn.count()
+    and worn.count() == isle.population()
+    and every hat, look in @looks { identical(look.to, isle.place_of(worn.wearer_of[hat])) }
+}
+
+pub spec fn Wardrobe.starts_from(self, isle: Island, worn: Hats) -> Bool {
+  @looks.size == worn.count()
+    and worn.count() == isle.population()
+    and every hat, look in @looks { identical(look.from, isle.place_of(worn.wearer_of[hat])) }
+}
+
 pub fn Wardrobe.new(isle: Island, worn: Hats, picture: Picture) -> Wardrobe {
+  require worn.count() == isle.population()
+  claim result.heads_for(isle, worn)
+
   Wardrobe {
     looks: List.filled_by(worn.count(), hat => {
       at = isle.place_of(worn.wearer_of[hat])
@@ -38,6 +54,10 @@ fn dye(isle: Island, hat: Hat, picture: Picture) -> Rgb {
 
 // Sends each hat toward whoever has it now.
 pub fn Wardrobe.hand_over(edit self, isle: Island, worn: Hats) {
+  require @looks.size == worn.count() and worn.count() == isle.population()
+  claim @heads_for(isle, worn)
+  claim every hat, look in @looks { identical(look.from, (old @looks)[hat].to) }
+
   for hat, edit look in @looks {
     look.from = look.to
     look.to = isle.place_of(worn.wearer_of[hat])
@@ -46,6 +66,9 @@ pub fn Wardrobe.hand_over(edit self, isle: Island, worn: Hats) {
 
 // The gale's rain runs the dye, so the hats come down in the colors of this picture.
 pub fn Wardrobe.blow_away(edit self, isle: Island, worn: Hats, picture: Picture, progress: F32) {
+  require @looks.size == worn.count() and worn.count() == isle.population()
+  claim @heads_for(isle, worn)
+
   for hat, edit look in @looks {
     look.take_off(
       Flight.in_gale(hat, look.place(progress), look.shade()),
@@ -55,9 +78,40 @@ pub fn Wardrobe.blow_away(edit self, isle: Island, worn: Hats, picture: Picture,
   }
 }
 
-pub fn Wardrobe.whirl(edit self, hat: Hat, eye: Vec2, landing: Vec2, progress: F32) {
-  edit look = @looks[hat]
-  look.take_off(Flight.in_gust(hat, look.place(progress), look.shade(), eye), landing)
+// Flies a hat to each of the people who were caught in a gust.
+pub fn Wardrobe.whirl(
+  edit self,
+  isle: Island,
+  worn: Hats,
+  caught: [Person],
+  eye: Vec2,
+  progress: F32,
+) {
+  require @looks.size == worn.count() and worn.count() == isle.population()
+  claim @looks.size == worn.count()
+  claim every hat, wearer in worn.wearer_of {
+    identical(
+      @looks[hat].to,
+      if caught.has(wearer) { isle.place_of(wearer) } else { (old @looks)[hat].to },
+    )
+  }
+
+  for done, person in caught {
+    invariant @looks.size == worn.count()
+    invariant every hat, wearer in worn.wearer_of {
+      identical(
+        @looks[hat].to,
+        if caught[..done].has(wearer) { isle.place_of(wearer) } else { (old @looks)[hat].to },
+      )
+    }
+
+    hat = worn.worn_by[person]
+    edit look = @looks[hat]
+    look.take_off(
+      Flight.in_gust(hat, look.place(progress), look.shade(), eye),
+      isle.place_of(person),
+    )
+  }
 }
 
 fn Look.take_off(edit self, path: Flight, landing: Vec2) {
@@ -65,6 +119,11 @@ fn Look.take_off(edit self, path: Flight, landing: Vec2) {
 }
 
 pub fn Wardrobe.step(edit self, worn: Hats, seconds: F32) {
+  claim @looks.size == old @looks.size
+  claim every hat, look in old @looks {
+    identical(@looks[hat].from, look.from) and identical(@looks[hat].to, look.to)
+  }
+
   easing = 1 - (seconds * -7).exp()
   for hat, edit look in @looks {
     if edit look.flight is some(path) {

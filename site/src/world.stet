@@ -56,6 +56,8 @@ pub type World {
   signs: Signposts,
   rng: Rng,
 }
+  // Each hat is drawn going to the head that the rules say it's on.
+  claim @wardrobe.heads_for(@isle, @town.hats)
   // The signposts are never out of date.
   claim @signs.fit(@town.routes, @town.lanes)
 
@@ -141,17 +143,20 @@ fn World.lay_out(edit self, layout: Layout) {
 }
 
 fn World.change_lanes(edit self, take laid: Lanes) {
-  if laid.exits != @town.lanes.exits { @replan(@town.hats, laid) }
+  claim @town.lanes.exits == laid.exits and @town.hats == old @town.hats
+
+  if laid.exits == @town.lanes.exits { return }
+  @town = Town(@town.hats, laid, @isle.king)
+  @signs = Signposts(@town)
+  @gap = worst_gap(@isle, @town.routes)
+  @roads.resurvey(@isle, @town)
 }
 
 fn World.blow_gust(edit self, path: Stroke) {
   caught = wind.caught_in_gust(path, @isle)
   var worn = copy @town.hats
   wind.shuffle(edit worn, caught, edit @rng)
-  for person in caught {
-    @wardrobe.whirl(worn.worn_by[person], path.to, @isle.place_of(person), @progress)
-  }
-
+  @wardrobe.whirl(@isle, worn, caught, path.to, @progress)
   @town.replace_hats(worn)
 }
 
@@ -160,16 +165,10 @@ fn World.blow_gale(edit self, picture: Picture) {
   wind.scatter_hats(edit worn, @isle, edit @rng)
   wind.wreck_bridges(edit laid, @isle, edit @rng)
   @wardrobe.blow_away(@isle, worn, picture, @progress)
-  @replan(worn, laid)
+  @town.replace_hats(worn)
+  @change_lanes(laid)
   (@picture, @beats) = (picture, 0)
   @enter(:gale)
-}
-
-fn World.replan(edit self, take worn: Hats, take laid: Lanes) {
-  @town = Town(worn, laid, @isle.king)
-  @signs = Signposts(@town)
-  @gap = worst_gap(@isle, @town.routes)
-  @roads.resurvey(@isle, @town)
 }
 
 // ## Time
@@ -287,19 +286,13 @@ fn World.keep_time(edit self, seconds: F32, tempo: Tempo) {
     invariant @beats == old @beats + counted
       or (@beats < old @beats + counted and @town.is_at_rest())
 
-    if not @town.is_at_rest() {
-      spec previous = @town.hats
+    spec previous = @town.hats
+    if @town.is_at_rest() {
+      @wardrobe.hand_over(@isle, @town.hats)
+    } else {
       @beat()
-      proof one_more_beat(
-        @town.lanes,
-        old @town.hats,
-        previous,
-        @town.hats,
-        @beats - 1 - old @beats,
-      )
+      proof one_more_beat(@town.lanes, old @town.hats, previous, @town.hats, counted)
     }
-
-    @wardrobe.hand_over(@isle, @town.hats)
   }
 }
 
@@ -307,8 +300,12 @@ fn World.beat(edit self) {
   claim is_one_beat(@town.lanes, old @town.hats, @town.hats) and @beats == old @beats + 1
   claim @keeps_the_plan(old self) and @phase == old @phase
 
+  // That one beat is just what the player sees: each hat glides from its last wearer to its next.
+  claim @wardrobe.starts_from(@isle, old @town.hats)
+
   pairs = @town.beat(traffic.wishes(@town, @signs))
   proof swaps_make_a_beat(@town.lanes, pairs, old @town.hats, @town.hats)
+  @wardrobe.hand_over(@isle, @town.hats)
   for pair in pairs {
     @roads.carry(pair, @wardrobe.looks[@town.hats.worn_by[pair.b]].color)
   }

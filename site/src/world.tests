@@ -96,6 +96,20 @@ test "after a pause, every hat is shown on the head that the rules say it's on" 
   }
 }
 
+test "a hat that's swapped glides from one head to the other, and the rest keep still" {
+  var world = World(1)
+  run_for(edit world, 12, :dance)
+  before = world.town.hats
+  world.step(0.125, :dance)
+  expect world.town.hats != before
+  for hat, look in world.wardrobe.looks {
+    from = world.isle.place_of(before.wearer_of[hat])
+    to = world.isle.place_of(world.town.hats.wearer_of[hat])
+    expect (look.place(0) - from).length() < 0.001 and (look.place(1) - to).length() < 0.001
+    expect (look.place(0.5) - from.mix(to, 0.5)).length() < if from == to { 0.001 } else { 0.26 }
+  }
+}
+
 test "if nobody mends the bridge, the carpenters do, but only once the town has stalled" {
   set_time_limit(2m)
   var world = World(1)
