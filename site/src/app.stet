@@ -10,7 +10,7 @@ import ./ui/banner { Banner }
 import ./ui/controls
 import ./ui/toolbar { Toolbar }
 import ./viewer { Viewer }
-import ./world { World }
+import ./world { World, longest_frame }
 
 // The words change no faster than this, so that they can be read.
 const news_milliseconds = 500.0
@@ -40,9 +40,7 @@ task play {
   var last_frame = await Window.next_frame(), news_due = 0.0
   loop {
     now = await Window.next_frame()
-
-    // A hidden tab gets no frames, so the gap is limited.
-    seconds = F32(min(now - last_frame, 250.0) / 1000.0)
+    seconds = F32((now - last_frame) / 1000.0).clamp(0, longest_frame)
     last_frame = now
     if @has_gpu != true { continue }
 

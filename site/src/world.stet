@@ -31,6 +31,9 @@ pub type Order = draw(Stroke) | cut(Stroke) | gust(Stroke) | follow(Vec2) | lay_
 // `stalled` if some hats have no way home, and all the others have got there.
 pub type Phase = calm | gale | sorting | stalled | festival
 
+// A hidden tab gets no frames, so the seconds that one frame counts for are limited.
+pub const longest_frame: F32 = 0.25
+
 const calm_seconds: F32 = 2.5
 const festival_seconds: F32 = 20
 
@@ -56,6 +59,7 @@ pub type World {
   signs: Signposts,
   rng: Rng,
 }
+  claim 0 <= @progress <= 1 and @phase_seconds >= 0
   // Each hat is drawn going to the head that the rules say it's on.
   claim @wardrobe.heads_for(@isle, @town.hats)
   // The signposts are never out of date.
@@ -107,6 +111,9 @@ pub fn World.obey(edit self, order: Order) {
     :gust(_) | :follow(_) => @town.lanes == old @town.lanes
     :lay_out(_) | :gale => true
   }
+
+  // The town goes back to work after any order.
+  claim @phase is :calm | :gale or @is_sorting()
 
   @idle_seconds = 0
   match order {
@@ -177,6 +184,8 @@ pub fn World.step(edit self, seconds: F32, tempo: Tempo) {
   spec before = old self
   spec due = before.beats_due(seconds, tempo)
 
+  require 0 <= seconds <= longest_frame
+
   // Only a gale or a beat moves a hat, and no more beats are played than are due.
   claim if @has_new_gale(before) {
     before.phase is :calm | :festival and @has_king_in_bakers_cap()
@@ -191,8 +200,22 @@ pub fn World.step(edit self, seconds: F32, tempo: Tempo) {
     or (before.phase == :stalled and @town.lanes.include(before.town.lanes))
 
   // While the town is sorting, nothing disturbs it, and it plays every beat until it's at rest.
-  claim if before.phase == :sorting {
-    @keeps_the_plan(before) and (@beats == before.beats + due or @town.is_at_rest())
+  claim if before.is_sorting() {
+    @keeps_the_plan(before) and @phase == phase_of(@town) and @has_played(due, before)
+  }
+
+  // No time is lost on the way to the next beat, or to the end of a gale.
+  claim if before.is_sorting() and tempo != :paused and due == 0 {
+    @progress == before.progress + seconds * tempo.beats_a_second
+  }
+
+  claim if before.phase == :gale {
+    @town == before.town
+      and if before.phase_seconds + seconds < gale_seconds {
+        @phase == :gale and @phase_seconds == before.phase_seconds + seconds
+      } else {
+        @phase == phase_of(@town)
+      }
   }
 
   claim @phase is :calm | :gale or @phase == phase_of(@town)
@@ -206,6 +229,18 @@ pub fn World.step(edit self, seconds: F32, tempo: Tempo) {
   // Stains fade sooner at a gallop, so that the busy lanes still stand out.
   @roads.fade(seconds * max(tempo.beats_a_second / Tempo.dance.beats_a_second, 0.4))
   @change_phase()
+}
+
+// Just after an order, the phase may not have caught up with what that did.
+pub spec fn World.is_sorting(self) -> Bool {
+  @phase == :sorting or (@phase is :stalled | :festival and @idle_seconds == 0)
+}
+
+// It has played this many beats, or come to rest sooner, and each of them has left less to do.
+pub spec fn World.has_played(self, due: Int, before: World) -> Bool {
+  played = @beats - before.beats
+  (played == due or (0 <= played < due and @town.is_at_rest()))
+    and @town.work_left() + played <= before.town.work_left()
 }
 
 pub spec fn World.has_new_gale(self, before: World) -> Bool {
@@ -232,6 +267,10 @@ fn World.change_phase(edit self) {
   }
 
   claim @phase is :calm | :gale or @phase == phase_of(@town)
+  claim if before.phase == :sorting
+      or (before.phase is :stalled | :festival and before.idle_seconds <= longest_frame) {
+    @town == before.town and @phase == phase_of(@town) and @progress == before.progress
+  }
 
   match @phase {
     :calm => if @idle_seconds >= calm_seconds { @blow_gale(@picture) }
@@ -264,12 +303,14 @@ pub spec fn World.beats_due(self, seconds: F32, tempo: Tempo) -> Int {
 }
 
 fn World.keep_time(edit self, seconds: F32, tempo: Tempo) {
-  spec due_by_now = old @beats + (old self).beats_due(seconds, tempo)
-
-  proved require @phase != :gale
+  proved require @phase != :gale and 0 <= seconds <= longest_frame
   claim @keeps_the_plan(old self) and @phase == old @phase
   claim are_beats_apart(@town.lanes, old @town.hats, @town.hats, @beats - old @beats)
-  claim @beats == due_by_now or (@beats < due_by_now and @town.is_at_rest())
+  claim @has_played((old self).beats_due(seconds, tempo), old self)
+  claim identical(@idle_seconds, old @idle_seconds)
+  claim if tempo != :paused and (old self).beats_due(seconds, tempo) == 0 {
+    @progress == old @progress + seconds * tempo.beats_a_second
+  }
 
   // A pause lets the beat finish, so that no hat is left hanging between two heads.
   if tempo == :paused {
@@ -277,14 +318,14 @@ fn World.keep_time(edit self, seconds: F32, tempo: Tempo) {
     return
   }
 
-  @progress += seconds * tempo.beats_a_second
-  due = @progress.to_int_clamped()
-  @progress -= F32(due)
-  for counted in 0..due {
+  reached = @progress + seconds * tempo.beats_a_second
+  prove 0 <= reached <= 11
+  prove reached < 1 or reached.to_int_clamped() > 0
+  @progress = fraction_of(reached)
+  for counted in 0..reached.to_int_clamped() {
     invariant @keeps_the_plan(old self) and @phase == old @phase
     invariant are_beats_apart(@town.lanes, old @town.hats, @town.hats, @beats - old @beats)
-    invariant @beats == old @beats + counted
-      or (@beats < old @beats + counted and @town.is_at_rest())
+    invariant @has_played(counted, old self)
 
     spec previous = @town.hats
     if @town.is_at_rest() {
@@ -294,6 +335,14 @@ fn World.keep_time(edit self, seconds: F32, tempo: Tempo) {
       proof one_more_beat(@town.lanes, old @town.hats, previous, @town.hats, counted)
     }
   }
+}
+
+fn fraction_of(amount: F32) -> F32 {
+  proved require 0 <= amount <= 11
+  claim 0 <= result <= 1
+  claim if amount < 1 { result == amount }
+
+  amount - amount.floor()
 }
 
 fn World.beat(edit self) {

@@ -1,5 +1,5 @@
-// The proof that every hat gets home. The page doesn't call this file, but it plays the same
-// `Town.beat` that's played here.
+// The proof that every hat gets home in any town. watching.stet carries it over to the world that
+// the page plays.
 import ./hats { Hat, Person }
 import ./lanes { Lanes, Pair }
 import ./town { Town }
@@ -39,7 +39,8 @@ pub fn leave_alone(edit town: Town, beats: [List<Pair>]) {
 
   for played, wishes in beats {
     invariant town.lanes == start.lanes and town.routes == start.routes and town.goal == start.goal
-    invariant town.is_at_rest() or work_left(town) + played < town.population() * town.population()
+    invariant town.is_at_rest()
+      or town.work_left() + played <= town.population() * town.population()
 
     _ = town.beat(wishes)
   }
@@ -51,12 +52,7 @@ pub fn leave_alone(edit town: Town, beats: [List<Pair>]) {
   }
 }
 
-// This falls on every beat, since an errand is always shorter than the population.
-spec fn work_left(town: Town) -> Int {
-  (town.unsettled - 1) * town.population() + town.errand_length()
-}
-
-proof fn is_headed_home(town: Town, hat: Hat) {
+pub proof fn is_headed_home(town: Town, hat: Hat) {
   require hat < town.population()
   claim if can_walk(town.lanes, town.hats.wearer_of[hat], hat) { town.goal.wearer_of[hat] == hat }
 

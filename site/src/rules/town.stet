@@ -121,6 +121,16 @@ pub spec fn Town.errand_length(self) -> Int {
   if @is_at_rest() { 0 } else { @routes.distance(@first_errand().from, @first_errand().to) }
 }
 
+// This falls on every beat, since an errand is always shorter than the population.
+pub spec fn Town.work_left(self) -> Int {
+  opaque
+
+  claim 0 <= result <= @population() * @population()
+  claim (result == 0) == @is_at_rest()
+
+  if @is_at_rest() { 0 } else { (@unsettled - 1) * @population() + @errand_length() }
+}
+
 // Plays one beat, and returns the pairs who swapped. The first errand's hat always takes a step,
 // even through someone who has their own hat on. Then as many `wishes` are granted as can be. They
 // only make things quicker, and no list of them can break a rule.
@@ -139,6 +149,7 @@ pub fn Town.beat(edit self, wishes: [Pair]) -> List<Pair> {
   claim @is_at_rest()
     or @unsettled < old @unsettled
     or @errand_length() < (old self).errand_length()
+  claim @is_at_rest() or @work_left() < (old self).work_left()
 
   if @is_at_rest() { return [] }
   pairs = pairing.grant(@allowed_swaps(wishes), @population())

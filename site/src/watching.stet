@@ -1,0 +1,87 @@
+// The proof that every hat gets home on the page. While the player gives no orders, all that the
+// page does to the world is to call `World.step` on each frame, as `watch` does here.
+import ./flight { gale_seconds }
+import ./rules/homecoming { can_walk, connect_everyone, is_headed_home }
+import ./world { Tempo, World, longest_frame }
+
+// A frame that isn't paused, on a screen that shows up to 1,000 a second.
+pub data Frame { seconds: F32, tempo: Tempo }
+  where 0.001 <= seconds <= longest_frame and tempo != :paused
+
+// Gives no orders, until the town holds a festival or stalls, or the frames run out.
+pub fn watch(edit world: World, frames: [Frame]) {
+  spec start = old world
+  spec square = start.town.population() * start.town.population()
+  spec is_long_enough = frames.size > (square + 8) * 1024
+
+  proved require world.phase == :gale or world.is_sorting()
+  claim if is_long_enough and connect_everyone(start.town.lanes) {
+    world.town.hats.are_all_home() and world.phase == :festival
+  }
+
+  claim world.beats - start.beats <= square
+
+  // Even in a town that's in pieces, each hat that has a way home gets there.
+  claim every hat, wearer in start.town.hats.wearer_of {
+    if is_long_enough and can_walk(start.town.lanes, wearer, hat) {
+      world.town.hats.worn_by[hat] == hat
+    }
+  }
+
+  prove every hat, wearer in start.town.hats.wearer_of {
+    if can_walk(start.town.lanes, wearer, hat) { start.town.goal.wearer_of[hat] == hat }
+  } by {
+    is_headed_home(start.town, hat)
+  }
+
+  for shown, frame in frames {
+    invariant world.keeps_the_plan(start) and (world.phase == :gale or world.is_sorting())
+    invariant world.town.work_left() + world.beats - start.beats <= square
+    invariant frames_left(world) + shown <= (square + 8) * 1024
+
+    show(edit world, frame)
+    if world.phase is :festival | :stalled { return }
+  }
+}
+
+fn show(edit world: World, frame: Frame) {
+  proved require world.phase == :gale or world.is_sorting()
+  claim world.keeps_the_plan(old world)
+  claim world.town.work_left() + world.beats <= (old world.town).work_left() + old world.beats
+  claim match world.phase {
+    :calm => false
+    :gale | :sorting => frames_left(world) < frames_left(old world)
+    :stalled => world.town.is_at_rest() and not world.town.hats.are_all_home()
+    :festival => world.town.is_at_rest()
+  }
+
+  spec gain = frame.seconds * frame.tempo.beats_a_second
+  prove 0.001 <= gain <= 10
+  prove world.progress + gain < 1 or (world.progress + gain).to_int_clamped() > 0
+  world.step(frame.seconds, frame.tempo)
+  proof gains_a_tick(old world.progress, gain, world.progress)
+  proof gains_a_tick(old world.phase_seconds, frame.seconds, world.phase_seconds)
+}
+
+// Each frame gets through at least one tick of a gale or of a beat.
+spec fn frames_left(world: World) -> Int {
+  claim 0 <= result <= (world.town.work_left() + 8) * 1024
+
+  wait = if world.phase == :gale {
+    8 * 1024 - ticks(world.phase_seconds)
+  } else {
+    1024 - min(ticks(world.progress), 1023)
+  }
+
+  world.town.work_left() * 1024 + wait
+}
+
+// A second or a beat has 1,024 ticks.
+spec fn ticks(amount: F32) -> Int { (amount * 1024).to_int_clamped(0, 6 * 1024) }
+
+// Rounding can't swallow a frame's time.
+proof fn gains_a_tick(before: F32, gain: F32, after: F32) {
+  claim if 0 <= before and 0.001 <= gain <= 10 and after == before + gain and after < gale_seconds {
+    ticks(before) < ticks(after) and (after >= 1 or ticks(after) < 1024)
+  }
+}
