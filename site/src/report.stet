@@ -5,6 +5,8 @@ import ./world { World }
 pub data Report { home: Int, population: Int, beats: Int, headline: Text, gossip: Text }
 
 pub fn Report.new(world: World) -> Report {
+  claim never panics
+
   Report {
     home: world.town.hats.count_home(),
     population: world.town.population(),

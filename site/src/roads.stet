@@ -1,7 +1,7 @@
 // What each lane looks like: how broad it is, and the color that passing hats have left on it.
 import shading { Rgb, Vec2, mix, rgb }
-import ./island/island { Island }
-import ./rules/lanes { Pair }
+import ./island/island { Island, most_people }
+import ./rules/lanes { Lanes, Pair }
 import ./rules/routes { Routes }
 import ./rules/town { Town }
 
@@ -12,11 +12,28 @@ pub data Road { from: Vec2, to: Vec2, load: F32, is_bridge: Bool, reaches_king: 
 pub data Stain { color: Rgb = rgb(1, 0.85, 0.55), glow: F32 = 0 }
 
 pub type Roads { pub readonly all: List<Road> = [], positions: Map<Int, Size> = Map() }
+  claim every _, position in @positions { position < @all.size }
+
+// Each lane has a road, whichever end it's named from.
+pub spec fn Roads.cover(self, lanes: Lanes) -> Bool {
+  every a, exits in lanes.exits {
+    every b in exits { @positions.has(min(a, b) * most_people + max(a, b)) }
+  }
+}
 
 pub fn Roads.new(isle: Island, town: Town) -> Roads {
+  require town.population() == isle.population()
+  claim result.cover(town.lanes)
+  claim never panics
+
   loads = count_loads(town.routes)
   var surveyed = Roads {}
-  for lane in town.lanes.all() {
+  laid = town.lanes.all()
+  for done, lane in laid {
+    invariant every earlier in laid[..done] {
+      surveyed.positions.has(earlier.a * most_people + earlier.b)
+    }
+
     (a, b) = (town.routes.nodes[lane.a], town.routes.nodes[lane.b])
     surveyed.positions[key_of(lane)] = surveyed.all.size
     surveyed.all.push(Road {
@@ -36,8 +53,8 @@ pub fn Roads.new(isle: Island, town: Town) -> Roads {
   surveyed
 }
 
-// It's the same from either end, and is unique since there are fewer than 10,000 people.
-fn key_of(lane: Pair) -> Int { min(lane.a, lane.b) * 10_000 + max(lane.a, lane.b) }
+// It's the same from either end, and no two lanes share one.
+fn key_of(lane: Pair) -> Int { min(lane.a, lane.b) * most_people + max(lane.a, lane.b) }
 
 fn count_loads(routes: Routes) -> List<F32> {
   var loads = List.filled(routes.nodes.size, F32(1))
@@ -51,6 +68,10 @@ fn count_loads(routes: Routes) -> List<F32> {
 
 // After a change of lanes, the old ones keep their stains and the new ones flash.
 pub fn Roads.resurvey(edit self, isle: Island, town: Town) {
+  require town.population() == isle.population()
+  claim @cover(town.lanes)
+  claim never panics
+
   before = replace(edit self, Roads(isle, town))
   for key, position in @positions {
     @all[position].stain = before.positions.get(key).map(was => before.all[was].stain)

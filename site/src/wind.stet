@@ -19,6 +19,8 @@ pub fn scatter_hats(edit worn: Hats, isle: Island, edit rng: Rng) {
 
 // Cuts off one of the outer quarters.
 pub fn wreck_bridges(edit laid: Lanes, isle: Island, edit rng: Rng) {
+  claim laid.neighbors == old laid.neighbors
+
   unlucky = rng.choice(Quarter.all.filter(quarter => quarter != :castle))
   for lane in laid.all() {
     if (isle.spots[lane.a].quarter == unlucky) != (isle.spots[lane.b].quarter == unlucky) {

@@ -10,6 +10,7 @@ import ./island/strokes { Stroke }
 import ./roads { Roads }
 import ./rules/beats { are_beats_apart, is_one_beat, one_more_beat, swaps_make_a_beat }
 import ./rules/hats { Hats, Person }
+import ./rules/homecoming { is_walk }
 import ./rules/lanes { Lanes, Pair }
 import ./rules/signposts { Signposts }
 import ./rules/town { Town }
@@ -59,11 +60,16 @@ pub type World {
   signs: Signposts,
   rng: Rng,
 }
+  // The town is the island's, and its tree grows from the king.
+  claim @town.lanes.neighbors == @isle.neighbors and @town.routes.by_rank[0] == @isle.king
+  claim @followed < @isle.population()
+  claim if @gap is some(gap) { max(gap.lane.a, gap.lane.b) < @isle.population() }
   claim 0 <= @progress <= 1 and @phase_seconds >= 0
   // Each hat is drawn going to the head that the rules say it's on.
   claim @wardrobe.heads_for(@isle, @town.hats)
-  // The signposts are never out of date.
+  // The signposts and the roads are never out of date.
   claim @signs.fit(@town.routes, @town.lanes)
+  claim @roads.cover(@town.lanes)
 
 pub fn World.new(seed: Int) -> World {
   isle = Island()
@@ -82,6 +88,13 @@ pub fn World.new(seed: Int) -> World {
 
 // The way home for the hat of the person whom the player is following.
 pub fn World.followed_way(self) -> List<Person>? {
+  claim if result is some(way) {
+    is_walk(@town.lanes, way, @town.hats.wearer_of[@followed], @followed)
+  }
+
+  claim never panics
+  claim terminates
+
   @signs.way(@town, @town.hats.wearer_of[@followed], @followed)
 }
 
@@ -114,6 +127,8 @@ pub fn World.obey(edit self, order: Order) {
 
   // The town goes back to work after any order.
   claim @phase is :calm | :gale or @is_sorting()
+
+  claim never panics
 
   @idle_seconds = 0
   match order {
@@ -150,7 +165,9 @@ fn World.lay_out(edit self, layout: Layout) {
 }
 
 fn World.change_lanes(edit self, take laid: Lanes) {
-  claim @town.lanes.exits == laid.exits and @town.hats == old @town.hats
+  proved require laid.neighbors == @isle.neighbors
+  claim @town.lanes == laid and @town.hats == old @town.hats
+  claim never panics
 
   if laid.exits == @town.lanes.exits { return }
   @town = Town(@town.hats, laid, @isle.king)
@@ -168,6 +185,9 @@ fn World.blow_gust(edit self, path: Stroke) {
 }
 
 fn World.blow_gale(edit self, picture: Picture) {
+  claim @phase == :gale and @has_king_in_bakers_cap()
+  claim never panics
+
   var worn = copy @town.hats, laid = copy @town.lanes
   wind.scatter_hats(edit worn, @isle, edit @rng)
   wind.wreck_bridges(edit laid, @isle, edit @rng)
@@ -219,6 +239,9 @@ pub fn World.step(edit self, seconds: F32, tempo: Tempo) {
   }
 
   claim @phase is :calm | :gale or @phase == phase_of(@town)
+
+  claim never panics except [too_many_beats]
+  claim terminates
 
   @time += seconds
   @phase_seconds += seconds
@@ -272,6 +295,8 @@ fn World.change_phase(edit self) {
     @town == before.town and @phase == phase_of(@town) and @progress == before.progress
   }
 
+  claim never panics
+
   match @phase {
     :calm => if @idle_seconds >= calm_seconds { @blow_gale(@picture) }
     :gale if @phase_seconds < gale_seconds => {}
@@ -311,6 +336,8 @@ fn World.keep_time(edit self, seconds: F32, tempo: Tempo) {
   claim if tempo != :paused and (old self).beats_due(seconds, tempo) == 0 {
     @progress == old @progress + seconds * tempo.beats_a_second
   }
+
+  claim never panics except [too_many_beats]
 
   // A pause lets the beat finish, so that no hat is left hanging between two heads.
   if tempo == :paused {
@@ -359,5 +386,8 @@ fn World.beat(edit self) {
     @roads.carry(pair, @wardrobe.looks[@town.hats.worn_by[pair.b]].color)
   }
 
-  @beats += 1
+  @beats = @beats.checked_add(1) else too_many_beats()
 }
+
+// At a gallop, this would take millions of years.
+fn too_many_beats() -> never { panic("the count of beats is full") }

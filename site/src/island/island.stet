@@ -8,6 +8,9 @@ const row_height: F32 = 0.866
 const last_row = 32
 const last_column = 45
 
+// The roads' keys and the signposts' distances have room for this many.
+pub const most_people = 10_000
+
 // A quarter has the people who are nearest to its heart. They're all moved by `drift`, which opens
 // the canals and leaves those on opposite banks as neighbors.
 pub table Quarter | title: Str      | heart: Vec2    | drift: Vec2 {
@@ -27,6 +30,10 @@ pub type Island {
   pub readonly king: Person,
   pub readonly baker: Person,
 }
+  claim @neighbors.size == @spots.size and max(@king, @baker) < @spots.size <= most_people
+  claim every others in @neighbors {
+    every other in others { other < @spots.size }
+  }
 
 // A cell of the honeycomb. Its x counts half steps, so x and y are both odd or both even.
 pub data Cell { x: Int, y: Int }
@@ -48,13 +55,15 @@ pub fn honeycomb() -> List<Cell> {
 const sides: [(Int, Int); 6] = [(2, 0), (1, 1), (-1, 1), (-2, 0), (-1, -1), (1, -1)]
 
 pub fn Island.new() -> Island {
-  var people = Map<Cell, Person>(), spots = List<Spot>()
+  var people = Map<Cell, Person>()
   for cell in honeycomb() {
-    if beyond_crowd(cell.place()) >= 0 { continue }
-    people[cell] = spots.size
-    spots.push(spot_for(cell.place()))
+    invariant every _, person in people { person < people.size }
+
+    if beyond_crowd(cell.place()) < 0 and not people.has(cell) { people[cell] = people.size }
   }
 
+  if not (0 < people.size <= most_people) { panic("the crowd is empty or too large") }
+  spots = people.map((cell, _) => spot_for(cell.place()))
   neighbors = people.map((cell, _) => sides.filter_map(((x, y)) => people.get(Cell {
     x: cell.x + x,
     y: cell.y + y,
@@ -83,6 +92,9 @@ pub fn spot_for(at: Vec2) -> Spot {
 }
 
 fn nearest(spots: [Spot], place: Vec2) -> Person {
+  require spots.size > 0
+  claim result < spots.size
+
   var best: Person = 0
   for person, spot in spots {
     if (spot.at - place).length_squared() < (spots[best].at - place).length_squared() {

@@ -12,6 +12,9 @@ pub table Layout | title: Str {
 }
 
 pub fn lay_out(layout: Layout, isle: Island, edit rng: Rng) -> Lanes {
+  claim result.neighbors == isle.neighbors
+  claim never panics
+
   match layout {
     :old_town => branch_out(isle, 1.0, edit rng)
     :maze => branch_out(isle, 0.0, edit rng)
@@ -22,6 +25,9 @@ pub fn lay_out(layout: Layout, isle: Island, edit rng: Rng) -> Lanes {
 
 // Every lane that's on land, and one bridge from the castle to each of the other quarters.
 fn pave(isle: Island, edit rng: Rng) -> Lanes {
+  claim result.neighbors == isle.neighbors
+  claim never panics
+
   var paved = Lanes(isle.neighbors)
   for a, others in isle.neighbors {
     for b in others {
@@ -39,6 +45,8 @@ fn pave(isle: Island, edit rng: Rng) -> Lanes {
 
 // The pairs who face each other across the canal between the castle and this quarter.
 fn bridge_sites(isle: Island, quarter: Quarter) -> List<Pair> {
+  claim every site in result { site.a < isle.population() }
+
   var sites = List<Pair>()
   for a, others in isle.neighbors {
     for b in others {
@@ -65,6 +73,8 @@ fn branch_out(isle: Island, directness: F64, edit rng: Rng) -> Lanes {
   var grown = Lanes(isle.neighbors), reached = Set<Person>(), shoots = Heap<Shoot>()
   shoots.push(Shoot { lane: Pair { a: isle.king, b: isle.king }, cost: 0.0 }, is_cheaper)
   while shoots.pop(is_cheaper) is some(shoot) {
+    invariant every waiting in shoots.items() { waiting.lane.b < isle.population() }
+
     tip = shoot.lane.b
     if reached.has(tip) { continue }
     reached.add(tip)

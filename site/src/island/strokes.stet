@@ -49,6 +49,9 @@ fn chain(from: Person, to: Person, isle: Island) -> List<Pair> {
 }
 
 pub fn Stroke.lanes_cut(self, isle: Island, laid: Lanes) -> List<Pair> {
+  require laid.population() == isle.population()
+  claim never panics
+
   laid.all().filter(lane => @touches(stroke_along(lane, isle)))
 }
 

@@ -71,6 +71,11 @@ spec fn Lanes.differ_only_at(self, before: Lanes, a: Person, b: Person) -> Bool 
 
 // Lists each lane once.
 pub fn Lanes.all(self) -> List<Pair> {
+  claim every pair in result { pair.a < pair.b and @join(pair.a, pair.b) }
+  claim every a, exits in @exits {
+    every b in exits { a > b or result.has(Pair { a, b }) }
+  }
+
   var pairs = List<Pair>()
   for a, exits in @exits {
     for b in exits {
