@@ -6,11 +6,24 @@ import extra/zoomable/buttons { Buttons }
 import widgets/tooltips { Tooltips }
 import ./draw/scene { Scene }
 import ./report { Report }
+import ./rules/hats { Hats }
+import ./rules/town { Town }
 import ./ui/banner { Banner }
 import ./ui/controls
 import ./ui/toolbar { Toolbar }
 import ./viewer { Viewer }
 import ./world { World, longest_frame }
+
+// Nothing on the page moves a hat or changes a lane except through the world, whose claims say how.
+claim never uses Hats.swap except [World.new, World.obey, World.step]
+claim never uses Town.new except [World.new, World.obey, World.step]
+
+// The world gets no orders but those that the player gives, by the pointer, a key or a button.
+claim before World.obey(_, order) {
+  any controls.take_orders returned given { given.any(one => identical(one, order)) }
+}
+
+claim never uses controls.give except [controls.move, controls.lift, toolbar.press_key, Toolbar]
 
 // The words change no faster than this, so that they can be read.
 const news_milliseconds = 500.0

@@ -60,6 +60,35 @@ test "a gale scatters the king's portrait, and the hats bring it back" {
   expect sky.count(color => color.r > 90) > 3
 }
 
+test "the page plays the world once on each frame, at the tempo that's chosen" {
+  set_time_limit(12m)
+  tab = open_town()
+  skip_ahead(tab, 10s)
+  first = beats_at_a_pause(tab)
+  expect first > 0
+  var expected = first
+
+  // A pause lets its beat finish, so the next one comes as soon as the town goes on.
+  for (key, in_two_seconds) in [("p", 0), ("1", 1 + 3), ("2", 1 + 16), ("3", 1 + 80)] {
+    tab.press(key)
+    skip_ahead(tab, 2s)
+    expected += in_two_seconds
+    expect beats_at_a_pause(tab) == expected
+  }
+
+  var twin = World(1)
+  while twin.beats < expected { twin.step(0.25, :stroll) }
+  expect tab.texts(css(".count strong")) == ["{twin.town.hats.count_home()}"]
+  expect tab.texts(css(".gossip")) == [Report(twin).gossip]
+}
+
+// The pause gives the news time to catch up.
+fn beats_at_a_pause(tab: BrowserTab) -> Int {
+  tab.press("p")
+  skip_ahead(tab, 1s)
+  tab.texts(css(".beat"))[0].strip_prefix("Beat ")?.to_int() else panic("no beat is shown")
+}
+
 // These points are on the hats' brims, which aren't there when the hats shrink.
 fn shows_portrait(tab: BrowserTab) -> Bool {
   is_gold(color_of(tab, vec2(-0.35, -15.6))) and is_red(color_of(tab, vec2(-0.35, -10.4)))
