@@ -163,6 +163,38 @@ test "a drag builds a bridge, and the scissors take it away" {
   expect is_water(color_of(tab, middle))
 }
 
+test "the right button cuts, whichever tool is chosen, and even with Shift" {
+  set_time_limit(12m)
+  tab = open_town()
+  tab.press("p")
+  tab.press("n")
+  tab.click("Lanes")
+  tab.click("Old town")
+  skip_ahead(tab, 7s)
+
+  // The old town has no loops, so cutting any lane strands someone.
+  var twin = World(1)
+  twin.obey(:gale)
+  twin.obey(:lay_out(:old_town))
+  lane = twin.isle.place_of(twin.town.lanes.exits[twin.isle.king][0]) * 0.45
+  for (key, tool) in [
+    ("d", "Draw"), ("c", "Cut"), ("g", "Gust"), ("l", "Look"), ("shift", "Draw"),
+  ] {
+    expect tab.has_text(role(:status), "Everyone is connected.")
+    tab.key_down(key)
+    expect tab.attribute(tool, "aria-pressed") == "true"
+    point_to(tab, lane)
+    tab.right_click(css("canvas"))
+    tab.key_up(key)
+    skip_ahead(tab, 1s)
+    expect tab.has_text(role(:status), "cut off at Castle Square")
+
+    tab.press("d")
+    drag(tab, lane, lane)
+    skip_ahead(tab, 1s)
+  }
+}
+
 test "the routes view and the pointer's lantern lay the lanes bare, and a peek shows the picture" {
   set_time_limit(12m)
   tab = open_town()

@@ -6,13 +6,7 @@ import ../camera { Camera }
 import ../island/strokes { Stroke }
 import ../viewer { Overlay }
 import ../world { Order, Tempo }
-
-pub table Tool | title: Str | hint: Str {
-  draw         | "Draw"     | "Drag between neighbors to draw lanes and bridges"
-  cut          | "Cut"      | "Drag across lanes to cut them"
-  gust         | "Gust"     | "Drag to blow hats about"
-  look         | "Look"     | "Drag to look around, or tap someone to follow their hat"
-}
+import ./tools { Tool }
 
 pub var lens = Camera {}
 pub var tool = Tool.draw
@@ -57,8 +51,7 @@ pub fn steer(event: KeyEvent) {
 
 pub fn press(event: PointerEvent) {
   @pointers.press(event)
-  is_panning = @pointers.count() > 1 or event.button == 1 or event.shift
-  @held_tool = if is_panning { :look } else if event.button == 2 { :cut } else { @tool }
+  @held_tool = Tool.for_press(@tool, event.button, event.shift, @pointers.count())
 }
 
 // The lantern goes out when the pointer rests, so that it doesn't leave a hole in the picture.
@@ -90,11 +83,4 @@ pub fn lift(event: PointerEvent) {
 
 pub fn cancel(event: PointerEvent) { @pointers.cancel(event) }
 
-fn use_tool(stroke: Stroke) {
-  match @held_tool {
-    :draw => give(:draw(stroke))
-    :cut => give(:cut(stroke))
-    :gust => give(:gust(stroke))
-    :look => give(:follow(stroke.to))
-  }
-}
+fn use_tool(stroke: Stroke) { give(@held_tool.order(stroke)) }

@@ -5,7 +5,8 @@ import widgets/shortcuts { Command }
 import ../island/streets { Layout }
 import ../viewer { Overlay }
 import ../world { Tempo }
-import ./controls { Tool }
+import ./controls
+import ./tools { Tool }
 
 type Choice = tool(Tool) | tempo(Tempo) | overlay(Overlay) | gale
 
