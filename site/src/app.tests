@@ -60,6 +60,30 @@ test "a gale scatters the king's portrait, and the hats bring it back" {
   expect sky.count(color => color.r > 90) > 3
 }
 
+test "as a festival begins, the king tosses his crown and catches it" {
+  set_time_limit(12m)
+  tab = open_town()
+  tab.press("n")
+  tab.click("Lanes")
+  tab.click("Every lane")
+  tab.press("3")
+  var twin = world_after(1), frames = 0
+  twin.obey(:gale)
+  twin.obey(:lay_out(:paved))
+  while twin.phase != :festival {
+    twin.step(0.25, :gallop)
+    frames += 1
+  }
+
+  // Drawing takes two frames, so the first look is a quarter of a second into the festival.
+  (on_his_head, in_the_air) = (vec2(0.3, -1.35), vec2(0.3, -2.4))
+  skip_ahead(tab, 250ms * (frames - 1))
+  redraw(tab)
+  expect is_gold(color_of(tab, in_the_air)) and not is_gold(color_of(tab, on_his_head))
+  redraw(tab)
+  expect is_gold(color_of(tab, on_his_head)) and not is_gold(color_of(tab, in_the_air))
+}
+
 test "the page plays the world once on each frame, at the tempo that's chosen" {
   set_time_limit(12m)
   tab = open_town()
@@ -117,6 +141,17 @@ test "the gale leaves three bridges, and color streams over those that are busy"
   decks = bridges.map(road => color_of(tab, road.from.mix(road.to, 0.5)))
   expect decks.count(deck => deck.r > 90) == 3 and decks.count(is_water) == 1
   expect decks.any(deck => deck.r > 120 and deck.b > deck.g + 40)
+
+  // Each stream's halo reddens the water on both sides of its bridge, and fades within a few steps.
+  for road in world_after(9).roads.all.filter(road => road.is_bridge) {
+    middle = road.from.mix(road.to, 0.5)
+    aside = (road.to - road.from).normalize_or_zero().perpendicular()
+    for glow in [color_of(tab, middle + aside * 0.75), color_of(tab, middle - aside * 0.75)] {
+      expect 75 < glow.r < glow.b
+    }
+
+    expect is_water(color_of(tab, middle + aside * 1.6))
+  }
 
   // A white dot marks the middle of the bridge that's needed.
   twin = world_after(9)
