@@ -88,10 +88,10 @@ pub fn World.new(seed: Int) -> World {
 
 // The way home for the hat of the person whom the player is following.
 pub fn World.followed_way(self) -> List<Person>? {
-  claim if result is some(way) {
-    is_walk(@town.lanes, way, @town.hats.wearer_of[@followed], @followed)
-  }
+  spec wearer = @town.hats.wearer_of[@followed]
 
+  claim (result is none) == not @town.routes.connect(wearer, @followed)
+  claim if result is some(way) { is_walk(@town.lanes, way, wearer, @followed) }
   claim never panics
   claim terminates
 
@@ -238,7 +238,14 @@ pub fn World.step(edit self, seconds: F32, tempo: Tempo) {
       }
   }
 
-  claim @phase is :calm | :gale or @phase == phase_of(@town)
+  // Whoever is settled is left in peace, and nobody celebrates while a hat is astray.
+  claim if not @has_new_gale(before) and @town.lanes == before.town.lanes {
+    every person, hat in before.town.hats.worn_by {
+      before.town.is_unsettled(person) or @town.hats.worn_by[person] == hat
+    }
+  }
+
+  claim if @phase == :festival { @town.hats.are_all_home() }
 
   claim never panics except [too_many_beats]
   claim terminates
@@ -270,10 +277,12 @@ pub spec fn World.has_new_gale(self, before: World) -> Bool {
   @phase == :gale and before.phase != :gale
 }
 
+// The lanes and the routes are as they were, and whoever was settled still is, in the same hat.
 pub spec fn World.keeps_the_plan(self, before: World) -> Bool {
   @town.lanes == before.town.lanes
     and @town.routes == before.town.routes
     and @town.goal == before.town.goal
+    and @town.unsettled <= before.town.unsettled
 }
 
 fn World.change_phase(edit self) {
@@ -290,6 +299,8 @@ fn World.change_phase(edit self) {
   }
 
   claim @phase is :calm | :gale or @phase == phase_of(@town)
+
+  // One frame after an order is too soon for a gale or the carpenters.
   claim if before.phase == :sorting
       or (before.phase is :stalled | :festival and before.idle_seconds <= longest_frame) {
     @town == before.town and @phase == phase_of(@town) and @progress == before.progress
