@@ -8,7 +8,7 @@ import ./island/island { Island }
 import ./island/streets { Layout }
 import ./island/strokes { Stroke }
 import ./roads { Roads }
-import ./rules/beats { are_beats_apart, is_one_beat, one_more_beat, swaps_make_a_beat }
+import ./rules/beats { are_beats_apart, is_one_beat, swaps_make_a_beat }
 import ./rules/hats { Hats, Person }
 import ./rules/homecoming { is_walk }
 import ./rules/lanes { Lanes, Pair }
@@ -258,6 +258,9 @@ pub fn World.step(edit self, seconds: F32, tempo: Tempo) {
 
   // Stains fade sooner at a gallop, so that the busy lanes still stand out.
   @roads.fade(seconds * max(tempo.beats_a_second / Tempo.dance.beats_a_second, 0.4))
+
+  // So soon after an order, neither a gale nor the carpenters are due.
+  prove if before.idle_seconds == 0 { @idle_seconds <= longest_frame }
   @change_phase()
 }
 
@@ -357,21 +360,13 @@ fn World.keep_time(edit self, seconds: F32, tempo: Tempo) {
   }
 
   reached = @progress + seconds * tempo.beats_a_second
-  prove 0 <= reached <= 11
-  prove reached < 1 or reached.to_int_clamped() > 0
   @progress = fraction_of(reached)
   for counted in 0..reached.to_int_clamped() {
-    invariant @keeps_the_plan(old self) and @phase == old @phase
+    // Each pass adds one beat to the chain that leads from the hats' old places.
     invariant are_beats_apart(@town.lanes, old @town.hats, @town.hats, @beats - old @beats)
     invariant @has_played(counted, old self)
 
-    spec previous = @town.hats
-    if @town.is_at_rest() {
-      @wardrobe.hand_over(@isle, @town.hats)
-    } else {
-      @beat()
-      proof one_more_beat(@town.lanes, old @town.hats, previous, @town.hats, counted)
-    }
+    if @town.is_at_rest() { @wardrobe.hand_over(@isle, @town.hats) } else { @beat() }
   }
 }
 

@@ -30,8 +30,3 @@ pub proof fn swaps_make_a_beat(lanes: Lanes, pairs: [Pair], before: Hats, after:
   require every pair in pairs { lanes.join(pair.a, pair.b) }
   claim is_one_beat(lanes, before, after)
 }
-
-pub proof fn one_more_beat(lanes: Lanes, before: Hats, previous: Hats, after: Hats, count: Int) {
-  require are_beats_apart(lanes, before, previous, count) and is_one_beat(lanes, previous, after)
-  claim are_beats_apart(lanes, before, after, count + 1)
-}

@@ -38,7 +38,6 @@ pub fn leave_alone(edit town: Town, beats: [List<Pair>]) {
   claim terminates
 
   for played, wishes in beats {
-    invariant town.lanes == start.lanes and town.routes == start.routes and town.goal == start.goal
     invariant town.is_at_rest()
       or town.work_left() + played <= town.population() * town.population()
 

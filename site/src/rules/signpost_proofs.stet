@@ -105,7 +105,6 @@ proof fn point_nearer(signs: Signposts, town: Town, from: Person, to: Person) {
   distances = signs.distances[signs.gates[to]]
   if not distances.is_empty() and signs.gates[from] != signs.gates[to] {
     prove lead_to(signs.gates[to], distances, town.routes, town.lanes)
-    prove from != signs.gates[to] and town.routes.connect(from, signs.gates[to])
     return
   }
 

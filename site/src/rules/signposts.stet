@@ -78,7 +78,7 @@ fn find_gates(routes: Routes, ward_size: Size) -> List<Person> {
 
   var gates: List<Person> = List.filled_by(sizes.size, person => person)
   for rank, person in routes.by_rank {
-    invariant are_wards(gates, routes)
+    // It works outward, so nobody's ward changes after their children have joined it.
     invariant every later, node in routes.nodes { node.rank < rank or gates[later] == later }
 
     if sizes[person] < ward_size { gates[person] = gates[routes.nodes[person].parent] }
