@@ -257,6 +257,41 @@ test "the routes view and the pointer's lantern lay the lanes bare, and a peek s
   expect is_red(color_of(tab, vec2(6.5, 0.3))) and not shows_portrait(tab)
 }
 
+test "the wheel zooms, the arrows and a Shift-drag move the view, and keys toggle the overlays" {
+  set_time_limit(12m)
+  tab = open_town()
+  tab.press("p")
+  tab.scroll_by(css("canvas"), 0.0, -500.0)
+  expect tab.is_enabled("Zoom out")
+  expect news_from_the_middle(tab) == "The king has the right hat."
+  tab.press("right")
+  expect news_from_the_middle(tab) != "The king has the right hat."
+  tab.press("left")
+  expect news_from_the_middle(tab) == "The king has the right hat."
+
+  tab.press("g")
+  tab.key_down("shift")
+  drag(tab, vec2(0, 0), vec2(8, 0))
+  tab.key_up("shift")
+  expect news_from_the_middle(tab) != "The king has the right hat."
+  expect tab.texts(css(".count strong")) == ["3,571"]
+
+  for (key, overlay) in [("r", "Show the routes"), ("k", "Peek at the picture")] {
+    for state in ["true", "false"] {
+      tab.press(key)
+      expect tab.attribute(overlay, "aria-pressed") == state
+    }
+  }
+}
+
+// Follows whoever is in the middle of the window.
+fn news_from_the_middle(tab: BrowserTab) -> Text {
+  tab.press("l")
+  drag(tab, vec2(0, 0), vec2(0, 0))
+  skip_ahead(tab, 1s)
+  tab.texts(css(".gossip"))[0]
+}
+
 test "on a phone, the controls fit, and a pinch zooms without cutting anything" {
   set_time_limit(12m)
   tab = open_town()
