@@ -17,23 +17,37 @@ If you only watch, the town gets as far as it can. Twelve seconds later, its car
 
 ## The rules
 
-These are proved, for any town and any lanes, in site/src/rules:
+On each beat, the hat that's due to the outermost unsettled person takes one step along the tree. All the other swaps are suggested by traffic.stet, and the rules hold whatever it suggests. A person is settled once they, and everyone whom the routes reached after them, have their final hats. Anyone else's correct hat may be borrowed.
+
+### Proved
+
+These hold for any town and any lanes (site/src/rules), and for every order and frame of the world that the page plays (`World.obey` and `World.step`).
 
 - **Everyone wears exactly one hat,** and each hat is on exactly one head. The wind can't break this either.
-- **Nobody takes part in two swaps on one beat.** Each pair is joined by a lane, the two get each other's hats, and nobody else's hat changes.
-- **A lane joins two people who are listed as neighbors,** and runs both ways. Drawing or cutting one changes no other.
-- **If the lanes connect everyone and are left alone, every hat gets home,** within n² beats for n people, as long as no wind blows. If the town is in pieces, every hat that has a way home still gets there.
-- **Whoever is settled is left in peace,** until the lanes change or the wind blows. A person is settled once they, and everyone whom the routes reached after them, have their final hats. Anyone else's correct hat may be borrowed.
+- **Nobody takes part in two swaps on one beat.** Each person keeps their hat or trades it along one lane, and each hat is sent gliding from its last wearer to its next. A frame plays no more beats than the tempo has made due, though a slow one may hold several.
+- **Only a beat or the wind moves a hat.** Every gale leaves the king in the baker's cap, and a gust moves only the hats of those it catches. Finding whom it catches is only tested.
+- **A lane joins two people who are listed as neighbors,** and runs both ways. Drawing never removes one, and cutting never adds one. Unless the player asks, only a gale or a stalled town's carpenters change the lanes, and the carpenters remove none.
+- **If the lanes connect everyone and are left alone, every hat gets home,** and the festival begins, within n² beats for n people. If the town is in pieces, every hat that has a way home still gets there. While it's sorting, no wind blows and no lane changes unasked, and every beat that's due is played. watching.stet proves this from any gale or later order, as long as frames keep coming, unpaused and at least a millisecond apart. No frame ends in a festival while a hat is astray.
+- **The outermost people are settled first.** Nobody who's waiting is farther from the king, by the shortest walk along any lanes, than someone who's settled. A group that's cut off is measured from the root of its own tree.
+- **Whoever is settled is left in peace,** until the lanes change or the wind blows.
+- **The signposts lead home,** along lanes and never in a circle, whenever there's a way.
+- **No order, step or report of the news panics,** short of a count of beats that fills 64 bits, and every step ends.
+- **The right button picks Cut,** with any tool and even with Shift, unless another pointer is down, which makes it a pinch. Passing the press on to that rule, and the cut itself, are only tested.
+- **The page gives the world no orders but those from its controls,** and swaps no hats itself.
 
-On each beat, the hat that's due to the outermost unsettled person takes one step along the tree. All the other swaps are suggested by traffic.stet, and the proofs hold whatever it suggests.
+### Checked as it runs
 
-These are only tested:
+- The island has from 1 to 10,000 people, when it's built.
+- A frame counts for 0 to 0.25 seconds, on every step.
 
-- The tree reaches nearer people first, so that those whom it reaches last really are the outermost.
-- The suggestions are good ones. The ready-made lanes settle in fewer beats than there are people, and many shortcuts make it much quicker. One new lane needn't help.
-- Making the suggestions, and the rest of the page, doesn't panic.
+### Only tested
+
+- The page keeps one world, and steps it once a frame at the chosen tempo.
+- The suggestions are good ones. The ready-made lanes settle in fewer beats than there are people, which is far sooner than the proof promises, and many shortcuts make it much quicker. One new lane needn't help.
+- Nothing panics in the controls, in the drawing or while the world is built, and carrying out an order ends.
 - The people who are listed as neighbors stand side by side, or face each other across a canal.
-- Strokes, gales, gusts, carpenters, festivals, the words on the page, and what's drawn. app.tests looks at the pixels, on a GPU that's simulated in software. It hasn't been tried on a real one.
+- Which lanes a stroke draws or cuts, which bridges a gale wrecks, which lane the carpenters build, and how long each phase lasts.
+- The keys, the wheel and the pinch, the words on the page, and what's drawn, including the streams' halos and the festival's toss of hats. app.tests looks at the pixels, on a GPU that's simulated in software. It hasn't been tried on a real one.
 
 ## The code
 
