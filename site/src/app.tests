@@ -284,6 +284,20 @@ test "the wheel zooms, the arrows and a Shift-drag move the view, and keys toggl
   }
 }
 
+test "the arrows move the view after a button is clicked, but not while they work a menu" {
+  set_time_limit(12m)
+  tab = open_town()
+  tab.click("Pause")
+  tab.click("Zoom in")
+  tab.focus("Lanes")
+  for key in ["down", "down", "down", "escape"] { tab.press(key) }
+  expect news_from_the_middle(tab) == "The king has the right hat."
+
+  tab.click("Cut")
+  tab.press("right")
+  expect news_from_the_middle(tab) == "Rafe the potter has the right hat."
+}
+
 // Follows whoever is in the middle of the window.
 fn news_from_the_middle(tab: BrowserTab) -> Text {
   tab.press("l")
