@@ -46,7 +46,9 @@ pub fn turn_wheel(event: PointerEvent) {
 }
 
 pub fn steer(event: KeyEvent) {
-  if gestures.key(event, @lens.width, @lens.height) is some(motion) { @lens.follow(motion) }
+  // gestures leaves a key to whichever button has the focus, but ours have no use for these.
+  unclaimed = KeyEvent { ..event, target_is_self: true }
+  if gestures.key(unclaimed, @lens.width, @lens.height) is some(motion) { @lens.follow(motion) }
 }
 
 pub fn press(event: PointerEvent) {

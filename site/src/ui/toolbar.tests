@@ -1,11 +1,10 @@
-import test_tabs { open_tab }
+import test_tabs { BrowserTab, open_tab }
 
 with test_tabs
 
 test "each key does the same, whichever button has the focus" {
   key = each("+", "-", "0", "c", "g", "l", "p", "1", "3", "r", "k")
   expected = screen_after(key, none)
-  expect expected != screen_after("x", none)
   for button in ["Draw", "Dance", "Show the routes", "Lanes", "New gale", "Zoom in"] {
     expect screen_after(key, button) == expected
   }
@@ -16,8 +15,12 @@ fn screen_after(key: Str, focused: Str?) -> Text {
   tab = open_tab("/")
   if key is "-" | "0" { tab.press("+") }
   if focused is some(button) { tab.focus(button) }
+  before = buttons_of(tab)
   tab.press(key)
-  shown = "{tab.screen()} {tab.is_enabled("Zoom out")}"
+  after = buttons_of(tab)
+  expect after != before
   tab.close()
-  shown
+  after
 }
+
+fn buttons_of(tab: BrowserTab) -> Text { "{tab.screen()} {tab.is_enabled("Zoom out")}" }
