@@ -24,3 +24,10 @@ fn screen_after(key: Str, focused: Str?) -> Text {
 }
 
 fn buttons_of(tab: BrowserTab) -> Text { "{tab.screen()} {tab.is_enabled("Zoom out")}" }
+
+test "holding K keeps the picture in sight" {
+  tab = open_tab("/")
+  tab.key_down("k")
+  tab.key_repeat("k")
+  expect tab.attribute("Peek at the picture", "aria-pressed") == "true"
+}
