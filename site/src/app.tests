@@ -298,6 +298,22 @@ test "the arrows move the view after a button is clicked, but not while they wor
   expect news_from_the_middle(tab) == "Rafe the potter has the right hat."
 }
 
+test "holding N calls just one gale, but holding an arrow keeps the view moving" {
+  set_time_limit(12m)
+  tab = open_town()
+  for key in ["p", "+", "+", "+", "left", "left"] { tab.press(key) }
+  for key in ["right", "n"] {
+    tab.key_down(key)
+    skip_ahead(tab, 4s)
+    tab.key_repeat(key)
+    tab.key_up(key)
+  }
+
+  skip_ahead(tab, 3s)
+  expect tab.has_text(role(:status), "cut off at Weavers' End")
+  expect news_from_the_middle(tab).starts_with("The king has")
+}
+
 // Follows whoever is in the middle of the window.
 fn news_from_the_middle(tab: BrowserTab) -> Text {
   tab.press("l")

@@ -31,3 +31,14 @@ test "holding K keeps the picture in sight" {
   tab.key_repeat("k")
   expect tab.attribute("Peek at the picture", "aria-pressed") == "true"
 }
+
+test "no command changes anything more while its key is held" {
+  tab = open_tab("/")
+  for command in commands {
+    tab.key_down(command.keys)
+    pressed = buttons_of(tab)
+    tab.key_repeat(command.keys)
+    expect buttons_of(tab) == pressed
+    tab.key_up(command.keys)
+  }
+}
