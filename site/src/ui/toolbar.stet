@@ -28,6 +28,8 @@ var listener = shortcuts.Listener()
 
 pub fn press_key(event: KeyEvent) {
   match @listener.press(event, commands) {
+    // A key that's held goes on steering, but gives its command just once.
+    some(_) if event.repeat => {}
     some(:tool(chosen)) => controls.choose_tool(chosen)
     some(:tempo(chosen)) => controls.choose_tempo(chosen)
     some(:overlay(chosen)) => controls.toggle_overlay(chosen)
