@@ -3,27 +3,35 @@ import test_tabs { BrowserTab, open_tab }
 with test_tabs
 
 test "each key does the same, whichever button has the focus" {
-  key = each("+", "-", "0", "c", "g", "l", "p", "1", "3", "r", "k")
-  expected = screen_after(key, none)
+  set_time_limit(2m)
+  expected = try_keys(none)
   for button in ["Draw", "Dance", "Show the routes", "Lanes", "New gale", "Zoom in"] {
-    expect screen_after(key, button) == expected
+    expect try_keys(button) == expected
   }
 }
 
-// The keys that zoom out start from closer in, so that each key changes what the buttons show.
-fn screen_after(key: Str, focused: Str?) -> Text {
+// What the buttons show after each key. In this order, every one of the keys changes that.
+fn try_keys(focused: Str?) -> List<Text> {
   tab = open_tab("/")
-  if key is "-" | "0" { tab.press("+") }
   if focused is some(button) { tab.focus(button) }
-  before = buttons_of(tab)
-  tab.press(key)
-  after = buttons_of(tab)
-  expect after != before
+  var shown: List<Text> = [buttons_of(tab)]
+  for key in ["+", "-", "+", "0", "c", "g", "l", "d", "p", "1", "2", "3", "r", "k"] {
+    tab.press(key)
+    expect shown.last() != buttons_of(tab)
+    shown.push(buttons_of(tab))
+  }
+
   tab.close()
-  after
+  shown
 }
 
-fn buttons_of(tab: BrowserTab) -> Text { "{tab.screen()} {tab.is_enabled("Zoom out")}" }
+fn buttons_of(tab: BrowserTab) -> Text {
+  names = Tool.all.map(tool => tool.title)
+    + Tempo.all.map(tempo => tempo.title)
+    + [Overlay.routes.title, Overlay.picture.title]
+  pressed = names.filter(name => tab.attribute(name, "aria-pressed") == "true")
+  "{pressed.join(", ")}. Zoomed in: {tab.is_enabled("Zoom out")}"
+}
 
 test "holding K keeps the picture in sight" {
   tab = open_tab("/")
