@@ -1,4 +1,5 @@
 import shading { vec2 }
+import ./island/strokes { Stroke }
 
 test "the gossip is of whoever was tapped, and a tap at sea goes back to the king" {
   var world = World(1)
@@ -23,4 +24,12 @@ test "the crown's distance counts the lanes between it and the king" {
   }
 
   expect gossip(world) == "The king has the baker's cap. His crown is {count} lanes away."
+}
+
+test "the advice counts everyone who's cut off, however many groups they're in" {
+  var world = World(1)
+  world.obey(:gale)
+  world.obey(:lay_out(:old_town))
+  world.obey(:cut(Stroke { from: vec2(8, -25), to: vec2(9, 25) }))
+  expect advice(world) is some(words) and words.starts_with("1,387 people are cut off")
 }
