@@ -67,7 +67,8 @@ pub type World {
   claim 0 <= @progress <= 1 and @phase_seconds >= 0
   // Each hat is drawn going to the head that the rules say it's on.
   claim @wardrobe.heads_for(@isle, @town.hats)
-  // The signposts and the roads are never out of date.
+  // The gap, the signposts and the roads are never out of date.
+  claim gaps.is_true_of(@gap, @isle, @town.routes)
   claim @signs.fit(@town.routes, @town.lanes)
   claim @roads.cover(@town.lanes)
 
