@@ -44,7 +44,7 @@ test "a gale scatters the king's portrait, and the hats bring it back" {
   skip_ahead(tab, 5s)
   redraw(tab)
   expect not shows_portrait(tab)
-  expect tab.has_text(role(:status), "people are cut off at Weavers' End. Draw them a bridge!")
+  expect tab.texts(role(:status)) == ["546 people are cut off. Draw a bridge at Weavers' End!"]
 
   tab.click("Lanes")
   tab.click("Every lane")
@@ -222,7 +222,7 @@ test "the right button cuts, whichever tool is chosen, and even with Shift" {
     tab.right_click(css("canvas"))
     tab.key_up(key)
     skip_ahead(tab, 1s)
-    expect tab.has_text(role(:status), "cut off at Castle Square")
+    expect tab.has_text(role(:status), "cut off. Draw a lane at Castle Square!")
 
     tab.press("d")
     drag(tab, lane, lane)
@@ -310,7 +310,7 @@ test "holding N calls just one gale, but holding an arrow keeps the view moving"
   }
 
   skip_ahead(tab, 3s)
-  expect tab.has_text(role(:status), "cut off at Weavers' End")
+  expect tab.has_text(role(:status), "cut off. Draw a bridge at Weavers' End!")
   expect news_from_the_middle(tab).starts_with("The king has")
 }
 

@@ -30,7 +30,7 @@ fn advice(world: World) -> Text? {
   gap = try world.gap
   who = gap.people.with_noun("person is", "people are")
   needed = if world.isle.is_bridge(gap.lane) { "bridge" } else { "lane" }
-  "{who} cut off at {world.isle.spots[gap.lane.b].quarter.title}. Draw them a {needed}!"
+  "{who} cut off. Draw a {needed} at {world.isle.spots[gap.lane.b].quarter.title}!"
 }
 
 // News of the person whom the player is following.

@@ -55,7 +55,7 @@ pub type World {
   pub readonly phase: Phase = :calm,
   pub readonly phase_seconds: F32 = 0,
   pub readonly followed: Person,
-  pub readonly gap: Gap? = none,
+  pub readonly gap: Gap?,
   idle_seconds: F32 = 0,
   signs: Signposts,
   rng: Rng,
@@ -80,6 +80,7 @@ pub fn World.new(seed: Int) -> World {
     wardrobe: Wardrobe(isle, town.hats, :king),
     roads: Roads(isle, town),
     followed: isle.king,
+    gap: worst_gap(isle, town.routes),
     signs: Signposts(town),
     isle,
     town,

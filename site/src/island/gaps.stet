@@ -3,25 +3,25 @@ import ../rules/lanes { Pair }
 import ../rules/routes { Routes }
 import ./island { Island }
 
-// Drawing `lane` would join this many `people` to the king.
+// This many `people` are cut off from the king, and drawing `lane` would join some or all of them.
 pub data Gap { lane: Pair, people: Size }
 
 // A gap leads from the king's side to a neighbor who's cut off, and counts everyone who is. There's
 // one whenever such a neighbor can be found.
 pub spec fn is_true_of(found: Gap?, isle: Island, trees: Routes) -> Bool {
   if found is some(gap) {
-    return trees.connect(gap.lane.a, isle.king)
-      and not trees.connect(gap.lane.b, isle.king)
-      and gap.lane.a < isle.population()
-      and isle.neighbors[gap.lane.a].has(gap.lane.b)
+    return is_missing(gap.lane, isle, trees)
       and gap.people == trees.nodes.count(node => node.root != trees.nodes[isle.king].root)
   }
 
-  every a, others in isle.neighbors {
-    every b in others {
-      trees.connect(b, isle.king) or not trees.connect(a, isle.king)
-    }
-  }
+  every lane: Pair { not is_missing(lane, isle, trees) }
+}
+
+spec fn is_missing(lane: Pair, isle: Island, trees: Routes) -> Bool {
+  lane.a < isle.population()
+    and isle.neighbors[lane.a].has(lane.b)
+    and trees.connect(lane.a, isle.king)
+    and not trees.connect(lane.b, isle.king)
 }
 
 // The way to the largest group that's cut off, as near to the king as it can be.
@@ -31,16 +31,24 @@ pub fn worst_gap(isle: Island, trees: Routes) -> Gap? {
   claim is_true_of(result, isle, trees)
   claim never panics
 
-  var sizes = List.filled(isle.population(), Size(0)), found = List<Gap>()
+  var sizes = List.filled(isle.population(), Size(0)), found = List<Pair>()
   for node in trees.nodes { sizes[node.root] += 1 }
   for a, others in isle.neighbors {
+    invariant every lane: Pair {
+      found.has(lane) == (lane.a < a and is_missing(lane, isle, trees))
+    }
+
     if not trees.connect(a, isle.king) { continue }
-    for b in others {
-      if not trees.connect(a, b) {
-        found.push(Gap { lane: Pair { a, b }, people: sizes[trees.nodes[b].root] })
+    for tried, b in others {
+      invariant every lane: Pair {
+        is_tried = lane.a < a or (lane.a == a and others[..tried].has(lane.b))
+        found.has(lane) == (is_tried and is_missing(lane, isle, trees))
       }
+
+      if not trees.connect(a, b) { found.push(Pair { a, b }) }
     }
   }
 
-  found.min_by(gap => (-gap.people, trees.nodes[gap.lane.a].rank))
+  best = try found.min_by(lane => (-sizes[trees.nodes[lane.b].root], trees.nodes[lane.a].rank))
+  Gap { lane: best, people: trees.nodes.count(node => node.root != trees.nodes[isle.king].root) }
 }
