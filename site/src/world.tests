@@ -61,6 +61,15 @@ test "a stroke draws or cuts just the lanes that it's on, and moves no hat" {
   expect world.town.hats == worn
 }
 
+test "a tap in the middle of the ripple builds the bridge that it marks" {
+  var world = World(1)
+  world.obey(:gale)
+  marked = world.gap?.lane else panic("no quarter is cut off")
+  middle = world.isle.place_of(marked.a).mix(world.isle.place_of(marked.b), 0.5)
+  world.obey(:draw(Stroke { from: middle, to: middle }))
+  expect world.town.lanes.join(marked.a, marked.b)
+}
+
 test "a town that's connected holds a festival, and then a gale brings the next picture" {
   var world = World(1)
   run_for(edit world, 9, :dance)
