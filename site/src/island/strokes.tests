@@ -22,6 +22,18 @@ test "a tap draws the one lane that's under it, and a tap at sea draws none" {
   expect Stroke { from: at_sea, to: at_sea }.lanes_drawn(isle).is_empty()
 }
 
+test "any two neighbors can be joined by a tap between them" {
+  set_time_limit(2m)
+  isle = Island()
+  for a, others in isle.neighbors {
+    for b in others {
+      place = isle.place_of(a).mix(isle.place_of(b), if a < b { 0.5 } else { 0.3 })
+      drawn = Stroke { from: place, to: place }.lanes_drawn(isle)
+      expect drawn == [Pair { a, b }] or drawn == [Pair { a: b, b: a }]
+    }
+  }
+}
+
 test "a tap cuts one lane, and a slash cuts the town in two" {
   isle = Island()
   var rng = random.new(1)
