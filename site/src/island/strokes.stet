@@ -28,10 +28,15 @@ pub fn Stroke.lanes_drawn(self, isle: Island) -> List<Pair> {
   drawn
 }
 
-// The lane between the nearest person and whichever of their neighbors lies that way.
+// Bridges cross their canals at a slant, so the nearest one needn't be the nearest person's.
 fn lane_under(place: Vec2, isle: Island) -> Pair? {
-  a = try isle.person_near(place, pen_reach)
-  choices = isle.neighbors[a].map(b => Pair { a, b })
+  var choices = List<Pair>()
+  for a, spot in isle.spots {
+    if (spot.at - place).length() <= pen_reach {
+      choices.append(isle.neighbors[a].map(b => Pair { a, b }))
+    }
+  }
+
   choices.min_by(lane => stroke_along(lane, isle).distance_to(place))
 }
 
