@@ -198,6 +198,24 @@ test "a drag builds a bridge, and the scissors take it away" {
   expect is_water(color_of(tab, middle))
 }
 
+test "a pen that rests during a drag draws nothing more" {
+  set_time_limit(12m)
+  tab = open_town()
+  for key in ["p", "n", "c"] { tab.press(key) }
+  tab.click("Lanes")
+  tab.click("Every lane")
+  drag(tab, vec2(6, 0), vec2(6, 0))
+
+  // The stroke stops at the neighbor of the one who's been cut off.
+  tab.press("d")
+  point_to(tab, vec2(1, 0))
+  tab.pointer_down()
+  for _ in 0..2 { point_to(tab, vec2(5.1, 0)) }
+  tab.pointer_up()
+  skip_ahead(tab, 7s)
+  expect tab.texts(role(:status)) == ["1 person is cut off. Draw a lane at Castle Square!"]
+}
+
 test "the right button cuts, whichever tool is chosen, and even with Shift" {
   set_time_limit(12m)
   tab = open_town()
