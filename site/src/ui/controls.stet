@@ -66,6 +66,9 @@ action light_lantern(place: Vec2) {
 }
 
 pub fn move(event: PointerEvent) {
+  // No part of a drag counts as a tap.
+  claim before use_tool(stroke) { stroke.from != stroke.to }
+
   if @tool is :draw | :cut { light_lantern(@lens.place_under(event.x, event.y)) }
   motion = @pointers.move(event) else return
   if @held_tool == :look {
