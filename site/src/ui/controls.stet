@@ -77,7 +77,10 @@ pub fn move(event: PointerEvent) {
   }
 
   from = @lens.place_under(motion.x - motion.dx, motion.y - motion.dy)
-  use_tool(Stroke { from, to: @lens.place_under(motion.x, motion.y) })
+  to = @lens.place_under(motion.x, motion.y)
+
+  // A pen reports a move when only its pressure has changed.
+  if from != to { use_tool(Stroke { from, to }) }
 }
 
 pub fn lift(event: PointerEvent) {
