@@ -1,7 +1,7 @@
 import shading { direction, vec2 }
 import test_tabs { BrowserTab, css, open_tab, role }
 import ./helpers {
-  color_of, drag, is_gold, is_red, is_water, open_town, point_to, redraw, skip_ahead,
+  color_of, drag, hold, is_gold, is_red, is_water, open_town, point_to, redraw, skip_ahead,
 }
 import ./island/names
 import ./island/shore { boats }
@@ -413,4 +413,17 @@ test "a gust scatters the hats under it, and a tap with Look gives someone's new
   name = names.of_person(isle.person_near(vec2(0, -10.4), 1) else panic("nobody is there"), isle)
   expect tab.has_text(css(".gossip"), "{name} has ")
     and tab.has_text(css(".gossip"), "Their own is")
+}
+
+test "with only a keyboard, the player can build the missing bridge" {
+  set_time_limit(12m)
+  tab = open_town()
+  skip_ahead(tab, 9s)
+  expect tab.has_text(role(:status), "Draw a bridge at Weavers' End!")
+  for key in ["p", "tab"] { tab.press(key) }
+  hold(tab, "right", repeats: 22)
+  hold(tab, "up", repeats: 6)
+  tab.press("enter")
+  skip_ahead(tab, 1s)
+  expect tab.has_text(role(:status), "Everyone is connected.")
 }
