@@ -5,6 +5,8 @@ import ./helpers {
 }
 import ./island/names
 import ./island/shore { boats }
+import ./island/strokes { Stroke }
+import ./ui/tools { Tool }
 import ./world { World }
 
 with test_tabs
@@ -426,4 +428,41 @@ test "with only a keyboard, the player can build the missing bridge" {
   tab.press("enter")
   skip_ahead(tab, 1s)
   expect tab.has_text(role(:status), "Everyone is connected.")
+}
+
+test "each tool can tap and drag from the keyboard" {
+  set_time_limit(12m)
+  tab = open_town()
+  for key in ["p", "n"] { tab.press(key) }
+  skip_ahead(tab, 7s)
+  tab.press("tab")
+  var twin = World(1), at = vec2(0, 0)
+  twin.obey(:gale)
+  while twin.phase == :gale { twin.step(0.25, :paused) }
+
+  // Cut comes first, so that Draw has something to mend.
+  for (key, tool) in [("c", Tool.cut), ("d", Tool.draw), ("g", Tool.gust), ("l", Tool.look)] {
+    before = Report(twin)
+    (arrow, step) = if tool == :draw { ("left", vec2(-0.25, 0)) } else { ("right", vec2(0.25, 0)) }
+    tab.press(key)
+    for _ in 0..6 {
+      tab.press("shift+{arrow}")
+      twin.obey(tool.order(Stroke { from: at, to: at + step }))
+      at += step
+    }
+
+    expect_news(tab, Report(twin))
+    for _ in 0..2 { tab.press(arrow) }
+    at += step * 2
+    tab.press("enter")
+    twin.obey(tool.order(Stroke { from: at, to: at }))
+    expect_news(tab, Report(twin))
+    expect Report(twin) != before
+  }
+}
+
+fn expect_news(tab: BrowserTab, expected: Report) {
+  skip_ahead(tab, 1s)
+  expect tab.texts(role(:status)) == [expected.headline]
+  expect tab.texts(css(".gossip")) == [expected.gossip]
 }
