@@ -13,6 +13,22 @@ canvas { position: absolute; inset: 0; width: 100%; height: 100%; touch-action: 
 .tool-draw, .tool-cut, .tool-gust { cursor: crosshair; }
 .tool-look { cursor: grab; }
 
+.crosshair {
+  position: absolute;
+  z-index: 1;
+  translate: -50% -50%;
+  min-height: 0;
+  padding: 0;
+  border: none;
+  border-radius: 50%;
+  background: none;
+  color: white;
+  font-size: 1.75rem;
+  filter: drop-shadow(0 0 1px black) drop-shadow(0 0 2px black);
+  pointer-events: none;
+}
+.crosshair:not(:focus) { opacity: 0; }
+
 .toolbar {
   position: absolute;
   inset: auto 0.5rem 0.75rem;

@@ -10,6 +10,7 @@ import ./rules/hats { Hats }
 import ./rules/town { Town }
 import ./ui/banner { Banner }
 import ./ui/controls
+import ./ui/crosshair { Crosshair }
 import ./ui/toolbar { Toolbar }
 import ./viewer { Viewer }
 import ./world { World, longest_frame }
@@ -23,7 +24,13 @@ claim before World.obey(_, order) {
   any controls.take_orders returned given { given.any(one => identical(one, order)) }
 }
 
-claim never uses controls.give except [controls.move, controls.lift, toolbar.press_key, Toolbar]
+claim never uses controls.give except [
+  controls.move,
+  controls.lift,
+  toolbar.press_key,
+  Toolbar,
+  Crosshair,
+]
 
 // The words change no faster than this, so that they can be read.
 const news_milliseconds = 500.0
@@ -88,6 +95,7 @@ view Page() {
       on.wheel={controls.turn_wheel(event)}
     ></canvas>
     if @news is some(news) { <Banner news={news}/> }
+    <Crosshair/>
     <Toolbar/>
     <Buttons
       can_zoom_in={controls.lens.zoom.scale < controls.lens.closest_scale()}

@@ -1,7 +1,7 @@
 // The part of the world that the window shows. Pixels here are the page's, and not the screen's.
 import shading { Camera2d, Vec2, vec2 }
 import extra/gestures { Motion }
-import extra/zoomable/zoom { Extent, Zoom, point_at }
+import extra/zoomable/zoom { Extent, Zoom, drawn_at, point_at }
 
 // The island with its shore, and the room that's kept for the bars above and below it.
 const island_width = 92.0
@@ -41,6 +41,19 @@ pub fn Camera.place_under(self, x: F64, y: F64) -> Vec2 {
     F32((point_at(y, @zoom.y, @zoom.scale, @down()) - 0.5) * @down().picture),
   )
   from_middle / F32(@fitted_unit())
+}
+
+pub fn Camera.pixel_of(self, place: Vec2) -> (F64, F64) {
+  x = F64(place.x) * @fitted_unit() / @across().picture + 0.5
+  y = F64(place.y) * @fitted_unit() / @down().picture + 0.5
+  (drawn_at(x, @zoom.x, @zoom.scale, @across()), drawn_at(y, @zoom.y, @zoom.scale, @down()))
+}
+
+// Brings a place as near to the middle of the window as it can come.
+pub fn Camera.center_on(edit self, place: Vec2) {
+  (from_x, from_y) = @pixel_of(place)
+  (x, y) = (@width / 2.0, @height / 2.0)
+  @follow(Motion { x, y, dx: x - from_x, dy: y - from_y })
 }
 
 pub fn Camera.bounds(self) -> Camera2d {

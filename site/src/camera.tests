@@ -13,3 +13,13 @@ test "zooming keeps the same place under the pointer" {
   expect (lens.place_under(400.0, 300.0) - before).length() < 0.01
   expect lens.bounds().size.x < 34
 }
+
+test "a place is under the pixel that it's drawn at, and can be brought to the middle" {
+  var lens = Camera {}
+  lens.follow(Motion { x: 400.0, y: 300.0, scale: 4.0 })
+  place = vec2(20, -9)
+  (x, y) = lens.pixel_of(place)
+  expect (lens.place_under(x, y) - place).length() < 0.01
+  lens.center_on(place)
+  expect (lens.place_under(640.0, 400.0) - place).length() < 0.01
+}

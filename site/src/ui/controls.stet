@@ -65,6 +65,11 @@ action light_lantern(place: Vec2) {
   @lantern = none
 }
 
+pub fn aim_at(place: Vec2) {
+  @lens.center_on(place)
+  if @tool is :draw | :cut { light_lantern(place) }
+}
+
 pub fn move(event: PointerEvent) {
   // No part of a drag counts as a tap.
   claim before use_tool(stroke) { stroke.from != stroke.to }

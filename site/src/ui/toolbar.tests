@@ -5,7 +5,9 @@ with test_tabs
 test "each key does the same, whichever button has the focus" {
   set_time_limit(2m)
   expected = try_keys(none)
-  for button in ["Draw", "Dance", "Show the routes", "Lanes", "New gale", "Zoom in"] {
+  for button in [
+    "Use the tool here", "Draw", "Dance", "Show the routes", "Lanes", "New gale", "Zoom in",
+  ] {
     expect try_keys(button) == expected
   }
 }
