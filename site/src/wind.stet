@@ -17,9 +17,19 @@ pub fn scatter_hats(edit worn: Hats, isle: Island, edit rng: Rng) {
   worn.swap(isle.king, worn.wearer_of[isle.baker])
 }
 
+// No lane is new, and every lane on land is still there.
+pub spec fn took_only_bridges(isle: Island, before: Lanes, after: Lanes) -> Bool {
+  before.include(after) and every a, one in isle.spots {
+    every b, other in isle.spots {
+      if before.join(a, b) and one.quarter == other.quarter { after.join(a, b) }
+    }
+  }
+}
+
 // Cuts off one of the outer quarters.
 pub fn wreck_bridges(edit laid: Lanes, isle: Island, edit rng: Rng) {
   claim laid.neighbors == old laid.neighbors
+  claim took_only_bridges(isle, old laid, laid)
 
   unlucky = rng.choice(Quarter.all.filter(quarter => quarter != :castle))
   for lane in laid.all() {

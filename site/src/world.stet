@@ -119,12 +119,18 @@ pub fn World.obey(edit self, order: Order) {
     @phase == old @phase and @beats == old @beats
   }
 
-  // The pen never cuts, and the scissors never draw.
+  // The pen never cuts, the scissors never draw, and a gale spares the lanes on land.
   claim match order {
     :draw(_) => @town.lanes.include(old @town.lanes)
     :cut(_) => (old @town.lanes).include(@town.lanes)
     :gust(_) | :follow(_) => @town.lanes == old @town.lanes
-    :lay_out(_) | :gale => true
+    :gale => wind.took_only_bridges(@isle, old @town.lanes, @town.lanes)
+    :lay_out(_) => true
+  }
+
+  // A cut takes away the lanes that the stroke touches, and no others.
+  claim if order is :cut(path) {
+    @town.lanes.lack_just(path.lanes_cut(old @isle, old @town.lanes), old @town.lanes)
   }
 
   // The town goes back to work after any order.
@@ -153,6 +159,7 @@ fn World.draw_lanes(edit self, drawn: [Pair]) {
 
 fn World.cut_lanes(edit self, cut: [Pair]) {
   claim (old @town.lanes).include(@town.lanes)
+  claim @town.lanes.lack_just(cut, old @town.lanes)
 
   var laid = copy @town.lanes
   for lane in cut { laid.cut(lane.a, lane.b) }
@@ -188,6 +195,7 @@ fn World.blow_gust(edit self, path: Stroke) {
 
 fn World.blow_gale(edit self, picture: Picture) {
   claim @phase == :gale and @has_king_in_bakers_cap()
+  claim wind.took_only_bridges(@isle, old @town.lanes, @town.lanes)
   claim never panics
 
   var worn = copy @town.hats, laid = copy @town.lanes
@@ -217,6 +225,10 @@ pub fn World.step(edit self, seconds: F32, tempo: Tempo) {
   }
 
   // Only a gale takes a lane away, and only the carpenters of a stalled town add one.
+  claim if @has_new_gale(before) {
+    wind.took_only_bridges(@isle, before.town.lanes, @town.lanes)
+  }
+
   claim @has_new_gale(before)
     or @town.lanes == before.town.lanes
     or (before.phase == :stalled and @town.lanes.include(before.town.lanes))
@@ -301,6 +313,10 @@ fn World.change_phase(edit self) {
       and @town.lanes.include(before.town.lanes)
   } else {
     @town == before.town and @beats == before.beats
+  }
+
+  claim if @has_new_gale(before) {
+    wind.took_only_bridges(@isle, before.town.lanes, @town.lanes)
   }
 
   claim @phase is :calm | :gale or @phase == phase_of(@town)
