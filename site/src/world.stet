@@ -128,7 +128,11 @@ pub fn World.obey(edit self, order: Order) {
     :lay_out(_) => true
   }
 
-  // A cut takes away the lanes that the stroke touches, and no others.
+  // A stroke draws or cuts the lanes that it's on, and no others.
+  claim if order is :draw(path) {
+    @town.lanes.add_just(path.lanes_drawn(old @isle), old @town.lanes)
+  }
+
   claim if order is :cut(path) {
     @town.lanes.lack_just(path.lanes_cut(old @isle, old @town.lanes), old @town.lanes)
   }
@@ -151,6 +155,7 @@ pub fn World.obey(edit self, order: Order) {
 
 fn World.draw_lanes(edit self, drawn: [Pair]) {
   claim @town.lanes.include(old @town.lanes)
+  claim @town.lanes.add_just(drawn, old @town.lanes)
 
   var laid = copy @town.lanes
   for lane in drawn { laid.draw(lane.a, lane.b) }

@@ -40,6 +40,16 @@ pub spec fn Lanes.include(self, other: Lanes) -> Bool {
   }
 }
 
+// These are the lanes that there were, and any that are listed between neighbors.
+pub spec fn Lanes.add_just(self, listed: [Pair], before: Lanes) -> Bool {
+  every a: Person {
+    every b: Person {
+      is_listed = listed.has(Pair { a, b }) or listed.has(Pair { a: b, b: a })
+      @join(a, b) == (before.join(a, b) or (is_listed and before.are_neighbors(a, b)))
+    }
+  }
+}
+
 // These are the lanes that there were, but for those that are listed, from either end.
 pub spec fn Lanes.lack_just(self, listed: [Pair], before: Lanes) -> Bool {
   every a: Person {
