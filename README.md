@@ -6,9 +6,18 @@ A gale has mixed up the hats of all 3,571 people on an island, and the king has 
     stet test
     stet prove
 
+## Open questions
+
+The spec doesn't settle these.
+
+1. **Should the player's lanes be kept safe?** A reload forgets them, and a pick from the Lanes menu replaces them all, with no warning or undo. A gale wrecks hand-drawn bridges too, and comes by itself after a festival. They could be saved in the browser, with an Undo.
+2. **Should the carpenters do more at once?** They build one lane for each stall, to the largest group that's next to the king's, even if its hats are all home. So one slash across the old town can take twenty minutes to heal at a gallop, and "No lanes" takes over eleven hours. They could join every group in one visit.
+3. **Should a drag across a canal build the very bridge that it follows?** It joins the people who are nearest to the pointer. About half the time that gives the next bridge along, and short lanes to reach it. A tap is exact.
+4. **Should the page be calmer for someone who asks for reduced motion?** It ignores that setting, and a gale plays out even while paused. It could start paused, and fade from one picture to the next.
+
 ## What you can do
 
-- **Draw** (D) lanes and bridges, or **Cut** (C) them. The right button always cuts. Each gale wrecks one quarter's bridges, and a ripple marks where a lane is most needed. A lane that closes a loop can be a shortcut, so see how few beats you can finish in.
+- **Draw** (D) lanes and bridges, or **Cut** (C) them. The right button always cuts. Each gale wrecks one quarter's bridges, and a ripple marks a lane that would join some of those who are cut off. A lane that closes a loop can be a shortcut, so see how few beats you can finish in.
 - Blow a **Gust** (G) through the crowd, and watch the picture heal.
 - **Look** (L) around, or tap anyone to follow their hat home. Zoom in with the wheel or a pinch to see faces. Shift-drag or the arrow keys move the view with any tool.
 - Pause (P) or change the tempo (1, 2, 3), show the routes (R), peek at the picture (K), start from other lanes, or call a new gale (N).
@@ -27,10 +36,11 @@ These hold for any town and any lanes (site/src/rules), and for every order and 
 - **Everyone wears exactly one hat,** and each hat is on exactly one head. The wind can't break this either.
 - **Nobody takes part in two swaps on one beat.** Each person keeps their hat or trades it along one lane, and each hat is sent gliding from its last wearer to its next. A frame plays no more beats than the tempo has made due, though a slow one may hold several.
 - **Only a beat or the wind moves a hat.** Every gale leaves the king in the baker's cap, and a gust moves only the hats of those it catches. Finding whom it catches is only tested.
-- **A lane joins two people who are listed as neighbors,** and runs both ways. Drawing never removes one, and cutting never adds one. Unless the player asks, only a gale or a stalled town's carpenters change the lanes, and the carpenters remove none.
+- **A lane joins two people who are listed as neighbors,** and runs both ways. A stroke draws or cuts the lanes that are found under it, and no others. Unless the player asks, only a gale or a stalled town's carpenters change the lanes. A gale takes only bridges, and the carpenters take nothing.
 - **If the lanes connect everyone and are left alone, every hat gets home,** and the festival begins, within n² beats for n people. If the town is in pieces, every hat that has a way home still gets there. While it's sorting, no wind blows and no lane changes unasked, and every beat that's due is played. watching.stet proves this from any gale or later order, as long as frames keep coming, unpaused and at least a millisecond apart. No frame ends in a festival while a hat is astray.
 - **The outermost people are settled first.** Nobody who's waiting is farther from the king, by the shortest walk along any lanes, than someone who's settled. A group that's cut off is measured from the root of its own tree.
 - **Whoever is settled is left in peace,** until the lanes change or the wind blows.
+- **The world knows how many are cut off from the king,** and a lane that would join one of them, whenever there is such a lane. Putting that in the headline and the ripple is only tested.
 - **The signposts lead home,** along lanes and never in a circle, whenever there's a way.
 - **No order, step or report of the news panics,** short of a count of beats that fills 64 bits, and every step ends.
 - **The right button picks Cut,** with any tool and even with Shift, unless another pointer is down, which makes it a pinch. Passing the press on to that rule, and the cut itself, are only tested.
@@ -47,8 +57,8 @@ These hold for any town and any lanes (site/src/rules), and for every order and 
 - The suggestions are good ones. The ready-made lanes settle in fewer beats than there are people, which is far sooner than the proof promises, and many shortcuts make it much quicker. One new lane needn't help.
 - Nothing panics in the controls, in the drawing or while the world is built, and carrying out an order ends.
 - The people who are listed as neighbors stand side by side, or face each other across a canal.
-- Which lanes a stroke draws or cuts, which bridges a gale wrecks, which lane the carpenters build, and how long each phase lasts.
-- The keys, the wheel and the pinch, the words on the page, and what's drawn, including the streams' halos and the festival's toss of hats. app.tests looks at the pixels, on a GPU that's simulated in software. It hasn't been tried on a real one.
+- Finding the lanes under a stroke, that the wind really mixes the hats, which bridges a gale wrecks, which lane the carpenters build, and how long each phase lasts.
+- The keys, the crosshair, the wheel and the pinch, the words on the page, and what's drawn, including the streams' halos and the festival's toss of hats. app.tests looks at the pixels, on a GPU that's simulated in software. It hasn't been tried on a real one.
 
 ## The code
 

@@ -1,4 +1,4 @@
-// Finds where one more lane would do the most good.
+// Finds where one more lane would join the most people to the king.
 import ../rules/lanes { Pair }
 import ../rules/routes { Routes }
 import ./island { Island }
