@@ -158,7 +158,12 @@ fn World.draw_lanes(edit self, drawn: [Pair]) {
   claim @town.lanes.add_just(drawn, old @town.lanes)
 
   var laid = copy @town.lanes
-  for lane in drawn { laid.draw(lane.a, lane.b) }
+  for done, lane in drawn {
+    invariant laid.add_just(drawn[..done], @town.lanes)
+
+    laid.draw(lane.a, lane.b)
+  }
+
   @change_lanes(laid)
 }
 
