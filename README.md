@@ -6,24 +6,32 @@ A gale has mixed up the hats of all 3,571 people on an island, and the king has 
     stet test
     stet prove
 
-## Open questions
-
-The spec doesn't settle these.
-
-1. **Should the player's lanes be kept safe?** A reload forgets them, and a pick from the Lanes menu replaces them all, with no warning or undo. A gale wrecks hand-drawn bridges too, and comes by itself after a festival. They could be saved in the browser, with an Undo.
-2. **Should the carpenters do more at once?** They build one lane for each stall, to the largest group that's next to the king's, even if its hats are all home. So one slash across the old town can take twenty minutes to heal at a gallop, and "No lanes" takes over eleven hours. They could join every group in one visit.
-3. **Should a drag across a canal build the very bridge that it follows?** It joins the people who are nearest to the pointer. About half the time that gives the next bridge along, and short lanes to reach it. A tap is exact.
-4. **Should the page be calmer for someone who asks for reduced motion?** It ignores that setting, and a gale plays out even while paused. It could start paused, and fade from one picture to the next.
-
 ## What you can do
 
 - **Draw** (D) lanes and bridges, or **Cut** (C) them. The right button always cuts. Each gale wrecks one quarter's bridges, and a ripple marks a lane that would join some of those who are cut off. A lane that closes a loop can be a shortcut, so see how few beats you can finish in.
+- **Undo** (Z, or Ctrl+Z, or Cmd+Z on a Mac) your latest change to the lanes.
 - Blow a **Gust** (G) through the crowd, and watch the picture heal.
 - **Look** (L) around, or tap anyone to follow their hat home. Zoom in with the wheel or a pinch to see faces. Shift-drag or the arrow keys move the view with any tool.
 - Pause (P) or change the tempo (1, 2, 3), show the routes (R), peek at the picture (K), start from other lanes, or call a new gale (N).
 - With only a keyboard, Tab brings up a crosshair. The arrows then move it, Enter taps with the chosen tool, and Shift with an arrow drags. + and - zoom.
 
-If you only watch, the town gets as far as it can. Twelve seconds later, its carpenters build the missing lane.
+Nothing is saved, so a reload begins afresh. A gale wrecks hand-drawn bridges like any others.
+
+### The carpenters
+
+If you only watch, the town gets as far as it can. Once it has stalled and been left alone for twelve seconds, its carpenters connect everyone to the king in one visit. They build one lane fewer than there are groups, and the lane that the ripple marks is among them. They remove no lane and move no hat, and even their largest visit doesn't freeze the page or make it flash.
+
+### Undo
+
+- A change is one tap, one whole drag from press to release, one keyboard step of the crosshair's drag, or one pick from the Lanes menu. It counts only if it altered a lane.
+- Undo puts the lanes back exactly as they were just before the latest change, so it also removes whatever the carpenters have built since.
+- It goes back through the last 50 changes. A held key undoes once, and there's no redo.
+- It moves no hat and gives back no beat. The town carries on as it does after a stroke. It works while paused.
+- A gale forgets all earlier changes. With nothing to undo, the button is disabled and the keys do nothing.
+
+### Reduced motion
+
+When the browser asks for reduced motion, a gale or a gust changes the hats where they stand, by a fade. Neither the hats nor the sky whirl, and nobody tosses a hat at the festival. Swaps still glide along their lanes, and the page still starts by itself. The setting changes only what's drawn, and never who wears which hat, or when.
 
 ## The rules
 
