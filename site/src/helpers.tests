@@ -1,6 +1,25 @@
-// For tests that look at the page. Its window is sized so that neighbors are ten pixels apart.
+// For tests that play the world, or look at the page. The page's window is sized so that neighbors
+// are ten pixels apart.
 import shading { Vec2 }
 import test_tabs { BrowserTab, TestColor, css, open_blank_tab, wait }
+import ./island/strokes { Stroke }
+import ./rules/lanes { Pair }
+import ./world { World }
+
+// The page's own world, as its first gale ends.
+pub fn after_first_gale() -> World {
+  var world = World(1)
+  while world.phase != :sorting { world.step(0.25, :dance) }
+  world
+}
+
+pub fn marked_lane(world: World) -> Pair { world.gap?.lane else panic("nobody is cut off") }
+
+// One whole drag with Draw, in equal moves.
+pub fn draw_line(edit world: World, from: Vec2, to: Vec2, moves: Int) {
+  places = List.filled_by(moves + 1, k => from.mix(to, F32(k) / F32(moves)))
+  for k in 0..moves { world.obey(:draw(Stroke { from: places[k], to: places[k + 1] })) }
+}
 
 pub fn open_town() -> BrowserTab {
   tab = open_blank_tab()
