@@ -1,5 +1,10 @@
 // Whole drags with Draw, as the world gets them.
+import random { Rng }
+import shading { Vec2, direction }
 import ./helpers { after_first_gale, draw_line, marked_lane }
+import ./island/island { Island }
+import ./rules/lanes { Pair }
+import ./world { World }
 
 test "a drag along the marked bridge builds it alone, in 1, 4 or 20 moves" {
   var world = after_first_gale()
@@ -14,4 +19,48 @@ test "a drag along the marked bridge builds it alone, in 1, 4 or 20 moves" {
   )
   expect world.town.lanes.join(marked.a, marked.b)
   expect world.town.lanes.all().size == 3570 and world.gap is none
+}
+
+// Each bridge that the island can have, from both of its banks.
+fn crossings(isle: Island) -> List<Pair> {
+  var found = List<Pair>()
+  for a, others in isle.neighbors {
+    found.append(others.map(b => Pair { a, b }).filter(lane => isle.is_bridge(lane)))
+  }
+
+  found
+}
+
+fn somewhere_near(place: Vec2, reach: F32, edit rng: Rng) -> Vec2 {
+  place + direction(F32(rng.float()) * 6.283) * (reach * F32(rng.float()).sqrt())
+}
+
+test "each bridge can be dragged alone from either bank, at any speed, and with a rough aim" {
+  set_time_limit(10m)
+  (moves, slack) = each((1, 0.0), (4, 0.0), (20, 0.0), (2, 0.45), (33, 0.45))
+  var world = World(1), rng = random.new(moves)
+  sites = crossings(world.isle)
+  expect sites.size == 576
+  for site in sites {
+    world.obey(:lay_out(:bare))
+    from = somewhere_near(world.isle.place_of(site.a), F32(slack), edit rng)
+    to = somewhere_near(world.isle.place_of(site.b), F32(slack), edit rng)
+    draw_line(edit world, from, to, moves)
+    expect world.town.lanes.all() == [Pair { a: min(site.a, site.b), b: max(site.a, site.b) }]
+  }
+}
+
+test "any other drag by a canal joins its two ends, even if one is in the water" {
+  set_time_limit(10m)
+  moves = each(1, 4, 20)
+  var world = World(1), rng = random.new(moves)
+  for index, site in crossings(world.isle) {
+    world.obey(:lay_out(:bare))
+    from = somewhere_near(world.isle.place_of(site.a), F32(index % 3), edit rng)
+    to = somewhere_near(world.isle.place_of(site.b), 3, edit rng)
+    first = world.isle.person_near(from, 2) else continue
+    last = world.isle.person_near(to, 2) else continue
+    draw_line(edit world, from, to, moves)
+    expect world.town.routes.connect(first, last)
+  }
 }
