@@ -17,6 +17,12 @@ A gale has mixed up the hats of all 3,571 people on an island, and the king has 
 
 Nothing is saved, so a reload begins afresh. A gale wrecks hand-drawn bridges like any others.
 
+### Drags across a canal
+
+A straight drag from someone to their neighbor across a canal builds that bridge and no other lane, whether it's quick or slow. Nothing is drawn until it reaches the neighbor, is released, or leaves the bridge's site. The crosshair's drag is released with Shift.
+
+Any other drag works as it does on land: it joins each person who's nearest to the pointer to the next one. So it crosses a canal where the nearest person changes banks, and still joins its two ends.
+
 ### The carpenters
 
 If you only watch, the town gets as far as it can. Once it has stalled and been left alone for twelve seconds, its carpenters connect everyone to the king in one visit. They build one lane fewer than there are groups, and the lane that the ripple marks is among them. They remove no lane and move no hat, and even their largest visit doesn't freeze the page or make it flash.

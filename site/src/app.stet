@@ -27,6 +27,7 @@ claim before World.obey(_, order) {
 claim never uses controls.give except [
   controls.move,
   controls.lift,
+  controls.release,
   toolbar.press_key,
   Toolbar,
   Crosshair,

@@ -1,8 +1,14 @@
-// Whole drags with Draw, as the world gets them.
+// Whole drags with Draw, in the world and on the page.
 import random { Rng }
-import shading { Vec2, direction }
-import ./helpers { after_first_gale, draw_line, marked_lane }
+import shading { Vec2, direction, vec2 }
+import test_tabs { css }
+import ./camera { Camera }
+import ./helpers {
+  after_first_gale, drag, draw_line, far_bank, first_headline, headline, hold, marked_lane,
+  near_bank, open_after_first_gale,
+}
 import ./island/island { Island }
+import ./island/strokes { Stroke }
 import ./rules/lanes { Pair }
 import ./world { World }
 
@@ -63,4 +69,66 @@ test "any other drag by a canal joins its two ends, even if one is in the water"
     draw_line(edit world, from, to, moves)
     expect world.town.routes.connect(first, last)
   }
+}
+
+test "lanes appear while the pointer is still down, except on the way across a bridge" {
+  var world = after_first_gale()
+  marked = marked_lane(world)
+  (near, far) = (world.isle.place_of(marked.a), world.isle.place_of(marked.b))
+  (midway, inland) = (near.mix(far, 0.7), near - vec2(1, 0))
+  for (path, counts) in [([near, midway, far], [0, 1]), ([near, inland, near], [1, 1])] {
+    world.obey(:lay_out(:bare))
+    for k, count in counts {
+      world.obey(:draw(Stroke { from: path[k], to: path[k + 1] }))
+      expect world.town.lanes.all().size == count
+    }
+
+    world.obey(:release)
+  }
+}
+
+test "each of the pointer's drags along the marked bridge builds that one" with test_tabs {
+  set_time_limit(12m)
+  tab = open_after_first_gale()
+  middle = near_bank.mix(far_bank, 0.5)
+  for moves in [1, 4, 20] {
+    tab.press("d")
+    drag(tab, near_bank, far_bank, moves: moves)
+    expect headline(tab).starts_with("Everyone is connected.")
+
+    // No other bridge is within the scissors' reach.
+    tab.press("c")
+    drag(tab, middle, middle)
+    expect headline(tab) == first_headline
+  }
+}
+
+test "the crosshair's drag ends when Shift is let go, or the focus leaves" with test_tabs {
+  set_time_limit(12m)
+  tab = open_after_first_gale()
+  tab.press("tab")
+
+  // A bridge's site runs nearly due east from (17, -1.75).
+  hold(tab, "right", repeats: 22)
+  tab.press("right")
+  hold(tab, "up", repeats: 2)
+  tab.key_down("shift")
+  for _ in 0..9 { tab.press("right") }
+  expect headline(tab) == first_headline
+
+  if each(true, false) { tab.key_up("shift") } else { tab.focus("Draw") }
+  expect headline(tab).starts_with("Everyone is connected.")
+}
+
+test "on a small phone, a finger can drag a bridge that's only nine pixels long" with test_tabs {
+  set_time_limit(12m)
+  tab = open_after_first_gale()
+  tab.resize(320, 640)
+  expect headline(tab) == first_headline
+  lens = Camera { width: 320.0, height: 640.0 }
+  (from, to) = (lens.pixel_of(vec2(17, -1.73)), lens.pixel_of(vec2(19.7, -1.97)))
+  tab.finger_down(css("canvas"), from.0, from.1)
+  tab.finger_move(css("canvas"), to.0, to.1)
+  tab.finger_up()
+  expect headline(tab).starts_with("Everyone is connected.")
 }

@@ -1,7 +1,7 @@
 // For tests that play the world, or look at the page. The page's window is sized so that neighbors
 // are ten pixels apart.
-import shading { Vec2 }
-import test_tabs { BrowserTab, TestColor, css, open_blank_tab, wait }
+import shading { Vec2, vec2 }
+import test_tabs { BrowserTab, TestColor, css, open_blank_tab, role, wait }
 import ./island/strokes { Stroke }
 import ./rules/lanes { Pair }
 import ./world { World }
@@ -19,11 +19,13 @@ pub fn marked_lane(world: World) -> Pair { world.gap?.lane else panic("nobody is
 pub fn draw_line(edit world: World, from: Vec2, to: Vec2, moves: Int) {
   places = List.filled_by(moves + 1, k => from.mix(to, F32(k) / F32(moves)))
   for k in 0..moves { world.obey(:draw(Stroke { from: places[k], to: places[k + 1] })) }
+  world.obey(:release)
 }
 
-pub fn open_town() -> BrowserTab {
+pub fn open_town(is_drawn: Bool = true) -> BrowserTab {
   tab = open_blank_tab()
   tab.add_gpu()
+  tab.set_gpu_drawing(is_drawn)
   tab.resize(920, 660)
   tab.set_frame_rate(4)
   tab.visit("/")
@@ -32,6 +34,24 @@ pub fn open_town() -> BrowserTab {
   wait(750ms)
   tab.set_gpu_drawing(false)
   tab
+}
+
+// The first gale leaves this headline, and marks the bridge that has these ends.
+pub const first_headline = "546 people are cut off. Draw a bridge at Weavers' End!"
+pub const near_bank = vec2(15.5, -4.33)
+pub const far_bank = vec2(18.7, -5.43)
+
+// It's never drawn, which is much quicker.
+pub fn open_after_first_gale() -> BrowserTab {
+  tab = open_town(is_drawn: false)
+  skip_ahead(tab, 8s)
+  tab
+}
+
+// It waits for the news to catch up.
+pub fn headline(tab: BrowserTab) -> Text {
+  skip_ahead(tab, 1s)
+  tab.texts(role(:status))[0]
 }
 
 // Drawing in software is slow, so it's only turned on for long enough to take a look.
@@ -62,10 +82,10 @@ pub fn point_to(tab: BrowserTab, place: Vec2) {
   tab.point_at(css("canvas"), 460.0 + F64(place.x) * 10.0, 330.0 + F64(place.y) * 10.0)
 }
 
-pub fn drag(tab: BrowserTab, from: Vec2, to: Vec2) {
+pub fn drag(tab: BrowserTab, from: Vec2, to: Vec2, moves: Int = 1) {
   point_to(tab, from)
   tab.pointer_down()
-  point_to(tab, to)
+  for k in 1..=moves { point_to(tab, from.mix(to, F32(k) / F32(moves))) }
   tab.pointer_up()
 }
 

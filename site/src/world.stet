@@ -5,6 +5,7 @@ import ./art/pictures { Picture }
 import ./flight { gale_seconds }
 import ./island/gaps { Gap, worst_gap }
 import ./island/island { Island }
+import ./island/pen { Pen }
 import ./island/streets { Layout }
 import ./island/strokes { Stroke }
 import ./roads { Roads }
@@ -25,8 +26,15 @@ pub table Tempo | title: Str | beats_a_second: F32 {
   gallop        | "Gallop"   | 40
 }
 
-// What the player can ask for.
-pub type Order = draw(Stroke) | cut(Stroke) | gust(Stroke) | follow(Vec2) | lay_out(Layout) | gale
+// What the player can ask for. `release` ends a tap or a drag that drew or cut.
+pub type Order =
+  | draw(Stroke)
+  | cut(Stroke)
+  | release
+  | gust(Stroke)
+  | follow(Vec2)
+  | lay_out(Layout)
+  | gale
 
 // The town is only `calm` at the very start, and then goes round from one gale to the next. It's
 // `stalled` if some hats have no way home, and all the others have got there.
@@ -57,6 +65,7 @@ pub type World {
   pub readonly followed: Person,
   pub readonly gap: Gap?,
   idle_seconds: F32 = 0,
+  pen: Pen = :lifted,
   signs: Signposts,
   rng: Rng,
 }
@@ -121,16 +130,20 @@ pub fn World.obey(edit self, order: Order) {
 
   // The pen never cuts, the scissors never draw, and a gale spares the lanes on land.
   claim match order {
-    :draw(_) => @town.lanes.include(old @town.lanes)
+    :draw(_) | :release => @town.lanes.include(old @town.lanes)
     :cut(_) => (old @town.lanes).include(@town.lanes)
     :gust(_) | :follow(_) => @town.lanes == old @town.lanes
     :gale => wind.took_only_bridges(@isle, old @town.lanes, @town.lanes)
     :lay_out(_) => true
   }
 
-  // A stroke draws or cuts the lanes that it's on, and no others.
+  // A drag draws or cuts the lanes that it's on, and no others.
   claim if order is :draw(path) {
-    @town.lanes.add_just(path.lanes_drawn(old @isle), old @town.lanes)
+    @town.lanes.add_just((old @pen).move(path, old @isle).drawn, old @town.lanes)
+  }
+
+  claim if order is :release {
+    @town.lanes.add_just((old @pen).lanes_owed(old @isle), old @town.lanes)
   }
 
   claim if order is :cut(path) {
@@ -144,7 +157,15 @@ pub fn World.obey(edit self, order: Order) {
 
   @idle_seconds = 0
   match order {
-    :draw(stroke) => @draw_lanes(stroke.lanes_drawn(@isle))
+    :draw(stroke) => {
+      moved = @pen.move(stroke, @isle)
+      @draw_lanes(moved.drawn)
+      @pen = moved.pen
+    }
+    :release => {
+      @draw_lanes(@pen.lanes_owed(@isle))
+      @pen = :lifted
+    }
     :cut(stroke) => @cut_lanes(stroke.lanes_cut(@isle, @town.lanes))
     :gust(stroke) => @blow_gust(stroke)
     :follow(place) => @followed = @isle.person_near(place, 1) else @isle.king

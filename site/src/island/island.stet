@@ -118,3 +118,8 @@ pub fn Island.person_near(self, place: Vec2, reach: F32) -> Person? {
 pub fn Island.is_bridge(self, lane: Pair) -> Bool {
   @spots[lane.a].quarter != @spots[lane.b].quarter
 }
+
+// The bridges that could be built from this person.
+pub fn Island.bridges_from(self, a: Person) -> List<Pair> {
+  @neighbors[a].map(b => Pair { a, b }).filter(lane => @is_bridge(lane))
+}

@@ -8,7 +8,7 @@ import ./island { Island }
 pub data Stroke { from: Vec2, to: Vec2 }
 
 // This is enough to reach a bank from the middle of a canal.
-const pen_reach: F32 = 2
+pub const pen_reach: F32 = 2
 const blade_reach: F32 = 0.3
 
 pub fn Stroke.lanes_drawn(self, isle: Island) -> List<Pair> {
@@ -60,7 +60,7 @@ pub fn Stroke.lanes_cut(self, isle: Island, laid: Lanes) -> List<Pair> {
   laid.all().filter(lane => @touches(stroke_along(lane, isle)))
 }
 
-fn stroke_along(lane: Pair, isle: Island) -> Stroke {
+pub fn stroke_along(lane: Pair, isle: Island) -> Stroke {
   Stroke { from: isle.place_of(lane.a), to: isle.place_of(lane.b) }
 }
 

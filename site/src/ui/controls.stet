@@ -1,12 +1,15 @@
 // What the player is doing: where they're looking, which tool they hold, and what they've asked
 // the world for since the last frame.
-import shading { Vec2 }
+import shading { Vec2, vec2 }
 import extra/gestures { Motion }
 import ../camera { Camera }
 import ../island/strokes { Stroke }
 import ../viewer { Overlay }
 import ../world { Order, Tempo }
 import ./tools { Tool }
+
+// Every bridge is longer than this.
+const canal_width: F32 = 2
 
 pub var lens = Camera {}
 pub var tool = Tool.draw
@@ -16,9 +19,13 @@ pub var lantern: Vec2? = none
 
 var orders: List<Order> = []
 var pointers = gestures.Pointers()
+var pressed_at = vec2(0, 0)
 
 // What the drag that's under way does, which isn't always the chosen tool.
 var held_tool = Tool.look
+
+// True from a stroke that draws or cuts, until the world has been told of its release.
+var is_on_lanes = false
 
 pub fn choose_tool(chosen: Tool) { @tool = chosen }
 
@@ -28,7 +35,15 @@ pub fn toggle_overlay(chosen: Overlay) {
   @overlay = if @overlay == chosen { :plain } else { chosen }
 }
 
-pub fn give(order: Order) { @orders.push(order) }
+pub fn give(order: Order) {
+  if order is :draw(_) | :cut(_) { @is_on_lanes = true }
+  @orders.push(order)
+}
+
+// Moving the view gives no order, since that would keep the carpenters away.
+pub fn release() {
+  if replace(edit @is_on_lanes, false) { give(:release) }
+}
 
 pub fn take_orders() -> List<Order> { replace(edit @orders, []) }
 
@@ -53,6 +68,7 @@ pub fn steer(event: KeyEvent) {
 
 pub fn press(event: PointerEvent) {
   @pointers.press(event)
+  @pressed_at = @lens.place_under(event.x, event.y)
   @held_tool = Tool.for_press(@tool, event.button, event.shift, @pointers.count())
 }
 
@@ -91,9 +107,16 @@ pub fn move(event: PointerEvent) {
 pub fn lift(event: PointerEvent) {
   is_tap = @pointers.lift(event)
   place = @lens.place_under(event.x, event.y)
-  if is_tap { use_tool(Stroke { from: place, to: place }) }
+
+  // On a small screen, a drag across a canal can be so few pixels that it passes for a tap.
+  could_span_canal = @held_tool == :draw and (place - @pressed_at).length() > canal_width
+  if is_tap { use_tool(Stroke { from: if could_span_canal { @pressed_at } else { place }, to: place }) }
+  release()
 }
 
-pub fn cancel(event: PointerEvent) { @pointers.cancel(event) }
+pub fn cancel(event: PointerEvent) {
+  @pointers.cancel(event)
+  release()
+}
 
 fn use_tool(stroke: Stroke) { give(@held_tool.order(stroke)) }

@@ -34,6 +34,7 @@ pub view Crosshair() {
   fn steer(event: KeyEvent) {
     motion = gestures.key(event, controls.lens.width, controls.lens.height) else return
     event.stop_propagation()
+    if not event.shift { controls.release() }
     from = @at
     to = near_crowd(from + heading(event.key) * if event.repeat { held_step } else { press_step })
     if event.shift and motion.scale == 1.0 and from != to { use_tool(Stroke { from, to }) }
@@ -50,10 +51,19 @@ pub view Crosshair() {
     style.top="{@pixel.1}px"
     on.focus={come_into_view()}
     on.keydown={steer(event)}
-    on.click={use_tool(Stroke { from: @at, to: @at })}
+    on.keyup={if event.key == "Shift" { controls.release() }}
+    on.blur={controls.release()}
+    on.click={tap(@at)}
   >
     <Icon name={icons.crosshair}/>
   </button>
+}
+
+// A tap is no part of any drag, even if Shift is still down.
+fn tap(place: Vec2) {
+  controls.release()
+  use_tool(Stroke { from: place, to: place })
+  controls.release()
 }
 
 fn use_tool(stroke: Stroke) { controls.give(controls.tool.order(stroke)) }
