@@ -25,7 +25,7 @@ Any other drag works as it does on land: it joins each person who's nearest to t
 
 ### The carpenters
 
-If you only watch, the town gets as far as it can. Once it has stalled and been left alone for twelve seconds, its carpenters connect everyone to the king in one visit. They build one lane fewer than there are groups, and the lane that the ripple marks is among them. They remove no lane and move no hat, and even their largest visit doesn't freeze the page or make it flash.
+If you only watch, the town gets as far as it can. Once it has stalled and been left alone for twelve seconds, its carpenters connect everyone to the king in one visit. They build one lane fewer than there are groups, and the lane that the ripple marks is among them. The rest come from the plan of the streets that the page began with. They remove no lane and move no hat, and even their largest visit doesn't freeze the page or make it flash.
 
 ### Undo
 

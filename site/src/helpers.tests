@@ -4,13 +4,17 @@ import shading { Vec2, vec2 }
 import test_tabs { BrowserTab, TestColor, css, open_blank_tab, role, wait }
 import ./island/strokes { Stroke }
 import ./rules/lanes { Pair }
-import ./world { World }
+import ./world { Tempo, World }
 
 // The page's own world, as its first gale ends.
 pub fn after_first_gale() -> World {
   var world = World(1)
   while world.phase != :sorting { world.step(0.25, :dance) }
   world
+}
+
+pub fn run_for(edit world: World, seconds: Int, tempo: Tempo) {
+  for _ in 0..seconds * 4 { world.step(0.25, tempo) }
 }
 
 pub fn marked_lane(world: World) -> Pair { world.gap?.lane else panic("nobody is cut off") }

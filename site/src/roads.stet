@@ -5,6 +5,9 @@ import ./rules/lanes { Lanes, Pair }
 import ./rules/routes { Routes }
 import ./rules/town { Town }
 
+// This is about as many lanes as one stroke across the island draws.
+const most_that_flash = 100
+
 // `load` is how many people the tree reaches through this lane, so it's 0 for a shortcut. `glow`
 // rises toward 1.0 with the traffic.
 pub data Road { from: Vec2, to: Vec2, load: F32, is_bridge: Bool, reaches_king: Bool, stain: Stain }
@@ -78,6 +81,17 @@ pub fn Roads.resurvey(edit self, isle: Island, town: Town) {
       else Stain { glow: 1 }
   }
 }
+
+// Puts out the flash of the lanes that are new, if there are enough of them to dazzle.
+pub fn Roads.prevent_glare(edit self) {
+  if @all.count(road => road.is_new()) <= most_that_flash { return }
+  for edit road in @all {
+    if road.is_new() { road.stain.glow = 0 }
+  }
+}
+
+// A glow fades on every frame, and traffic never brings it all the way back.
+fn Road.is_new(self) -> Bool { @stain.glow == 1 }
 
 pub fn Roads.carry(edit self, lane: Pair, color: Rgb) {
   position = @positions.get(key_of(lane)) else panic("hats were swapped where there's no lane")

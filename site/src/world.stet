@@ -2,6 +2,7 @@
 import random { Rng }
 import shading { Vec2 }
 import ./art/pictures { Picture }
+import ./carpenters
 import ./flight { gale_seconds }
 import ./island/gaps { Gap, worst_gap }
 import ./island/island { Island }
@@ -13,6 +14,7 @@ import ./rules/beats { are_beats_apart, is_one_beat, swaps_make_a_beat }
 import ./rules/hats { Hats, Person }
 import ./rules/homecoming { is_walk }
 import ./rules/lanes { Lanes, Pair }
+import ./rules/routes { Routes }
 import ./rules/signposts { Signposts }
 import ./rules/town { Town }
 import ./rules/traffic
@@ -46,11 +48,12 @@ pub const longest_frame: F32 = 0.25
 const calm_seconds: F32 = 2.5
 const festival_seconds: F32 = 20
 
-// A stalled town waits this long for the player, and then its carpenters build one lane.
+// A stalled town waits this long for the player, and then its carpenters connect everyone.
 const patience_seconds: F32 = 12
 
 // `progress` goes from 0.0 to 1.0 as the latest beat's hats cross their lanes. `idle_seconds` is
-// how long the town has played in this phase since the player last touched it.
+// how long the town has played in this phase since the player last touched it. `street_plan` has
+// the routes that it began with, for the carpenters to work from.
 pub type World {
   pub readonly isle: Island,
   pub readonly town: Town,
@@ -66,6 +69,7 @@ pub type World {
   pub readonly gap: Gap?,
   idle_seconds: F32 = 0,
   pen: Pen = :lifted,
+  street_plan: Routes,
   signs: Signposts,
   rng: Rng,
 }
@@ -90,6 +94,7 @@ pub fn World.new(seed: Int) -> World {
     roads: Roads(isle, town),
     followed: isle.king,
     gap: worst_gap(isle, town.routes),
+    street_plan: town.routes,
     signs: Signposts(town),
     isle,
     town,
@@ -370,7 +375,11 @@ fn World.change_phase(edit self) {
 }
 
 fn World.call_carpenters(edit self) {
-  if @gap is some(gap) { @draw_lanes([gap.lane]) }
+  if @gap is some(gap) {
+    @draw_lanes(carpenters.lanes_needed(@street_plan, @town.routes, gap.lane))
+    @roads.prevent_glare()
+  }
+
   @enter(phase_of(@town))
 }
 

@@ -1,8 +1,5 @@
 import shading { vec2 }
-
-fn run_for(edit world: World, seconds: Int, tempo: Tempo) {
-  for _ in 0..seconds * 4 { world.step(0.25, tempo) }
-}
+import ./helpers { run_for }
 
 test "the tempo sets how many beats are played" {
   (tempo, expected) =
