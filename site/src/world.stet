@@ -4,6 +4,7 @@ import shading { Vec2 }
 import ./art/pictures { Picture }
 import ./carpenters
 import ./flight { gale_seconds }
+import ./history { History }
 import ./island/gaps { Gap, worst_gap }
 import ./island/island { Island }
 import ./island/pen { Pen }
@@ -28,11 +29,14 @@ pub table Tempo | title: Str | beats_a_second: F32 {
   gallop        | "Gallop"   | 40
 }
 
-// What the player can ask for. `release` ends a tap or a drag that drew or cut.
+// What the player can ask for. `release` ends a tap or a drag that drew or cut. `end_change`
+// ends one step of the keyboard's drag, so that Undo takes it by itself.
 pub type Order =
   | draw(Stroke)
   | cut(Stroke)
   | release
+  | end_change
+  | undo
   | gust(Stroke)
   | follow(Vec2)
   | lay_out(Layout)
@@ -69,6 +73,7 @@ pub type World {
   pub readonly gap: Gap?,
   idle_seconds: F32 = 0,
   pen: Pen = :lifted,
+  past: History = History(),
   street_plan: Routes,
   signs: Signposts,
   rng: Rng,
@@ -84,6 +89,7 @@ pub type World {
   claim gaps.is_true_of(@gap, @isle, @town.routes)
   claim @signs.fit(@town.routes, @town.lanes)
   claim @roads.cover(@town.lanes)
+  claim every laid in @past.earlier { laid.neighbors == @isle.neighbors }
 
 pub fn World.new(seed: Int) -> World {
   isle = Island()
@@ -118,6 +124,8 @@ pub spec fn World.has_king_in_bakers_cap(self) -> Bool {
   @town.hats.worn_by.get(@isle.king) == @isle.baker
 }
 
+pub fn World.can_undo(self) -> Bool { not @past.earlier.is_empty() }
+
 // ## Orders
 
 pub fn World.obey(edit self, order: Order) {
@@ -137,9 +145,9 @@ pub fn World.obey(edit self, order: Order) {
   claim match order {
     :draw(_) | :release => @town.lanes.include(old @town.lanes)
     :cut(_) => (old @town.lanes).include(@town.lanes)
-    :gust(_) | :follow(_) => @town.lanes == old @town.lanes
+    :gust(_) | :follow(_) | :end_change => @town.lanes == old @town.lanes
     :gale => wind.took_only_bridges(@isle, old @town.lanes, @town.lanes)
-    :lay_out(_) => true
+    :lay_out(_) | :undo => true
   }
 
   // A drag draws or cuts the lanes that it's on, and no others.
@@ -155,11 +163,16 @@ pub fn World.obey(edit self, order: Order) {
     @town.lanes.lack_just(path.lanes_cut(old @isle, old @town.lanes), old @town.lanes)
   }
 
-  // The town goes back to work after any order.
-  claim @phase is :calm | :gale or @is_sorting()
+  // The town goes back to work after any order, but for an Undo that has nothing to undo.
+  claim if order is :undo and not old @can_undo() {
+    identical(self, old self)
+  } else {
+    @phase is :calm | :gale or @is_sorting()
+  }
 
   claim never panics
 
+  if order is :undo and not @can_undo() { return }
   @idle_seconds = 0
   match order {
     :draw(stroke) => {
@@ -170,7 +183,10 @@ pub fn World.obey(edit self, order: Order) {
     :release => {
       @draw_lanes(@pen.lanes_owed(@isle))
       @pen = :lifted
+      @past.end_change()
     }
+    :end_change => @past.end_change()
+    :undo => @undo()
     :cut(stroke) => @cut_lanes(stroke.lanes_cut(@isle, @town.lanes))
     :gust(stroke) => @blow_gust(stroke)
     :follow(place) => @followed = @isle.person_near(place, 1) else @isle.king
@@ -183,14 +199,7 @@ fn World.draw_lanes(edit self, drawn: [Pair]) {
   claim @town.lanes.include(old @town.lanes)
   claim @town.lanes.add_just(drawn, old @town.lanes)
 
-  var laid = copy @town.lanes
-  for done, lane in drawn {
-    invariant laid.add_just(drawn[..done], @town.lanes)
-
-    laid.draw(lane.a, lane.b)
-  }
-
-  @change_lanes(laid)
+  @change_lanes_for_player(@town.lanes.plus(drawn))
 }
 
 fn World.cut_lanes(edit self, cut: [Pair]) {
@@ -199,14 +208,28 @@ fn World.cut_lanes(edit self, cut: [Pair]) {
 
   var laid = copy @town.lanes
   for lane in cut { laid.cut(lane.a, lane.b) }
-  @change_lanes(laid)
+  @change_lanes_for_player(laid)
 }
 
 fn World.lay_out(edit self, layout: Layout) {
-  @change_lanes(streets.lay_out(layout, @isle, edit @rng))
+  @past.end_change()
+  @change_lanes_for_player(streets.lay_out(layout, @isle, edit @rng))
+  @past.end_change()
 
   // Thousands of new lanes would flash too brightly.
   @roads.fade(4)
+}
+
+fn World.undo(edit self) {
+  @change_lanes(@past.go_back() else return)
+  @roads.prevent_glare()
+}
+
+fn World.change_lanes_for_player(edit self, take laid: Lanes) {
+  proved require laid.neighbors == @isle.neighbors
+
+  if laid.exits != @town.lanes.exits { @past.remember(@town.lanes) }
+  @change_lanes(laid)
 }
 
 fn World.change_lanes(edit self, take laid: Lanes) {
@@ -240,7 +263,7 @@ fn World.blow_gale(edit self, picture: Picture) {
   @wardrobe.blow_away(@isle, worn, picture, @progress)
   @town.replace_hats(worn)
   @change_lanes(laid)
-  (@picture, @beats) = (picture, 0)
+  (@picture, @beats, @past) = (picture, 0, History())
   @enter(:gale)
 }
 
@@ -376,7 +399,7 @@ fn World.change_phase(edit self) {
 
 fn World.call_carpenters(edit self) {
   if @gap is some(gap) {
-    @draw_lanes(carpenters.lanes_needed(@street_plan, @town.routes, gap.lane))
+    @change_lanes(@town.lanes.plus(carpenters.lanes_needed(@street_plan, @town.routes, gap.lane)))
     @roads.prevent_glare()
   }
 

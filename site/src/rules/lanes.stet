@@ -71,6 +71,19 @@ pub fn Lanes.draw(edit self, a: Person, b: Person) {
   @exits[b].push(a)
 }
 
+pub fn Lanes.plus(self, listed: [Pair]) -> Lanes {
+  claim result.neighbors == @neighbors and result.add_just(listed, self)
+
+  var laid = copy self
+  for done, lane in listed {
+    invariant laid.add_just(listed[..done], self)
+
+    laid.draw(lane.a, lane.b)
+  }
+
+  laid
+}
+
 pub fn Lanes.cut(edit self, a: Person, b: Person) {
   claim @neighbors == old @neighbors
   claim not @join(a, b)

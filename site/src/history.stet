@@ -1,0 +1,25 @@
+// What Undo goes back to.
+import ./rules/lanes { Lanes }
+
+const most_changes = 50
+
+// `earlier` has the lanes as they were just before each change, with the latest last. A change
+// `is_under_way` from the first lane that it alters until it's ended.
+pub type History { pub readonly earlier: List<Lanes>, pub readonly is_under_way: Bool }
+
+pub fn History.new() -> History { History { earlier: [], is_under_way: false } }
+
+// Call this just before the player alters these lanes.
+pub fn History.remember(edit self, laid: Lanes) {
+  if @is_under_way { return }
+  if @earlier.size == most_changes { @earlier.remove(0) }
+  @earlier.push(laid)
+  @is_under_way = true
+}
+
+pub fn History.end_change(edit self) { @is_under_way = false }
+
+pub fn History.go_back(edit self) -> Lanes? {
+  @end_change()
+  @earlier.pop()
+}

@@ -1,0 +1,149 @@
+import random
+import shading { Vec2, vec2 }
+import ./helpers { after_first_gale, draw_line, far_bank, first_headline, near_bank, run_for }
+import ./island/streets { Layout }
+import ./island/strokes { Stroke }
+import ./report { Report }
+import ./ui/tools { Tool }
+import ./world { World }
+
+fn tap(edit world: World, tool: Tool, place: Vec2) {
+  world.obey(tool.order(Stroke { from: place, to: place }))
+  world.obey(:release)
+}
+
+test "Undo skips a tap that altered nothing, and leaves the hats and the beats alone" {
+  var world = after_first_gale()
+  run_for(edit world, 1, :dance)
+  (before, news) = (world.town, Report(world))
+  tap(edit world, :cut, vec2(0, 0))
+  expect world.town.lanes.all().size == 3565
+  tap(edit world, :draw, vec2(50, 0))
+  run_for(edit world, 1, :paused)
+
+  world.obey(:undo)
+  expect world.town.lanes == before.lanes and world.town.lanes.all().size == 3569
+  expect world.town.hats == before.hats and not world.can_undo()
+  expect Report(world) == news and news.headline == first_headline
+}
+
+test "a tap, a whole drag and a pick are undone one at a time" {
+  var world = after_first_gale()
+  first = world.town.lanes
+  tap(edit world, :draw, near_bank.mix(far_bank, 0.5))
+  bridged = world.town.lanes
+  draw_line(edit world, vec2(-36, -10), vec2(36, -10), 20)
+  dragged = world.town.lanes
+  world.obey(:lay_out(:maze))
+  for expected in [dragged, bridged, first] {
+    expect world.town.lanes != expected
+    world.obey(:undo)
+    expect world.town.lanes == expected
+  }
+}
+
+test "Undo takes away the carpenters' work without a flash, and a gale forgets the rest" {
+  var world = after_first_gale()
+  tap(edit world, :draw, near_bank.mix(far_bank, 0.5))
+  bridged = world.town.lanes
+  world.obey(:lay_out(:bare))
+  has_waited = each(true, false)
+  run_for(edit world, if has_waited { 13 } else { 1 }, :dance)
+  expect (world.gap is none) == has_waited
+
+  world.obey(:undo)
+  expect world.town.lanes == bridged and world.can_undo()
+  expect world.roads.all.count(road => road.stain.glow > 0.9) <= 2
+
+  world.obey(:gale)
+  wrecked = world.town.lanes
+  expect not world.can_undo()
+  world.obey(:undo)
+  expect world.town.lanes == wrecked
+}
+
+test "a gale that comes by itself in mid-drag leaves only the rest of the drag to undo" {
+  var world = World(1)
+  world.obey(:cut(Stroke { from: vec2(0, 0), to: vec2(3, 0) }))
+  run_for(edit world, 3, :dance)
+  wrecked = world.town.lanes
+  expect world.phase == :gale and not world.can_undo()
+
+  world.obey(:cut(Stroke { from: vec2(3, 0), to: vec2(6, 0) }))
+  world.obey(:release)
+  world.obey(:undo)
+  expect world.town.lanes == wrecked and not world.can_undo()
+}
+
+test "the last fifty changes can be undone" {
+  var world = World(1), earlier = List<Lanes>()
+  for k in 0..60 {
+    earlier.push(world.town.lanes)
+    tap(edit world, :cut, world.isle.place_of(k * 50))
+  }
+
+  for expected in reverse earlier[10..] {
+    world.obey(:undo)
+    expect world.town.lanes == expected
+  }
+
+  expect not world.can_undo()
+}
+
+test "an Undo keeps the carpenters waiting as a stroke does, unless there's nothing to undo" {
+  set_time_limit(2m)
+  var world = World(1)
+  world.obey(:lay_out(:bare))
+  world.obey(:gale)
+  has_change = each(true, false)
+  if has_change { tap(edit world, :draw, vec2(0.5, 0)) }
+  run_for(edit world, 6 + 11, :dance)
+  world.obey(:undo)
+  run_for(edit world, 2, :dance)
+  expect world.town.lanes.all().size == if has_change { 0 } else { 3570 }
+}
+
+test "through any meddling, Undo agrees with a plain stack of lanes" {
+  set_time_limit(5m)
+  seed = each(0..4)
+  var world = World(seed), rng = random.new(seed), stack = List<Lanes>()
+  world.obey(:gale)
+  for _ in 0..100 {
+    before = world.town
+    match rng.below(20) {
+      0 => {
+        world.obey(:gale)
+        stack.clear()
+      }
+      1..=7 => {
+        world.obey(:undo)
+        expect world.town.lanes == (stack.pop() else before.lanes)
+        expect world.town.hats == before.hats
+      }
+      else => {
+        meddle(edit world, edit rng)
+        if world.town.lanes != before.lanes { stack.push(before.lanes) }
+      }
+    }
+
+    world.step(0.25, :dance)
+    expect world.can_undo() == not stack.is_empty()
+  }
+}
+
+// One pick, or one tap or drag with any tool.
+fn meddle(edit world: World, edit rng: random.Rng) {
+  tool = Tool.all[rng.below(4)]
+  path = List.filled_by(4, _ => vec2(F32(rng.between(-50, 50)), F32(rng.between(-30, 30))))
+  match rng.below(3) {
+    0 => world.obey(:lay_out(Layout.all[rng.below(4)]))
+    1 => tap(edit world, tool, path[0])
+    else => {
+      for k in 1..path.size {
+        world.obey(tool.order(Stroke { from: path[k - 1], to: path[k] }))
+      }
+
+      world.obey(:release)
+    }
+  }
+}
