@@ -76,11 +76,11 @@ canvas { position: absolute; inset: 0; width: 100%; height: 100%; touch-action: 
 .beat, .gossip { font-size: 0.75rem; color: #b8cede; }
 
 /* In a narrow window the buttons keep only their icons, though a screen reader still has the words. */
-@media (max-width: 990px) {
+@media (max-width: 1080px) {
   .toolbar .label { position: absolute; width: 1px; overflow: hidden; clip-path: inset(50%); }
 }
 
-@media (max-width: 750px) {
+@media (max-width: 790px) {
   .toolbar { right: 7.5rem; }
 }
 

@@ -37,6 +37,7 @@ claim never uses controls.give except [
 const news_milliseconds = 500.0
 
 var news: Report? = none
+var can_undo = false
 var screen: HTMLCanvasElement? = none
 var has_gpu: Bool? = none
 var stage: Scene? = none
@@ -68,6 +69,7 @@ task play {
     for order in controls.take_orders() { town.obey(order) }
     town.step(seconds, controls.tempo)
     eye.step(seconds, controls.overlay, controls.lantern)
+    @can_undo = town.can_undo()
     if now >= news_due { (@news, news_due) = (Report(town), now + news_milliseconds) }
 
     graphics.resize_to_display(canvas)
@@ -97,7 +99,7 @@ view Page() {
     ></canvas>
     if @news is some(news) { <Banner news={news}/> }
     <Crosshair/>
-    <Toolbar/>
+    <Toolbar can_undo={@can_undo}/>
     <Buttons
       can_zoom_in={controls.lens.zoom.scale < controls.lens.closest_scale()}
       can_zoom_out={controls.lens.zoom.scale > 1.0}

@@ -1,6 +1,10 @@
 import random
 import shading { Vec2, vec2 }
-import ./helpers { after_first_gale, draw_line, far_bank, first_headline, near_bank, run_for }
+import test_tabs { css }
+import ./helpers {
+  after_first_gale, drag, draw_line, far_bank, first_headline, headline, hold, near_bank,
+  open_after_first_gale, run_for,
+}
 import ./island/streets { Layout }
 import ./island/strokes { Stroke }
 import ./report { Report }
@@ -146,4 +150,77 @@ fn meddle(edit world: World, edit rng: random.Rng) {
       world.obey(:release)
     }
   }
+}
+
+// ## On the page
+
+test "the Undo button works while paused, and is disabled with nothing to undo" with test_tabs {
+  set_time_limit(12m)
+  tab = open_after_first_gale()
+  tab.press("p")
+  expect headline(tab) == first_headline and tab.is_disabled("Undo")
+  tally = tab.texts(css(".tally"))
+  for (key, place) in [("c", vec2(0, 0)), ("d", vec2(-45, 0))] {
+    tab.press(key)
+    drag(tab, place, place)
+  }
+
+  expect headline(tab).starts_with("3,570 people are cut off")
+  tab.click("Undo")
+  expect headline(tab) == first_headline and tab.is_disabled("Undo")
+  expect tab.texts(css(".tally")) == tally
+
+  // The keys still work, though the button that had the focus is now disabled.
+  tab.press("c")
+  drag(tab, vec2(0, 0), vec2(0, 0))
+  expect headline(tab) != first_headline and tab.is_enabled("Undo")
+  tab.press("n")
+  expect headline(tab).starts_with("A gale!") and tab.is_disabled("Undo")
+}
+
+test "each of Undo's keys takes back one whole drag or pick, even if it's held" with test_tabs {
+  set_time_limit(12m)
+  tab = open_after_first_gale()
+  for key in ["p", "c"] { tab.press(key) }
+  var earlier: List<Text> = [headline(tab)]
+  for x in [F32(-30), -10, 8, 2] {
+    drag(tab, vec2(x, -15), vec2(x, 15), moves: 3)
+    earlier.push(headline(tab))
+  }
+
+  tab.click("Lanes")
+  tab.click("Maze")
+  expect Set.of(earlier + [headline(tab)]).size == 6
+
+  for key in ["z", "ctrl+z", "meta+z"] {
+    tab.press(key)
+    expect headline(tab) == earlier.pop()
+  }
+
+  drag(tab, vec2(0, 0), vec2(0, 0))
+  expect headline(tab).starts_with("3,570 people are cut off")
+  hold(tab, "z", repeats: 3)
+  tab.focus("Undo")
+  hold(tab, "enter", repeats: 3)
+  expect headline(tab) == earlier.pop() and tab.is_enabled("Undo")
+}
+
+test "each step of the crosshair's drag is undone by itself" with test_tabs {
+  set_time_limit(12m)
+  tab = open_after_first_gale()
+  tab.press("p")
+  tab.click("Lanes")
+  tab.click("No lanes")
+  tab.focus("Use the tool here")
+  tab.key_down("shift")
+  for _ in 0..8 { tab.press("right") }
+  tab.key_up("shift")
+
+  // Two of the eight steps drew a lane, and the pick came before them.
+  for _ in 0..3 {
+    expect headline(tab).starts_with("No more hats can get home.")
+    tab.press("z")
+  }
+
+  expect headline(tab) == first_headline and tab.is_disabled("Undo")
 }

@@ -37,7 +37,7 @@ pub view Crosshair() {
     if not event.shift { controls.release() }
     from = @at
     to = near_crowd(from + heading(event.key) * if event.repeat { held_step } else { press_step })
-    if event.shift and motion.scale == 1.0 and from != to { use_tool(Stroke { from, to }) }
+    if event.shift and motion.scale == 1.0 and from != to { drag_one_step(Stroke { from, to }) }
     @at = to
     controls.zoom_by(motion.scale)
     controls.aim_at(to)
@@ -57,6 +57,11 @@ pub view Crosshair() {
   >
     <Icon name={icons.crosshair}/>
   </button>
+}
+
+fn drag_one_step(stroke: Stroke) {
+  use_tool(stroke)
+  controls.give(:end_change)
 }
 
 // A tap is no part of any drag, even if Shift is still down.

@@ -8,7 +8,7 @@ import ../world { Tempo }
 import ./controls
 import ./tools { Tool }
 
-type Choice = tool(Tool) | tempo(Tempo) | overlay(Overlay) | gale
+type Choice = tool(Tool) | tempo(Tempo) | overlay(Overlay) | undo | gale
 
 const commands: List<Command<Choice>> = [
   Command { id: :tool(:draw), label: "Draw", keys: "d" },
@@ -21,6 +21,8 @@ const commands: List<Command<Choice>> = [
   Command { id: :tempo(:gallop), label: "Gallop", keys: "3" },
   Command { id: :overlay(:routes), label: "Routes", keys: "r" },
   Command { id: :overlay(:picture), label: "Peek", keys: "k" },
+  Command { id: :undo, label: "Undo", keys: "z" },
+  Command { id: :undo, label: "Undo", keys: "mod+z" },
   Command { id: :gale, label: "New gale", keys: "n" },
 ]
 
@@ -33,16 +35,22 @@ pub fn press_key(event: KeyEvent) {
     some(:tool(chosen)) => controls.choose_tool(chosen)
     some(:tempo(chosen)) => controls.choose_tempo(chosen)
     some(:overlay(chosen)) => controls.toggle_overlay(chosen)
+    some(:undo) => controls.give(:undo)
     some(:gale) => controls.give(:gale)
     none => controls.steer(event)
   }
+}
+
+// A browser clicks a button again and again while Enter is held on it.
+fn click_just_once(event: KeyEvent) {
+  if event.key == "Enter" and event.repeat { event.prevent_default() }
 }
 
 fn key_for(choice: Choice) -> Text? {
   commands.first_where(command => command.id == choice).map(command => command.keys.upper_ascii())
 }
 
-pub view Toolbar() {
+pub view Toolbar(can_undo: Bool) {
   <footer class="toolbar">
     <div class="segmented" role="group" aria-label="Tool">
       <ToolButton tool={:draw}><Icon name={icons.pencil}/></ToolButton>
@@ -60,6 +68,15 @@ pub view Toolbar() {
       <OverlayButton overlay={:routes}><Icon name={icons.git_fork}/></OverlayButton>
       <OverlayButton overlay={:picture}><Icon name={icons.eye}/></OverlayButton>
     </div>
+    <button
+      disabled={not can_undo}
+      data-tip="Undo your latest change to the lanes"
+      data-tip-keys={key_for(:undo)}
+      on.click={controls.give(:undo)}
+      on.keydown={click_just_once(event)}
+    >
+      <Icon name={icons.undo_2}/><span class="label">"Undo"</span>
+    </button>
     <menus.Menu>
       view label() {
         <Icon name={icons.route}/><span class="label">"Lanes"</span>

@@ -1,4 +1,4 @@
-import test_tabs { BrowserTab, open_tab }
+import test_tabs { BrowserTab, css, open_tab }
 
 with test_tabs
 
@@ -45,10 +45,27 @@ test "holding K keeps the picture in sight" {
 test "no command changes anything more while its key is held" {
   tab = open_tab("/")
   for command in commands {
-    tab.key_down(command.keys)
+    chord = command.keys.replace("mod", "ctrl")
+    keys = chord.split('+').list()
+    for key in keys { tab.key_down(key) }
     pressed = buttons_of(tab)
-    tab.key_repeat(command.keys)
+    tab.key_repeat(keys[keys.size - 1])
     expect buttons_of(tab) == pressed
-    tab.key_up(command.keys)
+    for key in reverse keys { tab.key_up(key) }
+  }
+}
+
+test "in a window of any width, the buttons are all in sight and clear of the zoom's" {
+  set_time_limit(5m)
+  tab = open_tab("/")
+  for (width, height) in [
+    (320, 640), (390, 760), (667, 375), (768, 1024), (791, 400), (1024, 768), (1081, 700),
+  ] {
+    tab.resize(width, height)
+    zooms = ["Zoom in", "Zoom out", "Show all"].map(name => tab.bounding_box(name))
+    for box in tab.bounding_boxes(css(".toolbar button")) {
+      expect box.x >= 0.0 and box.x + box.width <= F64(width) and box.y + box.height <= F64(height)
+      expect not zooms.any(zoom => zoom.overlaps(box))
+    }
   }
 }
