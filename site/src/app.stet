@@ -69,6 +69,7 @@ task play {
     for order in controls.take_orders() { town.obey(order) }
     town.step(seconds, controls.tempo)
     eye.step(seconds, controls.overlay, controls.lantern)
+    eye.reduces_motion = Window.matches_media("(prefers-reduced-motion: reduce)")
     @can_undo = town.can_undo()
     if now >= news_due { (@news, news_due) = (Report(town), now + news_milliseconds) }
 

@@ -466,3 +466,34 @@ fn expect_news(tab: BrowserTab, expected: Report) {
   expect tab.texts(role(:status)) == [expected.headline]
   expect tab.texts(css(".gossip")) == [expected.gossip]
 }
+
+test "reduced motion stills a gale's hats and sky, and the town plays on just the same" {
+  set_time_limit(12m)
+  reduces_motion = each(true, false)
+  tab = open_town(reduces_motion: reduces_motion)
+  skip_ahead(tab, 4s)
+  var skies = List<List<Int>>(), crowns = List<Bool>()
+  for _ in 0..2 {
+    redraw(tab)
+    skies.push(List.filled_by(12, k => color_of(tab, vec2(F32(k) * 6 - 33, 27.5)).r))
+    crowns.push(color_of(tab, vec2(0.3, -1.35)).r > 200)
+  }
+
+  expect tab.texts(role(:status)) == ["A gale! Hold on to your hats!"]
+  expect crowns.all(is_on => is_on) == reduces_motion
+  drift = List.filled_by(12, k => (skies[0][k] - skies[1][k]).abs())
+  expect if reduces_motion {
+    drift.all(change => change < 4)
+  } else {
+    drift.count(change => change > 10) > 2
+  }
+
+  // By then it's 13.25 seconds since the gale ended, at eight beats a second.
+  skip_ahead(tab, 16s)
+  played = beats_at_a_pause(tab)
+  expect played == 106
+  var twin = World(1)
+  while twin.beats < played { twin.step(0.25, :stroll) }
+  expect tab.texts(css(".count strong")) == ["{twin.town.hats.count_home()}"]
+  expect tab.texts(css(".gossip")) == [Report(twin).gossip]
+}

@@ -8,10 +8,21 @@ pub const gale_seconds: F32 = 6
 
 // A hat goes once round the `eye`, on an ellipse that's `stretch` times as wide as it's high. It
 // takes off when `done` reaches 0.0, and lands at 1.0. `color` is the one that it took off with.
-pub data Flight { from: Vec2, color: Rgb, eye: Vec2, stretch: F32, done: F32, seconds: F32 }
+pub data Flight {
+  from: Vec2,
+  color: Rgb,
+  eye: Vec2,
+  stretch: F32,
+  done: F32,
+  seconds: F32,
+  replaces: Likeness,
+}
+
+// The hat that was last seen where this one lands. With reduced motion, one fades into the other.
+pub data Likeness { hat: Hat, color: Rgb, pride: F32 }
 
 // The gale lifts the outermost hats first, which winds the picture into a spiral.
-pub fn Flight.in_gale(hat: Hat, from: Vec2, color: Rgb) -> Flight {
+pub fn Flight.in_gale(hat: Hat, from: Vec2, color: Rgb, replaces: Likeness) -> Flight {
   shelter = smoothstep(30, 0, (from / vec2(1.7, 1)).length())
   Flight {
     from,
@@ -20,11 +31,12 @@ pub fn Flight.in_gale(hat: Hat, from: Vec2, color: Rgb) -> Flight {
     stretch: 1.7,
     done: shelter * -0.2,
     seconds: 4.5 + random(hat) * 0.3,
+    replaces,
   }
 }
 
-pub fn Flight.in_gust(hat: Hat, from: Vec2, color: Rgb, eye: Vec2) -> Flight {
-  Flight { from, color, eye, stretch: 1, done: 0.05, seconds: 1 + random(hat) * 0.6 }
+pub fn Flight.in_gust(hat: Hat, from: Vec2, color: Rgb, eye: Vec2, replaces: Likeness) -> Flight {
+  Flight { from, color, eye, stretch: 1, done: 0.05, seconds: 1 + random(hat) * 0.6, replaces }
 }
 
 // How far the hat has gone from its old place and color toward its new ones.

@@ -22,14 +22,18 @@ pub fn marked_lane(world: World) -> Pair { world.gap?.lane else panic("nobody is
 // One whole drag with Draw, in equal moves.
 pub fn draw_line(edit world: World, from: Vec2, to: Vec2, moves: Int) {
   places = List.filled_by(moves + 1, k => from.mix(to, F32(k) / F32(moves)))
-  for k in 0..moves { world.obey(:draw(Stroke { from: places[k], to: places[k + 1] })) }
+  for k in 0..moves {
+    world.obey(:draw(Stroke { from: places[k], to: places[k + 1] }))
+  }
+
   world.obey(:release)
 }
 
-pub fn open_town(is_drawn: Bool = true) -> BrowserTab {
+pub fn open_town(is_drawn: Bool = true, reduces_motion: Bool = false) -> BrowserTab {
   tab = open_blank_tab()
   tab.add_gpu()
   tab.set_gpu_drawing(is_drawn)
+  tab.set_reduced_motion(reduces_motion)
   tab.resize(920, 660)
   tab.set_frame_rate(4)
   tab.visit("/")

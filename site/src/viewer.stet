@@ -13,6 +13,7 @@ pub data Viewer {
   picture: F32 = 0,
   lantern: F32 = 0,
   lantern_at: Vec2 = vec2(0, 0),
+  reduces_motion: Bool = false,
 }
 
 pub fn Viewer.step(edit self, seconds: F32, overlay: Overlay, pointer: Vec2?) {

@@ -2,7 +2,7 @@
 // the rules.
 import shading { Rgb, Vec2, mix, random, srgb }
 import ./art/pictures { Picture }
-import ./flight { Flight }
+import ./flight { Flight, Likeness }
 import ./island/island { Island }
 import ./rules/hats { Hat, Hats, Person }
 
@@ -65,14 +65,24 @@ pub fn Wardrobe.hand_over(edit self, isle: Island, worn: Hats) {
 }
 
 // The gale's rain runs the dye, so the hats come down in the colors of this picture.
-pub fn Wardrobe.blow_away(edit self, isle: Island, worn: Hats, picture: Picture, progress: F32) {
+pub fn Wardrobe.blow_away(
+  edit self,
+  isle: Island,
+  before: Hats,
+  worn: Hats,
+  picture: Picture,
+  progress: F32,
+) {
   require @looks.size == worn.count() and worn.count() == isle.population()
+  require before.count() == worn.count()
   claim @heads_for(isle, worn)
 
+  replaced = before.worn_by.map(hat => @likeness_of(hat))
   for hat, edit look in @looks {
+    wearer = worn.wearer_of[hat]
     look.take_off(
-      Flight.in_gale(hat, look.place(progress), look.shade()),
-      isle.place_of(worn.wearer_of[hat]),
+      Flight.in_gale(hat, look.place(progress), look.shade(), replaced[wearer]),
+      isle.place_of(wearer),
     )
     look.color = dye(isle, hat, picture)
   }
@@ -82,12 +92,14 @@ pub fn Wardrobe.blow_away(edit self, isle: Island, worn: Hats, picture: Picture,
 pub fn Wardrobe.whirl(
   edit self,
   isle: Island,
+  before: Hats,
   worn: Hats,
   caught: [Person],
   eye: Vec2,
   progress: F32,
 ) {
   require @looks.size == worn.count() and worn.count() == isle.population()
+  require before.count() == worn.count()
   claim @looks.size == worn.count()
   claim every hat, wearer in worn.wearer_of {
     identical(
@@ -96,6 +108,7 @@ pub fn Wardrobe.whirl(
     )
   }
 
+  replaced = caught.map(person => @likeness_of(before.worn_by[person]))
   for done, person in caught {
     invariant @looks.size == worn.count()
     invariant every hat, wearer in worn.wearer_of {
@@ -108,10 +121,17 @@ pub fn Wardrobe.whirl(
     hat = worn.worn_by[person]
     edit look = @looks[hat]
     look.take_off(
-      Flight.in_gust(hat, look.place(progress), look.shade(), eye),
+      Flight.in_gust(hat, look.place(progress), look.shade(), eye, replaced[done]),
       isle.place_of(person),
     )
   }
+}
+
+// Early in a fade, a hat still looks more like the one that it's replacing.
+fn Wardrobe.likeness_of(self, hat: Hat) -> Likeness {
+  look = @looks[hat]
+  if look.flight is some(path) and path.change() < 0.5 { return path.replaces }
+  Likeness { hat, color: look.color, pride: look.pride }
 }
 
 fn Look.take_off(edit self, path: Flight, landing: Vec2) {
@@ -143,6 +163,9 @@ pub fn Look.place(self, progress: F32) -> Vec2 {
   carried = @from.mix(@to, progress) + aside * (progress * (1 - progress))
   @flight?.place(carried) else carried
 }
+
+// As it would be if it had already come down.
+pub fn Look.landed(self) -> Look { Look { ..self, flight: none } }
 
 pub fn Look.shade(self) -> Rgb {
   if @flight is some(path) { path.color.mix(@color, path.change()) } else { @color }

@@ -248,7 +248,7 @@ fn World.blow_gust(edit self, path: Stroke) {
   caught = wind.caught_in_gust(path, @isle)
   var worn = copy @town.hats
   wind.shuffle(edit worn, caught, edit @rng)
-  @wardrobe.whirl(@isle, worn, caught, path.to, @progress)
+  @wardrobe.whirl(@isle, @town.hats, worn, caught, path.to, @progress)
   @town.replace_hats(worn)
 }
 
@@ -260,7 +260,7 @@ fn World.blow_gale(edit self, picture: Picture) {
   var worn = copy @town.hats, laid = copy @town.lanes
   wind.scatter_hats(edit worn, @isle, edit @rng)
   wind.wreck_bridges(edit laid, @isle, edit @rng)
-  @wardrobe.blow_away(@isle, worn, picture, @progress)
+  @wardrobe.blow_away(@isle, @town.hats, worn, picture, @progress)
   @town.replace_hats(worn)
   @change_lanes(laid)
   (@picture, @beats, @past) = (picture, 0, History())

@@ -2,6 +2,7 @@
 import gpu
 import graphics { RenderPass }
 import shading { Quad, Rgb, Rgba, Vec2, mix, modulo, random, saturate, smoothstep, vec2 }
+import ../flight { Likeness }
 import ../rules/hats { Hat }
 import ../wardrobe { Look }
 import ../world { World }
@@ -9,17 +10,26 @@ import ./millinery { Cut }
 import ./people { common_size, kings_size }
 import ./sight { Sight }
 
-data Sprite { at: Vec2, radius: F32, lean: F32, tilt: F32, color: Rgb, cut: Cut, is_crown: Bool }
+data Sprite {
+  at: Vec2,
+  radius: F32,
+  lean: F32,
+  tilt: F32,
+  color: Rgb,
+  cut: Cut,
+  is_crown: Bool,
+  opacity: F32 = 1,
+}
 
 // A sprite's quad reaches this many brims from its middle, to leave room for the tallest hat.
 const reach: F32 = 1.5
 
 pub fn draw(edit pass: RenderPass, shown: [Hat], world: World, sight: Sight) {
   pass.draw_quads(
-    gpu.Buffer.of(shown.map(hat => sprite_for(hat, world, sight))),
+    gpu.Buffer.of(sprites_for(shown, world, sight)),
     :premultiplied,
     sprite => Quad.rectangle(sprite.at, vec2(2, 2) * (reach * sprite.radius), sprite.lean),
-    (pixel, sprite) => sprite.color_at((pixel.uv - 0.5) * (2 * reach), sight),
+    (pixel, sprite) => sprite.color_at((pixel.uv - 0.5) * (2 * reach), sight) * sprite.opacity,
   )
 }
 
@@ -45,8 +55,23 @@ pub fn Layers.new(world: World) -> Layers {
   Layers { common: resting + moving, royal: royal + [world.isle.king] }
 }
 
-fn sprite_for(hat: Hat, world: World, sight: Sight) -> Sprite {
+fn sprites_for(shown: [Hat], world: World, sight: Sight) -> List<Sprite> {
+  if sight.viewer.reduces_motion { return shown.flat_map(hat => fade_for(hat, world, sight)) }
+  shown.map(hat => sprite_for(hat, world.wardrobe.looks[hat], world, sight))
+}
+
+// In place of a flight, a hat fades in on its new head, while the one that it replaces fades out.
+fn fade_for(hat: Hat, world: World, sight: Sight) -> List<Sprite> {
   look = world.wardrobe.looks[hat]
+  coming = sprite_for(hat, look.landed(), world, sight)
+  path = look.flight else return [coming]
+  Likeness { hat: replaced, color, pride } = path.replaces
+  quirk = world.wardrobe.looks[replaced].quirk
+  going = sprite_for(replaced, Look { ..look.landed(), color, pride, quirk }, world, sight)
+  [Sprite { ..going, opacity: 1 - path.change() }, Sprite { ..coming, opacity: path.change() }]
+}
+
+fn sprite_for(hat: Hat, look: Look, world: World, sight: Sight) -> Sprite {
   (at, height, is_crown) = (look.place(world.progress), look.height(), hat == world.isle.king)
 
   // The king is larger than his people, so a hat rises and grows as it reaches him.
@@ -71,7 +96,7 @@ fn sprite_for(hat: Hat, world: World, sight: Sight) -> Sprite {
 
 // At a festival, people throw their hats up in a wave that spreads from the king.
 fn toss_at(at: Vec2, sight: Sight) -> F32 {
-  if sight.festival_seconds == 0 { return 0 }
+  if sight.festival_seconds == 0 or sight.viewer.reduces_motion { return 0 }
   airborne = saturate((modulo(sight.festival_seconds, 7) * 12 - at.length()) / 7)
   4 * airborne * (1 - airborne)
 }

@@ -1,20 +1,24 @@
 import ../camera { Camera }
+import ../helpers { after_first_gale, run_for }
+import ../island/strokes { Stroke }
 import ../viewer { Viewer }
+import ../world { Order }
 
 test "the toss spreads from the king in a ring, reaches everyone, and comes again" {
   var world = World(1)
   for _ in 0..8 { world.step(0.25, :paused) }
   quiet = Sight(world, Camera {}, Viewer {}, 800)
   for hat, spot in world.isle.spots {
-    resting = sprite_for(hat, world, quiet).at
+    look = world.wardrobe.looks[hat]
+    resting = sprite_for(hat, look, world, quiet).at
 
     // The wave passes twelve people a second, and a hat is in the air for just over half a second.
     arrival = spot.at.length() / 12
     for (delay, is_up) in [
       (F32(0.3), true), (F32(0.6), false), (F32(6.99), false), (F32(7.3), true),
     ] {
-      rise =
-        resting - sprite_for(hat, world, Sight { ..quiet, festival_seconds: arrival + delay }).at
+      rise = resting
+        - sprite_for(hat, look, world, Sight { ..quiet, festival_seconds: arrival + delay }).at
       expect rise.x == 0 and if is_up { 0.69 < rise.y < 1.31 } else { rise.y == 0 }
     }
   }
@@ -26,4 +30,84 @@ test "each hat is drawn exactly once, at rest, in a gale and while they're being
   layers = Layers(world)
   every_hat: List<Hat> = List.filled_by(3571, hat => hat)
   expect (layers.common + layers.royal).sorted() == every_hat
+}
+
+fn sight_of(world: World, reduces_motion: Bool) -> Sight {
+  Sight(world, Camera {}, Viewer { reduces_motion }, 800)
+}
+
+// How many people have every sprite of their hat resting on their head.
+fn count_on_heads(world: World, sight: Sight) -> Int {
+  var count = 0
+  for person, hat in world.town.hats.worn_by {
+    head = if person == world.isle.king { vec2(0, -1.19) } else { world.isle.place_of(person) }
+    if sprites_for([hat], world, sight).all(sprite => (sprite.at - head).length() < 0.001) {
+      count += 1
+    }
+  }
+
+  count
+}
+
+test "with reduced motion, every hat stays on a head through gales and gusts, however they overlap" {
+  var world = World(1)
+  world.obey(:gale)
+  for frame in 0..48 {
+    x = F32(frame) - 20
+    if frame == 16 { world.obey(:gale) }
+    if frame > 30 {
+      world.obey(:gust(Stroke { from: vec2(x, 0), to: vec2(x + 1, 0) }))
+    }
+
+    world.step(0.25, :paused)
+    expect count_on_heads(world, sight_of(world, true)) == 3571
+    if frame == 11 { expect count_on_heads(world, sight_of(world, false)) == 0 }
+  }
+}
+
+test "with reduced motion, each head's old hat fades into its new one, and neither spins" {
+  var world = World(1)
+  run_for(edit world, 2, :paused)
+  before = sprites_for(world.town.hats.worn_by, world, sight_of(world, true))
+  gust = Order.gust(Stroke { from: vec2(-9, 0), to: vec2(9, 0) })
+  for _ in 0..each(1, 2) { world.obey(each(Order.gale, gust)) }
+
+  var opacities = List.filled(3571, F32(0))
+  for _ in 0..120 {
+    world.step(0.05, :paused)
+    sight = sight_of(world, true)
+    for person, hat in world.town.hats.worn_by {
+      [going, coming] = sprites_for([hat], world, sight) else continue
+      expect (going.at - before[person].at).length() < 0.001
+      expect going == Sprite { ..before[person], at: going.at, opacity: 1 - coming.opacity }
+      expect coming.cut == cut_of(hat, world) and coming.lean.abs() <= 0.45
+      expect 0 <= coming.opacity - opacities[person] < 0.15
+      opacities[person] = coming.opacity
+    }
+  }
+
+  expect opacities.all(last => last == 0 or last > 0.99) and opacities.count(last => last > 0) > 100
+  worn = world.town.hats.worn_by
+  expect sprites_for(worn, world, sight_of(world, true))
+    == sprites_for(worn, world, sight_of(world, false))
+}
+
+test "with reduced motion, nobody tosses a hat" {
+  world = World(1)
+  for seconds in [F32(0.3), 1, 2, 3, 7.3] {
+    expect count_on_heads(world, Sight { ..sight_of(world, true), festival_seconds: seconds })
+      == 3571
+    expect count_on_heads(world, Sight { ..sight_of(world, false), festival_seconds: seconds })
+      < 3571
+  }
+}
+
+test "with reduced motion, swaps glide just as they do without it" {
+  var world = after_first_gale()
+
+  // This is a beat and a half.
+  world.step(0.1875, :dance)
+  (worn, reduced) = (world.town.hats.worn_by, sight_of(world, true))
+  expect count_on_heads(world, reduced) < 3500
+  expect sprites_for(worn, world, reduced) == sprites_for(worn, world, sight_of(world, false))
 }

@@ -23,7 +23,8 @@ pub fn draw(edit pass: RenderPass, world: World, sight: Sight) {
 
 // A dotted thread creeps from the followed person's hat to them, and each of the two has a ring.
 fn mark_followed(world: World, sight: Sight) -> List<Ring> {
-  hat = world.wardrobe.looks[world.followed]
+  look = world.wardrobe.looks[world.followed]
+  hat = if sight.viewer.reduces_motion { look.landed() } else { look }
   ends = [hat.place(world.progress), world.isle.place_of(world.followed)]
 
   // The king and his crown are plain enough without rings.

@@ -18,7 +18,8 @@ pub fn draw_storm(edit pass: RenderPass, sight: Sight) {
 fn storm_at(at: Vec2, sight: Sight) -> Rgba {
   // Twisting plain noise about the eye drags it out into the arms of a spiral.
   round = at / vec2(1.7, 1)
-  twisted = round.rotate(direction(round.length() * 0.22 - sight.time * 1.6))
+  twist = if sight.viewer.reduces_motion { 0 } else { round.length() * 0.22 - sight.time * 1.6 }
+  twisted = round.rotate(direction(twist))
   cloud = smoothstep(0.45, 0.95, noise(twisted * 0.16) * 0.7 + noise(twisted * 0.5) * 0.3)
   rgb(0.004, 0.007, 0.02).mix(rgb(0.2, 0.26, 0.36), cloud).with_alpha(sight.storm * 0.75)
 }

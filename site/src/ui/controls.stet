@@ -110,7 +110,10 @@ pub fn lift(event: PointerEvent) {
 
   // On a small screen, a drag across a canal can be so few pixels that it passes for a tap.
   could_span_canal = @held_tool == :draw and (place - @pressed_at).length() > canal_width
-  if is_tap { use_tool(Stroke { from: if could_span_canal { @pressed_at } else { place }, to: place }) }
+  if is_tap {
+    use_tool(Stroke { from: if could_span_canal { @pressed_at } else { place }, to: place })
+  }
+
   release()
 }
 
