@@ -40,6 +40,8 @@ pub fn wreck_bridges(edit laid: Lanes, isle: Island, edit rng: Rng) {
 }
 
 pub fn caught_in_gust(path: Stroke, isle: Island) -> List<Person> {
+  claim every person in result { person < isle.population() }
+
   var caught = List<Person>()
   for person, spot in isle.spots {
     if path.distance_to(spot.at) < gust_radius { caught.push(person) }

@@ -13,7 +13,7 @@ import ./island/strokes { Stroke }
 import ./roads { Roads }
 import ./rules/beats { are_beats_apart, is_one_beat, swaps_make_a_beat }
 import ./rules/hats { Hats, Person }
-import ./rules/homecoming { is_walk }
+import ./rules/homecoming { connect_everyone, is_walk }
 import ./rules/lanes { Lanes, Pair }
 import ./rules/routes { Routes }
 import ./rules/signposts { Signposts }
@@ -89,6 +89,7 @@ pub type World {
   claim gaps.is_true_of(@gap, @isle, @town.routes)
   claim @signs.fit(@town.routes, @town.lanes)
   claim @roads.cover(@town.lanes)
+  claim carpenters.can_work_from(@street_plan, @isle)
   claim every laid in @past.earlier { laid.neighbors == @isle.neighbors }
 
 pub fn World.new(seed: Int) -> World {
@@ -100,7 +101,7 @@ pub fn World.new(seed: Int) -> World {
     roads: Roads(isle, town),
     followed: isle.king,
     gap: worst_gap(isle, town.routes),
-    street_plan: town.routes,
+    street_plan: carpenters.plan_of(town, isle),
     signs: Signposts(town),
     isle,
     town,
@@ -292,6 +293,12 @@ pub fn World.step(edit self, seconds: F32, tempo: Tempo) {
     or @town.lanes == before.town.lanes
     or (before.phase == :stalled and @town.lanes.include(before.town.lanes))
 
+  // They come when it's been left alone for twelve seconds, and connect everyone.
+  claim if before.phase == :stalled {
+    waited = if tempo == :paused { before.idle_seconds } else { before.idle_seconds + seconds }
+    if waited >= 12 { connect_everyone(@town.lanes) } else { @town.lanes == before.town.lanes }
+  }
+
   // While the town is sorting, nothing disturbs it, and it plays every beat until it's at rest.
   claim if before.is_sorting() {
     @keeps_the_plan(before) and @phase == phase_of(@town) and @has_played(due, before)
@@ -378,6 +385,10 @@ fn World.change_phase(edit self) {
     wind.took_only_bridges(@isle, before.town.lanes, @town.lanes)
   }
 
+  claim if before.phase == :stalled {
+    if before.idle_seconds >= 12 { connect_everyone(@town.lanes) } else { @town == before.town }
+  }
+
   claim @phase is :calm | :gale or @phase == phase_of(@town)
 
   // One frame after an order is too soon for a gale or the carpenters.
@@ -398,9 +409,19 @@ fn World.change_phase(edit self) {
 }
 
 fn World.call_carpenters(edit self) {
+  claim connect_everyone(@town.lanes) and @town.lanes.include(old @town.lanes)
+  claim if old @gap is some(marked) { @town.lanes.join(marked.lane.a, marked.lane.b) }
+  claim @town.hats == old @town.hats and @beats == old @beats and @phase == phase_of(@town)
+  claim never panics
+
   if @gap is some(gap) {
-    @change_lanes(@town.lanes.plus(carpenters.lanes_needed(@street_plan, @town.routes, gap.lane)))
+    needed = carpenters.lanes_needed(@street_plan, @town.routes, gap.lane)
+    prove every lane in needed { @town.lanes.are_neighbors(lane.a, lane.b) }
+    @change_lanes(@town.lanes.plus(needed))
+    proof carpenters.leave_nobody_out(old @town, needed, @town, gap.lane.a)
     @roads.prevent_glare()
+  } else {
+    proof carpenters.have_nothing_to_do(@street_plan, @town, @isle)
   }
 
   @enter(phase_of(@town))

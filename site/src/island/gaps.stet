@@ -17,7 +17,7 @@ pub spec fn is_true_of(found: Gap?, isle: Island, trees: Routes) -> Bool {
   every lane: Pair { not is_missing(lane, isle, trees) }
 }
 
-spec fn is_missing(lane: Pair, isle: Island, trees: Routes) -> Bool {
+pub spec fn is_missing(lane: Pair, isle: Island, trees: Routes) -> Bool {
   lane.a < isle.population()
     and isle.neighbors[lane.a].has(lane.b)
     and trees.connect(lane.a, isle.king)

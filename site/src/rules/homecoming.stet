@@ -69,3 +69,29 @@ proof fn stays_in_one_tree(town: Town, walk: [Person], from: Person, to: Person)
 
   prove every step in 0..walk.size { town.routes.connect(from, walk[step]) }
 }
+
+pub proof fn tree_gives_a_walk(town: Town, from: Person, to: Person) {
+  require town.routes.connect(from, to)
+  claim is_walk(town.lanes, way_along_tree(town, from, to), from, to)
+  claim can_walk(town.lanes, from, to)
+  decreases town.routes.nodes[from].rank + town.routes.nodes[to].rank
+
+  if from == to { return }
+  (near, far) = (town.routes.nodes[from], town.routes.nodes[to])
+  if near.rank > far.rank {
+    tree_gives_a_walk(town, near.parent, to)
+  } else {
+    tree_gives_a_walk(town, from, far.parent)
+  }
+}
+
+spec fn way_along_tree(town: Town, from: Person, to: Person) -> [Person] {
+  require town.routes.connect(from, to)
+  claim result.size == town.routes.distance(from, to) + 1
+  decreases town.routes.nodes[from].rank + town.routes.nodes[to].rank
+
+  if from == to { return [from] }
+  (near, far) = (town.routes.nodes[from], town.routes.nodes[to])
+  if near.rank > far.rank { return [from] + way_along_tree(town, near.parent, to) }
+  way_along_tree(town, from, far.parent) + [to]
+}

@@ -70,6 +70,15 @@ pub fn Routes.connect(self, a: Person, b: Person) -> Bool {
   a < @nodes.size and b < @nodes.size and @nodes[a].root == @nodes[b].root
 }
 
+pub proof fn root_is_in_the_tree(routes: Routes, person: Person) {
+  require person < routes.nodes.size
+  claim routes.connect(person, routes.nodes[person].root)
+  decreases routes.nodes[person].rank
+
+  parent = routes.nodes[person].parent
+  if parent != person { root_is_in_the_tree(routes, parent) }
+}
+
 // How many lanes lie between two people who are in the same tree.
 pub spec fn Routes.distance(self, a: Person, b: Person) -> Int {
   require @connect(a, b)
