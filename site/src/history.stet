@@ -6,6 +6,7 @@ const most_changes = 50
 // `earlier` has the lanes as they were just before each change, with the latest last. A change
 // `is_under_way` from the first lane that it alters until it's ended.
 pub type History { pub readonly earlier: List<Lanes>, pub readonly is_under_way: Bool }
+  claim @earlier.size <= most_changes and not (@is_under_way and @earlier.is_empty())
 
 pub fn History.new() -> History { History { earlier: [], is_under_way: false } }
 

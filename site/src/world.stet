@@ -127,6 +127,10 @@ pub spec fn World.has_king_in_bakers_cap(self) -> Bool {
 
 pub fn World.can_undo(self) -> Bool { not @past.earlier.is_empty() }
 
+pub spec fn World.has_or_remembers(self, a: Person, b: Person) -> Bool {
+  @town.lanes.join(a, b) or any laid in @past.earlier { laid.join(a, b) }
+}
+
 // ## Orders
 
 pub fn World.obey(edit self, order: Order) {
@@ -162,6 +166,42 @@ pub fn World.obey(edit self, order: Order) {
 
   claim if order is :cut(path) {
     @town.lanes.lack_just(path.lanes_cut(old @isle, old @town.lanes), old @town.lanes)
+  }
+
+  // Undo goes back to the lanes from just before the latest change, and alters nothing else.
+  claim if order is :undo and old @can_undo() {
+    @past.earlier + [@town.lanes] == old @past.earlier
+      and identical(
+        (@wardrobe, @picture, @progress, @followed),
+        old (@wardrobe, @picture, @progress, @followed),
+      )
+  }
+
+  // A change begins with the first lane that it alters, and the last 50 are kept.
+  claim if order is not :undo | :gale {
+    is_new_change =
+      @town.lanes != old @town.lanes and (order is :lay_out(_) or not old @past.is_under_way)
+    kept = (old @past.earlier)[max(old @past.earlier.size - 49, 0)..]
+    if is_new_change {
+      @past.earlier == kept + [old @town.lanes]
+    } else {
+      @past.earlier == old @past.earlier
+    }
+  }
+
+  claim match order {
+    :draw(_) | :cut(_) | :gust(_) | :follow(_) =>
+      @past.is_under_way == (old @past.is_under_way or @town.lanes != old @town.lanes)
+    else => not @past.is_under_way
+  }
+
+  // No run of Undos can bring back what a gale wrecked, until it's been built again.
+  claim if order is :gale { not @can_undo() }
+  claim every a: Person {
+    every b: Person {
+      is_built_now = order is not :undo and @town.lanes.join(a, b)
+      if @has_or_remembers(a, b) { (old self).has_or_remembers(a, b) or is_built_now }
+    }
   }
 
   // The town goes back to work after any order, but for an Undo that has nothing to undo.
@@ -298,6 +338,9 @@ pub fn World.step(edit self, seconds: F32, tempo: Tempo) {
     waited = if tempo == :paused { before.idle_seconds } else { before.idle_seconds + seconds }
     if waited >= 12 { connect_everyone(@town.lanes) } else { @town.lanes == before.town.lanes }
   }
+
+  // A gale forgets the player's changes, and the carpenters' visit isn't one.
+  claim if @has_new_gale(before) { not @can_undo() } else { @past == before.past }
 
   // While the town is sorting, nothing disturbs it, and it plays every beat until it's at rest.
   claim if before.is_sorting() {
