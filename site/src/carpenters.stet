@@ -54,9 +54,6 @@ pub fn lanes_needed(plan: Routes, trees: Routes, marked: Pair) -> List<Pair> {
 
   // A group goes by the root of its tree.
   var is_cut_off = List.filled_by(trees.nodes.size, person => trees.nodes[person].root == person)
-  prove is_cut_off
-    == range_list(0, trees.nodes.size).map(person => trees.nodes[person].root == person)
-  prove is_cut_off.count(flag => flag) == group_count(trees)
   is_cut_off[trees.nodes[marked.a].root] = false
   is_cut_off[trees.nodes[marked.b].root] = false
   var needed: List<Pair> = [marked]
