@@ -50,8 +50,11 @@ These hold for any town and any lanes (site/src/rules), and for every order and 
 - **Everyone wears exactly one hat,** and each hat is on exactly one head. The wind can't break this either.
 - **Nobody takes part in two swaps on one beat.** Each person keeps their hat or trades it along one lane, and each hat is sent gliding from its last wearer to its next. A frame plays no more beats than the tempo has made due, though a slow one may hold several.
 - **Only a beat or the wind moves a hat.** Every gale leaves the king in the baker's cap, and a gust moves only the hats of those it catches. Finding whom it catches is only tested.
-- **A lane joins two people who are listed as neighbors,** and runs both ways. A stroke draws or cuts the lanes that are found under it, and no others. Unless the player asks, only a gale or a stalled town's carpenters change the lanes. A gale takes only bridges, and the carpenters take nothing.
-- **If the lanes connect everyone and are left alone, every hat gets home,** and the festival begins, within n² beats for n people. If the town is in pieces, every hat that has a way home still gets there. While it's sorting, no wind blows and no lane changes unasked, and every beat that's due is played. watching.stet proves this from any gale or later order, as long as frames keep coming, unpaused and at least a millisecond apart. No frame ends in a festival while a hat is astray.
+- **A lane joins two people who are listed as neighbors,** and runs both ways. A tap or a drag draws or cuts the lanes that are found under it, and no others. Unless the player asks, only a gale or a stalled town's carpenters change the lanes. A gale takes only bridges, and the carpenters take nothing.
+- **After a visit from the carpenters everyone is connected,** every lane that was there is still there, the marked lane is built, and no hat has moved. They come just when a stalled town's count of idle seconds reaches twelve. Their list has one lane fewer than there are trees of routes. That the town gains just that many is only tested.
+- **Undo puts the lanes back exactly as they were before the latest change,** for the last 50 changes, and leaves the hats, the beats and the picture alone. An order that alters no lane isn't a change, and nor is the carpenters' visit. Telling the world where a tap, a drag or a keyboard step ends is only tested.
+- **Undo never brings back a bridge that a gale wrecked,** unless it had been built again since. Every gale leaves nothing to undo, and an Undo then does nothing at all.
+- **If the lanes connect everyone and are left alone, every hat gets home,** and the festival begins, within n² beats for n people. If the town is in pieces, every hat that has a way home still gets there. While it's sorting, no wind blows and no lane changes unasked, and every beat that's due is played. watching.stet proves this from any gale or later order (but for an Undo with nothing to undo), as long as frames keep coming, unpaused and at least a millisecond apart. No frame ends in a festival while a hat is astray.
 - **The outermost people are settled first.** Nobody who's waiting is farther from the king, by the shortest walk along any lanes, than someone who's settled. A group that's cut off is measured from the root of its own tree.
 - **Whoever is settled is left in peace,** until the lanes change or the wind blows.
 - **The world knows how many are cut off from the king,** and a lane that would join one of them, whenever there is such a lane. Putting that in the headline and the ripple is only tested.
@@ -63,6 +66,7 @@ These hold for any town and any lanes (site/src/rules), and for every order and 
 ### Checked as it runs
 
 - The island has from 1 to 10,000 people, when it's built.
+- The first streets reach everyone, and neighbors list each other, when the world is built. The carpenters' proof rests on that.
 - A frame counts for 0 to 0.25 seconds, on every step.
 
 ### Only tested
@@ -71,7 +75,9 @@ These hold for any town and any lanes (site/src/rules), and for every order and 
 - The suggestions are good ones. The ready-made lanes settle in fewer beats than there are people, which is far sooner than the proof promises, and many shortcuts make it much quicker. One new lane needn't help.
 - Nothing panics in the controls, in the drawing or while the world is built, and carrying out an order ends.
 - The people who are listed as neighbors stand side by side, or face each other across a canal.
-- Finding the lanes under a stroke, that the wind really mixes the hats, which bridges a gale wrecks, which lane the carpenters build, and how long each phase lasts.
+- Finding the lanes under a tap or a drag, which is tried on all 288 bridges from both banks.
+- That the wind really mixes the hats, which bridges a gale wrecks, which other lanes the carpenters build, that a large visit doesn't flash, and how long each phase lasts.
+- Reduced motion. Only the drawing is told of that setting, and the world never is.
 - The keys, the crosshair, the wheel and the pinch, the words on the page, and what's drawn, including the streams' halos and the festival's toss of hats. app.tests looks at the pixels, on a GPU that's simulated in software. It hasn't been tried on a real one.
 
 ## The code
