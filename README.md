@@ -15,7 +15,17 @@ A gale has mixed up the hats of all 3,571 people on an island, and the king has 
 - Pause (P) or change the tempo (1, 2, 3), show the routes (R), peek at the picture (K), start from other lanes, or call a new gale (N).
 - With only a keyboard, Tab brings up a crosshair. The arrows then move it, Enter taps with the chosen tool, and Shift with an arrow drags. + and - zoom.
 
-Nothing is saved, so a reload begins afresh. A gale wrecks hand-drawn bridges like any others.
+The page opens in free play, where nothing is saved, so a reload begins afresh. A gale wrecks hand-drawn bridges like any others.
+
+### Challenges
+
+The Challenges menu has one for each picture, with its stars and best score, and Free play, which begins afresh. A challenge always starts from the same hats and lanes, just after a gale. Gust, Lanes and New gale are disabled throughout, and no gale or carpenters come.
+
+- **Plan.** No beat is played. The purse holds 30, and each lane or bridge that the challenge didn't start with costs one. Cutting such a lane refunds it. Cutting a starting lane refunds nothing, and redrawing it is free. A drag pays for lanes in the order that it passes them, and skips those that it can't afford. The purse follows Undo, and **Clear** restores the starting lanes as one change. Any pick from the menu forgets earlier changes.
+- **Start** (S) once everyone is connected. It plays at the chosen tempo, or at Dance if paused. From then on Draw, Cut, Undo and Clear do nothing, even a drag that's under way. **Skip to end** finishes the run within a few seconds. **Try again** returns to planning, with the starting hats and the same plan and Undo history.
+- **The score** is the count of beats when the last hat gets home, and the festival then lasts until you move on. The same lanes always give the same score. Finishing earns one star, and each target that you meet earns another.
+- **The jam.** Back in planning, the five people who swapped most in the last finished run are marked, until your next pick from the menu. A tie goes to whoever is in the higher row, and then to whoever comes first in it.
+- **The best** score and its plan are kept in the browser, and picking the challenge lays that plan out. Only a finished run with fewer beats replaces them, even with two tabs open. An entry that's damaged, or whose plan isn't allowed, is ignored. If saving fails, the best lasts until a reload.
 
 ### Drags across a canal
 
