@@ -102,6 +102,15 @@ spec fn Lanes.differ_only_at(self, before: Lanes, a: Person, b: Person) -> Bool 
   }
 }
 
+// Ties between routes go to whichever exit is listed first, which is usually the older lane. This
+// lists them as the neighbors are, so that it no longer matters when each was drawn.
+pub fn Lanes.in_order(self) -> Lanes {
+  Lanes {
+    neighbors: @neighbors,
+    exits: List.filled_by(@population(), a => @neighbors[a].filter(b => @join(a, b))),
+  }
+}
+
 // Lists each lane once.
 pub fn Lanes.all(self) -> List<Pair> {
   claim every pair in result { pair.a < pair.b and @join(pair.a, pair.b) }

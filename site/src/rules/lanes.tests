@@ -15,3 +15,10 @@ test "a lane that was drawn twice is gone after one cut, from either end" {
   street.cut(1, 0)
   expect street.all() == [Pair { a: 1, b: 2 }]
 }
+
+test "once they're in order, it doesn't show when each lane was drawn" {
+  (one, other) =
+    (lanes_among(4, [(0, 3), (0, 1), (2, 0)]), lanes_among(4, [(0, 2), (1, 0), (0, 3)]))
+  expect one != other and one.in_order() == other.in_order()
+  expect one.in_order().exits == [[1, 2, 3], [0], [0], [0]]
+}

@@ -1,0 +1,51 @@
+// How the player has changed a challenge's lanes, and what that has cost.
+import ../rules/lanes { Lanes, Pair }
+
+pub const full_purse = 30
+
+// `built` has the lanes that the challenge didn't start with, and `cut` the starting ones that are
+// gone. Each is named from its lower end.
+pub data Plan { built: Set<Pair> = Set(), cut: Set<Pair> = Set() } where built.size <= full_purse
+
+// What's left to spend.
+pub fn Plan.purse(self) -> Size { full_purse - @built.size }
+
+// A player could have made this plan from these starting lanes.
+pub fn Plan.fits(self, start: Lanes) -> Bool {
+  @built.all(lane => lane.a < lane.b and can_buy(lane, start))
+    and @cut.all(lane => lane.a < lane.b and start.join(lane.a, lane.b))
+}
+
+fn can_buy(lane: Pair, start: Lanes) -> Bool {
+  start.are_neighbors(lane.a, lane.b) and not start.join(lane.a, lane.b)
+}
+
+// Pays for the lanes in turn, and skips those that it can't afford.
+pub fn Plan.plus(self, drawn: [Pair], start: Lanes) -> Plan {
+  var built = copy @built, cut = copy @cut
+  for lane in drawn {
+    cut.swap_remove(from_lower_end(lane))
+    if can_buy(lane, start) and built.size < full_purse { built.add(from_lower_end(lane)) }
+  }
+
+  Plan { built, cut }
+}
+
+pub fn Plan.minus(self, severed: [Pair], start: Lanes) -> Plan {
+  var built = copy @built, cut = copy @cut
+  for lane in severed {
+    built.swap_remove(from_lower_end(lane))
+    if start.join(lane.a, lane.b) { cut.add(from_lower_end(lane)) }
+  }
+
+  Plan { built, cut }
+}
+
+fn from_lower_end(lane: Pair) -> Pair { Pair { a: min(lane.a, lane.b), b: max(lane.a, lane.b) } }
+
+// They're in order, so that nothing about a run depends on the order of drawing.
+pub fn Plan.lanes(self, start: Lanes) -> Lanes {
+  var laid = start.plus(@built.keys())
+  for lane in @cut { laid.cut(lane.a, lane.b) }
+  laid.in_order()
+}
