@@ -1,17 +1,16 @@
 // What Undo goes back to.
-import ./rules/lanes { Lanes }
 
 const most_changes = 50
 
-// `earlier` has the lanes as they were just before each change, with the latest last. A change
-// `is_under_way` from the first lane that it alters until it's ended.
-pub type History { pub readonly earlier: List<Lanes>, pub readonly is_under_way: Bool }
+// `earlier` has the lanes, or a challenge's plan, as they were just before each change, with the
+// latest last. A change `is_under_way` from the first lane that it alters until it's ended.
+pub type History<T: Owned> { pub readonly earlier: List<T>, pub readonly is_under_way: Bool }
   claim @earlier.size <= most_changes and not (@is_under_way and @earlier.is_empty())
 
-pub fn History.new() -> History { History { earlier: [], is_under_way: false } }
+pub fn History.new<T: Owned>() -> History<T> { History { earlier: [], is_under_way: false } }
 
 // Call this just before the player alters these lanes.
-pub fn History.remember(edit self, laid: Lanes) {
+pub fn History.remember<T: Copy + Owned>(edit self, laid: T) {
   if @is_under_way { return }
   if @earlier.size == most_changes { @earlier.remove(0) }
   @earlier.push(laid)
@@ -20,7 +19,7 @@ pub fn History.remember(edit self, laid: Lanes) {
 
 pub fn History.end_change(edit self) { @is_under_way = false }
 
-pub fn History.go_back(edit self) -> Lanes? {
+pub fn History.go_back(edit self) -> T? {
   @end_change()
   @earlier.pop()
 }

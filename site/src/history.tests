@@ -8,6 +8,7 @@ import ./helpers {
 import ./island/streets { Layout }
 import ./island/strokes { Stroke }
 import ./report { Report }
+import ./rules/lanes { Lanes }
 import ./ui/tools { Tool }
 import ./world { World }
 

@@ -73,7 +73,7 @@ pub type World {
   pub readonly gap: Gap?,
   idle_seconds: F32 = 0,
   pen: Pen = :lifted,
-  past: History = History(),
+  past: History<Lanes> = History(),
   street_plan: Routes,
   signs: Signposts,
   rng: Rng,
@@ -230,10 +230,14 @@ pub fn World.obey(edit self, order: Order) {
     :undo => @undo()
     :cut(stroke) => @cut_lanes(stroke.lanes_cut(@isle, @town.lanes))
     :gust(stroke) => @blow_gust(stroke)
-    :follow(place) => @followed = @isle.person_near(place, 1) else @isle.king
+    :follow(place) => @follow(place)
     :lay_out(layout) => @lay_out(layout)
     :gale => @blow_gale(@picture.next())
   }
+}
+
+pub fn World.follow(edit self, place: Vec2) {
+  @followed = @isle.person_near(place, 1) else @isle.king
 }
 
 fn World.draw_lanes(edit self, drawn: [Pair]) {
@@ -306,6 +310,38 @@ fn World.blow_gale(edit self, picture: Picture) {
   @change_lanes(laid)
   (@picture, @beats, @past) = (picture, 0, History())
   @enter(:gale)
+}
+
+// ## What a challenge does in place of giving orders
+
+// Puts the town as it is just after a gale, with nothing left of what went before.
+pub fn World.set_scene(edit self, worn: Hats, take laid: Lanes, picture: Picture) {
+  proved require laid.neighbors == @isle.neighbors and worn.count() == @isle.population()
+
+  @change_lanes(laid)
+  @town.replace_hats(worn)
+  @wardrobe = Wardrobe(@isle, worn, picture)
+  (@roads, @picture, @beats) = (Roads(@isle, @town), picture, 0)
+  @enter(phase_of(@town))
+}
+
+pub fn World.replace_lanes(edit self, take laid: Lanes) {
+  proved require laid.neighbors == @isle.neighbors
+
+  @change_lanes(laid)
+  @roads.prevent_glare()
+  @enter(phase_of(@town))
+}
+
+// Time passes, but no beat is played, and neither a gale nor the carpenters come.
+pub fn World.linger(edit self, seconds: F32) {
+  require 0 <= seconds <= longest_frame
+
+  @time += seconds
+  @phase_seconds += seconds
+  if @phase != :gale { @keep_time(seconds, :paused) }
+  @wardrobe.step(@town.hats, seconds)
+  @roads.fade(seconds)
 }
 
 // ## Time

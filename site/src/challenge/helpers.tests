@@ -1,0 +1,26 @@
+// For tests that play a challenge.
+import shading { Vec2, vec2 }
+import ../island/strokes { Stroke }
+import ../ui/tools { Tool }
+import ./attempt { Attempt }
+
+pub const marked_bridge = vec2(17.1, -4.88)
+
+pub fn tap(edit attempt: Attempt, tool: Tool, place: Vec2) {
+  draw_through(edit attempt, [place, place], tool: tool)
+}
+
+// One whole drag.
+pub fn draw_through(edit attempt: Attempt, places: [Vec2], tool: Tool = :draw) {
+  for k in 1..places.size {
+    attempt.obey(tool.order(Stroke { from: places[k - 1], to: places[k] }))
+  }
+
+  attempt.obey(:release)
+}
+
+pub fn across_the_island() -> List<Vec2> { List.filled_by(21, k => vec2(F32(k) * 3.6 - 36, -10)) }
+
+pub fn lanes_and_purse(attempt: Attempt) -> (Int, Int) {
+  (attempt.world.town.lanes.all().size, attempt.plan.purse())
+}
