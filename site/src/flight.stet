@@ -8,6 +8,7 @@ pub const gale_seconds: F32 = 6
 
 // A hat goes once round the `eye`, on an ellipse that's `stretch` times as wide as it's high. It
 // takes off when `done` reaches 0.0, and lands at 1.0. `color` is the one that it took off with.
+// One that `is_fade` is drawn as they all are with reduced motion.
 pub data Flight {
   from: Vec2,
   color: Rgb,
@@ -16,6 +17,7 @@ pub data Flight {
   done: F32,
   seconds: F32,
   replaces: Likeness,
+  is_fade: Bool = false,
 }
 
 // The hat that was last seen where this one lands. With reduced motion, one fades into the other.
@@ -37,6 +39,10 @@ pub fn Flight.in_gale(hat: Hat, from: Vec2, color: Rgb, replaces: Likeness) -> F
 
 pub fn Flight.in_gust(hat: Hat, from: Vec2, color: Rgb, eye: Vec2, replaces: Likeness) -> Flight {
   Flight { from, color, eye, stretch: 1, done: 0.05, seconds: 1 + random(hat) * 0.6, replaces }
+}
+
+pub fn Flight.fade_in(at: Vec2, color: Rgb, replaces: Likeness) -> Flight {
+  Flight { from: at, color, eye: at, stretch: 1, done: 0.25, seconds: 1.2, replaces, is_fade: true }
 }
 
 // How far the hat has gone from its old place and color toward its new ones.

@@ -127,6 +127,22 @@ pub fn Wardrobe.whirl(
   }
 }
 
+// Each hat fades in on its new head, in place of the one that was there.
+pub fn Wardrobe.fade_to(edit self, isle: Island, before: Hats, worn: Hats) {
+  require @looks.size == worn.count() and worn.count() == isle.population()
+  require before.count() == worn.count()
+  claim @heads_for(isle, worn)
+
+  replaced = before.worn_by.map(hat => @likeness_of(hat))
+  for hat, edit look in @looks {
+    wearer = worn.wearer_of[hat]
+    look.take_off(
+      Flight.fade_in(isle.place_of(wearer), look.color, replaced[wearer]),
+      isle.place_of(wearer),
+    )
+  }
+}
+
 // Early in a fade, a hat still looks more like the one that it's replacing.
 fn Wardrobe.likeness_of(self, hat: Hat) -> Likeness {
   look = @looks[hat]

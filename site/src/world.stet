@@ -57,7 +57,8 @@ const patience_seconds: F32 = 12
 
 // `progress` goes from 0.0 to 1.0 as the latest beat's hats cross their lanes. `idle_seconds` is
 // how long the town has played in this phase since the player last touched it. `street_plan` has
-// the routes that it began with, for the carpenters to work from.
+// the routes that it began with, for the carpenters to work from. `swaps` says on how many of the
+// beats each person has swapped.
 pub type World {
   pub readonly isle: Island,
   pub readonly town: Town,
@@ -65,6 +66,7 @@ pub type World {
   pub readonly roads: Roads,
   pub readonly picture: Picture = :king,
   pub readonly beats: Int = 0,
+  pub readonly swaps: List<Int>,
   pub readonly progress: F32 = 1,
   pub readonly time: F64 = 0.0,
   pub readonly phase: Phase = :calm,
@@ -80,7 +82,7 @@ pub type World {
 }
   // The town is the island's, and its tree grows from the king.
   claim @town.lanes.neighbors == @isle.neighbors and @town.routes.by_rank[0] == @isle.king
-  claim @followed < @isle.population()
+  claim @followed < @isle.population() and @swaps.size == @isle.population()
   claim if @gap is some(gap) { max(gap.lane.a, gap.lane.b) < @isle.population() }
   claim 0 <= @progress <= 1 and @phase_seconds >= 0
   // Each hat is drawn going to the head that the rules say it's on.
@@ -99,6 +101,7 @@ pub fn World.new(seed: Int) -> World {
   World {
     wardrobe: Wardrobe(isle, town.hats, :king),
     roads: Roads(isle, town),
+    swaps: List.filled(isle.population(), 0),
     followed: isle.king,
     gap: worst_gap(isle, town.routes),
     street_plan: carpenters.plan_of(town, isle),
@@ -309,6 +312,7 @@ fn World.blow_gale(edit self, picture: Picture) {
   @town.replace_hats(worn)
   @change_lanes(laid)
   (@picture, @beats, @past) = (picture, 0, History())
+  @swaps.fill(0)
   @enter(:gale)
 }
 
@@ -322,6 +326,7 @@ pub fn World.set_scene(edit self, worn: Hats, take laid: Lanes, picture: Picture
   @town.replace_hats(worn)
   @wardrobe = Wardrobe(@isle, worn, picture)
   (@roads, @picture, @beats) = (Roads(@isle, @town), picture, 0)
+  @swaps.fill(0)
   @enter(phase_of(@town))
 }
 
@@ -330,6 +335,16 @@ pub fn World.replace_lanes(edit self, take laid: Lanes) {
 
   @change_lanes(laid)
   @roads.prevent_glare()
+  @enter(phase_of(@town))
+}
+
+// Goes to another beat of the same picture. The hats fade where they stand, so that nothing flashes.
+pub fn World.jump_to(edit self, worn: Hats, beats: Int, take swaps: List<Int>) {
+  proved require worn.count() == @isle.population() and swaps.size == @isle.population()
+
+  @wardrobe.fade_to(@isle, @town.hats, worn)
+  @town.replace_hats(worn)
+  (@beats, @swaps, @progress) = (beats, swaps, 1)
   @enter(phase_of(@town))
 }
 
@@ -571,6 +586,9 @@ fn World.beat(edit self) {
   @wardrobe.hand_over(@isle, @town.hats)
   for pair in pairs {
     @roads.carry(pair, @wardrobe.looks[@town.hats.worn_by[pair.b]].color)
+    for person in [pair.a, pair.b] {
+      @swaps[person] = @swaps[person].checked_add(1) else too_many_beats()
+    }
   }
 
   @beats = @beats.checked_add(1) else too_many_beats()

@@ -1,15 +1,21 @@
 // One challenge, from when it's picked until the player leaves it.
 import ../history { History }
 import ../island/pen { Pen }
-import ../world { Order, World }
+import ../world { Order, Tempo, World }
 import ./challenges { Challenge, Start }
+import ./jam { Jam }
 import ./plan { Plan }
 
+pub type Stage = planning | running | finished
+
 // The world's lanes are always those of the plan, so the player's strokes come here and not there.
+// `jam` is from the last run that was finished.
 pub type Attempt {
   pub readonly challenge: Challenge,
   pub readonly plan: Plan,
   pub readonly world: World,
+  pub readonly stage: Stage = :planning,
+  pub readonly jam: Jam? = none,
   start: Start,
   pen: Pen = :lifted,
   past: History<Plan> = History(),
@@ -25,12 +31,13 @@ pub fn Attempt.new(challenge: Challenge, take plan: Plan = Plan {}) -> Attempt {
 
 // ## Planning
 
-pub fn Attempt.can_undo(self) -> Bool { not @past.earlier.is_empty() }
+pub fn Attempt.can_undo(self) -> Bool { @stage == :planning and not @past.earlier.is_empty() }
 
 pub fn Attempt.obey(edit self, order: Order) {
   match order {
     :follow(place) => @world.follow(place)
     :gust(_) | :lay_out(_) | :gale => {}
+    _ if @stage != :planning => {}
     :draw(stroke) => {
       moved = @pen.move(stroke, @world.isle)
       @change_plan(@plan.plus(moved.drawn, @start.lanes))
@@ -49,6 +56,7 @@ pub fn Attempt.obey(edit self, order: Order) {
 }
 
 pub fn Attempt.clear(edit self) {
+  if @stage != :planning { return }
   @past.end_change()
   @change_plan(Plan {})
   @past.end_change()
@@ -65,6 +73,31 @@ fn Attempt.lay_out(edit self, take plan: Plan) {
   @plan = plan
 }
 
-// ## Time
+// ## Running
 
-pub fn Attempt.step(edit self, seconds: F32) { @world.linger(seconds) }
+pub fn Attempt.can_run(self) -> Bool { @stage == :planning and @world.gap is none }
+
+// A drag that's under way ends here, and what its pen was waiting to draw is dropped.
+pub fn Attempt.run(edit self) {
+  if not @can_run() { return }
+  (@stage, @pen) = (:running, :lifted)
+  @past.end_change()
+}
+
+pub fn Attempt.try_again(edit self) {
+  if @stage == :planning { return }
+  @world.jump_to(@start.hats, 0, List.filled(@world.isle.population(), 0))
+  @stage = :planning
+}
+
+pub fn Attempt.step(edit self, seconds: F32, tempo: Tempo) {
+  if @stage != :running { return @world.linger(seconds) }
+  @world.step(seconds, tempo)
+  if @world.phase == :festival {
+    (@stage, @jam) = (:finished, Jam(@world.swaps, @world.beats))
+  }
+}
+
+pub fn Attempt.score(self) -> Int? {
+  if @stage == :finished { @world.beats } else { none }
+}

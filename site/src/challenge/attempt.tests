@@ -1,7 +1,12 @@
 import shading { vec2 }
 import ../helpers as free_play
-import ../island/strokes { Stroke }
-import ./helpers { across_the_island, draw_through, lanes_and_purse, marked_bridge, tap }
+import ../island/strokes { Stroke, stroke_along }
+import ../rules/lanes { Pair }
+import ../ui/tools { Tool }
+import ./helpers {
+  across_the_island, draw_through, lanes_and_purse, marked_bridge, tap, watch_to_the_end,
+  with_ring_and_bridge,
+}
 
 test "while planning, no beat is played, and no wind or carpenters come" {
   var attempt = Attempt(:lost_bridge)
@@ -11,11 +16,12 @@ test "while planning, no beat is played, and no wind or carpenters come" {
   // With no lane to the king, free play would have stalled at once.
   if each(true, false) { tap(edit attempt, :cut, vec2(0, 0)) }
   before = attempt.world.town
+  attempt.run()
   attempt.obey(:gale)
   attempt.obey(:lay_out(:paved))
   tap(edit attempt, :gust, vec2(0, 0))
-  for _ in 0..240 { attempt.step(0.25) }
-  expect attempt.world.town == before and attempt.world.beats == 0
+  for _ in 0..240 { attempt.step(0.25, :gallop) }
+  expect attempt.stage == :planning and attempt.world.town == before and attempt.world.beats == 0
 }
 
 test "only new lanes cost or refund anything, and the purse follows Undo and Clear" {
@@ -75,4 +81,84 @@ test "a drag that's released short of the far bank pays for its bridge then, if 
   expect attempt.world.gap is not none
   attempt.obey(:release)
   expect lanes_and_purse(attempt) == if is_broke { (3599, 0) } else { (3570, 29) }
+}
+
+test "the marked bridge alone earns one star, and the king is the jam" {
+  set_time_limit(3m)
+  var attempt = Attempt(:lost_bridge)
+  tap(edit attempt, :draw, marked_bridge)
+  planned = attempt.world.town
+  attempt.run()
+  for _ in 0..4 { attempt.step(0.25, :dance) }
+  tap(edit attempt, :draw, vec2(0.25, 0.43))
+  tap(edit attempt, :cut, vec2(0, 0))
+  attempt.obey(:undo)
+  attempt.clear()
+  expect attempt.world.town.lanes == planned.lanes and attempt.jam is none
+
+  expect watch_to_the_end(edit attempt) == 2697 and attempt.challenge.stars_for(2697) == 1
+  for _ in 0..480 { attempt.step(0.25, :gallop) }
+  expect attempt.world.phase == :festival and attempt.world.town.hats.count_home() == 3571
+  expect attempt.score() == 2697
+
+  attempt.try_again()
+  expect attempt.world.town == planned and attempt.world.beats == 0 and attempt.score() is none
+  expect lanes_and_purse(attempt) == (3570, 29) and attempt.can_undo()
+  jam = attempt.jam else panic("no jam is marked")
+  expect jam.busiest.size == 5 and jam.busiest[0] == attempt.world.isle.king and jam.percent > 90
+
+  // A run that's given up leaves the marks alone.
+  attempt.run()
+  attempt.step(0.25, :gallop)
+  attempt.try_again()
+  expect attempt.jam == jam and attempt.world.swaps.all(count => count == 0)
+}
+
+test "the swaps that are counted are the changes of hat that can be seen" {
+  var attempt = with_ring_and_bridge(), seen = List.filled(3571, 0)
+  attempt.run()
+  for _ in 0..100 {
+    before = attempt.world.town.hats
+    attempt.step(0.0625, :dance)
+    for person, hat in before.worn_by {
+      if attempt.world.town.hats.worn_by[person] != hat { seen[person] += 1 }
+    }
+  }
+
+  expect attempt.world.beats == 51 and attempt.world.swaps == seen
+}
+
+test "the same lanes give the same score, whatever the order of drawing and the tempo" {
+  set_time_limit(3m)
+  var attempt = with_ring_and_bridge()
+  expect attempt.plan.purse() == 4
+  expect watch_to_the_end(edit attempt) == 1578 and attempt.challenge.stars_for(1578) == 2
+
+  (built, isle, jam) = (attempt.plan.built.keys(), attempt.world.isle, attempt.jam)
+  attempt.try_again()
+  attempt.clear()
+
+  // A starting lane that's been cut and redrawn is no different either.
+  for tool in [Tool.cut, :draw] { tap(edit attempt, tool, vec2(0.5, 0)) }
+  for lane in reverse built {
+    tap(edit attempt, :draw, isle.place_of(lane.a).mix(isle.place_of(lane.b), 0.5))
+  }
+
+  attempt.run()
+  for frame in 0..200 { attempt.step(F32(frame % 7) / 30, Tempo.all[frame % 4]) }
+  expect watch_to_the_end(edit attempt) == 1578 and attempt.jam == jam
+}
+
+test "a drag that's under way at the start draws nothing more, even after Try again" {
+  var attempt = Attempt(:lost_bridge)
+  tap(edit attempt, :draw, marked_bridge)
+  isle = attempt.world.isle
+  site = stroke_along(Pair { a: 1272, b: 1273 }, isle)
+  attempt.obey(:draw(Stroke { from: site.from, to: site.from.mix(site.to, 0.8) }))
+  expect attempt.pen is :waiting(_)
+
+  attempt.run()
+  if each(true, false) { attempt.try_again() }
+  attempt.obey(:release)
+  expect lanes_and_purse(attempt) == (3570, 29)
 }

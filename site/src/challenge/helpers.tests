@@ -1,5 +1,6 @@
 // For tests that play a challenge.
-import shading { Vec2, vec2 }
+import math { tau }
+import shading { Vec2, direction, vec2 }
 import ../island/strokes { Stroke }
 import ../ui/tools { Tool }
 import ./attempt { Attempt }
@@ -20,6 +21,22 @@ pub fn draw_through(edit attempt: Attempt, places: [Vec2], tool: Tool = :draw) {
 }
 
 pub fn across_the_island() -> List<Vec2> { List.filled_by(21, k => vec2(F32(k) * 3.6 - 36, -10)) }
+
+pub fn ring() -> List<Vec2> { List.filled_by(25, k => direction(F32(k) * tau / 24) * 5) }
+
+pub fn with_ring_and_bridge() -> Attempt {
+  var attempt = Attempt(:lost_bridge)
+  draw_through(edit attempt, ring())
+  tap(edit attempt, :draw, marked_bridge)
+  attempt
+}
+
+// Starts if it hasn't yet, and returns the score.
+pub fn watch_to_the_end(edit attempt: Attempt) -> Int {
+  attempt.run()
+  while attempt.stage == :running { attempt.step(0.25, :gallop) }
+  attempt.score() else panic("the run didn't start")
+}
 
 pub fn lanes_and_purse(attempt: Attempt) -> (Int, Int) {
   (attempt.world.town.lanes.all().size, attempt.plan.purse())

@@ -56,7 +56,11 @@ pub fn Layers.new(world: World) -> Layers {
 }
 
 fn sprites_for(shown: [Hat], world: World, sight: Sight) -> List<Sprite> {
-  if sight.viewer.reduces_motion { return shown.flat_map(hat => fade_for(hat, world, sight)) }
+  is_fading = shown.any(hat => world.wardrobe.looks[hat].flight is some(path) and path.is_fade)
+  if sight.viewer.reduces_motion or is_fading {
+    return shown.flat_map(hat => fade_for(hat, world, sight))
+  }
+
   shown.map(hat => sprite_for(hat, world.wardrobe.looks[hat], world, sight))
 }
 

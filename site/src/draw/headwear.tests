@@ -1,6 +1,7 @@
 import ../camera { Camera }
 import ../helpers { after_first_gale, run_for }
 import ../island/strokes { Stroke }
+import ../rules/hats { Hats }
 import ../viewer { Viewer }
 import ../world { Order }
 
@@ -110,4 +111,26 @@ test "with reduced motion, swaps glide just as they do without it" {
   (worn, reduced) = (world.town.hats.worn_by, sight_of(world, true))
   expect count_on_heads(world, reduced) < 3500
   expect sprites_for(worn, world, reduced) == sprites_for(worn, world, sight_of(world, false))
+}
+
+test "after a jump to another beat, each hat fades into the next where it stands" {
+  var world = after_first_gale()
+  run_for(edit world, 2, :paused)
+  before = world.town.hats
+
+  // With two hats astray there's no festival, whose toss would lift the rest.
+  var nearly_home = Hats(3571)
+  nearly_home.swap(0, 1)
+  world.jump_to(nearly_home, 9, List.filled(3571, 0))
+  var shares = List<F32>()
+  for _ in 0..5 {
+    world.linger(0.125)
+    sight = sight_of(world, false)
+    expect count_on_heads(world, sight) == 3571
+    [going, coming] = sprites_for([7], world, sight) else panic("it isn't fading")
+    expect going.cut == cut_of(before.worn_by[7], world) and coming.cut == cut_of(7, world)
+    shares.push(coming.opacity)
+  }
+
+  expect shares == shares.sorted() and shares[0] < 0.1 and shares[4] > 0.8
 }
