@@ -1,7 +1,7 @@
 // One challenge, from when it's picked until the player leaves it.
 import ../history { History }
 import ../island/pen { Pen }
-import ../world { Order, Tempo, World }
+import ../world { Order, Tempo, World, longest_frame }
 import ./challenges { Challenge, Start }
 import ./jam { Jam }
 import ./plan { Plan }
@@ -9,13 +9,15 @@ import ./plan { Plan }
 pub type Stage = planning | running | finished
 
 // The world's lanes are always those of the plan, so the player's strokes come here and not there.
-// `jam` is from the last run that was finished.
+// `jam` is from the last run that was finished. A skip plays a copy of the world, `ahead`, out of
+// sight, since hats that changed so fast would flicker.
 pub type Attempt {
   pub readonly challenge: Challenge,
   pub readonly plan: Plan,
   pub readonly world: World,
   pub readonly stage: Stage = :planning,
   pub readonly jam: Jam? = none,
+  pub readonly ahead: World? = none,
   start: Start,
   pen: Pen = :lifted,
   past: History<Plan> = History(),
@@ -87,15 +89,36 @@ pub fn Attempt.run(edit self) {
 pub fn Attempt.try_again(edit self) {
   if @stage == :planning { return }
   @world.jump_to(@start.hats, 0, List.filled(@world.isle.population(), 0))
-  @stage = :planning
+  (@stage, @ahead) = (:planning, none)
 }
 
 pub fn Attempt.step(edit self, seconds: F32, tempo: Tempo) {
-  if @stage != :running { return @world.linger(seconds) }
+  if @stage != :running or @ahead is not none { return @world.linger(seconds) }
   @world.step(seconds, tempo)
-  if @world.phase == :festival {
-    (@stage, @jam) = (:finished, Jam(@world.swaps, @world.beats))
+  if @world.phase == :festival { @finish() }
+}
+
+pub fn Attempt.can_skip(self) -> Bool { @stage == :running and @ahead is none }
+
+pub fn Attempt.skip(edit self) {
+  if @can_skip() { @ahead = @world }
+}
+
+// Plays a few beats of a skip. The page calls it as often as a frame has time for.
+pub fn Attempt.hurry(edit self) {
+  var ahead = @ahead.take() else return
+  ahead.step(longest_frame, :gallop)
+  if ahead.phase != :festival {
+    @ahead = ahead
+    return
   }
+
+  @world.jump_to(ahead.town.hats, ahead.beats, ahead.swaps)
+  @finish()
+}
+
+fn Attempt.finish(edit self) {
+  (@stage, @jam) = (:finished, Jam(@world.swaps, @world.beats))
 }
 
 pub fn Attempt.score(self) -> Int? {

@@ -162,3 +162,34 @@ test "a drag that's under way at the start draws nothing more, even after Try ag
   attempt.obey(:release)
   expect lanes_and_purse(attempt) == (3570, 29)
 }
+
+test "a skip holds the town still, and then ends as if it had been watched" {
+  set_time_limit(3m)
+  var attempt = with_ring_and_bridge()
+  attempt.run()
+  var watched = copy attempt
+  skipped_at = each(0, 500)
+  while attempt.world.beats < skipped_at { attempt.step(0.0625, :dance) }
+  shown = attempt.world.town.hats
+  while attempt.stage == :running {
+    expect attempt.world.town.hats == shown and attempt.world.beats == skipped_at
+    attempt.skip()
+    attempt.step(0.02, :gallop)
+    attempt.hurry()
+  }
+
+  expect attempt.score() == watch_to_the_end(edit watched) and attempt.jam == watched.jam
+  expect attempt.world.phase == :festival and attempt.world.town == watched.world.town
+}
+
+test "Try again gives up a skip, and there's none without a run" {
+  var attempt = with_ring_and_bridge()
+  planned = attempt.world.town
+  attempt.run()
+  attempt.skip()
+  attempt.hurry()
+  attempt.try_again()
+  attempt.skip()
+  for _ in 0..200 { attempt.hurry() }
+  expect attempt.stage == :planning and attempt.world.town == planned and attempt.jam is none
+}
