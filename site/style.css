@@ -43,6 +43,37 @@ canvas { position: absolute; inset: 0; width: 100%; height: 100%; touch-action: 
 .toolbar > .segmented, .toolbar > button { background: #0a1c30; border-color: transparent; }
 .toolbar [aria-pressed="true"] { background: var(--primary); color: var(--primary-foreground); }
 
+/* A challenge's bar has a row to itself. Only its buttons catch the pointer, so it hides no lane from a drag. */
+.toolbar > .challenge {
+  flex: 1 0 100%;
+  display: flex;
+  flex-wrap: wrap;
+  align-items: center;
+  justify-content: center;
+  gap: 0.4rem 0.5rem;
+  pointer-events: none;
+}
+.standing {
+  display: flex;
+  flex-wrap: wrap;
+  align-items: baseline;
+  justify-content: center;
+  gap: 0 1rem;
+  padding: 0.3rem 0.75rem;
+  border-radius: var(--radius);
+  background: #0a1c30e8;
+  font-size: 0.875rem;
+  text-align: center;
+  color: #e4eef6;
+}
+.standing p { margin: 0; }
+.standing strong, .stars { color: #ffd36e; }
+.standing .spent strong { color: #ff9c8a; }
+.result { font-size: 1.1rem; }
+.moves { display: flex; gap: 0.25rem; }
+.moves > button { pointer-events: auto; white-space: nowrap; }
+.moves > button:not(.primary) { background: #0a1c30; border-color: transparent; }
+
 /* The sea darkens behind the words, so that a passing boat doesn't blot them out. */
 .banner::before {
   content: "";
@@ -68,7 +99,9 @@ canvas { position: absolute; inset: 0; width: 100%; height: 100%; touch-action: 
 .banner > div { border-radius: var(--radius); transition: background 0.3s, box-shadow 0.3s; }
 .zoomed .banner > div { background: #0a1c30e8; box-shadow: 0 0 0 0.45rem #0a1c30e8; }
 .banner h1 { margin: 0; font-size: 1.6rem; line-height: 1.25; color: #ffd36e; }
+.banner h1 small { font-size: 1rem; font-weight: normal; color: #e4eef6; }
 .banner p { margin: 0; }
+.jam { color: #ffa8dc; }
 .tally { flex: 0 1 27rem; font-variant-numeric: tabular-nums; }
 .tally progress { display: block; width: 100%; height: 4px; margin: 0.2rem 0; }
 .count { display: flex; justify-content: space-between; align-items: baseline; }
@@ -76,12 +109,19 @@ canvas { position: absolute; inset: 0; width: 100%; height: 100%; touch-action: 
 .beat, .gossip { font-size: 0.75rem; color: #b8cede; }
 
 /* In a narrow window the buttons keep only their icons, though a screen reader still has the words. */
-@media (max-width: 1080px) {
+@media (max-width: 1220px) {
   .toolbar .label { position: absolute; width: 1px; overflow: hidden; clip-path: inset(50%); }
 }
 
-@media (max-width: 790px) {
+@media (max-width: 850px) {
   .toolbar { right: 7.5rem; }
+}
+
+/* A phone that's on its side has room for just two rows, and a challenge's may pass over the zoom's buttons. */
+@media (max-width: 850px) and (orientation: landscape) {
+  .toolbar { left: 0.25rem; gap: 0.2rem; }
+  .toolbar > .challenge { flex-basis: calc(100% + 7rem); margin-right: -7rem; }
+  .standing { gap: 0 0.6rem; font-size: 0.75rem; }
 }
 
 @media (max-width: 750px) and (orientation: portrait) {

@@ -5,10 +5,13 @@ import graphics
 import extra/zoomable/buttons { Buttons }
 import widgets/tooltips { Tooltips }
 import ./draw/scene { Scene }
-import ./report { Report }
+import ./challenge/attempt { Attempt }
+import ./game { Game }
+import ./report { Report, Standing }
 import ./rules/hats { Hats }
 import ./rules/town { Town }
 import ./ui/banner { Banner }
+import ./ui/challenge_bar { ChallengeBar, ChallengeMenu }
 import ./ui/controls
 import ./ui/crosshair { Crosshair }
 import ./ui/toolbar { Toolbar }
@@ -16,13 +19,36 @@ import ./viewer { Viewer }
 import ./world { World, longest_frame }
 
 // Nothing on the page moves a hat or changes a lane except through the world, whose claims say how.
-claim never uses Hats.swap except [World.new, World.obey, World.step]
-claim never uses Town.new except [World.new, World.obey, World.step]
+claim never uses Hats.swap except [
+  World.new,
+  World.obey,
+  World.step,
+  Attempt.new,
+  World.replace_lanes,
+  World.jump_to,
+]
 
-// The world gets no orders but those that the player gives, by the pointer, a key or a button.
-claim before World.obey(_, order) {
-  any controls.take_orders returned given { given.any(one => identical(one, order)) }
+claim never uses Town.new except [
+  World.new,
+  World.obey,
+  World.step,
+  Attempt.new,
+  World.replace_lanes,
+]
+
+// Free play is changed by its orders and its frames alone.
+claim never uses World.set_scene except [Attempt.new]
+claim never uses World.replace_lanes except [Attempt.obey, Attempt.clear]
+claim never uses World.jump_to except [Attempt.try_again, Attempt.hurry]
+
+// The game gets no requests but those that the player makes, by the pointer, a key or a button.
+claim before Game.obey(_, request) {
+  any controls.take_requests returned given { given.any(one => identical(one, request)) }
 }
+
+claim never uses World.obey except [Game.obey]
+claim never uses controls.ask except [controls.give, controls.start, ChallengeBar, ChallengeMenu]
+claim never uses controls.start except [toolbar.press_key, ChallengeBar]
 
 claim never uses controls.give except [
   controls.move,
@@ -37,6 +63,7 @@ claim never uses controls.give except [
 const news_milliseconds = 500.0
 
 var news: Report? = none
+var standing: Standing? = none
 var can_undo = false
 var screen: HTMLCanvasElement? = none
 var has_gpu: Bool? = none
@@ -58,7 +85,7 @@ task find_gpu {
 task play {
   run while @screen is some(canvas)
 
-  var town = World(1), eye = Viewer {}
+  var played = Game(), eye = Viewer {}
   var last_frame = await Window.next_frame(), news_due = 0.0
   loop {
     now = await Window.next_frame()
@@ -66,25 +93,49 @@ task play {
     last_frame = now
     if @has_gpu != true { continue }
 
-    for order in controls.take_orders() { town.obey(order) }
-    town.step(seconds, controls.tempo)
+    advance(edit played, seconds)
     eye.step(seconds, controls.overlay, controls.lantern)
     eye.reduces_motion = Window.matches_media("(prefers-reduced-motion: reduce)")
-    @can_undo = town.can_undo()
-    if now >= news_due { (@news, news_due) = (Report(town), now + news_milliseconds) }
+    @can_undo = played.can_undo()
+    if Standing.of(played) != @standing { (@standing, news_due) = (Standing.of(played), now) }
+    if now >= news_due {
+      (@news, news_due) = (Report.of(played), now + news_milliseconds)
+    }
 
     graphics.resize_to_display(canvas)
     controls.resize(F64(canvas.client_width), F64(canvas.client_height))
-    if @stage is none { @stage = Scene(town.isle) }
-    @stage?.draw(canvas, town, controls.lens, eye)
+    if @stage is none { @stage = Scene(played.world().isle) }
+    @stage?.draw(canvas, played.world(), controls.lens, eye)
   }
+}
+
+fn advance(edit played: Game, seconds: F32) {
+  for request in controls.take_requests() {
+    if request is :start and played is :challenge(attempt) and attempt.can_run() {
+      controls.begin_run()
+    }
+
+    played.obey(request)
+  }
+
+  played.step(seconds, controls.tempo)
+  if edit played is :challenge(attempt) {
+    if controls.tool == :gust { controls.choose_tool(:draw) }
+    hurry(edit attempt, seconds)
+  }
+}
+
+// A skip gets half of the time, however slow the frames are, and the rest keeps the page alive.
+fn hurry(edit attempt: Attempt, seconds: F32) {
+  deadline = Clock.monotonic() + Duration.from_ms((seconds * 500).to_int_clamped(20, 125))
+  while attempt.ahead is not none and Clock.monotonic() < deadline { attempt.hurry() }
 }
 
 view Page() {
   <main
     class="dark"
     class.zoomed={controls.lens.zoom.scale > 1.05}
-    on.keydown={toolbar.press_key(event)}
+    on.keydown={toolbar.press_key(event, @standing is not none)}
   >
     <canvas
       class="tool-{controls.tool.name}"
@@ -98,9 +149,9 @@ view Page() {
       on.contextmenu={event.prevent_default()}
       on.wheel={controls.turn_wheel(event)}
     ></canvas>
-    if @news is some(news) { <Banner news={news}/> }
+    if @news is some(news) { <Banner news={news} standing={@standing}/> }
     <Crosshair/>
-    <Toolbar can_undo={@can_undo}/>
+    <Toolbar can_undo={@can_undo} standing={@standing}/>
     <Buttons
       can_zoom_in={controls.lens.zoom.scale < controls.lens.closest_scale()}
       can_zoom_out={controls.lens.zoom.scale > 1.0}

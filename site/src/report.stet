@@ -1,4 +1,7 @@
 // What the page says about the town.
+import ./challenge/attempt { Attempt, Stage }
+import ./challenge/challenges { Challenge }
+import ./game { Game }
 import ./island/names
 import ./world { World }
 
@@ -13,6 +16,23 @@ pub fn Report.new(world: World) -> Report {
     beats: world.beats,
     headline: headline(world),
     gossip: gossip(world),
+  }
+}
+
+pub fn Report.of(played: Game) -> Report {
+  :challenge(attempt) = played else return Report(played.world())
+  if attempt.ahead is some(ahead) {
+    return Report { ..Report(ahead), headline: "Skipping to the end…" }
+  }
+
+  Report { ..Report(attempt.world), headline: challenge_headline(attempt) }
+}
+
+fn challenge_headline(attempt: Attempt) -> Text {
+  match attempt.stage {
+    :planning => advice(attempt.world) else "Everyone is connected. Add shortcuts, or press Start."
+    :running => "The hats are on their way!"
+    :finished => headline(attempt.world)
   }
 }
 
@@ -48,3 +68,34 @@ fn gossip(world: World) -> Text {
 }
 
 fn capitalized(name: Str) -> Text { name[..1].upper_ascii() + name[1..] }
+
+// How a challenge stands. Unlike the news, it's brought up to date on every frame.
+pub data Standing {
+  challenge: Challenge,
+  stage: Stage,
+  purse: Int,
+  can_run: Bool,
+  can_skip: Bool,
+  score: Int?,
+  jam: Text?,
+}
+
+pub fn Standing.of(played: Game) -> Standing? {
+  :challenge(attempt) = played else return none
+  Standing {
+    challenge: attempt.challenge,
+    stage: attempt.stage,
+    purse: attempt.plan.purse(),
+    can_run: attempt.can_run(),
+    can_skip: attempt.can_skip(),
+    score: attempt.score(),
+    jam: news_of_jam(attempt),
+  }
+}
+
+fn news_of_jam(attempt: Attempt) -> Text? {
+  if attempt.stage != :planning { return none }
+  jam = try attempt.jam
+  name = names.of_person(jam.busiest[0], attempt.world.isle)
+  "The five busiest are ringed. {capitalized(name)} swapped on {jam.percent}% of the beats."
+}

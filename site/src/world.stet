@@ -338,7 +338,8 @@ pub fn World.replace_lanes(edit self, take laid: Lanes) {
   @enter(phase_of(@town))
 }
 
-// Goes to another beat of the same picture. The hats fade where they stand, so that nothing flashes.
+// Goes to another beat of the same picture. The hats fade where they stand, so that nothing
+// flashes.
 pub fn World.jump_to(edit self, worn: Hats, beats: Int, take swaps: List<Int>) {
   proved require worn.count() == @isle.population() and swaps.size == @isle.population()
 
@@ -348,13 +349,16 @@ pub fn World.jump_to(edit self, worn: Hats, beats: Int, take swaps: List<Int>) {
   @enter(phase_of(@town))
 }
 
+// The next beat comes after a whole beat's time, and not at once.
+pub fn World.count_in(edit self) { @progress = 0 }
+
 // Time passes, but no beat is played, and neither a gale nor the carpenters come.
 pub fn World.linger(edit self, seconds: F32) {
   require 0 <= seconds <= longest_frame
 
   @time += seconds
   @phase_seconds += seconds
-  if @phase != :gale { @keep_time(seconds, :paused) }
+  @finish_beat(seconds)
   @wardrobe.step(@town.hats, seconds)
   @roads.fade(seconds)
 }
@@ -549,12 +553,7 @@ fn World.keep_time(edit self, seconds: F32, tempo: Tempo) {
 
   claim never panics except [too_many_beats]
 
-  // A pause lets the beat finish, so that no hat is left hanging between two heads.
-  if tempo == :paused {
-    @progress = min(@progress + seconds * 4, 1)
-    return
-  }
-
+  if tempo == :paused { return @finish_beat(seconds) }
   reached = @progress + seconds * tempo.beats_a_second
   @progress = fraction_of(reached)
   for counted in 0..reached.to_int_clamped() {
@@ -564,6 +563,13 @@ fn World.keep_time(edit self, seconds: F32, tempo: Tempo) {
 
     if @town.is_at_rest() { @wardrobe.hand_over(@isle, @town.hats) } else { @beat() }
   }
+}
+
+// A pause lets the beat finish, so that no hat is left hanging between two heads.
+fn World.finish_beat(edit self, seconds: F32) {
+  proved require 0 <= seconds <= longest_frame
+
+  @progress = min(@progress + seconds * 4, 1)
 }
 
 fn fraction_of(amount: F32) -> F32 {

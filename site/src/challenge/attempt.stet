@@ -84,6 +84,7 @@ pub fn Attempt.run(edit self) {
   if not @can_run() { return }
   (@stage, @pen) = (:running, :lifted)
   @past.end_change()
+  @world.count_in()
 }
 
 pub fn Attempt.try_again(edit self) {

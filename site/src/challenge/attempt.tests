@@ -125,7 +125,7 @@ test "the swaps that are counted are the changes of hat that can be seen" {
     }
   }
 
-  expect attempt.world.beats == 51 and attempt.world.swaps == seen
+  expect attempt.world.beats == 50 and attempt.world.swaps == seen
 }
 
 test "the same lanes give the same score, whatever the order of drawing and the tempo" {

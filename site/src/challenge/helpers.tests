@@ -1,6 +1,8 @@
 // For tests that play a challenge.
 import math { tau }
 import shading { Vec2, direction, vec2 }
+import test_tabs { BrowserTab, css }
+import ../helpers { drag, open_town, point_to, skip_ahead }
 import ../island/strokes { Stroke }
 import ../ui/tools { Tool }
 import ./attempt { Attempt }
@@ -41,3 +43,47 @@ pub fn watch_to_the_end(edit attempt: Attempt) -> Int {
 pub fn lanes_and_purse(attempt: Attempt) -> (Int, Int) {
   (attempt.world.town.lanes.all().size, attempt.plan.purse())
 }
+
+// ## On the page
+
+// It's never drawn, which is much quicker.
+pub fn open_first_challenge() -> BrowserTab {
+  tab = open_town(is_drawn: false)
+  pick(tab, "The lost bridge")
+  tab
+}
+
+pub fn pick(tab: BrowserTab, title: Str) {
+  tab.click("Challenges")
+  tab.click(css("[role=menuitem]", showing: title))
+  next_frame(tab)
+}
+
+pub fn next_frame(tab: BrowserTab) { skip_ahead(tab, 250ms) }
+
+pub fn tap_at(tab: BrowserTab, place: Vec2) {
+  drag(tab, place, place)
+  next_frame(tab)
+}
+
+pub fn drag_through(tab: BrowserTab, places: [Vec2]) {
+  point_to(tab, places[0])
+  tab.pointer_down()
+  for place in places[1..] { point_to(tab, place) }
+  tab.pointer_up()
+  next_frame(tab)
+}
+
+pub fn press(tab: BrowserTab, button: Str) {
+  tab.click(button)
+  next_frame(tab)
+}
+
+// Starts, and returns what the page says of the result.
+pub fn skip_to_result(tab: BrowserTab) -> Text {
+  for button in ["Start", "Skip to end"] { press(tab, button) }
+  while tab.count(css(".result")) == 0 { next_frame(tab) }
+  shown(tab, ".result")
+}
+
+pub fn shown(tab: BrowserTab, selector: Str) -> Text { tab.texts(css(selector)).join(" | ") }

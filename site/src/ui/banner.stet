@@ -1,11 +1,15 @@
 // The words along the top of the page.
-import ../report { Report }
+import ../report { Report, Standing }
 
-pub view Banner(news: Report) {
+pub view Banner(news: Report, standing: Standing?) {
   <header class="banner">
     <div>
-      <h1>"The King's Hat"</h1>
+      <h1>
+        "The King's Hat"
+        if standing is some(current) { " " <small>{current.challenge.title}</small> }
+      </h1>
       <p role="status">{news.headline}</p>
+      if standing?.jam is some(words) { <p class="jam">{words}</p> }
     </div>
     <div class="tally">
       <p class="count">

@@ -1,8 +1,9 @@
 // What the player is doing: where they're looking, which tool they hold, and what they've asked
-// the world for since the last frame.
+// for since the last frame.
 import shading { Vec2, vec2 }
 import extra/gestures { Motion }
 import ../camera { Camera }
+import ../game { Request }
 import ../island/strokes { Stroke }
 import ../viewer { Overlay }
 import ../world { Order, Tempo }
@@ -17,7 +18,7 @@ pub var tempo = Tempo.dance
 pub var overlay = Overlay.plain
 pub var lantern: Vec2? = none
 
-var orders: List<Order> = []
+var requests: List<Request> = []
 var pointers = gestures.Pointers()
 var pressed_at = vec2(0, 0)
 
@@ -27,9 +28,12 @@ var held_tool = Tool.look
 // True from a stroke that draws or cuts, until the world has been told of its release.
 var is_on_lanes = false
 
+// True if the game was paused when Start was pressed, and no tempo has been chosen since.
+var starts_from_pause = false
+
 pub fn choose_tool(chosen: Tool) { @tool = chosen }
 
-pub fn choose_tempo(chosen: Tempo) { @tempo = chosen }
+pub fn choose_tempo(chosen: Tempo) { (@tempo, @starts_from_pause) = (chosen, false) }
 
 pub fn toggle_overlay(chosen: Overlay) {
   @overlay = if @overlay == chosen { :plain } else { chosen }
@@ -37,7 +41,19 @@ pub fn toggle_overlay(chosen: Overlay) {
 
 pub fn give(order: Order) {
   if order is :draw(_) | :cut(_) { @is_on_lanes = true }
-  @orders.push(order)
+  ask(:order(order))
+}
+
+pub fn ask(request: Request) { @requests.push(request) }
+
+pub fn start() {
+  @starts_from_pause = @tempo == :paused
+  ask(:start)
+}
+
+// Only a Start that the game accepts ends a pause.
+pub fn begin_run() {
+  if @starts_from_pause { choose_tempo(:dance) }
 }
 
 // Moving the view gives no order, since that would keep the carpenters away.
@@ -45,7 +61,7 @@ pub fn release() {
   if replace(edit @is_on_lanes, false) { give(:release) }
 }
 
-pub fn take_orders() -> List<Order> { replace(edit @orders, []) }
+pub fn take_requests() -> List<Request> { replace(edit @requests, []) }
 
 pub fn resize(width: F64, height: F64) {
   if (width, height) != (@lens.width, @lens.height) { @lens = Camera { ..@lens, width, height } }

@@ -3,12 +3,14 @@ import icons { Icon }
 import widgets/menus
 import widgets/shortcuts { Command }
 import ../island/streets { Layout }
+import ../report { Standing }
 import ../viewer { Overlay }
 import ../world { Tempo }
+import ./challenge_bar { ChallengeBar, ChallengeMenu }
 import ./controls
 import ./tools { Tool }
 
-type Choice = tool(Tool) | tempo(Tempo) | overlay(Overlay) | undo | gale
+type Choice = tool(Tool) | tempo(Tempo) | overlay(Overlay) | undo | gale | start
 
 const commands: List<Command<Choice>> = [
   Command { id: :tool(:draw), label: "Draw", keys: "d" },
@@ -24,19 +26,22 @@ const commands: List<Command<Choice>> = [
   Command { id: :undo, label: "Undo", keys: "z" },
   Command { id: :undo, label: "Undo", keys: "mod+z" },
   Command { id: :gale, label: "New gale", keys: "n" },
+  Command { id: :start, label: "Start", keys: "s" },
 ]
 
 var listener = shortcuts.Listener()
 
-pub fn press_key(event: KeyEvent) {
+pub fn press_key(event: KeyEvent, is_in_challenge: Bool) {
   match @listener.press(event, commands) {
     // A key that's held goes on steering, but gives its command just once.
     some(_) if event.repeat => {}
+    some(:tool(:gust)) if is_in_challenge => {}
     some(:tool(chosen)) => controls.choose_tool(chosen)
     some(:tempo(chosen)) => controls.choose_tempo(chosen)
     some(:overlay(chosen)) => controls.toggle_overlay(chosen)
     some(:undo) => controls.give(:undo)
     some(:gale) => controls.give(:gale)
+    some(:start) => controls.start()
     none => controls.steer(event)
   }
 }
@@ -50,12 +55,15 @@ fn key_for(choice: Choice) -> Text? {
   commands.first_where(command => command.id == choice).map(command => command.keys.upper_ascii())
 }
 
-pub view Toolbar(can_undo: Bool) {
+pub view Toolbar(can_undo: Bool, standing: Standing?) {
+  is_in_challenge = standing is not none
+
   <footer class="toolbar">
+    if standing is some(current) { <ChallengeBar standing={current}/> }
     <div class="segmented" role="group" aria-label="Tool">
       <ToolButton tool={:draw}><Icon name={icons.pencil}/></ToolButton>
       <ToolButton tool={:cut}><Icon name={icons.scissors}/></ToolButton>
-      <ToolButton tool={:gust}><Icon name={icons.wind}/></ToolButton>
+      <ToolButton tool={:gust} disabled={is_in_challenge}><Icon name={icons.wind}/></ToolButton>
       <ToolButton tool={:look}><Icon name={icons.hand}/></ToolButton>
     </div>
     <div class="segmented" role="group" aria-label="Tempo">
@@ -77,7 +85,7 @@ pub view Toolbar(can_undo: Bool) {
     >
       <Icon name={icons.undo_2}/><span class="label">"Undo"</span>
     </button>
-    <menus.Menu>
+    <menus.Menu disabled={is_in_challenge}>
       view label() {
         <Icon name={icons.route}/><span class="label">"Lanes"</span>
       }
@@ -86,17 +94,20 @@ pub view Toolbar(can_undo: Bool) {
       }
     </menus.Menu>
     <button
+      disabled={is_in_challenge}
       data-tip="Scatter every hat, and start on a new picture"
       data-tip-keys={key_for(:gale)}
       on.click={controls.give(:gale)}
     >
       <Icon name={icons.tornado}/><span class="label">"New gale"</span>
     </button>
+    <ChallengeMenu/>
   </footer>
 }
 
-view ToolButton(tool: Tool, children: view()) {
+view ToolButton(tool: Tool, disabled: Bool = false, children: view()) {
   <button
+    disabled={disabled}
     aria-pressed={controls.tool == tool}
     data-tip={tool.hint}
     data-tip-keys={key_for(:tool(tool))}

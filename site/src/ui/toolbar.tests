@@ -59,7 +59,8 @@ test "in a window of any width, the buttons are all in sight and clear of the zo
   set_time_limit(5m)
   tab = open_tab("/")
   for (width, height) in [
-    (320, 640), (390, 760), (667, 375), (768, 1024), (791, 400), (1024, 768), (1081, 700),
+    (320, 640), (390, 760), (667, 375), (768, 1024), (791, 400), (851, 400), (1024, 768),
+    (1081, 700), (1221, 700),
   ] {
     tab.resize(width, height)
     zooms = ["Zoom in", "Zoom out", "Show all"].map(name => tab.bounding_box(name))

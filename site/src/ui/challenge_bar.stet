@@ -1,0 +1,81 @@
+// The menu of challenges, and the bar that has a challenge's purse, targets, result and buttons.
+import icons { Icon }
+import widgets/menus
+import ../challenge/challenges { Challenge }
+import ../challenge/plan { Plan }
+import ../report { Standing }
+import ./controls
+
+pub view ChallengeMenu() {
+  <menus.Menu>
+    view label() {
+      <Icon name={icons.trophy}/><span class="label">"Challenges"</span>
+    }
+    for challenge in Challenge.all {
+      <menus.MenuItem on.click={controls.ask(:pick(challenge, Plan {}))}>
+        {challenge.title}
+      </menus.MenuItem>
+    }
+    <menus.MenuItem on.click={controls.ask(:free_play)}>"Free play"</menus.MenuItem>
+  </menus.Menu>
+}
+
+pub view ChallengeBar(standing: Standing) {
+  challenge = standing.challenge
+  is_planning = standing.stage == :planning
+
+  <section class="challenge" aria-label={challenge.title}>
+    <div class="standing" aria-live="polite">
+      if standing.score is some(score) {
+        <p class="result">
+          <Stars count={challenge.stars_for(score)}/>" "
+          <strong>"{score.with_commas()} beats"</strong>
+        </p>
+      } else {
+        <p class="purse" class.spent={standing.purse == 0}>
+          if standing.purse == 0 {
+            <strong>"The purse is empty."</strong>
+          } else {
+            <strong>{standing.purse}</strong>" left in the purse"
+          }
+        </p>
+        <p class="targets">
+          <Stars count={2}/>" {challenge.two_stars.with_commas()} beats "
+          <Stars count={3}/>" {challenge.three_stars.with_commas()} beats"
+        </p>
+      }
+    </div>
+    <div class="moves">
+      <button
+        disabled={not is_planning}
+        data-tip="Go back to the starting lanes"
+        on.click={controls.ask(:clear)}
+      >
+        "Clear"
+      </button>
+      <button
+        class.primary={standing.can_run}
+        disabled={not standing.can_run}
+        data-tip="Let the hats go"
+        data-tip-keys="S"
+        on.click={controls.start()}
+      >
+        "Start"
+      </button>
+      <button disabled={not standing.can_skip} on.click={controls.ask(:skip)}>"Skip to end"</button>
+      <button
+        class.primary={standing.stage == :finished}
+        disabled={is_planning}
+        on.click={controls.ask(:try_again)}
+      >
+        "Try again"
+      </button>
+    </div>
+  </section>
+}
+
+view Stars(count: Int) {
+  <span class="stars" role="img" aria-label={count.with_noun("star", "stars")}>
+    "{"★".repeat(count)}{"☆".repeat(3 - count)}"
+  </span>
+}

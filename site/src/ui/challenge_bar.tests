@@ -1,0 +1,150 @@
+import shading { vec2 }
+import test_tabs { BrowserTab, css }
+import ../challenge/helpers {
+  across_the_island, drag_through, marked_bridge, next_frame, open_first_challenge, pick, press,
+  ring, shown, skip_to_result, tap_at,
+}
+import ../helpers as free_play { first_headline, headline, hold, open_town, point_to, skip_ahead }
+
+with test_tabs
+
+fn disabled_buttons(tab: BrowserTab) -> List<Text> { tab.texts(css(".toolbar button:disabled")) }
+
+test "a challenge waits for its plan, and Free play begins afresh" {
+  set_time_limit(12m)
+  tab = open_town(is_drawn: false)
+  expect tab.count(css(".challenge")) == 0
+  tab.click("Gust")
+  pick(tab, "The lost bridge")
+  expect shown(tab, ".targets") == "★★☆ 2,100 beats ★★★ 1,500 beats"
+  for key in ["p", "s", "n", "g"] { tab.press(key) }
+  next_frame(tab)
+  expect shown(tab, "[aria-label=Tool] [aria-pressed=true]") == "Draw"
+  expect tab.attribute("Pause", "aria-pressed") == "true"
+
+  tab.press("3")
+  skip_ahead(tab, 1m)
+  expect headline(tab) == first_headline and shown(tab, ".purse") == "30 left in the purse"
+  expect shown(tab, ".count > span") == "2 of 3,571 hats home | Beat 0"
+  expect disabled_buttons(tab)
+    == ["Start", "Skip to end", "Try again", "Gust", "Undo", "Lanes", "New gale"]
+
+  pick(tab, "Free play")
+  expect headline(tab) == "A fine day, but the wind is rising…"
+  expect tab.count(css(".challenge")) == 0 and disabled_buttons(tab) == ["Undo"]
+}
+
+test "the page says when the purse is empty, and it follows Undo and Clear" {
+  set_time_limit(12m)
+  tab = open_first_challenge()
+  drag_through(tab, across_the_island())
+  tap_at(tab, marked_bridge)
+  expect shown(tab, ".purse") == "The purse is empty." and tab.is_disabled("Start")
+  press(tab, "Undo")
+  expect shown(tab, ".purse") == "30 left in the purse" and tab.is_disabled("Undo")
+
+  tap_at(tab, marked_bridge)
+  press(tab, "Clear")
+  expect shown(tab, ".purse") == "30 left in the purse" and headline(tab) == first_headline
+  press(tab, "Undo")
+  expect shown(tab, ".purse") == "29 left in the purse" and tab.is_enabled("Start")
+
+  pick(tab, "The lost bridge")
+  expect shown(tab, ".purse") == "30 left in the purse" and tab.is_disabled("Undo")
+}
+
+test "a run takes no strokes, ends in a festival that lasts, and can be tried again" {
+  set_time_limit(12m)
+  tab = open_first_challenge()
+  tap_at(tab, marked_bridge)
+  expect headline(tab) == "Everyone is connected. Add shortcuts, or press Start."
+
+  // This drag is under way as the run begins.
+  point_to(tab, vec2(-9, 9))
+  tab.pointer_down()
+  for key in ["p", "s"] { tab.press(key) }
+  point_to(tab, vec2(9, 9))
+  tab.pointer_up()
+  for key in ["z", "c"] { tab.press(key) }
+  tap_at(tab, vec2(0, 0))
+  expect headline(tab) == "The hats are on their way!" and shown(tab, ".beat") != "Beat 0"
+  expect tab.attribute("Dance", "aria-pressed") == "true"
+  expect disabled_buttons(tab) == ["Clear", "Start", "Gust", "Undo", "Lanes", "New gale"]
+
+  tab.press("3")
+  skip_ahead(tab, 70s)
+  expect shown(tab, ".result").starts_with("★☆☆ 2,697 beats")
+  skip_ahead(tab, 2m)
+  expect headline(tab) == "Every hat is home. It's the king himself!"
+  expect shown(tab, ".beat") == "Beat 2,697" and tab.count(css(".jam")) == 0
+
+  press(tab, "Try again")
+  expect shown(tab, ".count > span") == "2 of 3,571 hats home | Beat 0"
+  expect shown(tab, ".purse") == "29 left in the purse" and tab.is_enabled("Undo")
+  expect shown(tab, ".jam") == "The five busiest are ringed. The king swapped on 94% of the beats."
+  pick(tab, "The lost bridge")
+  expect tab.count(css(".jam")) == 0
+}
+
+test "Start keeps a tempo that's chosen, and a skip works while paused" {
+  set_time_limit(12m)
+  tab = open_first_challenge()
+  drag_through(tab, ring())
+  tap_at(tab, marked_bridge)
+  for key in ["p", "s", "p"] { tab.press(key) }
+  expect headline(tab) == "The hats are on their way!" and shown(tab, ".beat") == "Beat 0"
+  press(tab, "Skip to end")
+  skip_ahead(tab, 3s)
+  expect shown(tab, ".result").starts_with("★★☆ 1,578 beats")
+
+  press(tab, "Try again")
+  tab.press("1")
+  expect skip_to_result(tab).starts_with("★★☆ 1,578 beats")
+  expect tab.attribute("Stroll", "aria-pressed") == "true"
+}
+
+test "a challenge can be picked, planned, run and tried again with only a keyboard" {
+  set_time_limit(12m)
+  tab = open_town(is_drawn: false, reduces_motion: true)
+  tab_to(tab, "Challenges")
+  for key in ["down", "enter"] { tab.press(key) }
+  next_frame(tab)
+  tab_to(tab, "Use the tool here")
+  hold(tab, "right", repeats: 22)
+  hold(tab, "up", repeats: 6)
+  for key in ["enter", "s"] { tab.press(key) }
+  for button in ["Skip to end", "Try again", "Clear"] {
+    skip_ahead(tab, 3s)
+    tab_to(tab, button)
+    tab.press("enter")
+  }
+
+  expect headline(tab) == first_headline and tab.count(css(".jam")) == 1
+}
+
+fn tab_to(tab: BrowserTab, button: Str) {
+  for _ in 0..40 {
+    if tab.is_focused(button) { return }
+    tab.press("tab")
+  }
+
+  panic("Tab never comes to {button}")
+}
+
+test "in a window of any width, a challenge's bar is in sight and clear of everything else" {
+  set_time_limit(12m)
+  tab = open_first_challenge()
+  tap_at(tab, marked_bridge)
+  _ = skip_to_result(tab)
+  press(tab, "Try again")
+  for (width, height) in [
+    (320, 640), (390, 760), (667, 375), (851, 400), (1024, 768), (1221, 700),
+  ] {
+    tab.resize(width, height)
+    others = ["Zoom in", "Zoom out", "Show all", css(".banner")].map(name => tab.bounding_box(name))
+    for box in tab.bounding_boxes(css(".toolbar button, .standing")) {
+      expect box.x >= 0.0 and box.x + box.width <= F64(width) and box.y + box.height <= F64(height)
+      expect not others.any(other => other.overlaps(box))
+    }
+  }
+}
