@@ -105,7 +105,7 @@ task play {
     graphics.resize_to_display(canvas)
     controls.resize(F64(canvas.client_width), F64(canvas.client_height))
     if @stage is none { @stage = Scene(played.world().isle) }
-    @stage?.draw(canvas, played.world(), controls.lens, eye)
+    @stage?.draw(canvas, played, controls.lens, eye)
   }
 }
 

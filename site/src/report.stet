@@ -94,8 +94,7 @@ pub fn Standing.of(played: Game) -> Standing? {
 }
 
 fn news_of_jam(attempt: Attempt) -> Text? {
-  if attempt.stage != :planning { return none }
-  jam = try attempt.jam
+  jam = try attempt.jam_to_show()
   name = names.of_person(jam.busiest[0], attempt.world.isle)
   "The five busiest are ringed. {capitalized(name)} swapped on {jam.percent}% of the beats."
 }

@@ -35,6 +35,10 @@ pub fn Attempt.new(challenge: Challenge, take plan: Plan = Plan {}) -> Attempt {
 
 pub fn Attempt.can_undo(self) -> Bool { @stage == :planning and not @past.earlier.is_empty() }
 
+pub fn Attempt.jam_to_show(self) -> Jam? {
+  if @stage == :planning { @jam } else { none }
+}
+
 pub fn Attempt.obey(edit self, order: Order) {
   match order {
     :follow(place) => @world.follow(place)

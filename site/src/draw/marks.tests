@@ -1,5 +1,8 @@
-import shading { vec2 }
+import shading { Vec2, direction, vec2 }
+import test_tabs { BrowserTab }
 import ../camera { Camera }
+import ../challenge/helpers { marked_bridge, pick, press, skip_to_result, tap_at }
+import ../helpers as free_play { color_of, open_town, redraw }
 import ../island/strokes { Stroke }
 import ../viewer { Viewer }
 
@@ -12,4 +15,31 @@ test "the ring on a followed hat flies with it in a gust, unless motion is reduc
   reduces_motion = each(true, false)
   rings = mark_followed(world, Sight(world, Camera {}, Viewer { reduces_motion }, 800))
   expect ((rings[0].at - head).length() < 0.001) == reduces_motion
+}
+
+test "from afar, new lanes stand out even beside the king, and then he's ringed" with test_tabs {
+  set_time_limit(12m)
+  tab = open_town()
+  pick(tab, "The lost bridge")
+  (new_lane, starting_lane) = (vec2(0.25, 0.43), vec2(0.5, 0))
+  for place in [marked_bridge, new_lane] { tap_at(tab, place) }
+  redraw(tab)
+  expect is_fresh(tab, marked_bridge) and is_fresh(tab, new_lane)
+  expect not is_fresh(tab, starting_lane + vec2(0.3, 0)) and not is_king_ringed(tab)
+
+  _ = skip_to_result(tab)
+  press(tab, "Try again")
+  press(tab, "Undo")
+  redraw(tab)
+  expect is_fresh(tab, marked_bridge) and not is_fresh(tab, new_lane) and is_king_ringed(tab)
+}
+
+fn is_fresh(tab: BrowserTab, place: Vec2) -> Bool {
+  color = color_of(tab, place)
+  color.g > 235 and color.r < 110 and color.b < 170
+}
+
+fn is_king_ringed(tab: BrowserTab) -> Bool {
+  ring = List.filled_by(12, k => color_of(tab, direction(F32(k) / 2) * 0.6))
+  ring.count(color => color.r > 200 and color.g < 110 and color.b > 160) >= 4
 }

@@ -4,10 +4,10 @@ import gpu
 import graphics { Frame, Texture }
 import shading { black }
 import ../camera { Camera }
+import ../game { Game }
 import ../island/island { Island }
 import ../island/shore { Prop }
 import ../viewer { Viewer }
-import ../world { World }
 import ./ground
 import ./headwear
 import ./marks
@@ -24,7 +24,8 @@ pub fn Scene.new(isle: Island) -> Scene {
   Scene { map: ground.chart(isle), props: gpu.Buffer.of(shore.props()) }
 }
 
-pub fn Scene.draw(self, canvas: HTMLCanvasElement, world: World, lens: Camera, eye: Viewer) {
+pub fn Scene.draw(self, canvas: HTMLCanvasElement, played: Game, lens: Camera, eye: Viewer) {
+  world = played.world()
   frame = Frame.new(canvas)
   seen = Sight(world, lens, eye, frame.height)
   crowd = Crowd(world)
@@ -43,6 +44,7 @@ pub fn Scene.draw(self, canvas: HTMLCanvasElement, world: World, lens: Camera, e
     crowd.draw_picture(edit pass, seen)
     Crowd.of_king(world).draw(edit pass, seen)
     headwear.draw(edit pass, layers.royal, world, seen)
+    if played is :challenge(attempt) { marks.draw_plan(edit pass, attempt, seen) }
     sky.draw_fireworks(edit pass, seen)
   })
 }

@@ -6,12 +6,14 @@ import ../island/strokes { Stroke }
 import ../viewer { Viewer }
 import ../world { World }
 
-// `pixel` is the size of one pixel in the world's units. `closeness` goes from 0.0, where the town
-// is seen from straight above, to 1.0, where the viewer has come down far enough to see faces.
+// `pixel` is the size of one pixel in the world's units, and `page_pixel` that of one of the page's,
+// which is several on a phone. `closeness` goes from 0.0, where the town is seen from straight
+// above, to 1.0, where the viewer has come down far enough to see faces.
 // `storm` is 1.0 at the height of a gale, and `festival_seconds` is 0.0 unless there's a festival.
 pub data Sight {
   bounds: Camera2d,
   pixel: F32,
+  page_pixel: F32,
   closeness: F32,
   storm: F32,
   festival_seconds: F32,
@@ -29,6 +31,7 @@ pub fn Sight.new(world: World, lens: Camera, viewer: Viewer, canvas_height: Int)
     bounds,
     viewer,
     pixel: bounds.size.y / F32(canvas_height),
+    page_pixel: 1 / F32(lens.pixels_apart()),
     closeness: min(
       smoothstep(26, 46, F32(lens.pixels_apart())),
       smoothstep(1, 2, F32(lens.zoom.scale)),
