@@ -69,6 +69,7 @@ canvas { position: absolute; inset: 0; width: 100%; height: 100%; touch-action: 
 .standing p { margin: 0; }
 .standing strong, .stars { color: #ffd36e; }
 .standing .spent strong { color: #ff9c8a; }
+.best { margin-left: auto; padding-left: 1rem; white-space: nowrap; font-variant-numeric: tabular-nums; }
 .result { font-size: 1.1rem; }
 .moves { display: flex; gap: 0.25rem; }
 .moves > button { pointer-events: auto; white-space: nowrap; }

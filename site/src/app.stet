@@ -6,6 +6,8 @@ import extra/zoomable/buttons { Buttons }
 import widgets/tooltips { Tooltips }
 import ./draw/scene { Scene }
 import ./challenge/attempt { Attempt }
+import ./challenge/bests { Best }
+import ./challenge/challenges { Challenge }
 import ./game { Game }
 import ./report { Report, Standing }
 import ./rules/hats { Hats }
@@ -14,6 +16,7 @@ import ./ui/banner { Banner }
 import ./ui/challenge_bar { ChallengeBar, ChallengeMenu }
 import ./ui/controls
 import ./ui/crosshair { Crosshair }
+import ./ui/keeping
 import ./ui/toolbar { Toolbar }
 import ./viewer { Viewer }
 import ./world { World, longest_frame }
@@ -23,16 +26,17 @@ claim never uses Hats.swap except [
   World.new,
   World.obey,
   World.step,
-  Attempt.new,
+  World.set_scene,
   World.replace_lanes,
   World.jump_to,
+  Challenge.start,
 ]
 
 claim never uses Town.new except [
   World.new,
   World.obey,
   World.step,
-  Attempt.new,
+  World.set_scene,
   World.replace_lanes,
 ]
 
@@ -118,10 +122,14 @@ fn advance(edit played: Game, seconds: F32) {
     played.obey(request)
   }
 
+  was_running = played is :challenge(attempt) and attempt.stage == :running
   played.step(seconds, controls.tempo)
   if edit played is :challenge(attempt) {
     if controls.tool == :gust { controls.choose_tool(:draw) }
     hurry(edit attempt, seconds)
+    if was_running and attempt.score() is some(score) {
+      keeping.record(attempt.challenge, Best { score, plan: attempt.plan })
+    }
   }
 }
 

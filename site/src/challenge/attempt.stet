@@ -23,7 +23,7 @@ pub type Attempt {
   past: History<Plan> = History(),
 }
 
-pub fn Attempt.new(challenge: Challenge, take plan: Plan = Plan {}) -> Attempt {
+pub fn Attempt.new(challenge: Challenge, take plan: Plan = Plan()) -> Attempt {
   var world = World(1)
   start = challenge.start(world.isle)
   if not plan.fits(start.lanes) { panic("the plan isn't one for this challenge") }
@@ -64,7 +64,7 @@ pub fn Attempt.obey(edit self, order: Order) {
 pub fn Attempt.clear(edit self) {
   if @stage != :planning { return }
   @past.end_change()
-  @change_plan(Plan {})
+  @change_plan(Plan())
   @past.end_change()
 }
 

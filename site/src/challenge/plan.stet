@@ -5,7 +5,9 @@ pub const full_purse = 30
 
 // `built` has the lanes that the challenge didn't start with, and `cut` the starting ones that are
 // gone. Each is named from its lower end.
-pub data Plan { built: Set<Pair> = Set(), cut: Set<Pair> = Set() } where built.size <= full_purse
+pub data Plan { built: Set<Pair>, cut: Set<Pair> } where built.size <= full_purse
+
+pub fn Plan.new() -> Plan { Plan { built: Set(), cut: Set() } }
 
 // What's left to spend.
 pub fn Plan.purse(self) -> Size { full_purse - @built.size }

@@ -6,9 +6,9 @@ import ../island/strokes { Stroke }
 import ../viewer { Viewer }
 import ../world { World }
 
-// `pixel` is the size of one pixel in the world's units, and `page_pixel` that of one of the page's,
-// which is several on a phone. `closeness` goes from 0.0, where the town is seen from straight
-// above, to 1.0, where the viewer has come down far enough to see faces.
+// `pixel` is the size of one pixel in the world's units, and `page_pixel` that of one of the
+// page's, which is several on a phone. `closeness` goes from 0.0, where the town is seen from
+// straight above, to 1.0, where the viewer has come down far enough to see faces.
 // `storm` is 1.0 at the height of a gale, and `festival_seconds` is 0.0 unless there's a festival.
 pub data Sight {
   bounds: Camera2d,

@@ -2,9 +2,9 @@
 import icons { Icon }
 import widgets/menus
 import ../challenge/challenges { Challenge }
-import ../challenge/plan { Plan }
 import ../report { Standing }
 import ./controls
+import ./keeping
 
 pub view ChallengeMenu() {
   <menus.Menu>
@@ -12,8 +12,15 @@ pub view ChallengeMenu() {
       <Icon name={icons.trophy}/><span class="label">"Challenges"</span>
     }
     for challenge in Challenge.all {
-      <menus.MenuItem on.click={controls.ask(:pick(challenge, Plan {}))}>
+      <menus.MenuItem on.click={controls.ask(:pick(challenge, keeping.best_plan(challenge)))}>
         {challenge.title}
+        <span class="best">
+          if keeping.kept.all.get(challenge) is some(best) {
+            " {best.score.with_commas()} beats "<Stars count={challenge.stars_for(best.score)}/>
+          } else {
+            " "<Stars count={0}/>
+          }
+        </span>
       </menus.MenuItem>
     }
     <menus.MenuItem on.click={controls.ask(:free_play)}>"Free play"</menus.MenuItem>
@@ -29,7 +36,14 @@ pub view ChallengeBar(standing: Standing) {
       if standing.score is some(score) {
         <p class="result">
           <Stars count={challenge.stars_for(score)}/>" "
-          <strong>"{score.with_commas()} beats"</strong>
+          <strong>"{score.with_commas()} beats"</strong>" "
+          match keeping.verdict {
+            :new_best => "A new best!"
+            :unsaved_best => "A new best, but this browser couldn't save it."
+            :no_better => if keeping.kept.all.get(challenge) is some(best) {
+              "Your best is still {best.score.with_commas()}."
+            }
+          }
         </p>
       } else {
         <p class="purse" class.spent={standing.purse == 0}>
