@@ -27,6 +27,15 @@ The Challenges menu has one for each picture, with its stars and best score, and
 - **The jam.** Back in planning, the five people who swapped most in the last finished run are marked, until your next pick from the menu. A tie goes to whoever is in the higher row, and then to whoever comes first in it.
 - **The best** score and its plan are kept in the browser, and picking the challenge lays that plan out. Only a finished run with fewer beats replaces them, even with two tabs open. An entry that's damaged, or whose plan isn't allowed, is ignored. If saving fails, the best lasts until a reload.
 
+| Challenge | It starts with | What helps | Marked lanes alone | Two stars | Three stars | A tested plan |
+|-|-|-|-:|-:|-:|-:|
+| The lost bridge | the town that a fresh page's first gale leaves | a way round the king | 2,697 | 2,100 | 1,500 | 1,359 |
+| Five islands | no bridges at all | sharing the purse between bridges and the square | 2,705 | 2,200 | 1,700 | 1,505 |
+| The maze | one winding tree | single lanes that save long detours | 2,487 | 2,200 | 1,900 | 1,775 |
+| Narrow bridges | every lane on land, and three bridges | bridges, and nothing else | 1,180 | 850 | 600 | 517 |
+| High Street | a street along each row, and just one across them | a second cross street | 2,333 | 2,150 | 1,950 | 1,852 |
+| The landslide | 14 groups cut off, south of the king | repairs that are also shortcuts | 2,630 | 2,200 | 1,850 | 1,686 |
+
 ### Drags across a canal
 
 A straight drag from someone to their neighbor across a canal builds that bridge and no other lane, whether it's quick or slow. Nothing is drawn until it reaches the neighbor, is released, or leaves the bridge's site. The crosshair's drag is released with Shift.

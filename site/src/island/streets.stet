@@ -23,6 +23,19 @@ pub fn lay_out(layout: Layout, isle: Island, edit rng: Rng) -> Lanes {
   }
 }
 
+// A street along each row, right across the canals, and one that zigzags past the king to join them.
+pub fn terraces(isle: Island) -> Lanes {
+  var laid = Lanes(isle.neighbors)
+  for a, others in isle.neighbors {
+    for b in others {
+      is_high_street = [a, b].all(person => -0.25 < isle.place_of(person).x < 0.75)
+      if b == a + 1 or is_high_street { laid.draw(a, b) }
+    }
+  }
+
+  laid
+}
+
 // Every lane that's on land, and one bridge from the castle to each of the other quarters.
 fn pave(isle: Island, edit rng: Rng) -> Lanes {
   claim result.neighbors == isle.neighbors
