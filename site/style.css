@@ -122,7 +122,9 @@ canvas { position: absolute; inset: 0; width: 100%; height: 100%; touch-action: 
 @media (max-width: 850px) and (orientation: landscape) {
   .toolbar { left: 0.25rem; gap: 0.2rem; }
   .toolbar > .challenge { flex-basis: calc(100% + 7rem); margin-right: -7rem; }
+  .toolbar > button { padding-inline: 0.55rem; }
   .standing { gap: 0 0.6rem; font-size: 0.75rem; }
+  .jam { font-size: 0.75rem; }
 }
 
 @media (max-width: 750px) and (orientation: portrait) {
@@ -130,4 +132,9 @@ canvas { position: absolute; inset: 0; width: 100%; height: 100%; touch-action: 
   .banner { flex-direction: column; }
   .banner::before { mask-image: none; }
   .tally { flex: none; }
+}
+
+@media (max-width: 380px) {
+  .toolbar { inset: auto 0.25rem 3.5rem; gap: 0.2rem; }
+  .standing { padding-block: 0.1rem; }
 }

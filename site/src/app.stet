@@ -133,9 +133,10 @@ fn advance(edit played: Game, seconds: F32) {
   }
 }
 
-// A skip gets half of the time, however slow the frames are, and the rest keeps the page alive.
+// A skip gets at least half of the time, however slow the frames are, and the rest keeps the page
+// alive.
 fn hurry(edit attempt: Attempt, seconds: F32) {
-  deadline = Clock.monotonic() + Duration.from_ms((seconds * 500).to_int_clamped(20, 125))
+  deadline = Clock.monotonic() + Duration.from_ms((seconds * 500).to_int_clamped(30, 125))
   while attempt.ahead is not none and Clock.monotonic() < deadline { attempt.hurry() }
 }
 

@@ -30,7 +30,7 @@ pub fn Report.of(played: Game) -> Report {
 
 fn challenge_headline(attempt: Attempt) -> Text {
   match attempt.stage {
-    :planning => advice(attempt.world) else "Everyone is connected. Add shortcuts, or press Start."
+    :planning => advice(attempt.world) else "Everyone is connected. Start when ready."
     :running => "The hats are on their way!"
     :finished => headline(attempt.world)
   }

@@ -149,7 +149,7 @@ test "the same lanes give the same score, whatever the order of drawing and the 
   expect watch_to_the_end(edit attempt) == 1578 and attempt.jam == jam
 }
 
-test "a drag that's under way at the start draws nothing more, even after Try again" {
+test "the bridge that a drag is halfway along at the start is never built, even after Try again" {
   var attempt = Attempt(:lost_bridge)
   tap(edit attempt, :draw, marked_bridge)
   isle = attempt.world.isle

@@ -57,7 +57,7 @@ test "a run takes no strokes, ends in a festival that lasts, and can be tried ag
   set_time_limit(12m)
   tab = open_first_challenge()
   tap_at(tab, marked_bridge)
-  expect headline(tab) == "Everyone is connected. Add shortcuts, or press Start."
+  expect headline(tab) == "Everyone is connected. Start when ready."
 
   // This drag is under way as the run begins.
   point_to(tab, vec2(-9, 9))

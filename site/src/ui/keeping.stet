@@ -20,13 +20,19 @@ task load { take_in_all() }
 
 fn key_of(challenge: Challenge) -> Text { prefix + challenge.name }
 
+// Checking a plan takes a few frames' time, so one that's already known isn't checked again.
+fn believe(text: Str, challenge: Challenge) -> Best? {
+  if @kept.all.get(challenge) is some(best) and json.encode(best) == text { return best }
+  Best.read(text, challenge)
+}
+
 fn take_in_all() {
   for challenge in Challenge.all { take_in(challenge) }
 }
 
 fn take_in(challenge: Challenge) {
   text = Storage.get(:local, key_of(challenge)) else return
-  saved = Best.read(text, challenge) else return
+  saved = believe(text, challenge) else return
   _ = @kept.offer(challenge, saved)
 
   // A browser has no lock, so of two tabs that save at once, the worse may have come last.
@@ -51,7 +57,7 @@ fn save(challenge: Challenge) -> Bool {
   loop {
     before = Storage.get(:local, key_of(challenge))
     if before is some(text)
-        and Best.read(text, challenge) is some(saved)
+        and believe(text, challenge) is some(saved)
         and saved.score <= best.score {
       return true
     }
