@@ -28,6 +28,7 @@ claim never uses Hats.swap except [
   World.step,
   World.set_scene,
   World.replace_lanes,
+  World.set_off,
   World.jump_to,
   Challenge.start,
 ]
@@ -38,11 +39,13 @@ claim never uses Town.new except [
   World.step,
   World.set_scene,
   World.replace_lanes,
+  World.set_off,
 ]
 
 // Free play is changed by its orders and its frames alone.
 claim never uses World.set_scene except [Attempt.new]
 claim never uses World.replace_lanes except [Attempt.obey, Attempt.clear]
+claim never uses World.set_off except [Attempt.run]
 claim never uses World.jump_to except [Attempt.try_again, Attempt.hurry]
 
 // The game gets no requests but those that the player makes, by the pointer, a key or a button.

@@ -26,6 +26,8 @@ pub fn Game.world(self) -> read World {
 }
 
 pub fn Game.obey(edit self, request: Request) {
+  claim before World.obey(_, order) { request is :order(given) and identical(given, order) }
+
   if request is :free_play { self = Game() }
   if request is :pick(challenge, plan) { self = :challenge(Attempt(challenge, plan: plan)) }
   match edit self {

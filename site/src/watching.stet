@@ -1,5 +1,6 @@
 // The proof that every hat gets home on the page. While the player gives no orders, all that the
 // page does to the world is to call `World.step` on each frame, as `watch` does here.
+import ./challenge/attempt { Attempt }
 import ./flight { gale_seconds }
 import ./rules/homecoming { can_walk, connect_everyone, is_headed_home }
 import ./world { Tempo, World, longest_frame }
@@ -61,6 +62,37 @@ fn show(edit world: World, frame: Frame) {
   world.step(frame.seconds, frame.tempo)
   proof gains_a_tick(old world.progress, gain, world.progress)
   proof gains_a_tick(old world.phase_seconds, frame.seconds, world.phase_seconds)
+}
+
+// Gives no orders in a challenge, until its run is finished or the frames run out.
+pub fn watch_run(edit attempt: Attempt, frames: [Frame]) {
+  spec square = (old attempt).world.town.population() * (old attempt).world.town.population()
+
+  proved require attempt.can_skip()
+  claim if frames.size > (square + 8) * 1024 {
+    attempt.stage == :finished and attempt.world.town.hats.are_all_home()
+  }
+
+  for shown, frame in frames {
+    invariant attempt.can_skip() and frames_left(attempt.world) + shown <= (square + 8) * 1024
+
+    show_run(edit attempt, frame)
+    if attempt.stage == :finished { return }
+  }
+}
+
+fn show_run(edit attempt: Attempt, frame: Frame) {
+  spec before = old attempt.world
+
+  proved require attempt.can_skip()
+  claim attempt.stage == :finished
+    or (attempt.can_skip() and frames_left(attempt.world) < frames_left(before))
+
+  spec gain = frame.seconds * frame.tempo.beats_a_second
+  prove 0.001 <= gain <= 10
+  prove before.progress + gain < 1 or (before.progress + gain).to_int_clamped() > 0
+  attempt.step(frame.seconds, frame.tempo)
+  proof gains_a_tick(before.progress, gain, attempt.world.progress)
 }
 
 // Each frame gets through at least one tick of a gale or of a beat.

@@ -1,4 +1,5 @@
 import shading { vec2 }
+import ./challenge/helpers { with_ring_and_bridge }
 import ./island/strokes { Stroke }
 
 // These show that the proof's conditions can really be met.
@@ -34,4 +35,11 @@ test "the town keeps the same time on a slow screen and a fast one" {
 
   // The first beat comes at once, and then there are eight a second.
   expect world.beats == 9
+}
+
+test "a challenge's run that's only watched is finished" {
+  var attempt = with_ring_and_bridge()
+  attempt.run()
+  watch_run(edit attempt, List.filled(200, Frame { seconds: 0.25, tempo: :gallop }))
+  expect attempt.score() == 1578 and attempt.world.town.hats.count_home() == 3571
 }

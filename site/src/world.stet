@@ -13,8 +13,9 @@ import ./island/strokes { Stroke }
 import ./roads { Roads }
 import ./rules/beats { are_beats_apart, is_one_beat, swaps_make_a_beat }
 import ./rules/hats { Hats, Person }
-import ./rules/homecoming { connect_everyone, is_walk }
+import ./rules/homecoming { connect_everyone, is_headed_home, is_walk }
 import ./rules/lanes { Lanes, Pair }
+import ./rules/replay { Snapshot, opening, replay }
 import ./rules/routes { Routes }
 import ./rules/signposts { Signposts }
 import ./rules/town { Town }
@@ -321,6 +322,7 @@ fn World.blow_gale(edit self, picture: Picture) {
 // Puts the town as it is just after a gale, with nothing left of what went before.
 pub fn World.set_scene(edit self, worn: Hats, take laid: Lanes, picture: Picture) {
   proved require laid.neighbors == @isle.neighbors and worn.count() == @isle.population()
+  claim @town.lanes == laid and @town.hats == worn and @beats == 0
 
   @change_lanes(laid)
   @town.replace_hats(worn)
@@ -332,6 +334,7 @@ pub fn World.set_scene(edit self, worn: Hats, take laid: Lanes, picture: Picture
 
 pub fn World.replace_lanes(edit self, take laid: Lanes) {
   proved require laid.neighbors == @isle.neighbors
+  claim @town.lanes == laid and @town.hats == old @town.hats and @beats == old @beats
 
   @change_lanes(laid)
   @roads.prevent_glare()
@@ -342,6 +345,8 @@ pub fn World.replace_lanes(edit self, take laid: Lanes) {
 // flashes.
 pub fn World.jump_to(edit self, worn: Hats, beats: Int, take swaps: List<Int>) {
   proved require worn.count() == @isle.population() and swaps.size == @isle.population()
+  claim @town.lanes == old @town.lanes and @town.hats == worn and @beats == beats
+  claim if worn.are_all_home() { @phase == :festival }
 
   @wardrobe.fade_to(@isle, @town.hats, worn)
   @town.replace_hats(worn)
@@ -349,12 +354,36 @@ pub fn World.jump_to(edit self, worn: Hats, beats: Int, take swaps: List<Int>) {
   @enter(phase_of(@town))
 }
 
-// The next beat comes after a whole beat's time, and not at once.
-pub fn World.count_in(edit self) { @progress = 0 }
+// Begins a run from the hats and the lanes alone, so that nothing else can affect it. Its first
+// beat comes after a whole beat's time, and not at once.
+pub fn World.set_off(edit self) {
+  proved require @gap is none and @beats == 0
+  claim @town.hats == old @town.hats and @town.lanes == old @town.lanes and @beats == 0
+  claim @has_run_from(opening(old @town.hats, old @town.lanes, @isle.king)) and @is_sorting()
+  claim connect_everyone(@town.lanes) and @town.goal.are_all_home()
+
+  proof carpenters.have_nothing_to_do(@street_plan, @town, @isle)
+  @town = Town(@town.hats, @town.lanes, @isle.king)
+  (@signs, @gap, @progress) = (Signposts(@town), worst_gap(@isle, @town.routes), 0)
+  prove every hat in 0..@town.population() { @town.goal.wearer_of[hat] == hat } by {
+    is_headed_home(@town, hat)
+  }
+
+  @enter(phase_of(@town))
+}
+
+// The town is just where that one would be after this many beats.
+pub spec fn World.has_run_from(self, first: Snapshot?) -> Bool {
+  @beats >= 0 and replay(first, @beats) is some(now) and now.town == @town and now.signs == @signs
+}
 
 // Time passes, but no beat is played, and neither a gale nor the carpenters come.
 pub fn World.linger(edit self, seconds: F32) {
   require 0 <= seconds <= longest_frame
+  claim identical(
+    (@town, @signs, @beats, @phase, @idle_seconds),
+    old (@town, @signs, @beats, @phase, @idle_seconds),
+  )
 
   @time += seconds
   @phase_seconds += seconds
@@ -401,6 +430,9 @@ pub fn World.step(edit self, seconds: F32, tempo: Tempo) {
   claim if before.is_sorting() {
     @keeps_the_plan(before) and @phase == phase_of(@town) and @has_played(due, before)
   }
+
+  // Which beats those are doesn't depend on the tempo, or on where the frames fall.
+  claim if before.is_sorting() { @runs_on_from(before) }
 
   // No time is lost on the way to the next beat, or to the end of a gale.
   claim if before.is_sorting() and tempo != :paused and due == 0 {
@@ -454,6 +486,12 @@ pub spec fn World.has_played(self, due: Int, before: World) -> Bool {
     and @town.work_left() + played <= before.town.work_left()
 }
 
+pub spec fn World.runs_on_from(self, before: World) -> Bool {
+  every first: Snapshot? {
+    if before.has_run_from(first) { @has_run_from(first) }
+  }
+}
+
 pub spec fn World.has_new_gale(self, before: World) -> Bool {
   @phase == :gale and before.phase != :gale
 }
@@ -492,7 +530,10 @@ fn World.change_phase(edit self) {
   // One frame after an order is too soon for a gale or the carpenters.
   claim if before.phase == :sorting
       or (before.phase is :stalled | :festival and before.idle_seconds <= longest_frame) {
-    @town == before.town and @phase == phase_of(@town) and @progress == before.progress
+    @town == before.town
+      and @phase == phase_of(@town)
+      and @progress == before.progress
+      and @signs == before.signs
   }
 
   claim never panics
@@ -547,6 +588,7 @@ fn World.keep_time(edit self, seconds: F32, tempo: Tempo) {
   claim are_beats_apart(@town.lanes, old @town.hats, @town.hats, @beats - old @beats)
   claim @has_played((old self).beats_due(seconds, tempo), old self)
   claim identical(@idle_seconds, old @idle_seconds)
+  claim @runs_on_from(old self)
   claim if tempo != :paused and (old self).beats_due(seconds, tempo) == 0 {
     @progress == old @progress + seconds * tempo.beats_a_second
   }
@@ -560,6 +602,7 @@ fn World.keep_time(edit self, seconds: F32, tempo: Tempo) {
     // Each pass adds one beat to the chain that leads from the hats' old places.
     invariant are_beats_apart(@town.lanes, old @town.hats, @town.hats, @beats - old @beats)
     invariant @has_played(counted, old self)
+    invariant @runs_on_from(old self)
 
     if @town.is_at_rest() { @wardrobe.hand_over(@isle, @town.hats) } else { @beat() }
   }
@@ -583,6 +626,7 @@ fn fraction_of(amount: F32) -> F32 {
 fn World.beat(edit self) {
   claim is_one_beat(@town.lanes, old @town.hats, @town.hats) and @beats == old @beats + 1
   claim @keeps_the_plan(old self) and @phase == old @phase
+  claim if not (old @town).is_at_rest() { @runs_on_from(old self) }
 
   // That one beat is just what the player sees: each hat glides from its last wearer to its next.
   claim @wardrobe.starts_from(@isle, old @town.hats)

@@ -1,6 +1,9 @@
 // One challenge, from when it's picked until the player leaves it.
 import ../history { History }
 import ../island/pen { Pen }
+import ../rules/homecoming { connect_everyone }
+import ../rules/lanes { order_is_forgotten }
+import ../rules/replay { Snapshot, has_one_score, is_score_of, opening }
 import ../world { Order, Tempo, World, longest_frame }
 import ./challenges { Challenge, Start }
 import ./jam { Jam }
@@ -22,6 +25,32 @@ pub type Attempt {
   pen: Pen = :lifted,
   past: History<Plan> = History(),
 }
+  claim @start.lanes.neighbors == @world.isle.neighbors
+  claim @start.hats.count() == @world.isle.population()
+  // The lanes are those of a plan that's paid for, and so are any that Undo could bring back.
+  claim @plan.is_laid_as(@world.town.lanes, @start.lanes) and @plan.fits(@start.lanes)
+  claim every earlier in @past.earlier { earlier.fits(@start.lanes) }
+  claim if @stage == :planning { @world.town.hats == @start.hats and @world.beats == 0 }
+  // A run is bound for home, whether it's watched or skipped.
+  claim if @stage == :running { is_on_its_way(@world, opening_of(@start, @world)) }
+  claim if @ahead is some(skipping) {
+    @stage == :running
+      and skipping.town.lanes == @world.town.lanes
+      and is_on_its_way(skipping, opening_of(@start, @world))
+  }
+  claim if @stage == :finished {
+    @world.phase == :festival
+      and @world.town.hats.are_all_home()
+      and is_score_of(opening_of(@start, @world), @world.beats)
+  }
+
+spec fn opening_of(start: Start, world: World) -> Snapshot? {
+  opening(start.hats, world.town.lanes, world.isle.king)
+}
+
+spec fn is_on_its_way(world: World, first: Snapshot?) -> Bool {
+  world.is_sorting() and world.town.goal.are_all_home() and world.has_run_from(first)
+}
 
 pub fn Attempt.new(challenge: Challenge, take plan: Plan = Plan()) -> Attempt {
   var world = World(1)
@@ -40,6 +69,11 @@ pub fn Attempt.jam_to_show(self) -> Jam? {
 }
 
 pub fn Attempt.obey(edit self, order: Order) {
+  claim @stage == old @stage and @world.town.hats == old @world.town.hats
+  claim if @stage != :planning or order is :gust(_) | :lay_out(_) | :gale {
+    @world.town == old @world.town and identical((@plan, @past), old (@plan, @past))
+  }
+
   match order {
     :follow(place) => @world.follow(place)
     :gust(_) | :lay_out(_) | :gale => {}
@@ -62,6 +96,8 @@ pub fn Attempt.obey(edit self, order: Order) {
 }
 
 pub fn Attempt.clear(edit self) {
+  claim if old @stage == :planning { @plan == Plan() } else { identical(self, old self) }
+
   if @stage != :planning { return }
   @past.end_change()
   @change_plan(Plan())
@@ -69,12 +105,16 @@ pub fn Attempt.clear(edit self) {
 }
 
 fn Attempt.change_plan(edit self, take changed: Plan) {
+  proved require @stage == :planning and changed.fits(@start.lanes)
+
   if changed == @plan { return }
   @past.remember(@plan)
   @lay_out(changed)
 }
 
 fn Attempt.lay_out(edit self, take plan: Plan) {
+  proved require @stage == :planning and plan.fits(@start.lanes)
+
   @world.replace_lanes(plan.lanes(@start.lanes))
   @plan = plan
 }
@@ -85,22 +125,48 @@ pub fn Attempt.can_run(self) -> Bool { @stage == :planning and @world.gap is non
 
 // A drag that's under way ends here, and what its pen was waiting to draw is dropped.
 pub fn Attempt.run(edit self) {
+  claim if old @can_run() {
+    @stage == :running and connect_everyone(@world.town.lanes)
+  } else {
+    identical(self, old self)
+  }
+
   if not @can_run() { return }
-  (@stage, @pen) = (:running, :lifted)
   @past.end_change()
-  @world.count_in()
+  @world.set_off()
+  (@stage, @pen) = (:running, :lifted)
 }
 
 pub fn Attempt.try_again(edit self) {
+  claim @stage == :planning and identical((@plan, @past, @jam), old (@plan, @past, @jam))
+
   if @stage == :planning { return }
   @world.jump_to(@start.hats, 0, List.filled(@world.isle.population(), 0))
   (@stage, @ahead) = (:planning, none)
 }
 
 pub fn Attempt.step(edit self, seconds: F32, tempo: Tempo) {
+  require 0 <= seconds <= longest_frame
+  claim identical((@plan, @past), old (@plan, @past))
+
+  // A run that's being watched loses no beat and no time, until it's finished.
+  claim if old @can_skip() and @stage != :finished {
+    due = (old @world).beats_due(seconds, tempo)
+    @can_skip()
+      and @world.phase == :sorting
+      and @world.has_played(due, old @world)
+      and if tempo != :paused and due == 0 {
+        @world.progress == old @world.progress + seconds * tempo.beats_a_second
+      }
+  }
+
+  claim if old @stage != :running { @stage == old @stage and @world.beats == old @world.beats }
+
   if @stage != :running or @ahead is not none { return @world.linger(seconds) }
   @world.step(seconds, tempo)
-  if @world.phase == :festival { @finish() }
+  if @world.phase == :festival {
+    (@stage, @jam) = (:finished, Jam(@world.swaps, @world.beats))
+  }
 }
 
 pub fn Attempt.can_skip(self) -> Bool { @stage == :running and @ahead is none }
@@ -111,7 +177,14 @@ pub fn Attempt.skip(edit self) {
 
 // Plays a few beats of a skip. The page calls it as often as a frame has time for.
 pub fn Attempt.hurry(edit self) {
+  // So every skip ends.
+  claim if old @ahead is some(before) {
+    @stage == :finished
+      or (@ahead is some(after) and after.town.work_left() < before.town.work_left())
+  }
+
   var ahead = @ahead.take() else return
+  prove (ahead.progress + longest_frame * Tempo.gallop.beats_a_second).to_int_clamped() > 0
   ahead.step(longest_frame, :gallop)
   if ahead.phase != :festival {
     @ahead = ahead
@@ -119,13 +192,21 @@ pub fn Attempt.hurry(edit self) {
   }
 
   @world.jump_to(ahead.town.hats, ahead.beats, ahead.swaps)
-  @finish()
-}
-
-fn Attempt.finish(edit self) {
   (@stage, @jam) = (:finished, Jam(@world.swaps, @world.beats))
 }
 
 pub fn Attempt.score(self) -> Int? {
   if @stage == :finished { @world.beats } else { none }
+}
+
+// However the two were planned and played.
+pub proof fn same_lanes_give_the_same_score(one: Attempt, other: Attempt) {
+  require one.start == other.start and one.world.isle.king == other.world.isle.king
+  require one.world.town.lanes.include(other.world.town.lanes)
+  require other.world.town.lanes.include(one.world.town.lanes)
+  require one.stage == :finished and other.stage == :finished
+  claim one.score() == other.score()
+
+  order_is_forgotten(one.world.town.lanes, other.world.town.lanes)
+  has_one_score(opening_of(one.start, one.world), one.world.beats, other.world.beats)
 }

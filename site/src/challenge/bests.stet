@@ -11,6 +11,8 @@ pub Best is Json { is_saved = true }
 
 // It's none if the text is damaged, or if no run could have been started with its plan.
 pub fn Best.read(text: Str, challenge: Challenge) -> Best? {
+  claim if result is some(best) { best.plan.fits(challenge.start(Island()).lanes) }
+
   saved = try json.try_decode<Best>(text)
   isle = Island()
   start = challenge.start(isle).lanes
@@ -25,6 +27,14 @@ pub fn Bests.new() -> Bests { Bests { all: Map() } }
 
 // Returns true if this is the new best.
 pub fn Bests.offer(edit self, challenge: Challenge, take run: Best) -> Bool {
+  claim result == ((old @all).get(challenge) is none or run.score < (old @all)[challenge].score)
+  claim if result { @all.get(challenge) == run } else { identical(self, old self) }
+
+  // No best is lost or gets worse, and the other challenges' are left alone.
+  claim every other, was in old @all {
+    @all.get(other) is some(now) and (now == was or (other == challenge and now.score < was.score))
+  }
+
   if @all.get(challenge) is some(best) and best.score <= run.score { return false }
   @all[challenge] = run
   true

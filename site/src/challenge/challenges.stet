@@ -42,6 +42,9 @@ const scar = Stroke { from: vec2(-11, 6.5), to: vec2(11, 6.5) }
 
 // It draws its random numbers as a fresh page does, so the first challenge is that page's town.
 pub fn Challenge.start(self, isle: Island) -> Start {
+  claim result.lanes.neighbors == isle.neighbors and result.hats.count() == isle.population()
+  claim result.hats.worn_by[isle.king] == isle.baker
+
   var rng = random.new(Int(self) + 1), worn = Hats(isle.population())
   var laid = match self {
     :lost_bridge | :five_islands | :landslide => streets.lay_out(:old_town, isle, edit rng)

@@ -9,6 +9,16 @@ pub data Jam { busiest: List<Person>, percent: Int }
 // `swaps` has a count for each person. A tie goes to the one who has the lower number.
 pub fn Jam.new(swaps: [Int], beats: Int) -> Jam {
   require swaps.size >= most_marked and beats > 0
+  claim result.busiest.size == 5 and result.busiest.all_distinct(person => person)
+  claim every person in result.busiest {
+    every other, count in swaps {
+      result.busiest.has(other)
+        or count < swaps[person]
+        or (count == swaps[person] and person < other)
+    }
+  }
+
+  claim every count in swaps { count <= swaps[result.busiest[0]] }
 
   everyone: List<Person> = List.filled_by(swaps.size, person => person)
   ranked = everyone.sorted_by(person => (-swaps[person], person))

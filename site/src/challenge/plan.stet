@@ -24,6 +24,16 @@ fn can_buy(lane: Pair, start: Lanes) -> Bool {
 
 // Pays for the lanes in turn, and skips those that it can't afford.
 pub fn Plan.plus(self, drawn: [Pair], start: Lanes) -> Plan {
+  claim if @fits(start) { result.fits(start) }
+
+  // A starting lane is always redrawn, and a new one is only refused for want of money.
+  claim every lane in drawn {
+    not result.cut.has(from_lower_end(lane))
+      and if can_buy(lane, start) {
+        result.built.has(from_lower_end(lane)) or result.purse() == 0
+      }
+  }
+
   var built = copy @built, cut = copy @cut
   for lane in drawn {
     cut.swap_remove(from_lower_end(lane))
@@ -34,6 +44,8 @@ pub fn Plan.plus(self, drawn: [Pair], start: Lanes) -> Plan {
 }
 
 pub fn Plan.minus(self, severed: [Pair], start: Lanes) -> Plan {
+  claim if @fits(start) { result.fits(start) }
+
   var built = copy @built, cut = copy @cut
   for lane in severed {
     built.swap_remove(from_lower_end(lane))
@@ -47,7 +59,42 @@ fn from_lower_end(lane: Pair) -> Pair { Pair { a: min(lane.a, lane.b), b: max(la
 
 // They're in order, so that nothing about a run depends on the order of drawing.
 pub fn Plan.lanes(self, start: Lanes) -> Lanes {
+  proved require @fits(start)
+  claim @is_laid_as(result, start)
+
   var laid = start.plus(@built.keys())
-  for lane in @cut { laid.cut(lane.a, lane.b) }
+  spec uncut = laid
+  cut = @cut.keys()
+  for done, lane in cut {
+    invariant laid.neighbors == start.neighbors and laid.lack_just(cut[..done], uncut)
+
+    laid.cut(lane.a, lane.b)
+  }
+
+  prove every lane: Pair {
+    if lane.a < lane.b {
+      uncut.join(lane.a, lane.b) == (start.join(lane.a, lane.b) or @built.has(lane))
+    }
+  }
+
+  prove every lane: Pair {
+    if lane.a < lane.b {
+      laid.join(lane.a, lane.b) == (uncut.join(lane.a, lane.b) and not @cut.has(lane))
+    }
+  }
+
   laid.in_order()
+}
+
+// The lanes that are new are just those that were paid for, so there are never more than thirty.
+pub spec fn Plan.is_laid_as(self, laid: Lanes, start: Lanes) -> Bool {
+  laid.neighbors == start.neighbors
+    and laid.are_in_order()
+    and @built.size + @purse() == 30
+    and every lane: Pair {
+      if lane.a < lane.b {
+        laid.join(lane.a, lane.b)
+          == if start.join(lane.a, lane.b) { not @cut.has(lane) } else { @built.has(lane) }
+      }
+    }
 }

@@ -26,6 +26,8 @@ pub fn lay_out(layout: Layout, isle: Island, edit rng: Rng) -> Lanes {
 // A street along each row, right across the canals, and one that zigzags past the king to join
 // them.
 pub fn terraces(isle: Island) -> Lanes {
+  claim result.neighbors == isle.neighbors
+
   var laid = Lanes(isle.neighbors)
   for a, others in isle.neighbors {
     for b in others {

@@ -105,10 +105,36 @@ spec fn Lanes.differ_only_at(self, before: Lanes, a: Person, b: Person) -> Bool 
 // Ties between routes go to whichever exit is listed first, which is usually the older lane. This
 // lists them as the neighbors are, so that it no longer matters when each was drawn.
 pub fn Lanes.in_order(self) -> Lanes {
-  Lanes {
-    neighbors: @neighbors,
-    exits: List.filled_by(@population(), a => @neighbors[a].filter(b => @join(a, b))),
+  claim result.neighbors == @neighbors and result.include(self) and @include(result)
+  claim result.are_in_order()
+
+  exits = List.filled_by(@population(), a => @neighbors[a].filter(b => @join(a, b)))
+  prove every a in 0..exits.size {
+    every b: Person { exits[a].has(b) == @join(a, b) }
   }
+
+  Lanes { neighbors: @neighbors, exits }
+}
+
+pub spec fn Lanes.are_in_order(self) -> Bool {
+  every a, exits in @exits { exits == @neighbors[a].filter(b => @join(a, b)) }
+}
+
+pub proof fn order_is_forgotten(one: Lanes, other: Lanes) {
+  require one.are_in_order() and other.are_in_order() and one.neighbors == other.neighbors
+  require one.include(other) and other.include(one)
+  claim one == other
+
+  prove every a in 0..one.population() { one.exits[a] == other.exits[a] } by {
+    filters_alike(one, other, a, one.neighbors[a])
+  }
+}
+
+proof fn filters_alike(one: Lanes, other: Lanes, a: Person, people: [Person]) {
+  require one.include(other) and other.include(one)
+  claim people.filter(b => one.join(a, b)) == people.filter(b => other.join(a, b))
+
+  if people.size > 0 { filters_alike(one, other, a, people[..people.size - 1]) }
 }
 
 // Lists each lane once.
