@@ -131,6 +131,25 @@ fn tab_to(tab: BrowserTab, button: Str) {
   panic("Tab never comes to {button}")
 }
 
+test "on a phone, a finger plans and starts a run, and Look and the views work during it" {
+  set_time_limit(12m)
+  tab = open_first_challenge()
+  tab.resize(368, 760)
+  next_frame(tab)
+
+  // Neighbors are four pixels apart.
+  tab.finger_down(css("canvas"), 184.0 + 17.1 * 4.0, 380.0 - 4.88 * 4.0)
+  tab.finger_up()
+  next_frame(tab)
+  expect shown(tab, ".purse") == "29 left in the purse"
+  for button in ["Start", "Look", "Show the routes"] { tab.tap(button) }
+  tab.finger_down(css("canvas"), 224.0, 380.0)
+  tab.finger_up()
+  expect headline(tab) == "The hats are on their way!"
+  expect not shown(tab, ".gossip").starts_with("The king")
+  expect tab.attribute("Show the routes", "aria-pressed") == "true"
+}
+
 test "in a window of any width, a challenge's bar is in sight and clear of everything else" {
   set_time_limit(12m)
   tab = open_first_challenge()
