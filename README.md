@@ -21,7 +21,7 @@ The page opens in free play, where nothing is saved, so a reload begins afresh. 
 
 The Challenges menu has one for each picture, with its stars and best score, and Free play, which begins afresh. A challenge always starts from the same hats and lanes, just after a gale. Gust, Lanes and New gale are disabled throughout, and no gale or carpenters come.
 
-- **Plan.** No beat is played. The purse holds 30, and each lane or bridge that the challenge didn't start with costs one. Cutting such a lane refunds it. Cutting a starting lane refunds nothing, and redrawing it is free. A drag pays for lanes in the order that it passes them, and skips those that it can't afford. The purse follows Undo, and **Clear** restores the starting lanes as one change. Any pick from the menu forgets earlier changes.
+- **Plan.** No beat is played, and new lanes are painted green. The purse holds 30, and each lane or bridge that the challenge didn't start with costs one. Cutting such a lane refunds it. Cutting a starting lane refunds nothing, and redrawing it is free. A drag pays for lanes in the order that it passes them, and skips those that it can't afford. The purse follows Undo, and **Clear** restores the starting lanes as one change. Any pick from the menu forgets earlier changes.
 - **Start** (S) once everyone is connected. It plays at the chosen tempo, or at Dance if paused. From then on Draw, Cut, Undo and Clear do nothing, even a drag that's under way. **Skip to end** finishes the run within a few seconds. **Try again** returns to planning, with the starting hats and the same plan and Undo history.
 - **The score** is the count of beats when the last hat gets home, and the festival then lasts until you move on. The same lanes always give the same score. Finishing earns one star, and each target that you meet earns another.
 - **The jam.** Back in planning, the five people who swapped most in the last finished run are marked, until your next pick from the menu. A tie goes to whoever is in the higher row, and then to whoever comes first in it.
@@ -64,7 +64,7 @@ On each beat, the hat that's due to the outermost unsettled person takes one ste
 
 ### Proved
 
-These hold for any town and any lanes (site/src/rules), and for every order and frame of the world that the page plays (`World.obey` and `World.step`).
+These hold for any town and any lanes (site/src/rules), and for every order and frame of free play (`World.obey` and `World.step`). A challenge's run is played by the same `World.step`.
 
 - **Everyone wears exactly one hat,** and each hat is on exactly one head. The wind can't break this either.
 - **Nobody takes part in two swaps on one beat.** Each person keeps their hat or trades it along one lane, and each hat is sent gliding from its last wearer to its next. A frame plays no more beats than the tempo has made due, though a slow one may hold several.
@@ -80,19 +80,30 @@ These hold for any town and any lanes (site/src/rules), and for every order and 
 - **The signposts lead home,** along lanes and never in a circle, whenever there's a way.
 - **No order, step or report of the news panics,** short of a count of beats that fills 64 bits, and every step ends.
 - **The right button picks Cut,** with any tool and even with Shift, unless another pointer is down, which makes it a pinch. Passing the press on to that rule, and the cut itself, are only tested.
-- **The page gives the world no orders but those from its controls,** and swaps no hats itself.
+- **The page gives the game no orders but those from its controls,** and swaps no hats itself.
+
+These hold for every challenge that's being played (site/src/challenge), whatever the player has done.
+
+- **A plan never has more than 30 lanes that its challenge didn't start with.** The town's new lanes and the purse always come to 30, after an Undo or a saved plan too. A starting lane is always redrawn, and a new one is refused only if the purse is empty. Which lanes a stroke or an Undo picks, and the order in which a drag pays, are only tested.
+- **While planning, it's beat 0 and the hats are the starting ones,** with the king in the baker's cap. Gust, Lanes and New gale change nothing. Start does nothing unless everyone is connected. After it no order alters a lane, and Try again keeps the plan and its history.
+- **From the same start, the same lanes always give the same score,** whatever the order of drawing, the tempo, the pauses or a skip. It's the first beat on which every hat is home. That a challenge always has the same start is only tested.
+- **A run that's left alone gets every hat home,** as long as unpaused frames keep coming, and its festival lasts until the player moves on. Each step of a skip brings the end nearer. How long a skip takes was only measured: one or two seconds, and six for Narrow bridges cut down to one winding path.
+- **A tab's best score never gets worse,** and a run replaces it just when it has fewer beats. Writing it to the browser, and agreeing with other tabs, are only tested.
+- **The five who are marked have the highest counts of swaps,** with ties broken as above. The counting and the share of beats are only tested.
 
 ### Checked as it runs
 
 - The island has from 1 to 10,000 people, when it's built.
 - The first streets reach everyone, and neighbors list each other, when the world is built. The carpenters' proof rests on that.
 - A frame counts for 0 to 0.25 seconds, on every step.
+- A saved plan has at most 30 new lanes, all between neighbors, cuts only starting lanes, and connects everyone, each time that a new entry is read. Its score is believed if it's a whole number above 0, since checking it would take a whole run.
 
 ### Only tested
 
 - The page keeps one world, and steps it once a frame at the chosen tempo.
 - The suggestions are good ones. The ready-made lanes settle in fewer beats than there are people, which is far sooner than the proof promises, and many shortcuts make it much quicker. One new lane needn't help.
-- Nothing panics in the controls, in the drawing or while the world is built, and carrying out an order ends.
+- The challenges' targets and stars, by playing the plans in the table, and that a skip or Try again fades the hats where they stand.
+- Nothing panics in a challenge, in the controls, in the drawing or while the world is built, and carrying out an order ends.
 - The people who are listed as neighbors stand side by side, or face each other across a canal.
 - Finding the lanes under a tap or a drag, which is tried on all 288 bridges from both banks.
 - That the wind really mixes the hats, which bridges a gale wrecks, which other lanes the carpenters build, that a large visit doesn't flash, and how long each phase lasts.
@@ -101,6 +112,6 @@ These hold for any town and any lanes (site/src/rules), and for every order and 
 
 ## The code
 
-It's all in site/src. Start with rules/town.stet, and then world.stet, which plays it over time. island/ says where things are, art/ has the pictures, draw/ has the shaders, and ui/ has the controls.
+It's all in site/src. Start with rules/town.stet, and then world.stet, which plays it over time. challenge/attempt.stet plays a challenge on a world, and game.stet holds either that or free play. island/ says where things are, art/ has the pictures, draw/ has the shaders, and ui/ has the controls.
 
-The page uses Stet's look, icons, menus, tooltips, shortcuts and gestures, and extra/zoomable's buttons and rules. It leaves out the `Zoomable` frame, which enlarges markup and takes every drag for panning, since here a drag draws and the GPU redraws at each scale. It has no toasts, since its news describes a state that lasts.
+The page uses Stet's look, icons, menus, tooltips, shortcuts and gestures, and extra/zoomable's buttons and rules. It leaves out the `Zoomable` frame, which enlarges markup and takes every drag for panning, since here a drag draws and the GPU redraws at each scale. It has no toasts, since its news describes a state that lasts, and no dialog for a result, which would hide the picture. It uses `Storage` in place of a `storage.slot`, since an entry is checked against its own challenge before it's believed or replaced.

@@ -27,6 +27,7 @@ pub type Attempt {
 }
   claim @start.lanes.neighbors == @world.isle.neighbors
   claim @start.hats.count() == @world.isle.population()
+  claim @start.hats.worn_by[@world.isle.king] == @world.isle.baker
   // The lanes are those of a plan that's paid for, and so are any that Undo could bring back.
   claim @plan.is_laid_as(@world.town.lanes, @start.lanes) and @plan.fits(@start.lanes)
   claim every earlier in @past.earlier { earlier.fits(@start.lanes) }
