@@ -19,10 +19,10 @@ The page opens in free play, where nothing is saved, so a reload begins afresh. 
 
 ### Challenges
 
-The Challenges menu has one for each picture, with its stars and best score, and Free play, which begins afresh. A challenge always starts from the same hats and lanes, just after a gale. Gust, Lanes and New gale are disabled throughout, and no gale or carpenters come.
+The Challenges menu has one for each picture, with its stars and best score, and Free play, which begins afresh. A challenge always starts from the same hats and lanes, just after a gale. Gust, Lanes and New gale are disabled throughout. No gale comes, and only Start sends for the carpenters.
 
 - **Plan.** No beat is played, and new lanes are painted green. The purse holds 30, and each lane or bridge that the challenge didn't start with costs one. Cutting such a lane refunds it. Cutting a starting lane refunds nothing, and redrawing it is free. A drag pays for lanes in the order that it passes them, and skips those that it can't afford. The purse follows Undo, and **Clear** restores the starting lanes as one change. Any pick from the menu forgets earlier changes.
-- **Start** (S) once everyone is connected. It plays at the chosen tempo, or at Dance if paused. From then on Draw, Cut, Undo and Clear do nothing, even a drag that's under way. **Skip to end** finishes the run within a few seconds. **Try again** returns to planning, with the starting hats and the same plan and Undo history.
+- **Start** (S) has the carpenters join anyone who's cut off, and the run then begins. It plays at the chosen tempo, or at Dance if paused. From then on Draw, Cut, Undo and Clear do nothing, even a drag that's under way. **Skip to end** finishes the run within a few seconds. **Try again** returns to planning, with the starting hats and the same plan and Undo history.
 - **The score** is the count of beats when the last hat gets home, and the festival then lasts until you move on. The same lanes always give the same score. Finishing earns one star, and each target that you meet earns another.
 - **The jam.** Back in planning, the five people who swapped most in the last finished run are marked, until your next pick from the menu. A tie goes to whoever is in the higher row, and then to whoever comes first in it.
 - **The best** score and its plan are kept in the browser, and picking the challenge lays that plan out. Only a finished run with fewer beats replaces them, even with two tabs open. An entry that's damaged, or whose plan isn't allowed, is ignored. If saving fails, the best lasts until a reload.
@@ -44,12 +44,18 @@ Any other drag works as it does on land: it joins each person who's nearest to t
 
 ### The carpenters
 
-If you only watch, the town gets as far as it can. Once it has stalled and been left alone for twelve seconds, its carpenters connect everyone to the king in one visit. They build one lane fewer than there are groups, and the lane that the ripple marks is among them. The rest come from the plan of the streets that the page began with. They remove no lane and move no hat, and even their largest visit doesn't freeze the page or make it flash.
+In free play, if you only watch, the town gets as far as it can. Once it has stalled and been left alone for twelve seconds, its carpenters connect everyone to the king in one visit. They build one lane fewer than there are groups, and the lane that the ripple marks is among them. The rest come from the plan of the streets that the page began with. They remove no lane and move no hat, and even their largest visit doesn't freeze the page or make it flash.
+
+In a challenge they come at Start, and only if someone is cut off. The headline offers them, and the run's headline says how many lanes they built.
+
+- They build the lane that the ripple marks, then the one that it would mark next, and so on. They cut nothing and move no hat, and this visit doesn't freeze the page or make it flash either.
+- Their lanes join the plan as if the player had drawn them. They look the same, stay after Try again, and are saved with a best.
+- **They pay from the purse,** at the player's prices, so a starting lane that they rebuild is free. If it can't pay for the whole visit, they build nothing, Start is disabled, and the headline says why. The owner's ticket didn't mention the purse, so its limit of 30 was kept.
 
 ### Undo
 
-- A change is one tap, one whole drag from press to release, one keyboard step of the crosshair's drag, or one pick from the Lanes menu. It counts only if it altered a lane.
-- Undo puts the lanes back exactly as they were just before the latest change, so it also removes whatever the carpenters have built since.
+- A change is one tap, one whole drag from press to release, one keyboard step of the crosshair's drag, one pick from the Lanes menu, or the carpenters' whole visit in a challenge. It counts only if it altered a lane.
+- Undo puts the lanes back exactly as they were just before the latest change, so in free play it also removes whatever the carpenters have built since.
 - It goes back through the last 50 changes. A held key undoes once, and there's no redo.
 - It moves no hat and gives back no beat. The town carries on as it does after a stroke. It works while paused.
 - A gale forgets all earlier changes. With nothing to undo, the button is disabled and the keys do nothing.
