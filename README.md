@@ -33,7 +33,7 @@ The Challenges menu has one for each picture, with its stars and best score, and
 | Five islands | no bridges at all | sharing the purse between bridges and the square | 2,705 | 2,200 | 1,700 | 1,505 |
 | The maze | one winding tree | single lanes that save long detours | 2,487 | 2,200 | 1,900 | 1,775 |
 | Narrow bridges | every lane on land, and three bridges | bridges, and nothing else | 1,180 | 850 | 600 | 517 |
-| High Street | a street along each row, and just one across them | a second cross street | 2,333 | 2,150 | 1,950 | 1,852 |
+| High Street | a street along each row, and just one across them | a second cross street | 2,333 | 1,900 | 1,600 | 1,572 |
 | The landslide | 14 groups cut off, south of the king | repairs that are also shortcuts | 2,630 | 2,200 | 1,850 | 1,686 |
 
 ### Drags across a canal

@@ -16,7 +16,7 @@ pub table Challenge | title: Str        | picture: Picture | two_stars: Int | th
   five_islands      | "Five islands"    | :ship            | 2200           | 1700
   maze              | "The maze"        | :fox             | 2200           | 1900
   narrow_bridges    | "Narrow bridges"  | :balloons        | 850            | 600
-  high_street       | "High Street"     | :owl             | 2150           | 1950
+  high_street       | "High Street"     | :owl             | 1900           | 1600
   landslide         | "The landslide"   | :butterfly       | 2200           | 1850
 }
 

@@ -1,9 +1,10 @@
+import shading { vec2 }
 import ../game { Game, Request }
 import ../helpers as free_play { after_first_gale, marked_lane }
 import ../island/strokes { stroke_along }
 import ../rules/hats { Person }
 import ./attempt { Attempt }
-import ./helpers { tap, watch_to_the_end }
+import ./helpers { draw_through, tap, watch_to_the_end }
 import ./plan { Plan }
 
 test "the first challenge is the town as the first gale leaves a fresh page" {
@@ -52,19 +53,27 @@ test "building only the marked lanes earns one star" {
   expect watch_to_the_end(edit attempt) == score and challenge.stars_for(score) == 1
 }
 
-test "a plan within the purse earns three stars" {
+test "a plan that a search found earns three stars, but only two in High Street" {
   set_time_limit(5m)
-  (challenge, score) = each(
-    (Challenge.lost_bridge, 1359),
-    (Challenge.five_islands, 1505),
-    (Challenge.maze, 1775),
-    (Challenge.narrow_bridges, 517),
-    (Challenge.high_street, 1852),
-    (Challenge.landslide, 1686),
+  (challenge, score, stars) = each(
+    (Challenge.lost_bridge, 1359, 3),
+    (Challenge.five_islands, 1505, 3),
+    (Challenge.maze, 1775, 3),
+    (Challenge.narrow_bridges, 517, 3),
+    (Challenge.high_street, 1852, 2),
+    (Challenge.landslide, 1686, 3),
   )
   var attempt = Attempt(challenge)
   for (a, b) in good_plan(challenge) { tap_lane(edit attempt, Pair { a, b }) }
-  expect watch_to_the_end(edit attempt) == score and challenge.stars_for(score) == 3
+  expect watch_to_the_end(edit attempt) == score and challenge.stars_for(score) == stars
+}
+
+test "in High Street, a second street earns three stars only if it's near the king" {
+  set_time_limit(5m)
+  (east, score, stars) = each((3, 1572, 3), (10, 1824, 2), (15, 1971, 1))
+  var attempt = Attempt(:high_street)
+  draw_through(edit attempt, [vec2(F32(east), -13), vec2(F32(east), 13)])
+  expect watch_to_the_end(edit attempt) == score and attempt.challenge.stars_for(score) == stars
 }
 
 // A few minutes of hill climbing found each of these.

@@ -47,6 +47,17 @@ test "the best run outlasts a tie, a worse run, one that's given up, and a reloa
   expect tab.count(css(".jam")) == 0 and tab.is_disabled("Undo")
 }
 
+test "a best from before High Street's targets changed keeps its score, and has two stars" {
+  set_time_limit(12m)
+  tab = open_town(is_drawn: false)
+  tab.store(:local, "best/high_street", `{"score":1852,"plan":{"built":[],"cut":[]}}`)
+  reload(tab)
+  pick(tab, "High Street")
+  expect shown(tab, ".targets") == "★★☆ 1,900 beats ★★★ 1,600 beats"
+  tab.click("Challenges")
+  expect tab.texts(css("[role=menuitem]"))[4] == "High Street 1,852 beats ★★☆"
+}
+
 test "an entry that can't be believed shows no best, and the next run replaces it" {
   set_time_limit(12m)
   tab = open_town(is_drawn: false)
