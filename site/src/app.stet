@@ -44,7 +44,7 @@ claim never uses Town.new except [
 
 // Free play is changed by its orders and its frames alone.
 claim never uses World.set_scene except [Attempt.new]
-claim never uses World.replace_lanes except [Attempt.obey, Attempt.clear]
+claim never uses World.replace_lanes except [Attempt.obey, Attempt.clear, Attempt.run]
 claim never uses World.set_off except [Attempt.run]
 claim never uses World.jump_to except [Attempt.try_again, Attempt.hurry]
 

@@ -30,8 +30,13 @@ pub fn Report.of(played: Game) -> Report {
 
 fn challenge_headline(attempt: Attempt) -> Text {
   match attempt.stage {
-    :planning => advice(attempt.world) else "Everyone is connected. Start when ready."
-    :running => "The hats are on their way!"
+    :planning => match advice(attempt.world) {
+      none => "Everyone is connected. Start when ready."
+      some(words) if attempt.can_run() => "{words}, or Start and leave it to the carpenters."
+      some(words) => "{words}! The purse can't pay for the carpenters."
+    }
+    :running if attempt.repaired == 0 => "The hats are on their way!"
+    :running => "The carpenters built {attempt.repaired.with_noun("lane", "lanes")}. The hats are on their way!"
     :finished => headline(attempt.world)
   }
 }
@@ -40,17 +45,19 @@ fn headline(world: World) -> Text {
   match world.phase {
     :calm => "A fine day, but the wind is rising…"
     :gale => "A gale! Hold on to your hats!"
-    :sorting => advice(world) else "Everyone is connected. More lanes can ease the busy routes."
+    :sorting => advice(world).map(words => "{words}!")
+      else "Everyone is connected. More lanes can ease the busy routes."
     :stalled => "No more hats can get home. Draw a lane, or wait for the carpenters."
     :festival => "Every hat is home. It's {world.picture.title}!"
   }
 }
 
+// The caller ends the sentence.
 fn advice(world: World) -> Text? {
   gap = try world.gap
   who = gap.people.with_noun("person is", "people are")
   needed = if world.isle.is_bridge(gap.lane) { "bridge" } else { "lane" }
-  "{who} cut off. Draw a {needed} at {world.isle.spots[gap.lane.b].quarter.title}!"
+  "{who} cut off. Draw a {needed} at {world.isle.spots[gap.lane.b].quarter.title}"
 }
 
 // News of the person whom the player is following.

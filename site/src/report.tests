@@ -10,7 +10,7 @@ test "the gossip is of whoever was tapped, and a tap at sea goes back to the kin
   world.obey(:gale)
   world.obey(:lay_out(:bare))
   expect gossip(world) == "The king has the baker's cap. His crown has no way home."
-  expect advice(world) == "3,570 people are cut off. Draw a lane at Castle Square!"
+  expect advice(world) == "3,570 people are cut off. Draw a lane at Castle Square"
 }
 
 test "the crown's distance counts the lanes between it and the king" {

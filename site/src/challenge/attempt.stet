@@ -2,18 +2,20 @@
 import ../history { History }
 import ../island/pen { Pen }
 import ../rules/homecoming { connect_everyone }
-import ../rules/lanes { order_is_forgotten }
+import ../rules/lanes { Pair, order_is_forgotten }
 import ../rules/replay { Snapshot, has_one_score, is_score_of, opening }
 import ../world { Order, Tempo, World, longest_frame }
 import ./challenges { Challenge, Start }
 import ./jam { Jam }
 import ./plan { Plan }
+import ./repairs
 
 pub type Stage = planning | running | finished
 
 // The world's lanes are always those of the plan, so the player's strokes come here and not there.
 // `jam` is from the last run that was finished. A skip plays a copy of the world, `ahead`, out of
-// sight, since hats that changed so fast would flicker.
+// sight, since hats that changed so fast would flicker. `needed` has the lanes that Start would
+// have the carpenters build, and `repaired` counts those that they built for the latest run.
 pub type Attempt {
   pub readonly challenge: Challenge,
   pub readonly plan: Plan,
@@ -21,6 +23,8 @@ pub type Attempt {
   pub readonly stage: Stage = :planning,
   pub readonly jam: Jam? = none,
   pub readonly ahead: World? = none,
+  pub readonly repaired: Size = 0,
+  needed: List<Pair>,
   start: Start,
   pen: Pen = :lifted,
   past: History<Plan> = History(),
@@ -58,7 +62,7 @@ pub fn Attempt.new(challenge: Challenge, take plan: Plan = Plan()) -> Attempt {
   start = challenge.start(world.isle)
   if not plan.fits(start.lanes) { panic("the plan isn't one for this challenge") }
   world.set_scene(start.hats, plan.lanes(start.lanes), challenge.picture)
-  Attempt { challenge, plan, world, start }
+  Attempt { needed: repairs.lanes_needed(world.isle, world.town), challenge, plan, world, start }
 }
 
 // ## Planning
@@ -99,9 +103,15 @@ pub fn Attempt.obey(edit self, order: Order) {
 pub fn Attempt.clear(edit self) {
   claim if old @stage == :planning { @plan == Plan() } else { identical(self, old self) }
 
-  if @stage != :planning { return }
+  if @stage == :planning { @change_plan_at_once(Plan()) }
+}
+
+// Undo takes this by itself, even if it comes in the middle of a drag.
+fn Attempt.change_plan_at_once(edit self, take changed: Plan) {
+  proved require @stage == :planning and changed.fits(@start.lanes)
+
   @past.end_change()
-  @change_plan(Plan())
+  @change_plan(changed)
   @past.end_change()
 }
 
@@ -117,12 +127,15 @@ fn Attempt.lay_out(edit self, take plan: Plan) {
   proved require @stage == :planning and plan.fits(@start.lanes)
 
   @world.replace_lanes(plan.lanes(@start.lanes))
-  @plan = plan
+  (@plan, @needed) = (plan, repairs.lanes_needed(@world.isle, @world.town))
 }
 
 // ## Running
 
-pub fn Attempt.can_run(self) -> Bool { @stage == :planning and @world.gap is none }
+// The carpenters pay from the purse, since no plan may have more than thirty new lanes.
+pub fn Attempt.can_run(self) -> Bool {
+  @stage == :planning and @plan.can_afford(@needed, @start.lanes)
+}
 
 // A drag that's under way ends here, and what its pen was waiting to draw is dropped.
 pub fn Attempt.run(edit self) {
@@ -133,7 +146,8 @@ pub fn Attempt.run(edit self) {
   }
 
   if not @can_run() { return }
-  @past.end_change()
+  @repaired = @needed.size
+  @change_plan_at_once(@plan.plus(@needed, @start.lanes))
   @world.set_off()
   (@stage, @pen) = (:running, :lifted)
 }

@@ -1,11 +1,13 @@
+import json
 import shading { vec2 }
 import ../helpers as free_play
 import ../island/strokes { Stroke, stroke_along }
-import ../rules/lanes { Pair }
+import ../report { Report }
 import ../ui/tools { Tool }
+import ./bests { Best }
 import ./helpers {
-  across_the_island, draw_through, lanes_and_purse, marked_bridge, tap, watch_to_the_end,
-  with_ring_and_bridge,
+  across_the_island, draw_through, lanes_and_purse, marked_bridge, only_the_canal_banks, tap,
+  tap_lane, watch_to_the_end, ring, with_ring_and_bridge,
 }
 
 test "while planning, no beat is played, and no wind or carpenters come" {
@@ -16,7 +18,6 @@ test "while planning, no beat is played, and no wind or carpenters come" {
   // With no lane to the king, free play would have stalled at once.
   if each(true, false) { tap(edit attempt, :cut, vec2(0, 0)) }
   before = attempt.world.town
-  attempt.run()
   attempt.obey(:gale)
   attempt.obey(:lay_out(:paved))
   tap(edit attempt, :gust, vec2(0, 0))
@@ -192,4 +193,134 @@ test "Try again gives up a skip, and there's none without a run" {
   attempt.skip()
   for _ in 0..200 { attempt.hurry() }
   expect attempt.stage == :planning and attempt.world.town == planned and attempt.jam is none
+}
+
+// ## The carpenters
+
+fn headline(attempt: Attempt) -> Text { Report.of(:challenge(attempt)).headline }
+
+test "Start has the carpenters build the lanes that the player would have tapped, at their price" {
+  set_time_limit(5m)
+  (challenge, built, score, news) = each(
+    (Challenge.lost_bridge, 1, 2697, "The carpenters built 1 lane. "),
+    (Challenge.five_islands, 4, 2705, "The carpenters built 4 lanes. "),
+    (Challenge.maze, 0, 2487, ""),
+    (Challenge.narrow_bridges, 1, 1180, "The carpenters built 1 lane. "),
+    (Challenge.high_street, 0, 2333, ""),
+    (Challenge.landslide, 14, 2630, "The carpenters built 14 lanes. "),
+  )
+  var attempt = Attempt(challenge), by_hand = Attempt(challenge)
+  lanes = attempt.world.town.lanes.all().size
+  while by_hand.world.gap is some(gap) { tap_lane(edit by_hand, gap.lane) }
+
+  attempt.run()
+  expect attempt.plan == by_hand.plan and attempt.world.town == by_hand.world.town
+  expect attempt.world.town.lanes.all().size == lanes + built and attempt.world.beats == 0
+  expect headline(attempt) == "{news}The hats are on their way!"
+  expect watch_to_the_end(edit attempt) == score
+  attempt.try_again()
+  expect attempt.can_undo() == (built > 0)
+}
+
+test "their lanes stay after Try again, and one Undo takes them all back" {
+  set_time_limit(3m)
+  var attempt = Attempt(:landslide)
+  attempt.run()
+  while attempt.world.beats < 100 { attempt.step(0.0625, :dance) }
+  attempt.try_again()
+  expect lanes_and_purse(attempt) == (3570, 16) and attempt.world.gap is none
+  attempt.obey(:undo)
+  expect lanes_and_purse(attempt) == (3556, 30) and attempt.world.gap?.people == 1007
+  expect not attempt.can_undo()
+
+  attempt.run()
+  attempt.skip()
+  while attempt.stage == :running { attempt.hurry() }
+  expect attempt.score() == 2630
+  attempt.try_again()
+  attempt.run()
+  expect headline(attempt) == "The hats are on their way!"
+  expect watch_to_the_end(edit attempt) == 2630
+}
+
+test "their visit is a change of its own, even if Start comes in the middle of a drag" {
+  set_time_limit(3m)
+  var attempt = Attempt(:lost_bridge)
+  places = ring()
+  for k in 0..24 {
+    attempt.obey(:draw(Stroke { from: places[k], to: places[k + 1] }))
+  }
+
+  if each(true, false) { attempt.obey(:release) }
+  expect lanes_and_purse(attempt) == (3594, 5)
+  expect watch_to_the_end(edit attempt) == 1578 and attempt.plan == with_ring_and_bridge().plan
+
+  attempt.try_again()
+  tap(edit attempt, :draw, vec2(0.25, 0.43))
+  for left in [(3595, 4), (3594, 5), (3569, 30)] {
+    attempt.obey(:undo)
+    expect lanes_and_purse(attempt) == left
+  }
+}
+
+test "they join a king who has no lanes, and Undo leaves him with none again" {
+  set_time_limit(3m)
+  var attempt = Attempt(:lost_bridge)
+  tap(edit attempt, :cut, vec2(0, 0))
+  expect lanes_and_purse(attempt) == (3565, 30)
+  expect watch_to_the_end(edit attempt) == 2669 and attempt.repaired == 5
+  attempt.try_again()
+  attempt.obey(:undo)
+  expect lanes_and_purse(attempt) == (3565, 30)
+  expect attempt.world.town.lanes.exits[attempt.world.isle.king].is_empty()
+}
+
+// Spends the purse down to this on lanes in the north, where nobody is cut off.
+fn spend_down_to(edit attempt: Attempt, left: Int) {
+  for a in 20..attempt.world.isle.king {
+    if attempt.plan.purse() > left and attempt.world.town.routes.connect(a, a + 1) {
+      if attempt.world.town.lanes.are_neighbors(a, a + 1) {
+        tap_lane(edit attempt, Pair { a, b: a + 1 })
+      }
+    }
+  }
+
+  expect attempt.plan.purse() == left
+}
+
+test "they come if the purse can just pay for their visit, and build nothing if it's one short" {
+  var attempt = Attempt(:five_islands)
+  left = each(4, 3, 0)
+  spend_down_to(edit attempt, left)
+  before = attempt
+  attempt.run()
+  if left == 4 {
+    expect attempt.stage == :running and attempt.plan.purse() == 0 and attempt.world.gap is none
+  } else {
+    expect attempt.stage == :planning and not attempt.can_run()
+    expect attempt.world.town == before.world.town and attempt.past == before.past
+    expect headline(attempt).ends_with("! The purse can't pay for the carpenters.")
+  }
+}
+
+test "they rebuild a starting lane even with an empty purse" {
+  var attempt = Attempt(:high_street)
+  draw_through(edit attempt, [vec2(3, -13), vec2(3, 13)])
+  planned = attempt.plan
+  tap(edit attempt, :cut, vec2(-0.5, 0))
+  expect attempt.plan.purse() == 0 and attempt.world.gap is not none
+  attempt.run()
+  expect attempt.stage == :running and attempt.repaired == 1 and attempt.plan == planned
+}
+
+test "a visit rebuilds nearly a whole town without a flash, and its plan can be saved" {
+  set_time_limit(3m)
+  var attempt = Attempt(:narrow_bridges, plan: only_the_canal_banks())
+  before = attempt.world.town.lanes.all().size
+  attempt.run()
+  expect attempt.world.town.lanes.all().size == before + 3285
+  expect headline(attempt) == "The carpenters built 3,285 lanes. The hats are on their way!"
+  expect attempt.world.gap is none and attempt.world.roads.all.all(road => road.stain.glow == 0)
+  best = Best { score: watch_to_the_end(edit attempt), plan: attempt.plan }
+  expect Best.read(json.encode(best), :narrow_bridges) == best
 }

@@ -16,7 +16,7 @@ test "a plan reads back with the lanes that it built and those that it cut" {
   tap(edit attempt, :draw, vec2(0.25, 0.43))
   tap(edit attempt, :draw, vec2(0.75, 0.43))
   tap(edit attempt, :cut, vec2(0.5, 0))
-  expect attempt.can_run() and attempt.plan.cut.size == 1
+  expect attempt.world.gap is none and attempt.plan.cut.size == 1
   saved = Best.read(json.encode(Best { score: 9, plan: attempt.plan }), :lost_bridge)
     else panic("it was refused")
   expect Attempt(:lost_bridge, plan: saved.plan).world.town == attempt.world.town

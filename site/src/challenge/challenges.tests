@@ -1,10 +1,9 @@
 import shading { vec2 }
 import ../game { Game, Request }
 import ../helpers as free_play { after_first_gale, marked_lane }
-import ../island/strokes { stroke_along }
 import ../rules/hats { Person }
 import ./attempt { Attempt }
-import ./helpers { draw_through, tap, watch_to_the_end }
+import ./helpers { draw_through, tap_lane, watch_to_the_end }
 import ./plan { Plan }
 
 test "the first challenge is the town as the first gale leaves a fresh page" {
@@ -33,11 +32,6 @@ test "each starts with the king in the baker's cap, and the same after any other
   }
 }
 
-fn tap_lane(edit attempt: Attempt, lane: Pair) {
-  site = stroke_along(lane, attempt.world.isle)
-  tap(edit attempt, :draw, site.from.mix(site.to, 0.5))
-}
-
 test "building only the marked lanes earns one star" {
   set_time_limit(5m)
   (challenge, marked, score) = each(
@@ -50,6 +44,7 @@ test "building only the marked lanes earns one star" {
   )
   var attempt = Attempt(challenge)
   for _ in 0..marked { tap_lane(edit attempt, marked_lane(attempt.world)) }
+  expect attempt.world.gap is none
   expect watch_to_the_end(edit attempt) == score and challenge.stars_for(score) == 1
 }
 
@@ -65,6 +60,7 @@ test "a plan that a search found earns three stars, but only two in High Street"
   )
   var attempt = Attempt(challenge)
   for (a, b) in good_plan(challenge) { tap_lane(edit attempt, Pair { a, b }) }
+  expect attempt.world.gap is none
   expect watch_to_the_end(edit attempt) == score and challenge.stars_for(score) == stars
 }
 

@@ -3,14 +3,23 @@ import math { tau }
 import shading { Vec2, direction, vec2 }
 import test_tabs { BrowserTab, css }
 import ../helpers { drag, open_town, point_to, skip_ahead }
-import ../island/strokes { Stroke }
+import ../island/island { Island }
+import ../island/strokes { Stroke, stroke_along }
+import ../rules/lanes { Pair }
 import ../ui/tools { Tool }
 import ./attempt { Attempt }
+import ./challenges { Challenge }
+import ./plan { Plan }
 
 pub const marked_bridge = vec2(17.1, -4.88)
 
 pub fn tap(edit attempt: Attempt, tool: Tool, place: Vec2) {
   draw_through(edit attempt, [place, place], tool: tool)
+}
+
+pub fn tap_lane(edit attempt: Attempt, lane: Pair) {
+  site = stroke_along(lane, attempt.world.isle)
+  tap(edit attempt, :draw, site.from.mix(site.to, 0.5))
 }
 
 // One whole drag.
@@ -33,6 +42,16 @@ pub fn with_ring_and_bridge() -> Attempt {
   attempt
 }
 
+// Narrow bridges with the rest of its lanes cut. Without these, the ripple would mark more bridges
+// than the purse could pay for.
+pub fn only_the_canal_banks() -> Plan {
+  isle = Island()
+  start = Challenge.narrow_bridges.start(isle).lanes
+  inland =
+    start.all().filter(lane => [lane.a, lane.b].any(end => isle.bridges_from(end).is_empty()))
+  Plan().minus(inland, start)
+}
+
 // Starts if it hasn't yet, and returns the score.
 pub fn watch_to_the_end(edit attempt: Attempt) -> Int {
   attempt.run()
@@ -45,6 +64,11 @@ pub fn lanes_and_purse(attempt: Attempt) -> (Int, Int) {
 }
 
 // ## On the page
+
+pub const first_offer =
+  "546 people are cut off. Draw a bridge at Weavers' End, or Start and leave it to the carpenters."
+
+pub const all_connected = "Everyone is connected. Start when ready."
 
 // It's never drawn, which is much quicker.
 pub fn open_first_challenge() -> BrowserTab {

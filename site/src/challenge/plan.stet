@@ -22,6 +22,11 @@ fn can_buy(lane: Pair, start: Lanes) -> Bool {
   start.are_neighbors(lane.a, lane.b) and not start.join(lane.a, lane.b)
 }
 
+// The purse can pay for all of these lanes, if none of them has been paid for already.
+pub fn Plan.can_afford(self, wanted: [Pair], start: Lanes) -> Bool {
+  wanted.count(lane => can_buy(lane, start)) <= @purse()
+}
+
 // Pays for the lanes in turn, and skips those that it can't afford.
 pub fn Plan.plus(self, drawn: [Pair], start: Lanes) -> Plan {
   claim if @fits(start) { result.fits(start) }

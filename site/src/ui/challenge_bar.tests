@@ -1,8 +1,8 @@
 import shading { vec2 }
 import test_tabs { BrowserTab, css }
 import ../challenge/helpers {
-  across_the_island, drag_through, marked_bridge, next_frame, open_first_challenge, pick, press,
-  ring, shown, skip_to_result, tap_at,
+  across_the_island, all_connected, drag_through, first_offer, marked_bridge, next_frame,
+  open_first_challenge, pick, press, ring, shown, skip_to_result, tap_at,
 }
 import ../helpers as free_play { first_headline, headline, hold, open_town, point_to, skip_ahead }
 
@@ -17,17 +17,16 @@ test "a challenge waits for its plan, and Free play begins afresh" {
   tab.click("Gust")
   pick(tab, "The lost bridge")
   expect shown(tab, ".targets") == "★★☆ 2,100 beats ★★★ 1,500 beats"
-  for key in ["p", "s", "n", "g"] { tab.press(key) }
+  for key in ["p", "n", "g"] { tab.press(key) }
   next_frame(tab)
   expect shown(tab, "[aria-label=Tool] [aria-pressed=true]") == "Draw"
   expect tab.attribute("Pause", "aria-pressed") == "true"
 
   tab.press("3")
   skip_ahead(tab, 1m)
-  expect headline(tab) == first_headline and shown(tab, ".purse") == "30 left in the purse"
+  expect headline(tab) == first_offer and shown(tab, ".purse") == "30 left in the purse"
   expect shown(tab, ".count > span") == "2 of 3,571 hats home | Beat 0"
-  expect disabled_buttons(tab)
-    == ["Start", "Skip to end", "Try again", "Gust", "Undo", "Lanes", "New gale"]
+  expect disabled_buttons(tab) == ["Skip to end", "Try again", "Gust", "Undo", "Lanes", "New gale"]
 
   pick(tab, "Free play")
   expect headline(tab) == "A fine day, but the wind is rising…"
@@ -40,14 +39,20 @@ test "the page says when the purse is empty, and it follows Undo and Clear" {
   drag_through(tab, across_the_island())
   tap_at(tab, marked_bridge)
   expect shown(tab, ".purse") == "The purse is empty." and tab.is_disabled("Start")
+
+  // A Start that's refused doesn't end a pause either.
+  for key in ["p", "s"] { tab.press(key) }
+  expect headline(tab) == "{first_headline} The purse can't pay for the carpenters."
+  expect tab.attribute("Pause", "aria-pressed") == "true"
   press(tab, "Undo")
   expect shown(tab, ".purse") == "30 left in the purse" and tab.is_disabled("Undo")
 
   tap_at(tab, marked_bridge)
   press(tab, "Clear")
-  expect shown(tab, ".purse") == "30 left in the purse" and headline(tab) == first_headline
+  expect shown(tab, ".purse") == "30 left in the purse" and headline(tab) == first_offer
   press(tab, "Undo")
   expect shown(tab, ".purse") == "29 left in the purse" and tab.is_enabled("Start")
+  expect headline(tab) == all_connected
 
   pick(tab, "The lost bridge")
   expect shown(tab, ".purse") == "30 left in the purse" and tab.is_disabled("Undo")
@@ -57,7 +62,7 @@ test "a run takes no strokes, ends in a festival that lasts, and can be tried ag
   set_time_limit(12m)
   tab = open_first_challenge()
   tap_at(tab, marked_bridge)
-  expect headline(tab) == "Everyone is connected. Start when ready."
+  expect headline(tab) == all_connected
 
   // This drag is under way as the run begins.
   point_to(tab, vec2(-9, 9))
@@ -113,13 +118,14 @@ test "a challenge can be picked, planned, run and tried again with only a keyboa
   hold(tab, "right", repeats: 22)
   hold(tab, "up", repeats: 6)
   for key in ["enter", "s"] { tab.press(key) }
+  expect headline(tab) == "The hats are on their way!"
   for button in ["Skip to end", "Try again", "Clear"] {
     skip_ahead(tab, 3s)
     tab_to(tab, button)
     tab.press("enter")
   }
 
-  expect headline(tab) == first_headline and tab.count(css(".jam")) == 1
+  expect headline(tab) == first_offer and tab.count(css(".jam")) == 1
 }
 
 fn tab_to(tab: BrowserTab, button: Str) {

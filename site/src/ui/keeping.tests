@@ -1,9 +1,9 @@
 import test_tabs { BrowserTab, css }
 import ../challenge/helpers {
-  drag_through, marked_bridge, next_frame, open_first_challenge, pick, press, ring, shown,
-  skip_to_result, tap_at,
+  all_connected, drag_through, first_offer, marked_bridge, next_frame, open_first_challenge, pick,
+  press, ring, shown, skip_to_result, tap_at,
 }
-import ../helpers as free_play { first_headline, headline, open_town, skip_ahead }
+import ../helpers as free_play { headline, open_town, skip_ahead }
 
 with test_tabs
 
@@ -44,6 +44,7 @@ test "the best run outlasts a tie, a worse run, one that's given up, and a reloa
   expect first_in_menu(tab) == "The lost bridge 1,578 beats ★★☆"
   pick(tab, "The lost bridge")
   expect shown(tab, ".purse") == "4 left in the purse" and tab.is_enabled("Start")
+  expect headline(tab) == all_connected
   expect tab.count(css(".jam")) == 0 and tab.is_disabled("Undo")
 }
 
@@ -65,7 +66,7 @@ test "an entry that can't be believed shows no best, and the next run replaces i
   reload(tab)
   expect first_in_menu(tab) == "The lost bridge ☆☆☆"
   pick(tab, "The lost bridge")
-  expect shown(tab, ".purse") == "30 left in the purse" and headline(tab) == first_headline
+  expect shown(tab, ".purse") == "30 left in the purse" and headline(tab) == first_offer
   tap_at(tab, marked_bridge)
   expect skip_to_result(tab) == "★☆☆ 2,697 beats A new best!"
   expect tab.stored(:local, entry_key) == bridge_entry(2697)
