@@ -1,5 +1,6 @@
 import random { Rng }
 import shading { vec2 }
+import ./helpers { after_first_gale }
 import ./island/strokes { Stroke }
 import ./report { Report, Standing }
 
@@ -11,6 +12,15 @@ test "after a challenge, free play begins afresh, and its first picture takes 3,
   for request in [Request.clear, :start, :skip, :try_again] { played.obey(request) }
   while played.world().phase != :festival { played.step(0.25, :gallop) }
   expect played.world().beats == 3256 and played.world().picture == :king
+}
+
+test "in free play, a Start just after the first gale builds nothing, and changes no score" {
+  set_time_limit(3m)
+  var played = Game.free(after_first_gale())
+  played.obey(:start)
+  expect played.world().town.lanes.all().size == 3569
+  while played.world().phase != :festival { played.step(0.25, :gallop) }
+  expect played.world().beats == 3256
 }
 
 fn random_request(edit rng: Rng) -> Request {
@@ -47,6 +57,7 @@ test "through any meddling in a challenge, the purse and the new lanes come to t
     standing = Standing.of(played) else panic("the challenge was left")
     new_lanes = played.world().town.lanes.all().count(lane => not start.lanes.join(lane.a, lane.b))
     expect standing.purse + new_lanes == 30 and new_lanes <= 30
+    expect standing.stage == :planning or played.world().gap is none
     expect standing.stage != :planning or played.world().town.hats == start.hats
     expect (standing.score is not none) == Report.of(played).headline.starts_with("Every hat")
     purses.add(standing.purse)

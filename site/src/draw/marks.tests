@@ -34,6 +34,17 @@ test "from afar, new lanes stand out even beside the king, and then he's ringed"
   expect is_fresh(tab, marked_bridge) and not is_fresh(tab, new_lane) and is_king_ringed(tab)
 }
 
+test "the carpenters' bridge is painted as the player's would be" with test_tabs {
+  set_time_limit(12m)
+  tab = open_town()
+  pick(tab, "The lost bridge")
+  redraw(tab)
+  expect not is_fresh(tab, marked_bridge)
+  press(tab, "Start")
+  redraw(tab)
+  expect is_fresh(tab, marked_bridge)
+}
+
 fn is_fresh(tab: BrowserTab, place: Vec2) -> Bool {
   color = color_of(tab, place)
   color.g > 235 and color.r < 110 and color.b < 170

@@ -4,7 +4,9 @@ import ../challenge/helpers {
   across_the_island, all_connected, drag_through, first_offer, marked_bridge, next_frame,
   open_first_challenge, pick, press, ring, shown, skip_to_result, tap_at,
 }
-import ../helpers as free_play { first_headline, headline, hold, open_town, point_to, skip_ahead }
+import ../helpers as free_play {
+  first_headline, headline, hold, open_after_first_gale, open_town, point_to, skip_ahead,
+}
 
 with test_tabs
 
@@ -31,6 +33,30 @@ test "a challenge waits for its plan, and Free play begins afresh" {
   pick(tab, "Free play")
   expect headline(tab) == "A fine day, but the wind is rising…"
   expect tab.count(css(".challenge")) == 0 and disabled_buttons(tab) == ["Undo"]
+}
+
+test "S sends for the carpenters, and ends a pause" {
+  set_time_limit(12m)
+  tab = open_first_challenge()
+  for key in ["p", "s"] { tab.press(key) }
+  expect headline(tab) == "The carpenters built 1 lane. The hats are on their way!"
+  expect tab.attribute("Dance", "aria-pressed") == "true"
+  expect shown(tab, ".purse") == "29 left in the purse"
+  press(tab, "Skip to end")
+  skip_ahead(tab, 3s)
+  expect shown(tab, ".result") == "★☆☆ 2,697 beats A new best!"
+
+  press(tab, "Try again")
+  expect headline(tab) == all_connected
+  press(tab, "Undo")
+  expect headline(tab) == first_offer and tab.is_disabled("Undo")
+}
+
+test "in free play, S sends for nobody" {
+  set_time_limit(12m)
+  tab = open_after_first_gale()
+  tab.press("s")
+  expect headline(tab) == first_headline and tab.is_disabled("Undo")
 }
 
 test "the page says when the purse is empty, and it follows Undo and Clear" {

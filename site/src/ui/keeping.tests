@@ -48,6 +48,16 @@ test "the best run outlasts a tie, a worse run, one that's given up, and a reloa
   expect tab.count(css(".jam")) == 0 and tab.is_disabled("Undo")
 }
 
+test "the carpenters' lanes are saved with a best" {
+  set_time_limit(12m)
+  tab = open_first_challenge()
+  drag_through(tab, ring())
+  expect skip_to_result(tab) == "★★☆ 1,578 beats A new best!"
+  reload(tab)
+  pick(tab, "The lost bridge")
+  expect shown(tab, ".purse") == "4 left in the purse" and headline(tab) == all_connected
+}
+
 test "a best from before High Street's targets changed keeps its score, and has two stars" {
   set_time_limit(12m)
   tab = open_town(is_drawn: false)
