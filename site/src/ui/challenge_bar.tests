@@ -188,6 +188,9 @@ test "in a window of any width, a challenge's bar is in sight and clear of every
   tap_at(tab, marked_bridge)
   _ = skip_to_result(tab)
   press(tab, "Try again")
+
+  // The carpenters' offer is the longest headline.
+  if each(false, true) { press(tab, "Undo") }
   for (width, height) in [
     (320, 640), (390, 760), (667, 375), (851, 400), (1024, 768), (1221, 700),
   ] {
