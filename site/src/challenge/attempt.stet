@@ -1,14 +1,14 @@
 // One challenge, from when it's picked until the player leaves it.
 import ../history { History }
 import ../island/pen { Pen }
-import ../rules/homecoming { connect_everyone }
+import ../rules/homecoming { can_walk, connect_everyone }
 import ../rules/lanes { Pair, order_is_forgotten }
 import ../rules/replay { Snapshot, has_one_score, is_score_of, opening }
 import ../world { Order, Tempo, World, longest_frame }
 import ./challenges { Challenge, Start }
 import ./jam { Jam }
-import ./plan { Plan }
-import ./repairs
+import ./plan { Plan, lays_what_it_adds }
+import ./repairs { would_join_everyone }
 
 pub type Stage = planning | running | finished
 
@@ -36,6 +36,12 @@ pub type Attempt {
   claim @plan.is_laid_as(@world.town.lanes, @start.lanes) and @plan.fits(@start.lanes)
   claim every earlier in @past.earlier { earlier.fits(@start.lanes) }
   claim if @stage == :planning { @world.town.hats == @start.hats and @world.beats == 0 }
+  // The carpenters' list is never out of date, and a run never has anyone cut off.
+  claim would_join_everyone(@needed, @world.town.lanes, @world.isle.king)
+  claim every lane in @needed {
+    @start.lanes.are_neighbors(lane.a, lane.b) and not can_walk(@world.town.lanes, lane.a, lane.b)
+  }
+  claim @stage == :planning or connect_everyone(@world.town.lanes)
   // A run is bound for home, whether it's watched or skipped.
   claim if @stage == :running { is_on_its_way(@world, opening_of(@start, @world)) }
   claim if @ahead is some(skipping) {
@@ -109,10 +115,22 @@ pub fn Attempt.clear(edit self) {
 // Undo takes this by itself, even if it comes in the middle of a drag.
 fn Attempt.change_plan_at_once(edit self, take changed: Plan) {
   proved require @stage == :planning and changed.fits(@start.lanes)
+  claim @plan == changed and @is_one_change_from(old self)
 
   @past.end_change()
   @change_plan(changed)
   @past.end_change()
+}
+
+// If the plan has been altered, one Undo would bring back just the one that there was.
+spec fn Attempt.is_one_change_from(self, before: Attempt) -> Bool {
+  kept = before.past.earlier[max(before.past.earlier.size - 49, 0)..]
+  not @past.is_under_way
+    and if @plan == before.plan {
+      @past.earlier == before.past.earlier
+    } else {
+      @past.earlier == kept + [before.plan]
+    }
 }
 
 fn Attempt.change_plan(edit self, take changed: Plan) {
@@ -145,11 +163,44 @@ pub fn Attempt.run(edit self) {
     identical(self, old self)
   }
 
+  // The carpenters build their whole list and nothing else, cut nothing and move no hat.
+  claim @world.town.hats == old @world.town.hats and @world.beats == old @world.beats
+  claim if old @can_run() {
+    @world.town.lanes.add_just(old @needed, old @world.town.lanes) and @repaired == old @needed.size
+  }
+
+  // If everyone is connected, Start works even with an empty purse, and builds nothing.
+  claim if old @stage == :planning and connect_everyone(old @world.town.lanes) {
+    @stage == :running and @repaired == 0 and @plan == old @plan
+  }
+
+  // Their whole visit is one change, which one Undo takes back.
+  claim if old @can_run() { @is_one_change_from(old self) }
+
   if not @can_run() { return }
-  @repaired = @needed.size
-  @change_plan_at_once(@plan.plus(@needed, @start.lanes))
+  @call_carpenters()
   @world.set_off()
   (@stage, @pen) = (:running, :lifted)
+}
+
+fn Attempt.call_carpenters(edit self) {
+  spec before = old self
+
+  proved require @can_run()
+  claim @stage == :planning and @start == before.start and @world.gap is none
+  claim @world.town.lanes.add_just(before.needed, before.world.town.lanes)
+  claim @repaired == before.needed.size and @is_one_change_from(before)
+  claim if before.needed.is_empty() { @plan == before.plan }
+
+  @repaired = @needed.size
+  @change_plan_at_once(@plan.plus(@needed, @start.lanes))
+  proof lays_what_it_adds(
+    (before.plan, @plan),
+    (before.world.town.lanes, @world.town.lanes),
+    before.needed,
+    @start.lanes,
+  )
+  prove repairs.has_all(@world.town.lanes, before.world.town.lanes, before.needed)
 }
 
 pub fn Attempt.try_again(edit self) {

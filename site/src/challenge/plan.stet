@@ -39,13 +39,36 @@ pub fn Plan.plus(self, drawn: [Pair], start: Lanes) -> Plan {
       }
   }
 
+  claim if @can_afford(drawn, start) { result.adds_just(drawn, self, start) }
+
   var built = copy @built, cut = copy @cut
-  for lane in drawn {
+  for done, lane in drawn {
+    invariant built.size <= full_purse
+    invariant built.size <= @built.size + drawn[..done].count(one => can_buy(one, start))
+    invariant every other: Pair {
+      is_drawn = names(drawn[..done], other)
+      is_wanted = @built.has(other) or (is_drawn and can_buy(other, start))
+      is_broke = built.size == full_purse and not @can_afford(drawn, start)
+      cut.has(other) == (@cut.has(other) and not is_drawn)
+        and if built.has(other) { is_wanted } else { not is_wanted or is_broke }
+    }
+
     cut.swap_remove(from_lower_end(lane))
     if can_buy(lane, start) and built.size < full_purse { built.add(from_lower_end(lane)) }
   }
 
   Plan { built, cut }
+}
+
+spec fn names(listed: [Pair], lane: Pair) -> Bool {
+  lane.a <= lane.b and (listed.has(lane) or listed.has(Pair { a: lane.b, b: lane.a }))
+}
+
+pub spec fn Plan.adds_just(self, drawn: [Pair], before: Plan, start: Lanes) -> Bool {
+  every lane: Pair {
+    @built.has(lane) == (before.built.has(lane) or (names(drawn, lane) and can_buy(lane, start)))
+      and @cut.has(lane) == (before.cut.has(lane) and not names(drawn, lane))
+  }
 }
 
 pub fn Plan.minus(self, severed: [Pair], start: Lanes) -> Plan {
@@ -102,4 +125,23 @@ pub spec fn Plan.is_laid_as(self, laid: Lanes, start: Lanes) -> Bool {
           == if start.join(lane.a, lane.b) { not @cut.has(lane) } else { @built.has(lane) }
       }
     }
+}
+
+pub proof fn lays_what_it_adds(
+  plans: (Plan, Plan),
+  laid: (Lanes, Lanes),
+  drawn: [Pair],
+  start: Lanes,
+) {
+  require plans.0.is_laid_as(laid.0, start) and plans.1.is_laid_as(laid.1, start)
+  require plans.1.adds_just(drawn, plans.0, start)
+  claim laid.1.add_just(drawn, laid.0)
+
+  prove every lane: Pair {
+    if lane.a < lane.b {
+      laid.1.join(lane.a, lane.b)
+        == (laid.0.join(lane.a, lane.b)
+          or (names(drawn, lane) and start.are_neighbors(lane.a, lane.b)))
+    }
+  }
 }

@@ -55,11 +55,17 @@ pub proof fn is_headed_home(town: Town, hat: Hat) {
   require hat < town.population()
   claim if can_walk(town.lanes, town.hats.wearer_of[hat], hat) { town.goal.wearer_of[hat] == hat }
 
-  wearer = town.hats.wearer_of[hat]
+  has_no_walk_between_trees(town, town.hats.wearer_of[hat], hat)
+}
+
+pub proof fn has_no_walk_between_trees(town: Town, from: Person, to: Person) {
+  require from < town.population()
+  claim if can_walk(town.lanes, from, to) { town.routes.connect(from, to) }
+
   prove every walk: List<Person> {
-    if is_walk(town.lanes, walk, wearer, hat) { town.routes.connect(wearer, hat) }
+    if is_walk(town.lanes, walk, from, to) { town.routes.connect(from, to) }
   } by {
-    stays_in_one_tree(town, walk, wearer, hat)
+    stays_in_one_tree(town, walk, from, to)
   }
 }
 
