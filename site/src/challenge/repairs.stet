@@ -108,11 +108,6 @@ fn Search.arrive(edit self, step: Step, town: Town, sizes: [Size]) {
   from = step.to
   @arrivals[from] = step
   for turn, to in town.lanes.neighbors[from] {
-    invariant @has_true_steps(town)
-    invariant every earlier: Step {
-      if (old self).has_waiting(earlier) { @has_waiting(earlier) }
-    }
-
     invariant every seen in town.lanes.neighbors[from][..turn] { @has_seen(from, seen, town) }
 
     if @has_joined(to) { continue }
