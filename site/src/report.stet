@@ -36,7 +36,10 @@ fn challenge_headline(attempt: Attempt) -> Text {
       some(words) => "{words}! The purse can't pay for the carpenters."
     }
     :running if attempt.repaired == 0 => "The hats are on their way!"
-    :running => "The carpenters built {attempt.repaired.with_noun("lane", "lanes")}. The hats are on their way!"
+    :running => {
+      built = attempt.repaired.with_noun("lane", "lanes")
+      "The carpenters built {built}. The hats are on their way!"
+    }
     :finished => headline(attempt.world)
   }
 }
