@@ -90,9 +90,10 @@ These hold for any town and any lanes (site/src/rules), and for every order and 
 
 These hold for every challenge that's being played (site/src/challenge), whatever the player has done.
 
-- **A plan never has more than 30 lanes that its challenge didn't start with.** The town's new lanes and the purse always come to 30, after an Undo or a saved plan too. A starting lane is always redrawn, and a new one is refused only if the purse is empty. Which lanes a stroke or an Undo picks, and the order in which a drag pays, are only tested.
-- **While planning, it's beat 0 and the hats are the starting ones,** with the king in the baker's cap. Gust, Lanes and New gale change nothing. Start does nothing unless everyone is connected. After it no order alters a lane, and Try again keeps the plan and its history.
-- **From the same start, the same lanes always give the same score,** whatever the order of drawing, the tempo, the pauses or a skip. It's the first beat on which every hat is home. That a challenge always has the same start is only tested.
+- **A plan never has more than 30 lanes that its challenge didn't start with.** The town's new lanes and the purse always come to 30, after an Undo, a saved plan or the carpenters too. A starting lane is always redrawn, and a new one is refused only if the purse is empty. Which lanes a stroke or an Undo picks, and the order in which a drag pays, are only tested.
+- **While planning, it's beat 0 and the hats are the starting ones,** with the king in the baker's cap. Gust, Lanes and New gale change nothing. After Start no order alters a lane, and Try again keeps the plan and its history.
+- **A run never begins with anyone cut off.** If the purse can pay for the carpenters' list of lanes, Start builds all of it and begins the run, and otherwise it changes nothing. Their list always joins everyone, and is empty if nobody is cut off. They cut nothing, move no hat, and are one change in Undo's history. That their list is the ripple's lanes, in its order and with none to spare, is only tested, against building one marked lane at a time. That it's never refused when the purse could pay is only tested too.
+- **From the same start, the same lanes always give the same score,** whoever built them, and whatever the order of drawing, the tempo, the pauses or a skip. It's the first beat on which every hat is home. That a challenge always has the same start is only tested.
 - **A run that's left alone gets every hat home,** as long as unpaused frames keep coming, and its festival lasts until the player moves on. Each step of a skip brings the end nearer. How long a skip takes was only measured: one or two seconds, and six for Narrow bridges cut down to one winding path.
 - **A tab's best score never gets worse,** and a run replaces it just when it has fewer beats. Writing it to the browser, and agreeing with other tabs, are only tested.
 - **The five who are marked have the highest counts of swaps,** with ties broken as above. The counting and the share of beats are only tested.
@@ -109,15 +110,15 @@ These hold for every challenge that's being played (site/src/challenge), whateve
 - The page keeps one world, and steps it once a frame at the chosen tempo.
 - The suggestions are good ones. The ready-made lanes settle in fewer beats than there are people, which is far sooner than the proof promises, and many shortcuts make it much quicker. One new lane needn't help.
 - The challenges' targets and stars, by playing the plans in the table, and that a skip or Try again fades the hats where they stand.
-- Nothing panics in a challenge, in the controls, in the drawing or while the world is built, and carrying out an order ends.
+- Nothing panics in a challenge, in the controls, in the drawing or while the world is built, and carrying out an order or a Start ends.
 - The people who are listed as neighbors stand side by side, or face each other across a canal.
 - Finding the lanes under a tap or a drag, which is tried on all 288 bridges from both banks.
-- That the wind really mixes the hats, which bridges a gale wrecks, which other lanes the carpenters build, that a large visit doesn't flash, and how long each phase lasts.
+- That the wind really mixes the hats, which bridges a gale wrecks, which other lanes free play's carpenters build, that a large visit doesn't flash in either kind of play, and how long each phase lasts. How long Start takes was only measured: under 50 ms, even for a visit of 3,285 lanes.
 - Reduced motion. Only the drawing is told of that setting, and the world never is.
 - The keys, the crosshair, the wheel and the pinch, the words on the page, and what's drawn, including the streams' halos and the festival's toss of hats. app.tests looks at the pixels, on a GPU that's simulated in software. It hasn't been tried on a real one.
 
 ## The code
 
-It's all in site/src. Start with rules/town.stet, and then world.stet, which plays it over time. challenge/attempt.stet plays a challenge on a world, and game.stet holds either that or free play. island/ says where things are, art/ has the pictures, draw/ has the shaders, and ui/ has the controls.
+It's all in site/src. Start with rules/town.stet, and then world.stet, which plays it over time. challenge/attempt.stet plays a challenge on a world, and game.stet holds either that or free play. carpenters.stet finds the carpenters' lanes in free play, and challenge/repairs.stet in a challenge. island/ says where things are, art/ has the pictures, draw/ has the shaders, and ui/ has the controls.
 
 The page uses Stet's look, icons, menus, tooltips, shortcuts and gestures, and extra/zoomable's buttons and rules. It leaves out the `Zoomable` frame, which enlarges markup and takes every drag for panning, since here a drag draws and the GPU redraws at each scale. It has no toasts, since its news describes a state that lasts, and no dialog for a result, which would hide the picture. It uses `Storage` in place of a `storage.slot`, since an entry is checked against its own challenge before it's believed or replaced.
