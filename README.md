@@ -70,33 +70,35 @@ On each beat, the hat that's due to the outermost unsettled person takes one ste
 
 ### Proved
 
-These hold for any town and any lanes (site/src/rules), and for every order and frame of free play (`World.obey` and `World.step`). A challenge's run is played by the same `World.step`.
+The proofs are about the game's rules. What's drawn, the words on the page, and working out which lanes or people a tap, a drag or a key is aimed at are only tested.
 
-- **Everyone wears exactly one hat,** and each hat is on exactly one head. The wind can't break this either.
-- **Nobody takes part in two swaps on one beat.** Each person keeps their hat or trades it along one lane, and each hat is sent gliding from its last wearer to its next. A frame plays no more beats than the tempo has made due, though a slow one may hold several.
-- **Only a beat or the wind moves a hat.** Every gale leaves the king in the baker's cap, and a gust moves only the hats of those it catches. Finding whom it catches is only tested.
-- **A lane joins two people who are listed as neighbors,** and runs both ways. A tap or a drag draws or cuts the lanes that are found under it, and no others. Unless the player asks, only a gale or a stalled town's carpenters change the lanes. A gale takes only bridges, and the carpenters take nothing.
-- **After a visit from the carpenters everyone is connected,** every lane that was there is still there, the marked lane is built, and no hat has moved. They come just when a stalled town's count of idle seconds reaches twelve. Their list has one lane fewer than there are trees of routes. That the town gains just that many is only tested.
-- **Undo puts the lanes back exactly as they were before the latest change,** for the last 50 changes, and leaves the hats, the beats and the picture alone. An order that alters no lane isn't a change, and nor is the carpenters' visit. Telling the world where a tap, a drag or a keyboard step ends is only tested.
+These hold in free play, whatever the player does. The rules about beats hold in a challenge's run too.
+
+- **Everyone wears exactly one hat,** and each hat is on exactly one head, even in the wind.
+- **Nobody takes part in two swaps on one beat.** Each person keeps their hat or trades it along one lane, and each hat is sent gliding from its last wearer to its next. Beats never run ahead of the tempo, though a slow frame may hold several.
+- **Only a beat or the wind moves a hat.** Every gale leaves the king in the baker's cap, and a gust moves only the hats of those it catches.
+- **A lane joins two neighbors,** and runs both ways. Draw never cuts a lane and Cut never draws one, and each changes just the lanes that were found under it. Unless the player asks, only a gale or a stalled town's carpenters change the lanes. A gale takes only bridges.
+- **After a visit from the carpenters everyone is connected,** every lane that was there is still there, the marked lane is built, and no hat has moved. They come once a stalled town has been idle for twelve seconds, and they list one lane fewer than there are groups. Counting those seconds, and that the town gains just that many lanes, are only tested.
+- **Undo puts the lanes back exactly as they were before the latest change,** for the last 50 changes, and leaves the hats, the beats and the picture alone. A stroke that alters no lane isn't a change, and nor is the carpenters' visit. Noticing where one tap or drag ends and the next begins is only tested.
 - **Undo never brings back a bridge that a gale wrecked,** unless it had been built again since. Every gale leaves nothing to undo, and an Undo then does nothing at all.
-- **If the lanes connect everyone and are left alone, every hat gets home,** and the festival begins, within n² beats for n people. If the town is in pieces, every hat that has a way home still gets there. While it's sorting, no wind blows and no lane changes unasked, and every beat that's due is played. watching.stet proves this from any gale or later order (but for an Undo with nothing to undo), as long as frames keep coming, unpaused and at least a millisecond apart. No frame ends in a festival while a hat is astray.
-- **The outermost people are settled first.** Nobody who's waiting is farther from the king, by the shortest walk along any lanes, than someone who's settled. A group that's cut off is measured from the root of its own tree.
+- **If the lanes connect everyone and are left alone, every hat gets home,** and the festival begins, as long as the page keeps playing, unpaused, at up to 1,000 frames a second. If the town is in pieces, every hat that has a way home still gets there. Meanwhile no wind blows, no lane changes and no beat is dropped, and the festival never comes while a hat is astray. The proved limit is the population squared, or nearly 13 million beats. That it really takes a few thousand is only tested.
+- **In each connected group, the outermost people are settled first.** Nobody who's waiting is farther out, by the shortest walk along lanes, than someone in the same group who's settled. Distance is measured from the king or, in a group that's cut off, from the person where its routes begin.
 - **Whoever is settled is left in peace,** until the lanes change or the wind blows.
-- **The world knows how many are cut off from the king,** and a lane that would join one of them, whenever there is such a lane. Putting that in the headline and the ripple is only tested.
-- **The signposts lead home,** along lanes and never in a circle, whenever there's a way.
-- **No order, step or report of the news panics,** short of a count of beats that fills 64 bits, and every step ends.
-- **The right button picks Cut,** with any tool and even with Shift, unless another pointer is down, which makes it a pinch. Passing the press on to that rule, and the cut itself, are only tested.
-- **The page gives the game no orders but those from its controls,** and swaps no hats itself.
+- **The count of people who are cut off from the king is right,** and the marked lane would join some of them. One is marked whenever there is such a lane.
+- **A hat that you follow is given a way home** along lanes, whenever there is one. It needn't be the shortest.
+- **Obeying the player, playing a frame and writing the news never panic,** unless the count of beats fills 64 bits. Playing a frame always ends.
+- **The right button picks Cut,** with any tool and even with Shift, unless another pointer is down, which makes it a pinch. That the press then cuts is only tested.
+- **The game gets no commands but those from the page's controls,** and the page swaps no hats itself.
 
-These hold for every challenge that's being played (site/src/challenge), whatever the player has done.
+These hold in every challenge, whatever the player does. That a challenge has the same starting hats and lanes each time is only tested.
 
-- **A plan never has more than 30 lanes that its challenge didn't start with.** The town's new lanes and the purse always come to 30, after an Undo, a saved plan or the carpenters too. A starting lane is always redrawn, and a new one is refused only if the purse is empty. Which lanes a stroke or an Undo picks, and the order in which a drag pays, are only tested.
-- **While planning, it's beat 0 and the hats are the starting ones,** with the king in the baker's cap. Gust, Lanes and New gale change nothing. After Start no order alters a lane, and Try again keeps the plan and its history.
-- **A run never begins with anyone cut off.** If the purse can pay for the carpenters' list of lanes, Start builds all of it and begins the run, and otherwise it changes nothing. Their list always joins everyone, and is empty if nobody is cut off. They cut nothing, move no hat, and are one change in Undo's history. That their list is the ripple's lanes, in its order and with none to spare, is only tested, against building one marked lane at a time. That it's never refused when the purse could pay is only tested too.
-- **From the same start, the same lanes always give the same score,** whoever built them, and whatever the order of drawing, the tempo, the pauses or a skip. It's the first beat on which every hat is home. That a challenge always has the same start is only tested.
-- **A run that's left alone gets every hat home,** as long as unpaused frames keep coming, and its festival lasts until the player moves on. Each step of a skip brings the end nearer. How long a skip takes was only measured: one or two seconds, and six for Narrow bridges cut down to one winding path.
-- **A tab's best score never gets worse,** and a run replaces it just when it has fewer beats. Writing it to the browser, and agreeing with other tabs, are only tested.
-- **The five who are marked have the highest counts of swaps,** with ties broken as above. The counting and the share of beats are only tested.
+- **A plan never has more than 30 lanes that its challenge didn't start with.** The new lanes and the purse always come to 30, even after an Undo, a saved plan or the carpenters. A starting lane can always be redrawn, and the player is refused a new one only if the purse is empty. The order in which a drag pays, and that Undo brings back the previous plan, are only tested.
+- **While planning, it's beat 0 and the hats are the starting ones,** with the king in the baker's cap. Gust, Lanes and New gale change nothing. After Start, Draw, Cut, Undo and Clear alter no lane, and Try again keeps the plan and its Undo history.
+- **A run never begins with anyone cut off.** If everyone is connected, Start always begins the run, and builds nothing. Otherwise it either changes nothing, or has the carpenters join everyone first. They cut nothing, move no hat, and are one change in Undo's history. It's only tested that they build the ripple's lanes, in its order and with none to spare, and that Start is refused only when the purse can't pay for those.
+- **From the same start, the same lanes always give the same score,** whoever built them, and whatever the order of drawing, the tempo, the pauses or a skip. It's the first beat on which every hat is home.
+- **A run that's left alone gets every hat home,** as long as the page keeps playing, unpaused, and its festival lasts until the player moves on. A skip always gets nearer to the end. How long it takes was only measured: one or two seconds, and six for Narrow bridges cut down to one winding path.
+- **A best is replaced just by a score with fewer beats,** so it never gets worse while its tab is open. Handing each finished run's score and plan to that rule, saving the best in the browser, and agreeing with other tabs are only tested.
+- **The five who are marked have the highest counts of swaps,** with ties broken as above. Counting the swaps, and the busiest person's share of the beats, are only tested.
 
 ### Checked as it runs
 
@@ -119,6 +121,6 @@ These hold for every challenge that's being played (site/src/challenge), whateve
 
 ## The code
 
-It's all in site/src. Start with rules/town.stet, and then world.stet, which plays it over time. challenge/attempt.stet plays a challenge on a world, and game.stet holds either that or free play. carpenters.stet finds the carpenters' lanes in free play, and challenge/repairs.stet in a challenge. island/ says where things are, art/ has the pictures, draw/ has the shaders, and ui/ has the controls.
+It's all in site/src. Start with rules/town.stet, and then world.stet, which plays it over time. watching.stet proves that every hat gets home as it's played. challenge/attempt.stet plays a challenge on a world, and game.stet holds either that or free play. carpenters.stet finds the carpenters' lanes in free play, and challenge/repairs.stet in a challenge. island/ says where things are, art/ has the pictures, draw/ has the shaders, and ui/ has the controls.
 
 The page uses Stet's look, icons, menus, tooltips, shortcuts and gestures, and extra/zoomable's buttons and rules. It leaves out the `Zoomable` frame, which enlarges markup and takes every drag for panning, since here a drag draws and the GPU redraws at each scale. It has no toasts, since its news describes a state that lasts, and no dialog for a result, which would hide the picture. It uses `Storage` in place of a `storage.slot`, since an entry is checked against its own challenge before it's believed or replaced.
