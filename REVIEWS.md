@@ -27,3 +27,34 @@ README.md names both of these, but they could hurt a player.
 
 - **Start can be disabled with a full purse.** In The maze, cut once from (2.2, -12) to (2.3, 12). That cuts 48 starting lanes and leaves 30 in the purse. The headline ends "The purse can't pay for the carpenters.", and S does nothing, though redrawing the cut lanes would cost nothing. The same cut disables Start in every challenge but Narrow bridges. The ticket says that Start "now works when people are cut off". Should the carpenters fall back on the free lanes?
 - **A wrong saved score is believed for good.** With `{"score":1,"plan":{"built":[],"cut":[]}}` stored under `best/maze`, that very plan scores 2,487, and the page says "Your best is still 1." No run can replace it, and the page has no way to clear it. Only a damaged or edited entry does this.
+
+## 2027-01-08, a second look, of 09effd2
+
+I looked where the review above didn't, again in Chromium with a software GPU and no real phone. I tried tooltips, the right button, both buttons at once, the wheel and the arrows in mid-drag, a pinch and then turning the phone, reduced motion, a destroyed GPU device, a crashed GPU process, Back, eleven odd saved entries, a processor slowed fourfold (the longest frame took 0.25 seconds), and four minutes of watching (memory stayed under 260 MB a process).
+
+In native tests that I didn't commit, a drag or a tap between any two neighbors built just their lane. All 75,250 drags between people in different quarters and under 9 apart joined their ends, at four speeds. I also played 220 pictures of free play and some 2,600 plans, half of them in a search for slow ones, and saw none take more than a few thousand beats.
+
+I saw no panic, wrong score or lost best. Both bugs are small, and both are with a mouse.
+
+### Bugs, worst first
+
+**3. Moving the view in the middle of a drag leaves a hole in the lane.**
+
+- Input: at 920 by 660, with nothing saved, pick High Street and press + three times. With Draw, press at pixel (720, 261) and drag to (720, 330). With the button still down, press the down arrow twice, drag on to (720, 399), and release. Start, and Skip to end.
+- Right: one unbroken street through people 1713, 1788, 1864, 1939 and 2015, which costs 4 and scores 2,254. README.md says that "the arrow keys move the view with any tool", and that a drag "joins each person who's nearest to the pointer to the next one". A drag over the same ground with no arrows, from (720, 261) to (720, 531), builds that street.
+- Seen: it builds only 1713 to 1788 and 1939 to 2015, and scores 2,298. The two lanes that slid under the pointer are missing.
+
+**4. In a challenge, a tooltip covers Start or Undo, and takes the click.**
+
+- Input: at 1,280 by 720, pick High Street and tap (10.25, 0.43) with Draw. Rest the mouse on Undo for half a second, move it straight to the middle of Start, at pixel (777, 652), and click.
+- Right: the run begins, since Start is enabled and the pointer is on it.
+- Seen: Undo's tooltip lies over Clear, Start and Skip to end, and stays while the pointer is on it. The click only hides it, and it takes a second click to start. It's the same at 1,920 by 1,080. The other way round, Start's tooltip covers Undo, and a click there undoes nothing.
+
+**More on bug 1: it affects Cut too.** On a touch screen of 768 by 1,024, in High Street, drag a finger with Cut from (5.5, -0.43) to (5.5, 0.43), straight across a street. Nothing is cut. A mouse in the same window cuts the street, which cuts off 32 people.
+
+### For the owner to decide
+
+- **The page can say that a hat is much farther away than it is.** In Narrow bridges, tap (11.5, -19.92) with Look. It says "Their own is 48 lanes away", and draws a thread to the king and back, though the hat is 3 lanes away. At (-37.7, -1.97) it says 12, of a hat that's next door along a lane. The count is too high for 1,015 of the 2,607 people whose hats have a way home. README.md says that the way "needn't be the shortest", but the page gives it as a distance. Should it count the shortest way, or use other words?
+- **Paying for lanes can make the score worse.** The maze scores 2,487 untouched. One move with Draw from (1.6, -2) to (14.6, -7.2) costs 11, cuts nothing, and scores 2,804. Of the 288 bridges, 68 make it worse by themselves, such as the one under (-17.85, -5.31), at 2,588. README.md says only that "One new lane needn't help". Should the page say that one can hurt?
+- **A tap on the purse spends from it, out of sight.** On a touch screen of 390 by 664, pick High Street and tap the words "30 left in the purse", at pixel (195, 411). They become 29, and the new lane is hidden behind the panel. The style sheet lets the pointer through on purpose, for drags. Should taps get through too?
+- **Pausing gets ahead of the tempo.** In a run at Stroll, press 1 and then P, twenty times, a third of a second apart. That plays 20 beats in 6.7 seconds, where Stroll allows 10 even unpaused. README.md calls it proved that "Beats never run ahead of the tempo", but a pause finishes the beat, and the next then comes at once. No score changes, so perhaps only the sentence should.
