@@ -29,9 +29,14 @@ pub fn draw_line(edit world: World, from: Vec2, to: Vec2, moves: Int) {
   world.obey(:release)
 }
 
-pub fn open_town(is_drawn: Bool = true, reduces_motion: Bool = false) -> BrowserTab {
+pub fn open_town(
+  is_drawn: Bool = true,
+  reduces_motion: Bool = false,
+  has_touch_screen: Bool = false,
+) -> BrowserTab {
   tab = open_blank_tab()
   tab.add_gpu()
+  if has_touch_screen { tab.add_touch_screen() }
   tab.set_gpu_drawing(is_drawn)
   tab.set_reduced_motion(reduces_motion)
   tab.resize(920, 660)
@@ -103,4 +108,44 @@ pub fn hold(tab: BrowserTab, key: Str, repeats: Int) {
   tab.key_down(key)
   for _ in 0..repeats { tab.key_repeat(key) }
   tab.key_up(key)
+}
+
+// ## In a window of any size
+
+// The king's pixel, and the pixels between neighbors.
+pub data Chart { x: F64, y: F64, apart: F64 }
+
+// Measures the whole island's view by the crosshair, which starts on the king.
+pub fn survey(tab: BrowserTab) -> Chart {
+  tab.focus("Use the tool here")
+  tab.press("right")
+  (beside, _) = crosshair_pixel(tab)
+  tab.press("left")
+  (x, y) = crosshair_pixel(tab)
+  tab.focus("Challenges")
+  Chart { x, y, apart: (beside - x) * 4.0 }
+}
+
+pub fn crosshair_pixel(tab: BrowserTab) -> (F64, F64) {
+  style = tab.attribute(css(".crosshair"), "style") else panic("the crosshair has no place")
+  (pixels_after("left: ", style), pixels_after("top: ", style))
+}
+
+fn pixels_after(name: Str, style: Str) -> F64 {
+  style.cut_text(name).1?.cut('p').0.to_float() else panic("{style} has no {name}")
+}
+
+pub fn Chart.pixel_of(self, place: Vec2) -> (F64, F64) {
+  (@x + F64(place.x) * @apart, @y + F64(place.y) * @apart)
+}
+
+// One whole press of a finger, which slides to each place after the first in eight moves.
+pub fn touch(tab: BrowserTab, chart: Chart, places: [Vec2]) {
+  for k, place in places {
+    (x, y) = chart.pixel_of(place)
+    if k == 0 { tab.finger_down(css("canvas"), x, y) } else { tab.finger_move(css("canvas"), x, y) }
+  }
+
+  tab.finger_up()
+  skip_ahead(tab, 250ms)
 }

@@ -8,6 +8,7 @@ import ../island/strokes { Stroke, stroke_along }
 import ../rules/lanes { Pair }
 import ../ui/tools { Tool }
 import ./attempt { Attempt }
+import ./bests { Best }
 import ./challenges { Challenge }
 import ./plan { Plan }
 
@@ -77,6 +78,14 @@ pub fn open_first_challenge() -> BrowserTab {
   tab
 }
 
+pub fn open_on_touch_screen(title: Str, width: Int, height: Int) -> BrowserTab {
+  tab = open_town(is_drawn: false, has_touch_screen: true)
+  tab.resize(width, height)
+  pick(tab, title)
+  next_frame(tab)
+  tab
+}
+
 pub fn pick(tab: BrowserTab, title: Str) {
   tab.click("Challenges")
   tab.click(css("[role=menuitem]", showing: title))
@@ -111,3 +120,10 @@ pub fn skip_to_result(tab: BrowserTab) -> Text {
 }
 
 pub fn shown(tab: BrowserTab, selector: Str) -> Text { tab.texts(css(selector)).join(" | ") }
+
+// Runs the plan and reads it from the saved best, so it only works while nothing is saved.
+pub fn finish_first_run(tab: BrowserTab, challenge: Challenge) -> Best {
+  _ = skip_to_result(tab)
+  saved = tab.stored(:local, "best/{challenge.name}") else panic("no best was saved")
+  Best.read(saved, challenge) else panic("the best can't be read")
+}
