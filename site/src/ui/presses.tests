@@ -1,8 +1,11 @@
 // How the page turns a press of a finger or the mouse into lanes.
 import shading { vec2 }
-import test_tabs
-import ../challenge/helpers { all_connected, finish_first_run, open_on_touch_screen, press, shown }
-import ../helpers as free_play { headline, survey, touch }
+import test_tabs { css }
+import ../challenge/helpers {
+  all_connected, finish_first_run, next_frame, open_on_touch_screen, pick, press, shown,
+}
+import ../helpers as free_play { headline, open_town, survey, touch }
+import ../rules/hats { Person }
 import ../rules/lanes { Pair }
 
 with test_tabs
@@ -34,4 +37,26 @@ test "a finger's short drag with Cut cuts the street that it crosses" {
   expect shown(tab, ".purse") == "30 left in the purse"
   press(tab, "Undo")
   expect headline(tab) == all_connected and tab.is_disabled("Undo")
+}
+
+test "a drag carries on over the ground that the arrows slide under it, as one change" {
+  set_time_limit(12m)
+  tab = open_town(is_drawn: false)
+  pick(tab, "High Street")
+  for _ in 0..3 { tab.press("+") }
+  tab.point_at(css("canvas"), 720.0, 261.0)
+  tab.pointer_down()
+  tab.point_at(css("canvas"), 720.0, 330.0)
+  for _ in 0..2 { tab.press("down") }
+  tab.point_at(css("canvas"), 720.0, 399.0)
+  tab.pointer_up()
+  next_frame(tab)
+  expect shown(tab, ".purse") == "26 left in the purse"
+
+  street: List<Person> = [1713, 1788, 1864, 1939, 2015]
+  best = finish_first_run(tab, :high_street)
+  expect best.plan.built == Set.of(List.filled_by(4, k => Pair { a: street[k], b: street[k + 1] }))
+  expect best.score == 2254
+  for button in ["Try again", "Undo"] { press(tab, button) }
+  expect shown(tab, ".purse") == "30 left in the purse" and tab.is_disabled("Undo")
 }
