@@ -1,12 +1,17 @@
 // How the page turns a press of a finger or the mouse into lanes.
-import shading { vec2 }
-import test_tabs { css }
+import random
+import shading { Vec2, direction, vec2 }
+import test_tabs { BrowserTab, css }
+import ../challenge/attempt { Attempt }
 import ../challenge/helpers {
-  all_connected, finish_first_run, next_frame, open_on_touch_screen, pick, press, shown,
+  all_connected, draw_through, finish_first_run, next_frame, open_on_touch_screen, pick, press,
+  shown,
 }
-import ../helpers as free_play { headline, open_town, survey, touch }
+import ../helpers as free_play { crosshair_pixel, headline, open_town, survey, touch }
+import ../report { Report }
 import ../rules/hats { Person }
 import ../rules/lanes { Pair }
+import ./tools { Tool }
 
 with test_tabs
 
@@ -59,4 +64,105 @@ test "a drag carries on over the ground that the arrows slide under it, as one c
   expect best.score == 2254
   for button in ["Try again", "Undo"] { press(tab, button) }
   expect shown(tab, ".purse") == "30 left in the purse" and tab.is_disabled("Undo")
+}
+
+// ## Any drag
+
+// A finger or the mouse. It notes each place in the town that's under it as it presses, moves and
+// lifts.
+type Hand { tab: BrowserTab, is_finger: Bool, apart: F64, x: F64, y: F64, path: List<Vec2> = [] }
+
+fn Hand.note_place(edit self) {
+  (king_x, king_y) = crosshair_pixel(@tab)
+  place = vec2(F32((@x - king_x) / @apart), F32((@y - king_y) / @apart))
+  if @path.last() != place { @path.push(place) }
+}
+
+fn Hand.press(edit self) {
+  if @is_finger {
+    @tab.finger_down(css("canvas"), @x, @y)
+  } else {
+    @tab.point_at(css("canvas"), @x, @y)
+    @tab.pointer_down()
+  }
+
+  @note_place()
+}
+
+// A test's finger always takes eight moves, so the mouse does too.
+fn Hand.slide(edit self, by: Vec2) {
+  (across, down) = (F64(by.x) * @apart, F64(by.y) * @apart)
+  if @is_finger { @tab.finger_move(css("canvas"), @x + across, @y + down) }
+  for _ in 0..8 {
+    (@x, @y) = (@x + across / 8.0, @y + down / 8.0)
+    if not @is_finger { @tab.point_at(css("canvas"), @x, @y) }
+    @note_place()
+  }
+}
+
+fn Hand.move_view(edit self, key: Str) {
+  @tab.press(key)
+  @apart *= match key {
+    "+" => 2.0
+    "-" => 0.5
+    else => 1.0
+  }
+}
+
+fn Hand.lift(edit self) {
+  @note_place()
+  if @is_finger { @tab.finger_up() } else { @tab.pointer_up() }
+  next_frame(@tab)
+}
+
+test "any drag changes the lanes along its path, by finger or mouse, however the view moves" {
+  set_time_limit(12m)
+  is_finger = each(true, false)
+  (width, height, zooms) = each((375, 667, 0), (768, 1024, 0), (920, 660, 3))
+  tab = open_on_touch_screen("High Street", width, height)
+  chart = survey(tab)
+  for _ in 0..zooms { tab.press("+") }
+  apart = chart.apart * F64(2.pow(zooms))
+  var twin = Attempt(:high_street), rng = random.new(width)
+  for round in 0..9 {
+    tool: Tool = if round % 3 == 2 { :cut } else { :draw }
+    tab.press(if tool == :cut { "c" } else { "d" })
+    (x, y) = (chart.x + rng.float() * 120.0 - 60.0, chart.y + rng.float() * 120.0 - 60.0)
+    var hand = Hand { tab, is_finger, apart, x, y }
+    hand.press()
+
+    // The path bends, and goes on until it ends far enough away to be a drag.
+    while (hand.path[hand.path.size - 1] - hand.path[0]).length() < 0.75 {
+      for _ in 0..2 { hand.slide(direction(F32(rng.float()) * 6.283) * 0.9) }
+    }
+
+    // The view moves before a last slide or just before the release, and is put back afterward.
+    (key, back) = [("down", "up"), ("left", "right"), ("-", "+"), ("up", "down")][round % 4]
+    if zooms > 0 { hand.move_view(key) }
+    if zooms > 0 and round % 2 == 0 { hand.slide(vec2(0.1, 0.1)) }
+    hand.lift()
+    if zooms > 0 { tab.press(back) }
+
+    draw_through(edit twin, hand.path, tool: tool)
+    expect_same_standing(tab, twin)
+  }
+
+  twin.run()
+  expect finish_first_run(tab, :high_street).plan == twin.plan
+
+  // Each drag was one change.
+  twin.try_again()
+  press(tab, "Try again")
+  while twin.can_undo() {
+    twin.obey(:undo)
+    tab.press("z")
+    expect_same_standing(tab, twin)
+  }
+
+  expect tab.is_disabled("Undo")
+}
+
+fn expect_same_standing(tab: BrowserTab, twin: Attempt) {
+  expect headline(tab) == Report.of(:challenge(twin)).headline
+  expect shown(tab, ".purse") == "{twin.plan.purse()} left in the purse"
 }
