@@ -36,7 +36,11 @@ The Challenges menu has one for each picture, with its stars and best score, and
 | High Street | a street along each row, and just one across them | a second cross street | 2,333 | 1,900 | 1,600 | 1,572 |
 | The landslide | 14 groups cut off, south of the king | repairs that are also shortcuts | 2,630 | 2,200 | 1,850 | 1,686 |
 
-### Drags across a canal
+### Taps and drags
+
+With Draw or Cut, a press that's released 0.75 or more from where it began is a drag, however few pixels that is. Neighbors on land are 1 apart. Such a drag changes the same lanes by finger as by mouse. A shorter press is a tap where it's released, unless it has moved more than a few pixels.
+
+If the view moves during a drag with Draw or Cut, the next move or the release carries it on in a straight line to the place that's now under the pointer. It's still one change. A second finger ends the drag, and begins a pinch.
 
 A straight drag from someone to their neighbor across a canal builds that bridge and no other lane, whether it's quick or slow. Nothing is drawn until it reaches the neighbor, is released, or leaves the bridge's site. The crosshair's drag is released with Shift.
 

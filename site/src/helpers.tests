@@ -117,12 +117,13 @@ pub data Chart { x: F64, y: F64, apart: F64 }
 
 // Measures the whole island's view by the crosshair, which starts on the king.
 pub fn survey(tab: BrowserTab) -> Chart {
+  skip_ahead(tab, 500ms)
   tab.focus("Use the tool here")
   tab.press("right")
   (beside, _) = crosshair_pixel(tab)
   tab.press("left")
   (x, y) = crosshair_pixel(tab)
-  tab.focus("Challenges")
+  tab.focus("Draw")
   Chart { x, y, apart: (beside - x) * 4.0 }
 }
 

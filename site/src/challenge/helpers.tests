@@ -82,7 +82,6 @@ pub fn open_on_touch_screen(title: Str, width: Int, height: Int) -> BrowserTab {
   tab = open_town(is_drawn: false, has_touch_screen: true)
   tab.resize(width, height)
   pick(tab, title)
-  next_frame(tab)
   tab
 }
 

@@ -1,6 +1,6 @@
 // What the player is doing: where they're looking, which tool they hold, and what they've asked
 // for since the last frame.
-import shading { Vec2, vec2 }
+import shading { Vec2 }
 import extra/gestures { Motion }
 import ../camera { Camera }
 import ../game { Request }
@@ -8,9 +8,7 @@ import ../island/strokes { Stroke }
 import ../viewer { Overlay }
 import ../world { Order, Tempo }
 import ./tools { Tool }
-
-// Every bridge is longer than this.
-const canal_width: F32 = 2
+import ./trail { Trail }
 
 pub var lens = Camera {}
 pub var tool = Tool.draw
@@ -20,7 +18,9 @@ pub var lantern: Vec2? = none
 
 var requests: List<Request> = []
 var pointers = gestures.Pointers()
-var pressed_at = vec2(0, 0)
+
+// The press with Draw or Cut that's under way.
+var trail: Trail? = none
 
 // What the drag that's under way does, which isn't always the chosen tool.
 var held_tool = Tool.look
@@ -56,9 +56,10 @@ pub fn begin_run() {
   if @starts_from_pause { choose_tempo(:dance) }
 }
 
-// Moving the view gives no order, since that would keep the carpenters away.
+// Moving the view gives no order, since that would keep the carpenters away. The crosshair can move
+// the view during a pointer's drag, which only the pointer ends.
 pub fn release() {
-  if replace(edit @is_on_lanes, false) { give(:release) }
+  if @trail is none and replace(edit @is_on_lanes, false) { give(:release) }
 }
 
 pub fn take_requests() -> List<Request> { replace(edit @requests, []) }
@@ -84,8 +85,9 @@ pub fn steer(event: KeyEvent) {
 
 pub fn press(event: PointerEvent) {
   @pointers.press(event)
-  @pressed_at = @lens.place_under(event.x, event.y)
   @held_tool = Tool.for_press(@tool, event.button, event.shift, @pointers.count())
+  place = @lens.place_under(event.x, event.y)
+  @trail = if @held_tool is :draw | :cut { Trail(event.id, place) } else { none }
 }
 
 // The lantern goes out when the pointer rests, so that it doesn't leave a hole in the picture.
@@ -106,28 +108,34 @@ pub fn move(event: PointerEvent) {
   // No part of a drag counts as a tap.
   claim before use_tool(stroke) { stroke.from != stroke.to }
 
-  if @tool is :draw | :cut { light_lantern(@lens.place_under(event.x, event.y)) }
-  motion = @pointers.move(event) else return
+  place = @lens.place_under(event.x, event.y)
+  if @tool is :draw | :cut { light_lantern(place) }
+  moved = @pointers.move(event)
+  if edit @trail is some(trail) {
+    if trail.pointer != event.id { return }
+    for stroke in trail.move(place, moved is none) { use_tool(stroke) }
+    return
+  }
+
+  motion = moved else return
   if @held_tool == :look {
     @lens.follow(motion)
     return
   }
 
   from = @lens.place_under(motion.x - motion.dx, motion.y - motion.dy)
-  to = @lens.place_under(motion.x, motion.y)
 
   // A pen reports a move when only its pressure has changed.
-  if from != to { use_tool(Stroke { from, to }) }
+  if from != place { use_tool(Stroke { from, to: place }) }
 }
 
 pub fn lift(event: PointerEvent) {
   is_tap = @pointers.lift(event)
   place = @lens.place_under(event.x, event.y)
-
-  // On a small screen, a drag across a canal can be so few pixels that it passes for a tap.
-  could_span_canal = @held_tool == :draw and (place - @pressed_at).length() > canal_width
-  if is_tap {
-    use_tool(Stroke { from: if could_span_canal { @pressed_at } else { place }, to: place })
+  if end_trail(event) is some(trail) {
+    for stroke in trail.lift(place, is_tap) { use_tool(stroke) }
+  } else if is_tap {
+    use_tool(Stroke { from: place, to: place })
   }
 
   release()
@@ -135,7 +143,12 @@ pub fn lift(event: PointerEvent) {
 
 pub fn cancel(event: PointerEvent) {
   @pointers.cancel(event)
+  _ = end_trail(event)
   release()
+}
+
+fn end_trail(event: PointerEvent) -> Trail? {
+  if @trail?.pointer == event.id { @trail.take() } else { none }
 }
 
 fn use_tool(stroke: Stroke) { give(@held_tool.order(stroke)) }

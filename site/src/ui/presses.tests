@@ -1,13 +1,14 @@
 // How the page turns a press of a finger or the mouse into lanes.
-import random
+import random { Rng }
 import shading { Vec2, direction, vec2 }
 import test_tabs { BrowserTab, css }
 import ../challenge/attempt { Attempt }
 import ../challenge/helpers {
   all_connected, draw_through, finish_first_run, next_frame, open_on_touch_screen, pick, press,
-  shown,
+  shown, skip_to_result,
 }
 import ../helpers as free_play { crosshair_pixel, headline, open_town, survey, touch }
+import ../island/island { Island }
 import ../report { Report }
 import ../rules/hats { Person }
 import ../rules/lanes { Pair }
@@ -18,19 +19,26 @@ with test_tabs
 test "a finger's drag to a neighbor builds just that lane, and a shorter press is a tap" {
   set_time_limit(12m)
   (width, height) = each((768, 1024), (375, 667))
-  (from, to, neighbor, score) = each(
-    (vec2(5, 0), vec2(4.5, 0.866), 1865, 2321),
-    (vec2(5, 0), vec2(5.5, 0.866), 1866, 2315),
-    (vec2(5, 0), vec2(5.5, -0.866), 1715, 2314),
-    (vec2(5, 0), vec2(4.5, -0.866), 1714, 2311),
-    (vec2(5.15, 0.25), vec2(5.25, 0.43), 1866, 2315),
-  )
   tab = open_on_touch_screen("High Street", width, height)
-  touch(tab, survey(tab), [from, to])
-  expect shown(tab, ".purse") == "29 left in the purse"
-  best = finish_first_run(tab, :high_street)
-  expect best.plan.built == Set.of([Pair { a: min(1790, neighbor), b: max(1790, neighbor) }])
-  expect best.score == score
+  (chart, isle) = (survey(tab), Island())
+  for (from, to, neighbor, score) in [
+    (vec2(5, 0), vec2(4.5, 0.866), 1865, "2,321"),
+    (vec2(5, 0), vec2(5.5, 0.866), 1866, "2,315"),
+    (vec2(5, 0), vec2(5.5, -0.866), 1715, "2,314"),
+    (vec2(5, 0), vec2(4.5, -0.866), 1714, "2,311"),
+    (vec2(5.15, 0.25), vec2(5.25, 0.43), 1866, "2,315"),
+  ] {
+    tab.press("d")
+    touch(tab, chart, [from, to])
+    expect shown(tab, ".purse") == "29 left in the purse"
+    expect skip_to_result(tab).starts_with("★☆☆ {score} beats")
+
+    // The scissors reach no other lane from the middle of this one, so the refund is for it.
+    press(tab, "Try again")
+    tab.press("c")
+    touch(tab, chart, [isle.place_of(1790).mix(isle.place_of(neighbor), 0.5)])
+    expect shown(tab, ".purse") == "30 left in the purse"
+  }
 }
 
 test "a finger's short drag with Cut cuts the street that it crosses" {
@@ -64,6 +72,42 @@ test "a drag carries on over the ground that the arrows slide under it, as one c
   expect best.score == 2254
   for button in ["Try again", "Undo"] { press(tab, button) }
   expect shown(tab, ".purse") == "30 left in the purse" and tab.is_disabled("Undo")
+}
+
+test "a drag is still one change if the crosshair moves the view in the middle of it" {
+  set_time_limit(12m)
+  tab = open_town(is_drawn: false)
+  pick(tab, "High Street")
+  for _ in 0..3 { tab.press("+") }
+  tab.point_at(css("canvas"), 720.0, 261.0)
+  tab.pointer_down()
+  tab.point_at(css("canvas"), 720.0, 330.0)
+  tab.focus("Use the tool here")
+  for _ in 0..7 { tab.press("down") }
+  tab.pointer_up()
+  next_frame(tab)
+  expect shown(tab, ".purse") == "27 left in the purse"
+  press(tab, "Undo")
+  expect shown(tab, ".purse") == "30 left in the purse" and tab.is_disabled("Undo")
+}
+
+test "a short drag that's interrupted, or that becomes a pinch, changes no lane" {
+  set_time_limit(12m)
+  tab = open_on_touch_screen("High Street", 375, 667)
+  (x, y) = survey(tab).pixel_of(vec2(5, 0))
+  for is_pinch in [false, true] {
+    tab.finger_down(css("canvas"), x, y)
+    tab.finger_move(css("canvas"), x + 2.0, y + 3.5)
+    if is_pinch {
+      tab.finger_down(css("canvas"), x - 60.0, y, finger: 2)
+      for finger in [2, 1] { tab.finger_up(finger: finger) }
+    } else {
+      tab.cancel_touch()
+    }
+
+    next_frame(tab)
+    expect shown(tab, ".purse") == "30 left in the purse" and tab.is_disabled("Undo")
+  }
 }
 
 // ## Any drag
@@ -115,36 +159,41 @@ fn Hand.lift(edit self) {
   next_frame(@tab)
 }
 
+// A path that bends, and goes on until it ends far enough away to be a drag.
+fn Hand.wander(edit self, edit rng: Rng) {
+  while (@path[@path.size - 1] - @path[0]).length() < 0.75 {
+    for _ in 0..2 { @slide(direction(F32(rng.float()) * 6.283) * 0.9) }
+  }
+}
+
+// The view moves before a last slide or just before the release, and is put back afterward.
+fn Hand.lift_after_view_moves(edit self, round: Size) {
+  (key, back) = [("down", "up"), ("left", "right"), ("-", "+"), ("up", "down")][round]
+  @move_view(key)
+  if round % 2 == 0 { @slide(vec2(0.1, 0.1)) }
+  @lift()
+  @move_view(back)
+}
+
 test "any drag changes the lanes along its path, by finger or mouse, however the view moves" {
   set_time_limit(12m)
   is_finger = each(true, false)
-  (width, height, zooms) = each((375, 667, 0), (768, 1024, 0), (920, 660, 3))
-  tab = open_on_touch_screen("High Street", width, height)
-  chart = survey(tab)
-  for _ in 0..zooms { tab.press("+") }
-  apart = chart.apart * F64(2.pow(zooms))
-  var twin = Attempt(:high_street), rng = random.new(width)
-  for round in 0..9 {
-    tool: Tool = if round % 3 == 2 { :cut } else { :draw }
-    tab.press(if tool == :cut { "c" } else { "d" })
-    (x, y) = (chart.x + rng.float() * 120.0 - 60.0, chart.y + rng.float() * 120.0 - 60.0)
-    var hand = Hand { tab, is_finger, apart, x, y }
-    hand.press()
-
-    // The path bends, and goes on until it ends far enough away to be a drag.
-    while (hand.path[hand.path.size - 1] - hand.path[0]).length() < 0.75 {
-      for _ in 0..2 { hand.slide(direction(F32(rng.float()) * 6.283) * 0.9) }
+  tab = open_on_touch_screen("High Street", 375, 667)
+  var twin = Attempt(:high_street), rng = random.new(1)
+  for (width, height, zooms) in [(375, 667, 0), (768, 1024, 0), (920, 660, 3)] {
+    tab.resize(width, height)
+    chart = survey(tab)
+    for _ in 0..zooms { tab.press("+") }
+    for round, tool in [Tool.draw, Tool.draw, Tool.draw, Tool.cut] {
+      tab.press(if tool == :cut { "c" } else { "d" })
+      (x, y) = (chart.x + rng.float() * 120.0 - 60.0, chart.y + rng.float() * 120.0 - 60.0)
+      var hand = Hand { tab, is_finger, apart: chart.apart * F64(2.pow(zooms)), x, y }
+      hand.press()
+      hand.wander(edit rng)
+      if zooms > 0 { hand.lift_after_view_moves(round) } else { hand.lift() }
+      draw_through(edit twin, hand.path, tool: tool)
+      expect_same_standing(tab, twin)
     }
-
-    // The view moves before a last slide or just before the release, and is put back afterward.
-    (key, back) = [("down", "up"), ("left", "right"), ("-", "+"), ("up", "down")][round % 4]
-    if zooms > 0 { hand.move_view(key) }
-    if zooms > 0 and round % 2 == 0 { hand.slide(vec2(0.1, 0.1)) }
-    hand.lift()
-    if zooms > 0 { tab.press(back) }
-
-    draw_through(edit twin, hand.path, tool: tool)
-    expect_same_standing(tab, twin)
   }
 
   twin.run()
