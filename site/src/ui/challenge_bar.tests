@@ -1,11 +1,11 @@
 import shading { vec2 }
-import test_tabs { BrowserTab, css }
+import test_tabs { BrowserTab, css, role }
 import ../challenge/helpers {
   across_the_island, all_connected, drag_through, first_offer, marked_bridge, next_frame,
   open_first_challenge, pick, press, ring, shown, skip_to_result, tap_at,
 }
 import ../helpers as free_play {
-  first_headline, headline, hold, open_after_first_gale, open_town, point_to, skip_ahead,
+  first_headline, headline, hold, open_after_first_gale, open_town, point_to, skip_ahead, survey,
 }
 
 with test_tabs
@@ -200,5 +200,50 @@ test "in a window of any width, a challenge's bar is in sight and clear of every
       expect box.x >= 0.0 and box.x + box.width <= F64(width) and box.y + box.height <= F64(height)
       expect not others.any(other => other.overlaps(box))
     }
+  }
+}
+
+// ## Tooltips
+
+fn rest_on(tab: BrowserTab, button: Str) {
+  tab.hover(button)
+  skip_ahead(tab, 500ms)
+  expect tab.count(role(:tooltip)) == 1
+}
+
+// Unlike `click`, this doesn't wait for anything to get out of the way.
+fn click_at_once(tab: BrowserTab, button: Str) {
+  point_to_middle(tab, button)
+  tab.pointer_down()
+  tab.pointer_up()
+  next_frame(tab)
+}
+
+// The step fails if anything else would take the pointer there.
+fn point_to_middle(tab: BrowserTab, button: Str) {
+  box = tab.bounding_box(button)
+  tab.point_at(button, box.width / 2.0, box.height / 2.0)
+}
+
+test "Start and Undo work on the first click, while the other's tooltip is showing" {
+  set_time_limit(12m)
+  tab = open_town(is_drawn: false)
+  for (width, height) in [(1280, 720), (1920, 1080)] {
+    tab.resize(width, height)
+    pick(tab, "High Street")
+    (x, y) = survey(tab).pixel_of(vec2(10.25, 0.43))
+    tab.point_at(css("canvas"), x, y)
+    tab.pointer_down()
+    tab.pointer_up()
+    next_frame(tab)
+    rest_on(tab, "Undo")
+    click_at_once(tab, "Start")
+    expect headline(tab) == "The hats are on their way!"
+
+    press(tab, "Try again")
+    expect shown(tab, ".purse") == "29 left in the purse"
+    rest_on(tab, "Start")
+    click_at_once(tab, "Undo")
+    expect shown(tab, ".purse") == "30 left in the purse"
   }
 }
