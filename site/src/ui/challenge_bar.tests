@@ -247,3 +247,38 @@ test "Start and Undo work on the first click, while the other's tooltip is showi
     expect shown(tab, ".purse") == "30 left in the purse"
   }
 }
+
+test "the pointer reaches any enabled button that any tooltip lies over" {
+  set_time_limit(12m)
+  tab = open_first_challenge()
+  tap_at(tab, marked_bridge)
+  names = [
+    "Clear", "Start", "Draw", "Cut", "Look", "Pause", "Stroll", "Dance", "Gallop",
+    "Show the routes", "Peek at the picture", "Undo", "Challenges", "Zoom in",
+  ]
+  for (width, height) in [(1280, 720), (667, 375), (375, 667)] {
+    tab.resize(width, height)
+    var covered = 0
+    for tipped in names.filter(name => tab.attribute(name, "data-tip") is not none) {
+      rest_on(tab, tipped)
+      tip = tab.bounding_box(role(:tooltip))
+      for name in names.filter(other => tab.bounding_box(other).overlaps(tip)) {
+        rest_on(tab, tipped)
+        box = tab.bounding_box(name)
+        (x, y) = (max(tip.x - box.x, 0.0), max(tip.y - box.y, 0.0))
+        right = min(tip.x + tip.width - box.x, box.width)
+        bottom = min(tip.y + tip.height - box.y, box.height)
+
+        // A sliver may be just the button's rounded corner.
+        if min(right - x, bottom - y) < 8.0 { continue }
+        tab.point_at(name, (x + right) / 2.0, (y + bottom) / 2.0)
+        covered += 1
+      }
+
+      tab.hover(css("canvas"))
+      skip_ahead(tab, 500ms)
+    }
+
+    expect covered > 0
+  }
+}
