@@ -14,6 +14,7 @@ A gale has mixed up the hats of all 3,571 people on an island, and the king has 
 - **Look** (L) around, or tap anyone to follow their hat home. Zoom in with the wheel or a pinch to see faces. Shift-drag or the arrow keys move the view with any tool.
 - Pause (P) or change the tempo (1, 2, 3), show the routes (R), peek at the picture (K), start from other lanes, or call a new gale (N).
 - With only a keyboard, Tab brings up a crosshair. The arrows then move it, Enter taps with the chosen tool, and Shift with an arrow drags. + and - zoom.
+- Rest the mouse on a button for its tooltip, which lets a click through to whatever is under it.
 
 The page opens in free play, where nothing is saved, so a reload begins afresh. A gale wrecks hand-drawn bridges like any others.
 

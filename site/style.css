@@ -29,6 +29,9 @@ canvas { position: absolute; inset: 0; width: 100%; height: 100%; touch-action: 
 }
 .crosshair:not(:focus) { opacity: 0; }
 
+/* A tooltip may lie over another button, and mustn't take its click. */
+.tip { pointer-events: none; }
+
 .toolbar {
   position: absolute;
   inset: auto 0.5rem 0.75rem;

@@ -169,7 +169,7 @@ view Page() {
       can_zoom_out={controls.lens.zoom.scale > 1.0}
       on.zoom={controls.zoom_by(value)}
     />
-    <Tooltips/>
+    <Tooltips popup_class="tip"/>
     if @has_gpu == false { <p class="no-gpu">"This page needs WebGPU."</p> }
   </main>
 }
