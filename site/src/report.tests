@@ -1,4 +1,7 @@
 import shading { vec2 }
+import test_tabs
+import ./challenge/helpers { pick, shown, tap_at }
+import ./helpers as free_play { open_town, skip_ahead }
 import ./island/strokes { Stroke }
 
 test "the gossip is of whoever was tapped, and a tap at sea goes back to the king" {
@@ -32,4 +35,28 @@ test "the advice counts everyone who's cut off, however many groups they're in" 
   world.obey(:lay_out(:old_town))
   world.obey(:cut(Stroke { from: vec2(8, -25), to: vec2(9, 25) }))
   expect advice(world) is some(words) and words.starts_with("1,387 people are cut off")
+}
+
+test "a hat's distance is the shortest along lanes, and a longer route is given beside it" {
+  var attempt = Attempt(:narrow_bridges)
+  for (place, ending) in [
+    (vec2(-37.7, -1.97), "Their own is 1 lane away, but its route takes 12."),
+    (vec2(5, 0), "Their own is 22 lanes away."),
+    (vec2(5.5, 0.866), "Their own has no way home."),
+    (vec2(0, 0), "His crown is 32 lanes away."),
+  ] {
+    attempt.obey(:follow(place))
+    expect gossip(attempt.world).ends_with(ending)
+  }
+}
+
+test "the page gives the distance and the route of a hat that's tapped with Look" with test_tabs {
+  set_time_limit(12m)
+  tab = open_town(is_drawn: false)
+  pick(tab, "Narrow bridges")
+  tab.click("Look")
+  tap_at(tab, vec2(11.5, -19.92))
+  skip_ahead(tab, 1s)
+  expect shown(tab, ".gossip")
+    == "Una the cook has Bea the fletcher's hat. Their own is 3 lanes away, but its route takes 48."
 }
