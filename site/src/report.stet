@@ -69,8 +69,8 @@ fn gossip(world: World) -> Text {
   name = capitalized(names.of_person(person, world.isle))
   if worn == person { return "{name} has the right hat." }
   own = if person == world.isle.king { "His crown" } else { "Their own" }
-  whereabouts = match world.followed_way() {
-    some(way) => "is {(way.size - 1).with_noun("lane", "lanes")} away"
+  whereabouts = match world.followed_distance() {
+    some(distance) => "is {distance.with_noun("lane", "lanes")} away"
     none => "has no way home"
   }
 

@@ -1,8 +1,9 @@
 import shading { vec2 }
 import test_tabs
-import ./challenge/helpers { pick, shown, tap_at }
+import ./challenge/helpers { draw_through, pick, ring, shown, tap_at }
 import ./helpers as free_play { open_town, skip_ahead }
 import ./island/strokes { Stroke }
+import ./rules/hats { Person }
 
 test "the gossip is of whoever was tapped, and a tap at sea goes back to the king" {
   var world = World(1)
@@ -47,6 +48,40 @@ test "a hat's distance is the shortest along lanes, and a longer route is given 
   ] {
     attempt.obey(:follow(place))
     expect gossip(attempt.world).ends_with(ending)
+  }
+}
+
+// A slow model: it spreads out from a person a lane at a time, until it comes to their hat.
+fn lanes_to_hat(world: World) -> Int? {
+  var seen = Set.of([world.followed]), edge: List<Person> = [world.followed], count = 0
+  while not edge.has(world.town.hats.wearer_of[world.followed]) {
+    beyond = Set.of(edge.flat_map(person => world.town.lanes.exits[person]))
+    edge = []
+    for person in beyond {
+      if not seen.has(person) { edge.push(person) }
+      seen.add(person)
+    }
+
+    if edge.is_empty() { return none }
+    count += 1
+  }
+
+  count
+}
+
+test "whoever is followed, in any challenge, the words agree with a slow search and the thread" {
+  set_time_limit(5m)
+  var attempt = Attempt(Challenge.all[each(0..6)])
+  draw_through(edit attempt, ring())
+  for person in 0..attempt.world.isle.population() by 23 {
+    attempt.obey(:follow(attempt.world.isle.place_of(person)))
+    route = (attempt.world.followed_way()?.size else 0) - 1
+    expect gossip(attempt.world).ends_with(match lanes_to_hat(attempt.world) {
+      none => " has no way home."
+      some(0) => " has the right hat."
+      some(count) if count == route => " is {count.with_noun("lane", "lanes")} away."
+      some(count) => " is {count.with_noun("lane", "lanes")} away, but its route takes {route}."
+    })
   }
 }
 
