@@ -11,7 +11,7 @@ A gale has mixed up the hats of all 3,571 people on an island, and the king has 
 - **Draw** (D) lanes and bridges, or **Cut** (C) them. The right button always cuts. Each gale wrecks one quarter's bridges, and a ripple marks a lane that would join some of those who are cut off. A lane that closes a loop can be a shortcut, so see how few beats you can finish in.
 - **Undo** (Z, or Ctrl+Z, or Cmd+Z on a Mac) your latest change to the lanes.
 - Blow a **Gust** (G) through the crowd, and watch the picture heal.
-- **Look** (L) around, or tap anyone to follow their hat home. Zoom in with the wheel or a pinch to see faces. Shift-drag or the arrow keys move the view with any tool.
+- **Look** (L) around, or tap anyone to follow their hat home. The page says how far away it is by the shortest walk along lanes, and how long its dotted route is if that's longer. Zoom in with the wheel or a pinch to see faces. Shift-drag or the arrow keys move the view with any tool.
 - Pause (P) or change the tempo (1, 2, 3), show the routes (R), peek at the picture (K), start from other lanes, or call a new gale (N).
 - With only a keyboard, Tab brings up a crosshair. The arrows then move it, Enter taps with the chosen tool, and Shift with an arrow drags. + and - zoom.
 - Rest the mouse on a button for its tooltip, which lets a click through to whatever is under it.
@@ -90,7 +90,7 @@ These hold in free play, whatever the player does. The rules about beats hold in
 - **In each connected group, the outermost people are settled first.** Nobody who's waiting is farther out, by the shortest walk along lanes, than someone in the same group who's settled. Distance is measured from the king or, in a group that's cut off, from the person where its routes begin.
 - **Whoever is settled is left in peace,** until the lanes change or the wind blows.
 - **The count of people who are cut off from the king is right,** and the marked lane would join some of them. One is marked whenever there is such a lane.
-- **A hat that you follow is given a way home** along lanes, whenever there is one. It needn't be the shortest.
+- **A hat that you follow is given a way home** along lanes, whenever there is one. It needn't be the shortest, but **the hat's distance is that of the shortest walk along lanes.** Putting the two into words is only tested.
 - **Obeying the player, playing a frame and writing the news never panic,** unless the count of beats fills 64 bits. Playing a frame always ends.
 - **The right button picks Cut,** with any tool and even with Shift, unless another pointer is down, which makes it a pinch. That the press then cuts is only tested.
 - **The game gets no commands but those from the page's controls,** and the page swaps no hats itself.

@@ -69,12 +69,14 @@ fn gossip(world: World) -> Text {
   name = capitalized(names.of_person(person, world.isle))
   if worn == person { return "{name} has the right hat." }
   own = if person == world.isle.king { "His crown" } else { "Their own" }
-  whereabouts = match world.followed_distance() {
-    some(distance) => "is {distance.with_noun("lane", "lanes")} away"
-    none => "has no way home"
-  }
+  "{name} has {names.of_hat(worn, world.isle)}. {own} {whereabouts(world)}."
+}
 
-  "{name} has {names.of_hat(worn, world.isle)}. {own} {whereabouts}."
+fn whereabouts(world: World) -> Text {
+  (some(distance), some(way)) =
+    (world.followed_distance(), world.followed_way()) else return "has no way home"
+  (away, route) = ("is {distance.with_noun("lane", "lanes")} away", way.size - 1)
+  if route > distance { "{away}, but its route takes {route.with_commas()}" } else { away }
 }
 
 fn capitalized(name: Str) -> Text { name[..1].upper_ascii() + name[1..] }

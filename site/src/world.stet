@@ -12,7 +12,7 @@ import ./island/streets { Layout }
 import ./island/strokes { Stroke }
 import ./roads { Roads }
 import ./rules/beats { are_beats_apart, is_one_beat, swaps_make_a_beat }
-import ./rules/distance { is_distance }
+import ./rules/distance { distance_between, is_distance }
 import ./rules/hats { Hats, Person }
 import ./rules/homecoming { connect_everyone, is_headed_home, is_walk }
 import ./rules/lanes { Lanes, Pair }
@@ -131,7 +131,7 @@ pub fn World.followed_distance(self) -> Int? {
   claim is_distance(result, @town.lanes, @followed, @town.hats.wearer_of[@followed])
   claim never panics
 
-  @followed_way().map(way => way.size - 1)
+  distance_between(@town.lanes, @followed, @town.hats.wearer_of[@followed])
 }
 
 pub spec fn World.has_king_in_bakers_cap(self) -> Bool {

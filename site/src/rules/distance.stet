@@ -2,7 +2,8 @@
 import ./hats { Person }
 import ./homecoming { can_walk, is_walk }
 import ./lanes { Lanes }
-import ./outermost { is_within }
+import ./outermost { branch, branch_is_a_walk, is_within, no_walk_is_shorter }
+import ./routes { Routes }
 
 // Some walk takes just this many lanes, and none takes fewer. It's none if there's no walk at all.
 pub spec fn is_distance(found: Int?, lanes: Lanes, from: Person, to: Person) -> Bool {
@@ -10,4 +11,34 @@ pub spec fn is_distance(found: Int?, lanes: Lanes, from: Person, to: Person) -> 
   is_within(lanes, from, to, count) and every walk: List<Person> {
     if is_walk(lanes, walk, from, to) { walk.size - 1 >= count }
   }
+}
+
+// A tree only has the shortest ways from its own root, so this grows one from `from`.
+pub fn distance_between(lanes: Lanes, from: Person, to: Person) -> Int? {
+  require max(from, to) < lanes.population()
+  claim is_distance(result, lanes, from, to)
+  claim never panics
+
+  tree = Routes.grow(lanes, from)
+  prove every walk: List<Person> {
+    if is_walk(lanes, walk, from, to) {
+      tree.connect(from, to) and branch(tree, to).size <= walk.size
+    }
+  } by {
+    prove every step in 0..walk.size { tree.connect(from, walk[step]) }
+    proof no_walk_is_shorter(tree, lanes, to, walk)
+  }
+
+  if not tree.connect(from, to) { return none }
+  proof branch_is_a_walk(tree, lanes, to)
+  var here = to, count = 0
+  while here != from {
+    invariant tree.connect(from, here) and count + branch(tree, here).size == branch(tree, to).size
+    decreases tree.nodes[here].rank
+
+    here = tree.nodes[here].parent
+    count += 1
+  }
+
+  count
 }

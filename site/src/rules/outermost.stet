@@ -41,7 +41,7 @@ pub proof fn nearer_are_reached_first(
 }
 
 // The people along the tree, from its root to this person.
-spec fn branch(routes: Routes, person: Person) -> [Person] {
+pub spec fn branch(routes: Routes, person: Person) -> [Person] {
   require person < routes.nodes.size
   claim 1 <= result.size <= routes.nodes[person].rank + 1
   decreases routes.nodes[person].rank
@@ -50,7 +50,7 @@ spec fn branch(routes: Routes, person: Person) -> [Person] {
   if parent == person { [person] } else { branch(routes, parent) + [person] }
 }
 
-proof fn branch_is_a_walk(routes: Routes, lanes: Lanes, person: Person) {
+pub proof fn branch_is_a_walk(routes: Routes, lanes: Lanes, person: Person) {
   require routes.follow(lanes) and person < routes.nodes.size
   claim is_walk(lanes, branch(routes, person), routes.nodes[person].root, person)
   decreases routes.nodes[person].rank
@@ -70,7 +70,7 @@ proof fn branches_lengthen(routes: Routes, earlier: Person, later: Person) {
   }
 }
 
-proof fn no_walk_is_shorter(routes: Routes, lanes: Lanes, person: Person, walk: [Person]) {
+pub proof fn no_walk_is_shorter(routes: Routes, lanes: Lanes, person: Person, walk: [Person]) {
   require routes.follow(lanes) and person < routes.nodes.size
   require is_walk(lanes, walk, routes.nodes[person].root, person)
   claim branch(routes, person).size <= walk.size
