@@ -1,0 +1,65 @@
+// Where the controls and the town are, in windows of every size.
+import shading { vec2 }
+import test_tabs { BoundingBox, BrowserTab, css }
+import ../challenge/helpers { all_connected, next_frame, open_on_touch_screen, press, shown }
+import ../helpers as free_play { Chart, crosshair_pixel, headline, survey, touch }
+import ../island/island { Island }
+
+with test_tabs
+
+// Everyone is in sight, and no control covers anyone or sticks out of the window.
+fn expect_clear_view(tab: BrowserTab, width: Int, height: Int) -> Chart {
+  tab.resize(width, height)
+  chart = survey(tab)
+  people = Island().spots.map(spot => {
+    (x, y) = chart.pixel_of(spot.at - vec2(0.5, 0.5))
+    BoundingBox { x, y, width: chart.apart, height: chart.apart }
+  })
+
+  boxes = tab.bounding_boxes(css("button:not(.crosshair), .standing"))
+  for box in boxes + people {
+    expect box.x >= 0.0 and box.x + box.width <= F64(width)
+    expect box.y >= 0.0 and box.y + box.height <= F64(height)
+  }
+
+  expect boxes.filter(box => people.any(person => person.overlaps(box))) == []
+  chart
+}
+
+fn finish_run(tab: BrowserTab) {
+  press(tab, "Skip to end")
+  while tab.count(css(".result")) == 0 { next_frame(tab) }
+}
+
+test "on a phone, The landslide is in the clear and stays put, and its ripple can be tapped" {
+  set_time_limit(12m)
+  tab = open_on_touch_screen("The landslide", 320, 640)
+  for (width, height) in [(320, 640), (375, 667), (390, 664), (640, 320), (667, 375), (844, 390)] {
+    chart = expect_clear_view(tab, width, height)
+    touch(tab, chart, [vec2(-4.75, 6.5)])
+    expect headline(tab).starts_with("263 people are cut off.")
+    expect shown(tab, ".purse") == "29 left in the purse"
+
+    press(tab, "Start")
+    expect expect_clear_view(tab, width, height) == chart
+    finish_run(tab)
+    expect expect_clear_view(tab, width, height) == chart
+    for button in ["Try again", "Clear"] { press(tab, button) }
+  }
+}
+
+test "a tap on the purse changes no lane, though the town lies behind it" {
+  set_time_limit(12m)
+  tab = open_on_touch_screen("High Street", 390, 664)
+  chart = survey(tab)
+  for _ in 0..2 { tab.tap("Zoom in") }
+  words = tab.bounding_box(css(".purse"))
+  expect words.y + words.height < crosshair_pixel(tab).1 + 20.0 * chart.apart * 4.0
+  for tool in ["Draw", "Cut"] {
+    tab.tap(tool)
+    tab.finger_down(css("main"), words.x + words.width / 2.0, words.y + words.height / 2.0)
+    tab.finger_up()
+    expect headline(tab) == all_connected and shown(tab, ".purse") == "30 left in the purse"
+    expect tab.is_disabled("Undo")
+  }
+}
