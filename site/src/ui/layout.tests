@@ -1,8 +1,10 @@
 // Where the controls and the town are, in windows of every size.
 import shading { vec2 }
 import test_tabs { BoundingBox, BrowserTab, css }
-import ../challenge/helpers { all_connected, next_frame, open_on_touch_screen, press, shown }
-import ../helpers as free_play { Chart, crosshair_pixel, headline, survey, touch }
+import ../challenge/helpers {
+  all_connected, next_frame, open_on_touch_screen, pick, press, shown, skip_to_result,
+}
+import ../helpers as free_play { Chart, crosshair_pixel, headline, open_town, survey, touch }
 import ../island/island { Island }
 
 with test_tabs
@@ -62,4 +64,56 @@ test "a tap on the purse changes no lane, though the town lies behind it" {
     expect headline(tab) == all_connected and shown(tab, ".purse") == "30 left in the purse"
     expect tab.is_disabled("Undo")
   }
+}
+
+// The smallest windows, those on either side of each width at which the styles change, and some
+// large and odd ones.
+const windows: List<(Int, Int)> = [
+  (320, 640), (320, 1000), (380, 640), (381, 640), (480, 640), (481, 640), (640, 640), (641, 640),
+  (750, 750), (751, 751), (768, 1024), (640, 320), (640, 480), (640, 481), (740, 360), (850, 320),
+  (851, 320), (932, 430), (1000, 600), (1001, 600), (1220, 320), (1221, 700), (1280, 720),
+  (1920, 1080), (3000, 320),
+]
+
+fn expect_usable_controls(tab: BrowserTab, has_touch_screen: Bool) {
+  boxes = tab.bounding_boxes(css("button:not(.crosshair), .standing"))
+  expect boxes.filter(box => boxes.count(other => other.overlaps(box)) > 1) == []
+  if has_touch_screen {
+    expect tab.bounding_boxes(css(".toolbar button")).all(box => min(box.width, box.height) >= 38.0)
+  }
+
+  if tab.count(css(".standing")) == 0 { return }
+
+  // The panel holds all of its words, and keeps the pointer from the town behind it.
+  panel = tab.bounding_box(css(".standing"))
+  for words in tab.bounding_boxes(css(".standing p")) {
+    expect panel.y <= words.y and words.y + words.height <= panel.y + panel.height
+  }
+
+  tab.point_at(css(".standing"), 5.0, panel.height / 2.0)
+}
+
+test "in any window and at any stage, the town is in the clear and the controls can be used" {
+  set_time_limit(12m)
+  has_touch_screen = each(true, false)
+  tab = open_town(is_drawn: false, has_touch_screen: has_touch_screen)
+  pick(tab, "The lost bridge")
+  planning = survey_each_window(tab, has_touch_screen)
+
+  // This gives the longest result.
+  tab.set_storage_full(true)
+  expect skip_to_result(tab).ends_with("couldn't save it.")
+  expect survey_each_window(tab, has_touch_screen) == planning
+
+  pick(tab, "Free play")
+  tab.press("p")
+  _ = survey_each_window(tab, has_touch_screen)
+}
+
+fn survey_each_window(tab: BrowserTab, has_touch_screen: Bool) -> List<Chart> {
+  windows.map(((width, height)) => {
+    chart = expect_clear_view(tab, width, height)
+    expect_usable_controls(tab, has_touch_screen)
+    chart
+  })
 }
