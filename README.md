@@ -47,6 +47,12 @@ A straight drag from someone to their neighbor across a canal builds that bridge
 
 Any other drag works as it does on land: it joins each person who's nearest to the pointer to the next one. So it crosses a canal where the nearest person changes banks, and still joins its two ends.
 
+### Small screens
+
+In any window from 320 by 640 or 640 by 320 upward, every button is in the window, and neither a button nor the purse's panel covers anyone while the whole island is in sight. The town moves up and shrinks if it has to, and stays put from planning to the result. In a challenge, a phone hides Gust, Lanes and New gale.
+
+A press on the purse's panel changes no lane, at any zoom, though a drag that began on the town can pass under it.
+
 ### The carpenters
 
 In free play, if you only watch, the town gets as far as it can. Once it has stalled and been left alone for twelve seconds, its carpenters connect everyone to the king in one visit. They build one lane fewer than there are groups, and the lane that the ripple marks is among them. The rest come from the plan of the streets that the page began with. They remove no lane and move no hat, and even their largest visit doesn't freeze the page or make it flash.

@@ -46,11 +46,11 @@ canvas { position: absolute; inset: 0; width: 100%; height: 100%; touch-action: 
 .toolbar > .segmented, .toolbar > button { background: #0a1c30; border-color: transparent; }
 .toolbar [aria-pressed="true"] { background: var(--primary); color: var(--primary-foreground); }
 
-/* A challenge's bar has a row to itself. Only its buttons catch the pointer, so it hides no lane from a drag. */
+/* A challenge's bar has a row to itself. The town is fitted above it, so its height mustn't depend on its words. */
 .toolbar > .challenge {
   flex: 1 0 100%;
+  min-width: 0;
   display: flex;
-  flex-wrap: wrap;
   align-items: center;
   justify-content: center;
   gap: 0.4rem 0.5rem;
@@ -60,20 +60,23 @@ canvas { position: absolute; inset: 0; width: 100%; height: 100%; touch-action: 
   display: flex;
   flex-wrap: wrap;
   align-items: baseline;
-  justify-content: center;
+  place-content: center;
   gap: 0 1rem;
-  padding: 0.3rem 0.75rem;
+  height: 2rem;
+  padding: 0 0.75rem;
   border-radius: var(--radius);
   background: #0a1c30e8;
   font-size: 0.875rem;
+  line-height: 1rem;
   text-align: center;
   color: #e4eef6;
+  pointer-events: auto;
+  touch-action: none;
 }
 .standing p { margin: 0; }
 .standing strong, .stars { color: #ffd36e; }
 .standing .spent strong { color: #ff9c8a; }
 .best { margin-left: auto; padding-left: 1rem; white-space: nowrap; font-variant-numeric: tabular-nums; }
-.result { font-size: 1.1rem; }
 .moves { display: flex; gap: 0.25rem; }
 .moves > button { pointer-events: auto; white-space: nowrap; }
 .moves > button:not(.primary) { background: #0a1c30; border-color: transparent; }
@@ -112,12 +115,16 @@ canvas { position: absolute; inset: 0; width: 100%; height: 100%; touch-action: 
 .count strong { font-size: 1.1rem; color: #ffd36e; }
 .beat, .gossip { font-size: 0.75rem; color: #b8cede; }
 
+@media (min-width: 1001px) {
+  .result { font-size: 1.1rem; }
+}
+
 /* In a narrow window the buttons keep only their icons, though a screen reader still has the words. */
 @media (max-width: 1220px) {
   .toolbar .label { position: absolute; width: 1px; overflow: hidden; clip-path: inset(50%); }
 }
 
-@media (max-width: 850px) {
+@media (max-width: 850px), (pointer: coarse) {
   .toolbar { right: 7.5rem; }
 }
 
@@ -125,19 +132,26 @@ canvas { position: absolute; inset: 0; width: 100%; height: 100%; touch-action: 
 @media (max-width: 850px) and (orientation: landscape) {
   .toolbar { left: 0.25rem; gap: 0.2rem; }
   .toolbar > .challenge { flex-basis: calc(100% + 7rem); margin-right: -7rem; }
-  .toolbar > button { padding-inline: 0.55rem; }
   .standing { gap: 0 0.6rem; font-size: 0.75rem; }
-  .jam { font-size: 0.75rem; }
+  .banner { font-size: 0.75rem; line-height: 1.3; }
+  .banner h1 { font-size: 1.1rem; white-space: nowrap; }
+  .banner h1 small { font-size: 0.875rem; }
 }
 
 @media (max-width: 750px) and (orientation: portrait) {
   .toolbar { inset: auto 0.5rem 4rem; }
-  .banner { flex-direction: column; }
+  .banner, .toolbar > .challenge { flex-direction: column; }
   .banner::before { mask-image: none; }
   .tally { flex: none; }
+  .standing { height: 2.5rem; }
+}
+
+/* A phone has no room for the buttons that a challenge never uses. */
+@media (max-width: 480px), (max-width: 850px) and (max-height: 480px) {
+  .toolbar .free-play:disabled { display: none; }
+  .moves > button { padding-inline: 0.5rem; }
 }
 
 @media (max-width: 380px) {
   .toolbar { inset: auto 0.25rem 3.5rem; gap: 0.2rem; }
-  .standing { padding-block: 0.1rem; }
 }

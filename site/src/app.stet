@@ -2,6 +2,7 @@
 import browser
 import gpu
 import graphics
+import page
 import extra/zoomable/buttons { Buttons }
 import widgets/tooltips { Tooltips }
 import ./draw/scene { Scene }
@@ -110,10 +111,17 @@ task play {
     }
 
     graphics.resize_to_display(canvas)
-    controls.resize(F64(canvas.client_width), F64(canvas.client_height))
+    fit_view(canvas)
     if @stage is none { @stage = Scene(played.world().isle) }
     @stage?.draw(canvas, played, controls.lens, eye)
   }
+}
+
+// The toolbar's height depends on how its buttons wrap, which only the browser knows.
+fn fit_view(canvas: HTMLCanvasElement) {
+  bar = page.rect(".toolbar") else panic("the page has no toolbar")
+  height = F64(canvas.client_height)
+  controls.resize(F64(canvas.client_width), height, height - bar.y)
 }
 
 fn advance(edit played: Game, seconds: F32) {

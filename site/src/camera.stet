@@ -8,14 +8,34 @@ const island_width = 92.0
 const island_height = 54.0
 const bars_pixels = 120.0
 
+// Everyone stands within this far of the king's row, with room for their rugs and hats.
+const crowd_reach = 23.5
+
+// A town that has to make way for the toolbar still leaves this much for the banner.
+const banner_pixels = 72.0
+
 // At the closest, neighbors are this many pixels apart.
 const most_pixels_apart = 110.0
 
-pub data Camera { width: F64 = 1280.0, height: F64 = 800.0, zoom: Zoom = Zoom() }
+// `toolbar` is how much of the window's height the controls take, from the bottom.
+pub data Camera {
+  width: F64 = 1280.0,
+  height: F64 = 800.0,
+  toolbar: F64 = 0.0,
+  zoom: Zoom = Zoom(),
+}
 
 // The pixels between neighbors when the whole island is in sight.
 fn Camera.fitted_unit(self) -> F64 {
-  max(min(@width / island_width, (@height - bars_pixels) / island_height), 1.0)
+  for_island = min(@width / island_width, (@height - bars_pixels) / island_height)
+  for_crowd = (@height - @toolbar - banner_pixels) / (2.0 * crowd_reach)
+  max(min(for_island, for_crowd), 1.0)
+}
+
+// The king's pixel when the whole island is in sight. It's the middle of the window, unless the
+// toolbar would then cover someone.
+pub fn Camera.middle(self) -> (F64, F64) {
+  (@width / 2.0, min(@height / 2.0, @height - @toolbar - crowd_reach * @fitted_unit()))
 }
 
 pub fn Camera.pixels_apart(self) -> F64 { @fitted_unit() * @zoom.scale }
@@ -28,7 +48,8 @@ fn Camera.across(self) -> Extent {
 }
 
 fn Camera.down(self) -> Extent {
-  Extent(@height, min(@height, island_height * 1.2 * @fitted_unit()))
+  frame = @middle().1 * 2.0
+  Extent(frame, min(frame, island_height * 1.2 * @fitted_unit()))
 }
 
 pub fn Camera.follow(edit self, motion: Motion) {
@@ -49,10 +70,10 @@ pub fn Camera.pixel_of(self, place: Vec2) -> (F64, F64) {
   (drawn_at(x, @zoom.x, @zoom.scale, @across()), drawn_at(y, @zoom.y, @zoom.scale, @down()))
 }
 
-// Brings a place as near to the middle of the window as it can come.
+// Brings a place as near to the middle as it can come.
 pub fn Camera.center_on(edit self, place: Vec2) {
   (from_x, from_y) = @pixel_of(place)
-  (x, y) = (@width / 2.0, @height / 2.0)
+  (x, y) = @middle()
   @follow(Motion { x, y, dx: x - from_x, dy: y - from_y })
 }
 

@@ -23,3 +23,24 @@ test "a place is under the pixel that it's drawn at, and can be brought to the m
   lens.center_on(place)
   expect (lens.place_under(640.0, 400.0) - place).length() < 0.01
 }
+
+test "the town makes way for a toolbar only if it must, and still zooms about the king" {
+  expect Camera { width: 920.0, height: 660.0, toolbar: 90.0 }.bounds()
+    == Camera { width: 920.0, height: 660.0 }.bounds()
+
+  (width, height, toolbar) = each((640.0, 320.0, 104.0), (320.0, 640.0, 300.0))
+  var lens = Camera { width, height, toolbar }
+  expect lens.pixel_of(vec2(0, 23.25)).1 < height - toolbar
+  expect lens.pixel_of(vec2(0, -23.25)).1 > 60.0
+  (x, y) = lens.middle()
+  for _ in 0..4 {
+    expect lens.place_under(x, y).length() < 0.01
+    expect (lens.bounds().size.x / lens.bounds().size.y - F32(width / height)).abs() < 0.001
+    lens.follow(Motion { x, y, scale: 2.0 })
+  }
+}
+
+test "a window that the toolbar more than fills still has a view" {
+  lens = Camera { width: each(1.0, 200.0), height: each(1.0, 90.0), toolbar: 400.0 }
+  expect 0 < lens.bounds().size.x < 1000 and 0 < lens.bounds().size.y < 1000
+}

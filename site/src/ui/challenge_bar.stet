@@ -32,7 +32,7 @@ pub view ChallengeBar(standing: Standing) {
   is_planning = standing.stage == :planning
 
   <section class="challenge" aria-label={challenge.title}>
-    <div class="standing" aria-live="polite">
+    <div class="standing" aria-live="polite" on.wheel={controls.turn_wheel(event)}>
       if standing.score is some(score) {
         <p class="result">
           <Stars count={challenge.stars_for(score)}/>" "

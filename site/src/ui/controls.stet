@@ -64,23 +64,29 @@ pub fn release() {
 
 pub fn take_requests() -> List<Request> { replace(edit @requests, []) }
 
-pub fn resize(width: F64, height: F64) {
-  if (width, height) != (@lens.width, @lens.height) { @lens = Camera { ..@lens, width, height } }
+pub fn resize(width: F64, height: F64, toolbar: F64) {
+  resized = Camera { ..@lens, width, height, toolbar }
+  if resized != @lens { @lens = resized }
 }
 
 pub fn zoom_by(scale: F64) {
-  @lens.follow(Motion { x: @lens.width / 2.0, y: @lens.height / 2.0, scale })
+  (x, y) = @lens.middle()
+  @lens.follow(Motion { x, y, scale })
 }
 
+// It works over the purse's panel too, so it goes by the window's pixels.
 pub fn turn_wheel(event: PointerEvent) {
   event.prevent_default()
-  @lens.follow(gestures.wheel(event, always_zooms: true))
+  motion = gestures.wheel(event, always_zooms: true)
+  @lens.follow(Motion { ..motion, x: event.client_x, y: event.client_y })
 }
 
 pub fn steer(event: KeyEvent) {
   // gestures leaves a key to whichever button has the focus, but ours have no use for these.
   unclaimed = KeyEvent { ..event, target_is_self: true }
-  if gestures.key(unclaimed, @lens.width, @lens.height) is some(motion) { @lens.follow(motion) }
+  motion = gestures.key(unclaimed, @lens.width, @lens.height) else return
+  (x, y) = @lens.middle()
+  @lens.follow(Motion { ..motion, x, y })
 }
 
 pub fn press(event: PointerEvent) {

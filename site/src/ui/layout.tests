@@ -64,9 +64,14 @@ test "a tap on the purse changes no lane, though the town lies behind it" {
     expect headline(tab) == all_connected and shown(tab, ".purse") == "30 left in the purse"
     expect tab.is_disabled("Undo")
   }
+
+  // The wheel still works there.
+  tab.tap("Show all")
+  tab.scroll_by(css(".standing"), 0.0, -500.0)
+  expect tab.is_enabled("Zoom out")
 }
 
-// The smallest windows, those on either side of each width at which the styles change, and some
+// The smallest windows, those on either side of each size at which the styles change, and some
 // large and odd ones.
 const windows: List<(Int, Int)> = [
   (320, 640), (320, 1000), (380, 640), (381, 640), (480, 640), (481, 640), (640, 640), (641, 640),

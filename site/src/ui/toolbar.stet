@@ -85,7 +85,7 @@ pub view Toolbar(can_undo: Bool, standing: Standing?) {
     >
       <Icon name={icons.undo_2}/><span class="label">"Undo"</span>
     </button>
-    <menus.Menu disabled={is_in_challenge}>
+    <menus.Menu class="free-play" disabled={is_in_challenge}>
       view label() {
         <Icon name={icons.route}/><span class="label">"Lanes"</span>
       }
@@ -94,6 +94,7 @@ pub view Toolbar(can_undo: Bool, standing: Standing?) {
       }
     </menus.Menu>
     <button
+      class="free-play"
       disabled={is_in_challenge}
       data-tip="Scatter every hat, and start on a new picture"
       data-tip-keys={key_for(:gale)}
@@ -107,6 +108,7 @@ pub view Toolbar(can_undo: Bool, standing: Standing?) {
 
 view ToolButton(tool: Tool, disabled: Bool = false, children: view()) {
   <button
+    class.free-play={tool == :gust}
     disabled={disabled}
     aria-pressed={controls.tool == tool}
     data-tip={tool.hint}
