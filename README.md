@@ -24,7 +24,7 @@ The Challenges menu has one for each picture, with its stars and best score, and
 
 - **Plan.** No beat is played, and new lanes are painted green. The purse holds 30, and each lane or bridge that the challenge didn't start with costs one. Cutting such a lane refunds it. Cutting a starting lane refunds nothing, and redrawing it is free. A drag pays for lanes in the order that it passes them, and skips those that it can't afford. The purse follows Undo, and **Clear** restores the starting lanes as one change. Any pick from the menu forgets earlier changes.
 - **Start** (S) has the carpenters join anyone who's cut off, and the run then begins. It plays at the chosen tempo, or at Dance if paused. From then on Draw, Cut, Undo and Clear do nothing, even a drag that's under way. **Skip to end** finishes the run within a few seconds. **Try again** returns to planning, with the starting hats and the same plan and Undo history.
-- **The score** is the count of beats when the last hat gets home, and the festival then lasts until you move on. The same lanes always give the same score. Finishing earns one star, and each target that you meet earns another.
+- **The score** is the count of beats when the last hat gets home, and the festival then lasts until you move on. The same lanes always give the same score, and a new lane can make a score worse. Finishing earns one star, and each target that you meet earns another.
 - **The jam.** Back in planning, the five people who swapped most in the last finished run are marked, until your next pick from the menu. A tie goes to whoever is in the higher row, and then to whoever comes first in it.
 - **The best** score and its plan are kept in the browser, and picking the challenge lays that plan out. Only a finished run with fewer beats replaces them, even with two tabs open. An entry that's damaged, or whose plan isn't allowed, is ignored. If saving fails, the best lasts until a reload.
 
@@ -86,7 +86,7 @@ The proofs are about the game's rules. What's drawn, the words on the page, and 
 These hold in free play, whatever the player does. The rules about beats hold in a challenge's run too.
 
 - **Everyone wears exactly one hat,** and each hat is on exactly one head, even in the wind.
-- **Nobody takes part in two swaps on one beat.** Each person keeps their hat or trades it along one lane, and each hat is sent gliding from its last wearer to its next. Beats never run ahead of the tempo, though a slow frame may hold several.
+- **Nobody takes part in two swaps on one beat.** Each person keeps their hat or trades it along one lane, and each hat is sent gliding from its last wearer to its next. A frame plays no more beats than have fallen due, though a slow one may hold several. A pause finishes the beat, and the next is then due at once, so pausing and resuming can get ahead of the tempo.
 - **Only a beat or the wind moves a hat.** Every gale leaves the king in the baker's cap, and a gust moves only the hats of those it catches.
 - **A lane joins two neighbors,** and runs both ways. Draw never cuts a lane and Cut never draws one, and each changes just the lanes that were found under it. Unless the player asks, only a gale or a stalled town's carpenters change the lanes. A gale takes only bridges.
 - **After a visit from the carpenters everyone is connected,** every lane that was there is still there, the marked lane is built, and no hat has moved. They come once a stalled town has been idle for twelve seconds, and they list one lane fewer than there are groups. Counting those seconds, and that the town gains just that many lanes, are only tested.
@@ -121,11 +121,12 @@ These hold in every challenge, whatever the player does. That a challenge has th
 ### Only tested
 
 - The page keeps one world, and steps it once a frame at the chosen tempo.
-- The suggestions are good ones. The ready-made lanes settle in fewer beats than there are people, which is far sooner than the proof promises, and many shortcuts make it much quicker. One new lane needn't help.
+- The suggestions are good ones. The ready-made lanes settle in fewer beats than there are people, which is far sooner than the proof promises, and many shortcuts make it much quicker. One new lane needn't help, and can make a score worse.
 - The challenges' targets and stars, by playing the plans in the table, and that a skip or Try again fades the hats where they stand.
 - Nothing panics in a challenge, in the controls, in the drawing or while the world is built, and carrying out an order or a Start ends.
 - The people who are listed as neighbors stand side by side, or face each other across a canal.
-- Finding the lanes under a tap or a drag, which is tried on all 288 bridges from both banks.
+- Finding the lanes under a tap or a drag, which is tried on all 288 bridges from both banks. Telling a tap from a drag, and that a finger and the mouse agree, even as the view moves.
+- That the controls fit and cover nobody, which is tried in some 30 windows, with and without an emulated touch screen, and that tooltips take no clicks.
 - That the wind really mixes the hats, which bridges a gale wrecks, which other lanes free play's carpenters build, that a large visit doesn't flash in either kind of play, and how long each phase lasts. How long Start takes was only measured: under 50 ms, even for a visit of 3,285 lanes.
 - Reduced motion. Only the drawing is told of that setting, and the world never is.
 - The keys, the crosshair, the wheel and the pinch, the words on the page, and what's drawn, including the streams' halos and the festival's toss of hats. app.tests looks at the pixels, on a GPU that's simulated in software. It hasn't been tried on a real one.

@@ -119,3 +119,11 @@ fn good_plan(challenge: Challenge) -> List<(Person, Person)> {
     ]
   }
 }
+
+test "new lanes can make a score worse" {
+  set_time_limit(3m)
+  var attempt = Attempt(:maze)
+  draw_through(edit attempt, [vec2(1.6, -2), vec2(14.6, -7.2)])
+  expect attempt.plan.purse() == 19 and attempt.plan.cut.size == 0
+  expect watch_to_the_end(edit attempt) == 2804
+}
