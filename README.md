@@ -51,7 +51,7 @@ Any other drag works as it does on land: it joins each person who's nearest to t
 
 In any window from 320 by 640 or 640 by 320 upward, every button is in the window, and neither a button nor the purse's panel covers anyone while the whole island is in sight. The town moves up and shrinks if it has to, and stays put from planning to the result. In a challenge, a phone hides Gust, Lanes and New gale.
 
-A press on the purse's panel changes no lane, at any zoom, though a drag that began on the town can pass under it.
+A press on the purse's panel changes no lane, at any zoom, though a drag that began on the town can pass under it. The banner at the top lets every press through to the town.
 
 ### The carpenters
 
