@@ -1,11 +1,12 @@
 import shading { direction, vec2 }
 import test_tabs { BrowserTab, css, open_tab, role }
-import ./helpers {
-  color_of, drag, hold, is_gold, is_red, is_water, open_town, point_to, redraw, skip_ahead,
-}
 import ./island/names
 import ./island/shore { boats }
 import ./island/strokes { Stroke }
+import ./ui/helpers {
+  color_of, drag_through, hold, is_gold, is_red, is_water, open_town, point_to, redraw, skip_ahead,
+  tap_at, usual_chart,
+}
 import ./ui/tools { Tool }
 import ./world { World }
 
@@ -167,14 +168,15 @@ test "zooming in shows the people, in coats that match their own hats" {
   tab = open_town()
   for _ in 0..3 { tab.click("Zoom in") }
   redraw(tab)
-  expect is_red(color_of(tab, vec2(-0.08, 0.28), zoom: 8.0))
+  close = usual_chart.zoomed(8.0)
+  expect is_red(color_of(tab, vec2(-0.08, 0.28), chart: close))
 
   // This one stands in the picture's eye, so their coat is dark.
   (cheek, coat) =
-    (color_of(tab, vec2(3.5, -0.966), zoom: 8.0), color_of(tab, vec2(3.47, -0.66), zoom: 8.0))
+    (color_of(tab, vec2(3.5, -0.966), chart: close), color_of(tab, vec2(3.47, -0.66), chart: close))
   expect cheek.r > 120 and cheek.r > cheek.g > cheek.b
   expect coat.g < coat.r < coat.b < 70
-  rug = color_of(tab, vec2(2, 0.55), zoom: 8.0)
+  rug = color_of(tab, vec2(2, 0.55), chart: close)
   expect rug.r > 130 and rug.r > rug.g > rug.b
 }
 
@@ -189,12 +191,12 @@ test "a drag builds a bridge, and the scissors take it away" {
   redraw(tab)
   expect is_water(color_of(tab, middle))
 
-  drag(tab, site.from, site.to)
+  drag_through(tab, [site.from, site.to])
   redraw(tab)
   expect color_of(tab, middle).r > 150
 
   tab.click("Cut")
-  drag(tab, middle - across, middle + across)
+  drag_through(tab, [middle - across, middle + across])
   skip_ahead(tab, 5s)
   redraw(tab)
   expect is_water(color_of(tab, middle))
@@ -206,7 +208,7 @@ test "a pen that rests during a drag draws nothing more" {
   for key in ["p", "n", "c"] { tab.press(key) }
   tab.click("Lanes")
   tab.click("Every lane")
-  drag(tab, vec2(6, 0), vec2(6, 0))
+  tap_at(tab, vec2(6, 0))
 
   // The stroke stops at the neighbor of the one who's been cut off.
   tab.press("d")
@@ -245,7 +247,7 @@ test "the right button cuts, whichever tool is chosen, and even with Shift" {
     expect tab.has_text(role(:status), "cut off. Draw a lane at Castle Square!")
 
     tab.press("d")
-    drag(tab, lane, lane)
+    tap_at(tab, lane)
     skip_ahead(tab, 1s)
   }
 }
@@ -291,7 +293,7 @@ test "the wheel zooms, the arrows and a Shift-drag move the view, and keys toggl
 
   tab.press("g")
   tab.key_down("shift")
-  drag(tab, vec2(0, 0), vec2(8, 0))
+  drag_through(tab, [vec2(0, 0), vec2(8, 0)])
   tab.key_up("shift")
   expect news_from_the_middle(tab) != "The king has the right hat."
   expect tab.texts(css(".count strong")) == ["3,571"]
@@ -337,7 +339,7 @@ test "holding N calls just one gale, but holding an arrow keeps the view moving"
 // Follows whoever is in the middle of the window.
 fn news_from_the_middle(tab: BrowserTab) -> Text {
   tab.press("l")
-  drag(tab, vec2(0, 0), vec2(0, 0))
+  tap_at(tab, vec2(0, 0))
   skip_ahead(tab, 1s)
   tab.texts(css(".gossip"))[0]
 }
@@ -402,7 +404,7 @@ test "a gust scatters the hats under it, and a tap with Look gives someone's new
   tab.click("Pause")
   for tool in ["Gust", "Look"] {
     tab.click(tool)
-    drag(tab, vec2(0, -10.4), vec2(0, -10.4))
+    tap_at(tab, vec2(0, -10.4))
   }
 
   skip_ahead(tab, 2s)

@@ -3,13 +3,13 @@ import random { Rng }
 import shading { Vec2, direction, vec2 }
 import test_tabs { css }
 import ./camera { Camera }
-import ./helpers {
-  after_first_gale, drag, draw_line, far_bank, first_headline, headline, hold, marked_lane,
-  near_bank, open_after_first_gale,
-}
+import ./helpers { after_first_gale, drag, far_bank, first_headline, line, marked_lane, near_bank }
 import ./island/island { Island }
 import ./island/strokes { Stroke }
 import ./rules/lanes { Pair }
+import ./ui/helpers as page_helpers {
+  drag_through, headline, hold, open_after_first_gale, survey, tap_at, touch,
+}
 import ./world { World }
 
 test "a drag along the marked bridge builds it alone, in 1, 4 or 20 moves" {
@@ -17,12 +17,8 @@ test "a drag along the marked bridge builds it alone, in 1, 4 or 20 moves" {
   marked = marked_lane(world)
   expect world.town.lanes.all().size == 3569
 
-  draw_line(
-    edit world,
-    world.isle.place_of(marked.a),
-    world.isle.place_of(marked.b),
-    each(1, 4, 20),
-  )
+  (near, far) = (world.isle.place_of(marked.a), world.isle.place_of(marked.b))
+  drag(edit world, :draw, line(near, far, each(1, 4, 20)))
   expect world.town.lanes.join(marked.a, marked.b)
   expect world.town.lanes.all().size == 3570 and world.gap is none
 }
@@ -51,7 +47,7 @@ test "each bridge can be dragged alone from either bank, at any speed, and with 
     world.obey(:lay_out(:bare))
     from = somewhere_near(world.isle.place_of(site.a), F32(slack), edit rng)
     to = somewhere_near(world.isle.place_of(site.b), F32(slack), edit rng)
-    draw_line(edit world, from, to, moves)
+    drag(edit world, :draw, line(from, to, moves))
     expect world.town.lanes.all() == [Pair { a: min(site.a, site.b), b: max(site.a, site.b) }]
   }
 }
@@ -66,7 +62,7 @@ test "any other drag by a canal joins its two ends, even if one is in the water"
     to = somewhere_near(world.isle.place_of(site.b), 3, edit rng)
     first = world.isle.person_near(from, 2) else continue
     last = world.isle.person_near(to, 2) else continue
-    draw_line(edit world, from, to, moves)
+    drag(edit world, :draw, line(from, to, moves))
     expect world.town.routes.connect(first, last)
   }
 }
@@ -93,12 +89,12 @@ test "each of the pointer's drags along the marked bridge builds that one" with 
   middle = near_bank.mix(far_bank, 0.5)
   for moves in [1, 4, 20] {
     tab.press("d")
-    drag(tab, near_bank, far_bank, moves: moves)
+    drag_through(tab, line(near_bank, far_bank, moves))
     expect headline(tab).starts_with("Everyone is connected.")
 
     // No other bridge is within the scissors' reach.
     tab.press("c")
-    drag(tab, middle, middle)
+    tap_at(tab, middle)
     expect headline(tab) == first_headline
   }
 }
@@ -125,10 +121,6 @@ test "on a small phone, a finger can drag a bridge that's only nine pixels long"
   tab = open_after_first_gale()
   tab.resize(320, 640)
   expect headline(tab) == first_headline
-  lens = Camera { width: 320.0, height: 640.0 }
-  (from, to) = (lens.pixel_of(vec2(17, -1.73)), lens.pixel_of(vec2(19.7, -1.97)))
-  tab.finger_down(css("canvas"), from.0, from.1)
-  tab.finger_move(css("canvas"), to.0, to.1)
-  tab.finger_up()
+  touch(tab, [vec2(17, -1.73), vec2(19.7, -1.97)], chart: survey(tab))
   expect headline(tab).starts_with("Everyone is connected.")
 }

@@ -2,20 +2,16 @@ import random
 import shading { Vec2, vec2 }
 import test_tabs { css }
 import ./helpers {
-  after_first_gale, drag, draw_line, far_bank, first_headline, headline, hold, near_bank,
-  open_after_first_gale, run_for,
+  across_the_island, after_first_gale, drag, far_bank, first_headline, line, near_bank, run_for,
+  tap,
 }
 import ./island/streets { Layout }
 import ./island/strokes { Stroke }
 import ./report { Report }
 import ./rules/lanes { Lanes }
+import ./ui/helpers as page_helpers { drag_through, headline, hold, open_after_first_gale, tap_at }
 import ./ui/tools { Tool }
 import ./world { World }
-
-fn tap(edit world: World, tool: Tool, place: Vec2) {
-  world.obey(tool.order(Stroke { from: place, to: place }))
-  world.obey(:release)
-}
 
 test "Undo skips a tap that altered nothing, and leaves the hats and the beats alone" {
   var world = after_first_gale()
@@ -37,7 +33,7 @@ test "a tap, a whole drag and a pick are undone one at a time" {
   first = world.town.lanes
   tap(edit world, :draw, near_bank.mix(far_bank, 0.5))
   bridged = world.town.lanes
-  draw_line(edit world, vec2(-36, -10), vec2(36, -10), 20)
+  drag(edit world, :draw, across_the_island())
   dragged = world.town.lanes
   world.obey(:lay_out(:maze))
   for expected in [dragged, bridged, first] {
@@ -143,13 +139,7 @@ fn meddle(edit world: World, edit rng: random.Rng) {
   match rng.below(3) {
     0 => world.obey(:lay_out(Layout.all[rng.below(4)]))
     1 => tap(edit world, tool, path[0])
-    else => {
-      for k in 1..path.size {
-        world.obey(tool.order(Stroke { from: path[k - 1], to: path[k] }))
-      }
-
-      world.obey(:release)
-    }
+    else => drag(edit world, tool, path)
   }
 }
 
@@ -163,7 +153,7 @@ test "the Undo button works while paused, and is disabled with nothing to undo" 
   tally = tab.texts(css(".tally"))
   for (key, place) in [("c", vec2(0, 0)), ("d", vec2(-45, 0))] {
     tab.press(key)
-    drag(tab, place, place)
+    tap_at(tab, place)
   }
 
   expect headline(tab).starts_with("3,570 people are cut off")
@@ -173,7 +163,7 @@ test "the Undo button works while paused, and is disabled with nothing to undo" 
 
   // The keys still work, though the button that had the focus is now disabled.
   tab.press("c")
-  drag(tab, vec2(0, 0), vec2(0, 0))
+  tap_at(tab, vec2(0, 0))
   expect headline(tab) != first_headline and tab.is_enabled("Undo")
   tab.press("n")
   expect headline(tab).starts_with("A gale!") and tab.is_disabled("Undo")
@@ -185,7 +175,7 @@ test "each of Undo's keys takes back one whole drag or pick, even if it's held" 
   for key in ["p", "c"] { tab.press(key) }
   var earlier: List<Text> = [headline(tab)]
   for x in [F32(-30), -10, 8, 2] {
-    drag(tab, vec2(x, -15), vec2(x, 15), moves: 3)
+    drag_through(tab, line(vec2(x, -15), vec2(x, 15), 3))
     earlier.push(headline(tab))
   }
 
@@ -198,7 +188,7 @@ test "each of Undo's keys takes back one whole drag or pick, even if it's held" 
     expect headline(tab) == earlier.pop()
   }
 
-  drag(tab, vec2(0, 0), vec2(0, 0))
+  tap_at(tab, vec2(0, 0))
   expect headline(tab).starts_with("3,570 people are cut off")
   hold(tab, "z", repeats: 3)
   tab.focus("Undo")

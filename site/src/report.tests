@@ -1,9 +1,9 @@
 import shading { vec2 }
 import test_tabs
-import ./challenge/helpers { draw_through, pick, ring, shown, tap_at }
-import ./helpers as free_play { open_town, skip_ahead }
+import ./helpers { drag, ring }
 import ./island/strokes { Stroke }
 import ./rules/hats { Person }
+import ./ui/helpers as page_helpers { open_challenge, shown, skip_ahead, tap_at }
 
 test "the gossip is of whoever was tapped, and a tap at sea goes back to the king" {
   var world = World(1)
@@ -72,7 +72,7 @@ fn lanes_to_hat(world: World) -> Int? {
 test "whoever is followed, in any challenge, the words agree with a slow search and the thread" {
   set_time_limit(5m)
   var attempt = Attempt(Challenge.all[each(0..6)])
-  draw_through(edit attempt, ring())
+  drag(edit attempt, :draw, ring())
   for person in 0..attempt.world.isle.population() by 23 {
     attempt.obey(:follow(attempt.world.isle.place_of(person)))
     route = (attempt.world.followed_way()?.size else 0) - 1
@@ -87,8 +87,7 @@ test "whoever is followed, in any challenge, the words agree with a slow search 
 
 test "the page gives the distance and the route of a hat that's tapped with Look" with test_tabs {
   set_time_limit(12m)
-  tab = open_town(is_drawn: false)
-  pick(tab, "Narrow bridges")
+  tab = open_challenge("Narrow bridges")
   tab.click("Look")
   tap_at(tab, vec2(11.5, -19.92))
   skip_ahead(tab, 1s)

@@ -1,13 +1,11 @@
 import json
 import shading { vec2 }
-import ../helpers as free_play
+import ../helpers { across_the_island, after_first_gale, drag, marked_bridge, near_bank, ring, tap }
 import ../island/strokes { Stroke, stroke_along }
-import ../report { Report }
 import ../ui/tools { Tool }
 import ./bests { Best }
-import ./helpers {
-  across_the_island, draw_through, lanes_and_purse, marked_bridge, only_the_canal_banks, tap,
-  tap_lane, watch_to_the_end, ring, with_ring_and_bridge,
+import ./helpers as challenge_helpers {
+  lanes_and_purse, news_of, only_the_canal_banks, tap_lane, watch_to_the_end, with_ring_and_bridge,
 }
 
 test "while planning, no beat is played, and no wind or carpenters come" {
@@ -46,9 +44,9 @@ test "only new lanes cost or refund anything, and the purse follows Undo and Cle
 }
 
 test "a long drag builds its first thirty lanes, and one Undo gives them all back" {
-  var attempt = Attempt(:lost_bridge), free = free_play.after_first_gale()
-  draw_through(edit attempt, across_the_island())
-  free_play.draw_line(edit free, vec2(-36, -10), vec2(36, -10), 20)
+  var attempt = Attempt(:lost_bridge), free = after_first_gale()
+  drag(edit attempt, :draw, across_the_island())
+  drag(edit free, :draw, across_the_island())
   expect lanes_and_purse(attempt) == (3599, 0) and free.town.lanes.all().size == 3569 + 47
 
   isle = free.isle
@@ -66,7 +64,7 @@ test "a long drag builds its first thirty lanes, and one Undo gives them all bac
 
 test "a starting lane is redrawn even with an empty purse" {
   var attempt = Attempt(:lost_bridge)
-  draw_through(edit attempt, across_the_island())
+  drag(edit attempt, :draw, across_the_island())
   tap(edit attempt, :cut, vec2(0, 0))
   tap(edit attempt, :draw, vec2(0.25, 0.43))
   expect lanes_and_purse(attempt) == (3595, 0)
@@ -77,8 +75,8 @@ test "a starting lane is redrawn even with an empty purse" {
 test "a drag that's released short of the far bank pays for its bridge then, if it can" {
   var attempt = Attempt(:lost_bridge)
   is_broke = each(true, false)
-  if is_broke { draw_through(edit attempt, across_the_island()) }
-  attempt.obey(:draw(Stroke { from: free_play.near_bank, to: vec2(18.4, -5.3) }))
+  if is_broke { drag(edit attempt, :draw, across_the_island()) }
+  attempt.obey(:draw(Stroke { from: near_bank, to: vec2(18.4, -5.3) }))
   expect attempt.world.gap is not none
   attempt.obey(:release)
   expect lanes_and_purse(attempt) == if is_broke { (3599, 0) } else { (3570, 29) }
@@ -197,8 +195,6 @@ test "Try again gives up a skip, and there's none without a run" {
 
 // ## The carpenters
 
-fn headline(attempt: Attempt) -> Text { Report.of(:challenge(attempt)).headline }
-
 test "Start has the carpenters build the lanes that the player would have tapped, at their price" {
   set_time_limit(5m)
   (challenge, built, score, news) = each(
@@ -216,7 +212,7 @@ test "Start has the carpenters build the lanes that the player would have tapped
   attempt.run()
   expect attempt.plan == by_hand.plan and attempt.world.town == by_hand.world.town
   expect attempt.world.town.lanes.all().size == lanes + built and attempt.world.beats == 0
-  expect headline(attempt) == "{news}The hats are on their way!"
+  expect news_of(attempt).headline == "{news}The hats are on their way!"
   expect watch_to_the_end(edit attempt) == score
   attempt.try_again()
   expect attempt.can_undo() == (built > 0)
@@ -239,7 +235,7 @@ test "their lanes stay after Try again, and one Undo takes them all back" {
   expect attempt.score() == 2630
   attempt.try_again()
   attempt.run()
-  expect headline(attempt) == "The hats are on their way!"
+  expect news_of(attempt).headline == "The hats are on their way!"
   expect watch_to_the_end(edit attempt) == 2630
 }
 
@@ -299,13 +295,13 @@ test "they come if the purse can just pay for their visit, and build nothing if 
   } else {
     expect attempt.stage == :planning and not attempt.can_run()
     expect attempt.world.town == before.world.town and attempt.past == before.past
-    expect headline(attempt).ends_with("! The purse can't pay for the carpenters.")
+    expect news_of(attempt).headline.ends_with("! The purse can't pay for the carpenters.")
   }
 }
 
 test "they rebuild a starting lane even with an empty purse" {
   var attempt = Attempt(:high_street)
-  draw_through(edit attempt, [vec2(3, -13), vec2(3, 13)])
+  drag(edit attempt, :draw, [vec2(3, -13), vec2(3, 13)])
   planned = attempt.plan
   tap(edit attempt, :cut, vec2(-0.5, 0))
   expect attempt.plan.purse() == 0 and attempt.world.gap is not none
@@ -319,7 +315,7 @@ test "a visit rebuilds nearly a whole town without a flash, and its plan can be 
   before = attempt.world.town.lanes.all().size
   attempt.run()
   expect attempt.world.town.lanes.all().size == before + 3285
-  expect headline(attempt) == "The carpenters built 3,285 lanes. The hats are on their way!"
+  expect news_of(attempt).headline == "The carpenters built 3,285 lanes. The hats are on their way!"
   expect attempt.world.gap is none and attempt.world.roads.all.all(road => road.stain.glow == 0)
   best = Best { score: watch_to_the_end(edit attempt), plan: attempt.plan }
   expect Best.read(json.encode(best), :narrow_bridges) == best

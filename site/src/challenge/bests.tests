@@ -1,6 +1,6 @@
 import shading { vec2 }
+import ../helpers { across_the_island, drag, marked_bridge, tap }
 import ./attempt { Attempt }
-import ./helpers { across_the_island, draw_through, marked_bridge, tap }
 
 fn entry(score: Str, built: Str, cut: Str = "") -> Text {
   "\{\"score\":{score},\"plan\":\{\"built\":[{built}],\"cut\":[{cut}]}}"
@@ -52,7 +52,7 @@ test "an entry is ignored if it's damaged, or if its plan couldn't have been run
 
 test "a saved plan may have thirty new lanes, but not thirty-one" {
   var attempt = Attempt(:lost_bridge)
-  draw_through(edit attempt, across_the_island())
+  drag(edit attempt, :draw, across_the_island())
   lanes = attempt.plan.built.map(lane => `{"a":` + "{lane.a}" + `,"b":` + "{lane.b}}")
   count = each(29, 30)
   text = entry("2697", (lanes[..count] + [bridge]).join(","))

@@ -1,9 +1,9 @@
 import shading { vec2 }
 import ../game { Game, Request }
-import ../helpers as free_play { after_first_gale, marked_lane }
+import ../helpers { after_first_gale, drag, marked_lane }
 import ../rules/hats { Person }
 import ./attempt { Attempt }
-import ./helpers { draw_through, tap_lane, watch_to_the_end }
+import ./helpers as challenge_helpers { tap_lane, watch_to_the_end }
 import ./plan { Plan }
 
 test "the first challenge is the town as the first gale leaves a fresh page" {
@@ -68,7 +68,7 @@ test "in High Street, a second street earns three stars only if it's near the ki
   set_time_limit(5m)
   (east, score, stars) = each((3, 1572, 3), (10, 1824, 2), (15, 1971, 1))
   var attempt = Attempt(:high_street)
-  draw_through(edit attempt, [vec2(F32(east), -13), vec2(F32(east), 13)])
+  drag(edit attempt, :draw, [vec2(F32(east), -13), vec2(F32(east), 13)])
   expect watch_to_the_end(edit attempt) == score and attempt.challenge.stars_for(score) == stars
 }
 
@@ -123,7 +123,7 @@ fn good_plan(challenge: Challenge) -> List<(Person, Person)> {
 test "new lanes can make a score worse" {
   set_time_limit(3m)
   var attempt = Attempt(:maze)
-  draw_through(edit attempt, [vec2(1.6, -2), vec2(14.6, -7.2)])
+  drag(edit attempt, :draw, [vec2(1.6, -2), vec2(14.6, -7.2)])
   expect attempt.plan.purse() == 19 and attempt.plan.cut.size == 0
   expect watch_to_the_end(edit attempt) == 2804
 }

@@ -1,9 +1,11 @@
 import shading { Vec2, direction, vec2 }
 import test_tabs { BrowserTab }
 import ../camera { Camera }
-import ../challenge/helpers { marked_bridge, pick, press, skip_to_result, tap_at }
-import ../helpers as free_play { color_of, open_town, redraw }
+import ../helpers { marked_bridge }
 import ../island/strokes { Stroke }
+import ../ui/helpers as page_helpers {
+  color_of, open_town, pick, press, redraw, skip_to_result, tap_at,
+}
 import ../viewer { Viewer }
 
 test "the ring on a followed hat flies with it in a gust, unless motion is reduced" {

@@ -1,11 +1,10 @@
 import shading { vec2 }
 import test_tabs { BrowserTab, css, role }
-import ../challenge/helpers {
-  across_the_island, all_connected, drag_through, first_offer, marked_bridge, next_frame,
-  open_first_challenge, pick, press, ring, shown, skip_to_result, tap_at,
-}
-import ../helpers as free_play {
-  first_headline, headline, hold, open_after_first_gale, open_town, point_to, skip_ahead, survey,
+import ../helpers { across_the_island, first_headline, marked_bridge, ring }
+import ./helpers as page_helpers {
+  all_connected, drag_through, first_offer, headline, hold, next_frame, open_after_first_gale,
+  open_challenge, open_town, pick, point_to, press, shown, skip_ahead, skip_to_result, survey,
+  tap_at, touch,
 }
 
 with test_tabs
@@ -37,7 +36,7 @@ test "a challenge waits for its plan, and Free play begins afresh" {
 
 test "S sends for the carpenters, and ends a pause" {
   set_time_limit(12m)
-  tab = open_first_challenge()
+  tab = open_challenge("The lost bridge")
   for key in ["p", "s"] { tab.press(key) }
   expect headline(tab) == "The carpenters built 1 lane. The hats are on their way!"
   expect tab.attribute("Dance", "aria-pressed") == "true"
@@ -61,7 +60,7 @@ test "in free play, S sends for nobody" {
 
 test "the page says when the purse is empty, and it follows Undo and Clear" {
   set_time_limit(12m)
-  tab = open_first_challenge()
+  tab = open_challenge("The lost bridge")
   drag_through(tab, across_the_island())
   tap_at(tab, marked_bridge)
   expect shown(tab, ".purse") == "The purse is empty." and tab.is_disabled("Start")
@@ -86,7 +85,7 @@ test "the page says when the purse is empty, and it follows Undo and Clear" {
 
 test "a run takes no strokes, ends in a festival that lasts, and can be tried again" {
   set_time_limit(12m)
-  tab = open_first_challenge()
+  tab = open_challenge("The lost bridge")
   tap_at(tab, marked_bridge)
   expect headline(tab) == all_connected
 
@@ -119,7 +118,7 @@ test "a run takes no strokes, ends in a festival that lasts, and can be tried ag
 
 test "Start keeps a tempo that's chosen, and a skip works while paused" {
   set_time_limit(12m)
-  tab = open_first_challenge()
+  tab = open_challenge("The lost bridge")
   drag_through(tab, ring())
   tap_at(tab, marked_bridge)
   for key in ["p", "s", "p"] { tab.press(key) }
@@ -165,18 +164,14 @@ fn tab_to(tab: BrowserTab, button: Str) {
 
 test "on a phone, a finger plans and starts a run, and Look and the views work during it" {
   set_time_limit(12m)
-  tab = open_first_challenge()
+  tab = open_challenge("The lost bridge")
   tab.resize(368, 760)
-  next_frame(tab)
-
-  // Neighbors are four pixels apart.
-  tab.finger_down(css("canvas"), 184.0 + 17.1 * 4.0, 380.0 - 4.88 * 4.0)
-  tab.finger_up()
-  next_frame(tab)
+  chart = survey(tab)
+  expect chart.x == 184.0 and chart.y == 380.0 and (chart.apart - 4.0).abs() < 0.001
+  touch(tab, [marked_bridge], chart: chart)
   expect shown(tab, ".purse") == "29 left in the purse"
   for button in ["Start", "Look", "Show the routes"] { tab.tap(button) }
-  tab.finger_down(css("canvas"), 224.0, 380.0)
-  tab.finger_up()
+  touch(tab, [vec2(10, 0)], chart: chart)
   expect headline(tab) == "The hats are on their way!"
   expect not shown(tab, ".gossip").starts_with("The king")
   expect tab.attribute("Show the routes", "aria-pressed") == "true"
@@ -184,7 +179,7 @@ test "on a phone, a finger plans and starts a run, and Look and the views work d
 
 test "in a window of any width, a challenge's bar is in sight and clear of everything else" {
   set_time_limit(12m)
-  tab = open_first_challenge()
+  tab = open_challenge("The lost bridge")
   tap_at(tab, marked_bridge)
   _ = skip_to_result(tab)
   press(tab, "Try again")
@@ -231,11 +226,7 @@ test "Start and Undo work on the first click, while the other's tooltip is showi
   for (width, height) in [(1280, 720), (1920, 1080)] {
     tab.resize(width, height)
     pick(tab, "High Street")
-    (x, y) = survey(tab).pixel_of(vec2(10.25, 0.43))
-    tab.point_at(css("canvas"), x, y)
-    tab.pointer_down()
-    tab.pointer_up()
-    next_frame(tab)
+    tap_at(tab, vec2(10.25, 0.43), chart: survey(tab))
     rest_on(tab, "Undo")
     click_at_once(tab, "Start")
     expect headline(tab) == "The hats are on their way!"
@@ -250,7 +241,7 @@ test "Start and Undo work on the first click, while the other's tooltip is showi
 
 test "the pointer reaches any enabled button that any tooltip lies over" {
   set_time_limit(12m)
-  tab = open_first_challenge()
+  tab = open_challenge("The lost bridge")
   tap_at(tab, marked_bridge)
   names = [
     "Clear", "Start", "Draw", "Cut", "Look", "Pause", "Stroll", "Dance", "Gallop",

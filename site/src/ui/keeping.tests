@@ -1,9 +1,9 @@
 import test_tabs { BrowserTab, css }
-import ../challenge/helpers {
-  all_connected, drag_through, first_offer, marked_bridge, next_frame, open_first_challenge, pick,
-  press, ring, shown, skip_to_result, tap_at,
+import ../helpers { marked_bridge, ring }
+import ./helpers as page_helpers {
+  all_connected, drag_through, first_offer, headline, next_frame, open_challenge, open_town, pick,
+  press, shown, skip_ahead, skip_to_result, tap_at,
 }
-import ../helpers as free_play { headline, open_town, skip_ahead }
 
 with test_tabs
 
@@ -27,7 +27,7 @@ fn reload(tab: BrowserTab) {
 
 test "the best run outlasts a tie, a worse run, one that's given up, and a reload" {
   set_time_limit(12m)
-  tab = open_first_challenge()
+  tab = open_challenge("The lost bridge")
   expect first_in_menu(tab) == "The lost bridge ☆☆☆"
   drag_through(tab, ring())
   tap_at(tab, marked_bridge)
@@ -50,7 +50,7 @@ test "the best run outlasts a tie, a worse run, one that's given up, and a reloa
 
 test "the carpenters' lanes are saved with a best" {
   set_time_limit(12m)
-  tab = open_first_challenge()
+  tab = open_challenge("The lost bridge")
   drag_through(tab, ring())
   expect skip_to_result(tab) == "★★☆ 1,578 beats A new best!"
   reload(tab)
@@ -84,7 +84,7 @@ test "an entry that can't be believed shows no best, and the next run replaces i
 
 test "of two tabs that are running at once, the better keeps the best" {
   set_time_limit(12m)
-  (better, worse) = (open_first_challenge(), open_first_challenge())
+  (better, worse) = (open_challenge("The lost bridge"), open_challenge("The lost bridge"))
   drag_through(better, ring())
   for tab in [better, worse] {
     tab.show()
@@ -104,7 +104,7 @@ test "of two tabs that are running at once, the better keeps the best" {
 
 test "another tab's best counts before it's heard of, and a worse one that slips in is undone" {
   set_time_limit(12m)
-  tab = open_first_challenge()
+  tab = open_challenge("The lost bridge")
   tap_at(tab, marked_bridge)
   tab.store(:local, entry_key, bridge_entry(1500), is_heard: false)
   expect skip_to_result(tab) == "★☆☆ 2,697 beats Your best is still 1,500."
@@ -117,7 +117,7 @@ test "another tab's best counts before it's heard of, and a worse one that slips
 
 test "if saving fails, the game still plays, and saves its best when it can" {
   set_time_limit(12m)
-  tab = open_first_challenge()
+  tab = open_challenge("The lost bridge")
   tab.set_storage_full(true)
   tap_at(tab, marked_bridge)
   expect skip_to_result(tab) == "★☆☆ 2,697 beats A new best, but this browser couldn't save it."

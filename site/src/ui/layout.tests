@@ -1,11 +1,11 @@
 // Where the controls and the town are, in windows of every size.
 import shading { vec2 }
 import test_tabs { BoundingBox, BrowserTab, css }
-import ../challenge/helpers {
-  all_connected, next_frame, open_on_touch_screen, pick, press, shown, skip_to_result,
-}
-import ../helpers as free_play { Chart, crosshair_pixel, headline, open_town, survey, touch }
 import ../island/island { Island }
+import ./helpers {
+  Chart, all_connected, crosshair_pixel, headline, open_on_touch_screen, open_town, pick, press,
+  shown, skip_to_result, survey, touch,
+}
 
 with test_tabs
 
@@ -28,23 +28,18 @@ fn expect_clear_view(tab: BrowserTab, width: Int, height: Int) -> Chart {
   chart
 }
 
-fn finish_run(tab: BrowserTab) {
-  press(tab, "Skip to end")
-  while tab.count(css(".result")) == 0 { next_frame(tab) }
-}
-
 test "on a phone, The landslide is in the clear and stays put, and its ripple can be tapped" {
   set_time_limit(12m)
   tab = open_on_touch_screen("The landslide", 320, 640)
   for (width, height) in [(320, 640), (375, 667), (390, 664), (640, 320), (667, 375), (844, 390)] {
     chart = expect_clear_view(tab, width, height)
-    touch(tab, chart, [vec2(-4.75, 6.5)])
+    touch(tab, [vec2(-4.75, 6.5)], chart: chart)
     expect headline(tab).starts_with("263 people are cut off.")
     expect shown(tab, ".purse") == "29 left in the purse"
 
     press(tab, "Start")
     expect expect_clear_view(tab, width, height) == chart
-    finish_run(tab)
+    _ = skip_to_result(tab)
     expect expect_clear_view(tab, width, height) == chart
     for button in ["Try again", "Clear"] { press(tab, button) }
   }

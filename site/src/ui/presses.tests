@@ -3,15 +3,16 @@ import random { Rng }
 import shading { Vec2, direction, vec2 }
 import test_tabs { BrowserTab, css }
 import ../challenge/attempt { Attempt }
-import ../challenge/helpers {
-  all_connected, draw_through, finish_first_run, next_frame, open_on_touch_screen, pick, press,
-  shown, skip_to_result,
-}
-import ../helpers as free_play { crosshair_pixel, headline, open_town, survey, touch }
+import ../challenge/helpers as challenge_helpers { news_of }
+import ../helpers { drag }
 import ../island/island { Island }
 import ../report { Report }
 import ../rules/hats { Person }
 import ../rules/lanes { Pair }
+import ./helpers as page_helpers {
+  all_connected, crosshair_pixel, finish_first_run, headline, next_frame, open_challenge,
+  open_on_touch_screen, press, shown, skip_to_result, survey, touch,
+}
 import ./tools { Tool }
 
 with test_tabs
@@ -29,14 +30,14 @@ test "a finger's drag to a neighbor builds just that lane, and a shorter press i
     (vec2(5.15, 0.25), vec2(5.25, 0.43), 1866, "2,315"),
   ] {
     tab.press("d")
-    touch(tab, chart, [from, to])
+    touch(tab, [from, to], chart: chart)
     expect shown(tab, ".purse") == "29 left in the purse"
     expect skip_to_result(tab).starts_with("★☆☆ {score} beats")
 
     // The scissors reach no other lane from the middle of this one, so the refund is for it.
     press(tab, "Try again")
     tab.press("c")
-    touch(tab, chart, [isle.place_of(1790).mix(isle.place_of(neighbor), 0.5)])
+    touch(tab, [isle.place_of(1790).mix(isle.place_of(neighbor), 0.5)], chart: chart)
     expect shown(tab, ".purse") == "30 left in the purse"
   }
 }
@@ -45,7 +46,7 @@ test "a finger's short drag with Cut cuts the street that it crosses" {
   set_time_limit(12m)
   tab = open_on_touch_screen("High Street", 768, 1024)
   tab.tap("Cut")
-  touch(tab, survey(tab), [vec2(5.5, -0.43), vec2(5.5, 0.43)])
+  touch(tab, [vec2(5.5, -0.43), vec2(5.5, 0.43)], chart: survey(tab))
   expect headline(tab).starts_with("32 people are cut off.")
   expect shown(tab, ".purse") == "30 left in the purse"
   press(tab, "Undo")
@@ -54,8 +55,7 @@ test "a finger's short drag with Cut cuts the street that it crosses" {
 
 test "a drag carries on over the ground that the arrows slide under it, as one change" {
   set_time_limit(12m)
-  tab = open_town(is_drawn: false)
-  pick(tab, "High Street")
+  tab = open_challenge("High Street")
   for _ in 0..3 { tab.press("+") }
   tab.point_at(css("canvas"), 720.0, 261.0)
   tab.pointer_down()
@@ -76,8 +76,7 @@ test "a drag carries on over the ground that the arrows slide under it, as one c
 
 test "a drag is still one change if the crosshair moves the view in the middle of it" {
   set_time_limit(12m)
-  tab = open_town(is_drawn: false)
-  pick(tab, "High Street")
+  tab = open_challenge("High Street")
   for _ in 0..3 { tab.press("+") }
   tab.point_at(css("canvas"), 720.0, 261.0)
   tab.pointer_down()
@@ -191,7 +190,7 @@ test "any drag changes the lanes along its path, by finger or mouse, however the
       hand.press()
       hand.wander(edit rng)
       if zooms > 0 { hand.lift_after_view_moves(round) } else { hand.lift() }
-      draw_through(edit twin, hand.path, tool: tool)
+      drag(edit twin, tool, hand.path)
       expect_same_standing(tab, twin)
     }
   }
@@ -212,6 +211,6 @@ test "any drag changes the lanes along its path, by finger or mouse, however the
 }
 
 fn expect_same_standing(tab: BrowserTab, twin: Attempt) {
-  expect headline(tab) == Report.of(:challenge(twin)).headline
+  expect headline(tab) == news_of(twin).headline
   expect shown(tab, ".purse") == "{twin.plan.purse()} left in the purse"
 }
