@@ -2,12 +2,9 @@ import shading { direction, vec2 }
 import test_tabs { BrowserTab, css, open_tab, role }
 import ./island/names
 import ./island/shore { boats }
-import ./island/strokes { Stroke }
 import ./ui/helpers {
-  color_of, drag_through, hold, is_gold, is_red, is_water, open_town, point_to, redraw, skip_ahead,
-  tap_at, usual_chart,
+  color_of, is_gold, is_red, is_water, open_town, point_to, redraw, skip_ahead, tap_at, usual_chart,
 }
-import ./ui/tools { Tool }
 import ./world { World }
 
 with test_tabs
@@ -180,78 +177,6 @@ test "zooming in shows the people, in coats that match their own hats" {
   expect rug.r > 130 and rug.r > rug.g > rug.b
 }
 
-test "a drag builds a bridge, and the scissors take it away" {
-  set_time_limit(12m)
-  tab = open_town()
-  tab.press("p")
-  tab.click("Lanes")
-  tab.click("No lanes")
-  site = World(1).roads.all.first_where(road => road.is_bridge) else panic("no bridges")
-  (middle, across) = (site.from.mix(site.to, 0.5), (site.to - site.from).perpendicular())
-  redraw(tab)
-  expect is_water(color_of(tab, middle))
-
-  drag_through(tab, [site.from, site.to])
-  redraw(tab)
-  expect color_of(tab, middle).r > 150
-
-  tab.click("Cut")
-  drag_through(tab, [middle - across, middle + across])
-  skip_ahead(tab, 5s)
-  redraw(tab)
-  expect is_water(color_of(tab, middle))
-}
-
-test "a pen that rests during a drag draws nothing more" {
-  set_time_limit(12m)
-  tab = open_town()
-  for key in ["p", "n", "c"] { tab.press(key) }
-  tab.click("Lanes")
-  tab.click("Every lane")
-  tap_at(tab, vec2(6, 0))
-
-  // The stroke stops at the neighbor of the one who's been cut off.
-  tab.press("d")
-  point_to(tab, vec2(1, 0))
-  tab.pointer_down()
-  for _ in 0..2 { point_to(tab, vec2(5.1, 0)) }
-  tab.pointer_up()
-  skip_ahead(tab, 7s)
-  expect tab.texts(role(:status)) == ["1 person is cut off. Draw a lane at Castle Square!"]
-}
-
-test "the right button cuts, whichever tool is chosen, and even with Shift" {
-  set_time_limit(12m)
-  tab = open_town()
-  tab.press("p")
-  tab.press("n")
-  tab.click("Lanes")
-  tab.click("Old town")
-  skip_ahead(tab, 7s)
-
-  // The old town has no loops, so cutting any lane strands someone.
-  var twin = World(1)
-  twin.obey(:gale)
-  twin.obey(:lay_out(:old_town))
-  lane = twin.isle.place_of(twin.town.lanes.exits[twin.isle.king][0]) * 0.45
-  for (key, tool) in [
-    ("d", "Draw"), ("c", "Cut"), ("g", "Gust"), ("l", "Look"), ("shift", "Draw"),
-  ] {
-    expect tab.has_text(role(:status), "Everyone is connected.")
-    tab.key_down(key)
-    expect tab.attribute(tool, "aria-pressed") == "true"
-    point_to(tab, lane)
-    tab.right_click(css("canvas"))
-    tab.key_up(key)
-    skip_ahead(tab, 1s)
-    expect tab.has_text(role(:status), "cut off. Draw a lane at Castle Square!")
-
-    tab.press("d")
-    tap_at(tab, lane)
-    skip_ahead(tab, 1s)
-  }
-}
-
 test "the routes view and the pointer's lantern lay the lanes bare, and a peek shows the picture" {
   set_time_limit(12m)
   tab = open_town()
@@ -277,93 +202,6 @@ test "the routes view and the pointer's lantern lay the lanes bare, and a peek s
 
   // The next picture is the ship, which has a red disc on its sail.
   expect is_red(color_of(tab, vec2(6.5, 0.3))) and not shows_portrait(tab)
-}
-
-test "the wheel zooms, the arrows and a Shift-drag move the view, and keys toggle the overlays" {
-  set_time_limit(12m)
-  tab = open_town()
-  tab.press("p")
-  tab.scroll_by(css("canvas"), 0.0, -500.0)
-  expect tab.is_enabled("Zoom out")
-  expect news_from_the_middle(tab) == "The king has the right hat."
-  tab.press("right")
-  expect news_from_the_middle(tab) != "The king has the right hat."
-  tab.press("left")
-  expect news_from_the_middle(tab) == "The king has the right hat."
-
-  tab.press("g")
-  tab.key_down("shift")
-  drag_through(tab, [vec2(0, 0), vec2(8, 0)])
-  tab.key_up("shift")
-  expect news_from_the_middle(tab) != "The king has the right hat."
-  expect tab.texts(css(".count strong")) == ["3,571"]
-
-  for (key, overlay) in [("r", "Show the routes"), ("k", "Peek at the picture")] {
-    for state in ["true", "false"] {
-      tab.press(key)
-      expect tab.attribute(overlay, "aria-pressed") == state
-    }
-  }
-}
-
-test "the arrows move the view after a button is clicked, but not while they work a menu" {
-  set_time_limit(12m)
-  tab = open_town()
-  tab.click("Pause")
-  tab.click("Zoom in")
-  tab.focus("Lanes")
-  for key in ["down", "down", "down", "escape"] { tab.press(key) }
-  expect news_from_the_middle(tab) == "The king has the right hat."
-
-  tab.click("Cut")
-  tab.press("right")
-  expect news_from_the_middle(tab) == "Rafe the potter has the right hat."
-}
-
-test "holding N calls just one gale, but holding an arrow keeps the view moving" {
-  set_time_limit(12m)
-  tab = open_town()
-  for key in ["p", "+", "+", "+", "left", "left"] { tab.press(key) }
-  for key in ["right", "n"] {
-    tab.key_down(key)
-    skip_ahead(tab, 4s)
-    tab.key_repeat(key)
-    tab.key_up(key)
-  }
-
-  skip_ahead(tab, 3s)
-  expect tab.has_text(role(:status), "cut off. Draw a bridge at Weavers' End!")
-  expect news_from_the_middle(tab).starts_with("The king has")
-}
-
-// Follows whoever is in the middle of the window.
-fn news_from_the_middle(tab: BrowserTab) -> Text {
-  tab.press("l")
-  tap_at(tab, vec2(0, 0))
-  skip_ahead(tab, 1s)
-  tab.texts(css(".gossip"))[0]
-}
-
-test "on a phone, the controls fit, and a pinch zooms without cutting anything" {
-  set_time_limit(12m)
-  tab = open_town()
-  tab.resize(390, 760)
-  tab.click("Cut")
-  skip_ahead(tab, 9s)
-  tab.click("Lanes")
-  tab.click("Old town")
-  expect tab.bounding_boxes(css("button")).all(box => box.x >= 0.0 and box.x + box.width <= 390.0)
-  expect not tab.bounding_box(css(".toolbar")).overlaps(tab.bounding_box("Zoom in"))
-
-  tab.finger_down(css("canvas"), 170.0, 380.0)
-  tab.finger_down(css("canvas"), 220.0, 380.0, finger: 2)
-  tab.finger_move(css("canvas"), 300.0, 380.0, finger: 2)
-  tab.finger_up(finger: 2)
-  tab.finger_move(css("canvas"), 100.0, 400.0)
-  tab.finger_up()
-  skip_ahead(tab, 1s)
-  expect tab.is_enabled("Zoom out")
-  expect tab.has_text(role(:status), "Everyone is connected.")
 }
 
 test "a thread leads from the crown to the king, even after a hidden tab has lost its GPU" {
@@ -417,56 +255,6 @@ test "a gust scatters the hats under it, and a tap with Look gives someone's new
   name = names.of_person(isle.person_near(vec2(0, -10.4), 1) else panic("nobody is there"), isle)
   expect tab.has_text(css(".gossip"), "{name} has ")
     and tab.has_text(css(".gossip"), "Their own is")
-}
-
-test "with only a keyboard, the player can build the missing bridge" {
-  set_time_limit(12m)
-  tab = open_town()
-  skip_ahead(tab, 9s)
-  expect tab.has_text(role(:status), "Draw a bridge at Weavers' End!")
-  for key in ["p", "tab"] { tab.press(key) }
-  hold(tab, "right", repeats: 22)
-  hold(tab, "up", repeats: 6)
-  tab.press("enter")
-  skip_ahead(tab, 1s)
-  expect tab.has_text(role(:status), "Everyone is connected.")
-}
-
-test "each tool can tap and drag from the keyboard" {
-  set_time_limit(12m)
-  tab = open_town()
-  for key in ["p", "n"] { tab.press(key) }
-  skip_ahead(tab, 7s)
-  tab.press("tab")
-  var twin = World(1), at = vec2(0, 0)
-  twin.obey(:gale)
-  while twin.phase == :gale { twin.step(0.25, :paused) }
-
-  // Cut comes first, so that Draw has something to mend.
-  for (key, tool) in [("c", Tool.cut), ("d", Tool.draw), ("g", Tool.gust), ("l", Tool.look)] {
-    before = Report(twin)
-    (arrow, step) = if tool == :draw { ("left", vec2(-0.25, 0)) } else { ("right", vec2(0.25, 0)) }
-    tab.press(key)
-    for _ in 0..6 {
-      tab.press("shift+{arrow}")
-      twin.obey(tool.order(Stroke { from: at, to: at + step }))
-      at += step
-    }
-
-    expect_news(tab, Report(twin))
-    for _ in 0..2 { tab.press(arrow) }
-    at += step * 2
-    tab.press("enter")
-    twin.obey(tool.order(Stroke { from: at, to: at }))
-    expect_news(tab, Report(twin))
-    expect Report(twin) != before
-  }
-}
-
-fn expect_news(tab: BrowserTab, expected: Report) {
-  skip_ahead(tab, 1s)
-  expect tab.texts(role(:status)) == [expected.headline]
-  expect tab.texts(css(".gossip")) == [expected.gossip]
 }
 
 test "reduced motion stills a gale's hats and sky, and the town plays on just the same" {

@@ -1,21 +1,145 @@
-// How the page turns a press of a finger or the mouse into lanes.
+// What the page does with a press of a finger or the mouse.
 import random { Rng }
 import shading { Vec2, direction, vec2 }
-import test_tabs { BrowserTab, css }
+import test_tabs { BrowserTab, css, role }
 import ../challenge/attempt { Attempt }
 import ../challenge/helpers as challenge_helpers { news_of }
-import ../helpers { drag }
+import ../helpers { drag, far_bank, first_headline, line, near_bank }
 import ../island/island { Island }
-import ../report { Report }
 import ../rules/hats { Person }
 import ../rules/lanes { Pair }
+import ../world { World }
 import ./helpers as page_helpers {
-  all_connected, crosshair_pixel, finish_first_run, headline, next_frame, open_challenge,
-  open_on_touch_screen, press, shown, skip_to_result, survey, touch,
+  all_connected, color_of, crosshair_pixel, drag_through, finish_first_run, headline, is_water,
+  next_frame, open_after_first_gale, open_challenge, open_on_touch_screen, open_town, point_to,
+  press, redraw, shown, skip_ahead, skip_to_result, survey, tap_at, touch,
 }
 import ./tools { Tool }
 
 with test_tabs
+
+// ## In free play
+
+test "a drag builds a bridge, and the scissors take it away" {
+  set_time_limit(12m)
+  tab = open_town()
+  tab.press("p")
+  tab.click("Lanes")
+  tab.click("No lanes")
+  site = World(1).roads.all.first_where(road => road.is_bridge) else panic("no bridges")
+  (middle, across) = (site.from.mix(site.to, 0.5), (site.to - site.from).perpendicular())
+  redraw(tab)
+  expect is_water(color_of(tab, middle))
+
+  drag_through(tab, [site.from, site.to])
+  redraw(tab)
+  expect color_of(tab, middle).r > 150
+
+  tab.click("Cut")
+  drag_through(tab, [middle - across, middle + across])
+  skip_ahead(tab, 5s)
+  redraw(tab)
+  expect is_water(color_of(tab, middle))
+}
+
+test "each of the pointer's drags along the marked bridge builds that one" {
+  set_time_limit(12m)
+  tab = open_after_first_gale()
+  middle = near_bank.mix(far_bank, 0.5)
+  for moves in [1, 4, 20] {
+    tab.press("d")
+    drag_through(tab, line(near_bank, far_bank, moves))
+    expect headline(tab).starts_with("Everyone is connected.")
+
+    // No other bridge is within the scissors' reach.
+    tab.press("c")
+    tap_at(tab, middle)
+    expect headline(tab) == first_headline
+  }
+}
+
+test "on a small phone, a finger can drag a bridge that's only nine pixels long" {
+  set_time_limit(12m)
+  tab = open_after_first_gale()
+  tab.resize(320, 640)
+  expect headline(tab) == first_headline
+  touch(tab, [vec2(17, -1.73), vec2(19.7, -1.97)], chart: survey(tab))
+  expect headline(tab).starts_with("Everyone is connected.")
+}
+
+test "a pen that rests during a drag draws nothing more" {
+  set_time_limit(12m)
+  tab = open_town()
+  for key in ["p", "n", "c"] { tab.press(key) }
+  tab.click("Lanes")
+  tab.click("Every lane")
+  tap_at(tab, vec2(6, 0))
+
+  // The stroke stops at the neighbor of the one who's been cut off.
+  tab.press("d")
+  point_to(tab, vec2(1, 0))
+  tab.pointer_down()
+  for _ in 0..2 { point_to(tab, vec2(5.1, 0)) }
+  tab.pointer_up()
+  skip_ahead(tab, 7s)
+  expect tab.texts(role(:status)) == ["1 person is cut off. Draw a lane at Castle Square!"]
+}
+
+test "the right button cuts, whichever tool is chosen, and even with Shift" {
+  set_time_limit(12m)
+  tab = open_town()
+  tab.press("p")
+  tab.press("n")
+  tab.click("Lanes")
+  tab.click("Old town")
+  skip_ahead(tab, 7s)
+
+  // The old town has no loops, so cutting any lane strands someone.
+  var twin = World(1)
+  twin.obey(:gale)
+  twin.obey(:lay_out(:old_town))
+  lane = twin.isle.place_of(twin.town.lanes.exits[twin.isle.king][0]) * 0.45
+  for (key, tool) in [
+    ("d", "Draw"), ("c", "Cut"), ("g", "Gust"), ("l", "Look"), ("shift", "Draw"),
+  ] {
+    expect tab.has_text(role(:status), "Everyone is connected.")
+    tab.key_down(key)
+    expect tab.attribute(tool, "aria-pressed") == "true"
+    point_to(tab, lane)
+    tab.right_click(css("canvas"))
+    tab.key_up(key)
+    skip_ahead(tab, 1s)
+    expect tab.has_text(role(:status), "cut off. Draw a lane at Castle Square!")
+
+    tab.press("d")
+    tap_at(tab, lane)
+    skip_ahead(tab, 1s)
+  }
+}
+
+test "on a phone, the controls fit, and a pinch zooms without cutting anything" {
+  set_time_limit(12m)
+  tab = open_town()
+  tab.resize(390, 760)
+  tab.click("Cut")
+  skip_ahead(tab, 9s)
+  tab.click("Lanes")
+  tab.click("Old town")
+  expect tab.bounding_boxes(css("button")).all(box => box.x >= 0.0 and box.x + box.width <= 390.0)
+  expect not tab.bounding_box(css(".toolbar")).overlaps(tab.bounding_box("Zoom in"))
+
+  tab.finger_down(css("canvas"), 170.0, 380.0)
+  tab.finger_down(css("canvas"), 220.0, 380.0, finger: 2)
+  tab.finger_move(css("canvas"), 300.0, 380.0, finger: 2)
+  tab.finger_up(finger: 2)
+  tab.finger_move(css("canvas"), 100.0, 400.0)
+  tab.finger_up()
+  skip_ahead(tab, 1s)
+  expect tab.is_enabled("Zoom out")
+  expect tab.has_text(role(:status), "Everyone is connected.")
+}
+
+// ## In a challenge
 
 test "a finger's drag to a neighbor builds just that lane, and a shorter press is a tap" {
   set_time_limit(12m)

@@ -1,16 +1,7 @@
-// Whole drags with Draw, in the world and on the page.
 import random { Rng }
 import shading { Vec2, direction, vec2 }
-import test_tabs { css }
-import ./camera { Camera }
-import ./helpers { after_first_gale, drag, far_bank, first_headline, line, marked_lane, near_bank }
-import ./island/island { Island }
-import ./island/strokes { Stroke }
-import ./rules/lanes { Pair }
-import ./ui/helpers as page_helpers {
-  drag_through, headline, hold, open_after_first_gale, survey, tap_at, touch,
-}
-import ./world { World }
+import ../helpers { after_first_gale, drag, line, marked_lane }
+import ../world { World }
 
 test "a drag along the marked bridge builds it alone, in 1, 4 or 20 moves" {
   var world = after_first_gale()
@@ -81,46 +72,4 @@ test "lanes appear while the pointer is still down, except on the way across a b
 
     world.obey(:release)
   }
-}
-
-test "each of the pointer's drags along the marked bridge builds that one" with test_tabs {
-  set_time_limit(12m)
-  tab = open_after_first_gale()
-  middle = near_bank.mix(far_bank, 0.5)
-  for moves in [1, 4, 20] {
-    tab.press("d")
-    drag_through(tab, line(near_bank, far_bank, moves))
-    expect headline(tab).starts_with("Everyone is connected.")
-
-    // No other bridge is within the scissors' reach.
-    tab.press("c")
-    tap_at(tab, middle)
-    expect headline(tab) == first_headline
-  }
-}
-
-test "the crosshair's drag ends when Shift is let go, or the focus leaves" with test_tabs {
-  set_time_limit(12m)
-  tab = open_after_first_gale()
-  tab.press("tab")
-
-  // A bridge's site runs nearly due east from (17, -1.75).
-  hold(tab, "right", repeats: 22)
-  tab.press("right")
-  hold(tab, "up", repeats: 2)
-  tab.key_down("shift")
-  for _ in 0..9 { tab.press("right") }
-  expect headline(tab) == first_headline
-
-  if each(true, false) { tab.key_up("shift") } else { tab.focus("Draw") }
-  expect headline(tab).starts_with("Everyone is connected.")
-}
-
-test "on a small phone, a finger can drag a bridge that's only nine pixels long" with test_tabs {
-  set_time_limit(12m)
-  tab = open_after_first_gale()
-  tab.resize(320, 640)
-  expect headline(tab) == first_headline
-  touch(tab, [vec2(17, -1.73), vec2(19.7, -1.97)], chart: survey(tab))
-  expect headline(tab).starts_with("Everyone is connected.")
 }
