@@ -176,24 +176,3 @@ test "on a phone, a finger plans and starts a run, and Look and the views work d
   expect not shown(tab, ".gossip").starts_with("The king")
   expect tab.attribute("Show the routes", "aria-pressed") == "true"
 }
-
-test "in a window of any width, a challenge's bar is in sight and clear of everything else" {
-  set_time_limit(12m)
-  tab = open_challenge("The lost bridge")
-  tap_at(tab, marked_bridge)
-  _ = skip_to_result(tab)
-  press(tab, "Try again")
-
-  // The carpenters' offer is the longest headline.
-  if each(false, true) { press(tab, "Undo") }
-  for (width, height) in [
-    (320, 640), (390, 760), (667, 375), (851, 400), (1024, 768), (1221, 700),
-  ] {
-    tab.resize(width, height)
-    others = ["Zoom in", "Zoom out", "Show all", css(".banner")].map(name => tab.bounding_box(name))
-    for box in tab.bounding_boxes(css(".toolbar button, .standing")) {
-      expect box.x >= 0.0 and box.x + box.width <= F64(width) and box.y + box.height <= F64(height)
-      expect not others.any(other => other.overlaps(box))
-    }
-  }
-}

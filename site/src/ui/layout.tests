@@ -1,15 +1,40 @@
 // Where the controls and the town are, in windows of every size.
 import shading { vec2 }
-import test_tabs { BoundingBox, BrowserTab, css }
+import test_tabs { BoundingBox, BrowserTab, css, open_tab }
+import ../helpers { marked_bridge }
 import ../island/island { Island }
-import ./helpers {
-  Chart, all_connected, crosshair_pixel, headline, open_on_touch_screen, open_town, pick, press,
-  shown, skip_to_result, survey, touch,
+import ./helpers as page_helpers {
+  Chart, headline, open_after_first_gale, open_challenge, open_on_touch_screen, open_town, pick,
+  press, shown, skip_to_result, survey, tap_at, touch,
 }
 
 with test_tabs
 
-// Everyone is in sight, and no control covers anyone or sticks out of the window.
+// The smallest windows, those on either side of each size at which the styles change, some common
+// screens, and some large and odd ones.
+const windows: List<(Int, Int)> = [
+  (320, 640), (320, 1000), (380, 640), (381, 640), (390, 760), (480, 640), (481, 640), (640, 640),
+  (641, 640), (750, 750), (751, 751), (768, 1024), (640, 320), (640, 480), (640, 481), (667, 375),
+  (740, 360), (791, 400), (850, 320), (851, 320), (851, 400), (932, 430), (1000, 600), (1001, 600),
+  (1024, 768), (1081, 700), (1220, 320), (1221, 700), (1280, 720), (1920, 1080), (3000, 320),
+]
+
+fn control_boxes(tab: BrowserTab) -> List<BoundingBox> {
+  tab.bounding_boxes(css("button:not(.crosshair), .standing"))
+}
+
+fn is_in_window(box: BoundingBox, width: Int, height: Int) -> Bool {
+  0.0 <= box.x <= F64(width) - box.width and 0.0 <= box.y <= F64(height) - box.height
+}
+
+// No control sticks out of the window, or lies over another.
+fn expect_controls_to_fit(tab: BrowserTab, width: Int, height: Int) {
+  boxes = control_boxes(tab)
+  expect boxes.filter(box => not is_in_window(box, width, height)) == []
+  expect boxes.filter(box => boxes.count(other => other.overlaps(box)) > 1) == []
+}
+
+// The controls fit, everyone is in sight, and no control covers anyone.
 fn expect_clear_view(tab: BrowserTab, width: Int, height: Int) -> Chart {
   tab.resize(width, height)
   chart = survey(tab)
@@ -18,66 +43,14 @@ fn expect_clear_view(tab: BrowserTab, width: Int, height: Int) -> Chart {
     BoundingBox { x, y, width: chart.apart, height: chart.apart }
   })
 
-  boxes = tab.bounding_boxes(css("button:not(.crosshair), .standing"))
-  for box in boxes + people {
-    expect box.x >= 0.0 and box.x + box.width <= F64(width)
-    expect box.y >= 0.0 and box.y + box.height <= F64(height)
-  }
-
-  expect boxes.filter(box => people.any(person => person.overlaps(box))) == []
+  expect_controls_to_fit(tab, width, height)
+  expect is_in_window(tab.bounding_box(css(".crosshair")), width, height)
+  expect people.all(person => is_in_window(person, width, height))
+  expect control_boxes(tab).filter(box => people.any(person => person.overlaps(box))) == []
   chart
 }
 
-test "on a phone, The landslide is in the clear and stays put, and its ripple can be tapped" {
-  set_time_limit(12m)
-  tab = open_on_touch_screen("The landslide", 320, 640)
-  for (width, height) in [(320, 640), (375, 667), (390, 664), (640, 320), (667, 375), (844, 390)] {
-    chart = expect_clear_view(tab, width, height)
-    touch(tab, [vec2(-4.75, 6.5)], chart: chart)
-    expect headline(tab).starts_with("263 people are cut off.")
-    expect shown(tab, ".purse") == "29 left in the purse"
-
-    press(tab, "Start")
-    expect expect_clear_view(tab, width, height) == chart
-    _ = skip_to_result(tab)
-    expect expect_clear_view(tab, width, height) == chart
-    for button in ["Try again", "Clear"] { press(tab, button) }
-  }
-}
-
-test "a tap on the purse changes no lane, though the town lies behind it" {
-  set_time_limit(12m)
-  tab = open_on_touch_screen("High Street", 390, 664)
-  chart = survey(tab)
-  for _ in 0..2 { tab.tap("Zoom in") }
-  words = tab.bounding_box(css(".purse"))
-  expect words.y + words.height < crosshair_pixel(tab).1 + 20.0 * chart.apart * 4.0
-  for tool in ["Draw", "Cut"] {
-    tab.tap(tool)
-    tab.finger_down(css("main"), words.x + words.width / 2.0, words.y + words.height / 2.0)
-    tab.finger_up()
-    expect headline(tab) == all_connected and shown(tab, ".purse") == "30 left in the purse"
-    expect tab.is_disabled("Undo")
-  }
-
-  // The wheel still works there.
-  tab.tap("Show all")
-  tab.scroll_by(css(".standing"), 0.0, -500.0)
-  expect tab.is_enabled("Zoom out")
-}
-
-// The smallest windows, those on either side of each size at which the styles change, and some
-// large and odd ones.
-const windows: List<(Int, Int)> = [
-  (320, 640), (320, 1000), (380, 640), (381, 640), (480, 640), (481, 640), (640, 640), (641, 640),
-  (750, 750), (751, 751), (768, 1024), (640, 320), (640, 480), (640, 481), (740, 360), (850, 320),
-  (851, 320), (932, 430), (1000, 600), (1001, 600), (1220, 320), (1221, 700), (1280, 720),
-  (1920, 1080), (3000, 320),
-]
-
 fn expect_usable_controls(tab: BrowserTab, has_touch_screen: Bool) {
-  boxes = tab.bounding_boxes(css("button:not(.crosshair), .standing"))
-  expect boxes.filter(box => boxes.count(other => other.overlaps(box)) > 1) == []
   if has_touch_screen {
     expect tab.bounding_boxes(css(".toolbar button")).all(box => min(box.width, box.height) >= 38.0)
   }
@@ -91,6 +64,14 @@ fn expect_usable_controls(tab: BrowserTab, has_touch_screen: Bool) {
   }
 
   tab.point_at(css(".standing"), 5.0, panel.height / 2.0)
+}
+
+fn survey_each_window(tab: BrowserTab, has_touch_screen: Bool) -> List<Chart> {
+  windows.map(((width, height)) => {
+    chart = expect_clear_view(tab, width, height)
+    expect_usable_controls(tab, has_touch_screen)
+    chart
+  })
 }
 
 test "in any window and at any stage, the town is in the clear and the controls can be used" {
@@ -110,10 +91,52 @@ test "in any window and at any stage, the town is in the clear and the controls 
   _ = survey_each_window(tab, has_touch_screen)
 }
 
-fn survey_each_window(tab: BrowserTab, has_touch_screen: Bool) -> List<Chart> {
-  windows.map(((width, height)) => {
+test "on a phone, The landslide is in the clear and stays put, and its ripple can be tapped" {
+  set_time_limit(12m)
+  tab = open_on_touch_screen("The landslide", 320, 640)
+  for (width, height) in [(320, 640), (375, 667), (390, 664), (640, 320), (667, 375), (844, 390)] {
     chart = expect_clear_view(tab, width, height)
-    expect_usable_controls(tab, has_touch_screen)
-    chart
-  })
+    touch(tab, [vec2(-4.75, 6.5)], chart: chart)
+    expect headline(tab).starts_with("263 people are cut off.")
+    expect shown(tab, ".purse") == "29 left in the purse"
+
+    press(tab, "Start")
+    expect expect_clear_view(tab, width, height) == chart
+    _ = skip_to_result(tab)
+    expect expect_clear_view(tab, width, height) == chart
+    for button in ["Try again", "Clear"] { press(tab, button) }
+  }
+}
+
+test "in any window, a challenge's controls are clear of the banner, even with the jam's words" {
+  set_time_limit(12m)
+  tab = open_challenge("The lost bridge")
+  tap_at(tab, marked_bridge)
+  _ = skip_to_result(tab)
+  press(tab, "Try again")
+
+  // The carpenters' offer is the longest headline.
+  if each(false, true) { press(tab, "Undo") }
+  for (width, height) in windows {
+    tab.resize(width, height)
+    expect_controls_to_fit(tab, width, height)
+    banner = tab.bounding_box(css(".banner"))
+    expect control_boxes(tab).filter(box => box.overlaps(banner)) == []
+  }
+}
+
+test "in any window, the controls fit even if there's no GPU" {
+  set_time_limit(5m)
+  tab = open_tab("/")
+  for (width, height) in windows {
+    tab.resize(width, height)
+    expect_controls_to_fit(tab, width, height)
+  }
+}
+
+test "on an upright phone, the whole toolbar is clear of the zoom's buttons" {
+  set_time_limit(12m)
+  tab = open_after_first_gale()
+  _ = expect_clear_view(tab, 390, 760)
+  expect not tab.bounding_box(css(".toolbar")).overlaps(tab.bounding_box("Zoom in"))
 }

@@ -117,7 +117,7 @@ test "the right button cuts, whichever tool is chosen, and even with Shift" {
   }
 }
 
-test "on a phone, the controls fit, and a pinch zooms without cutting anything" {
+test "on a phone, a pinch zooms without cutting anything" {
   set_time_limit(12m)
   tab = open_town()
   tab.resize(390, 760)
@@ -125,8 +125,6 @@ test "on a phone, the controls fit, and a pinch zooms without cutting anything" 
   skip_ahead(tab, 9s)
   tab.click("Lanes")
   tab.click("Old town")
-  expect tab.bounding_boxes(css("button")).all(box => box.x >= 0.0 and box.x + box.width <= 390.0)
-  expect not tab.bounding_box(css(".toolbar")).overlaps(tab.bounding_box("Zoom in"))
 
   tab.finger_down(css("canvas"), 170.0, 380.0)
   tab.finger_down(css("canvas"), 220.0, 380.0, finger: 2)
@@ -231,6 +229,27 @@ test "a short drag that's interrupted, or that becomes a pinch, changes no lane"
     next_frame(tab)
     expect shown(tab, ".purse") == "30 left in the purse" and tab.is_disabled("Undo")
   }
+}
+
+test "a tap on the purse changes no lane, though the town lies behind it" {
+  set_time_limit(12m)
+  tab = open_on_touch_screen("High Street", 390, 664)
+  chart = survey(tab)
+  for _ in 0..2 { tab.tap("Zoom in") }
+  words = tab.bounding_box(css(".purse"))
+  expect words.y + words.height < crosshair_pixel(tab).1 + 20.0 * chart.apart * 4.0
+  for tool in ["Draw", "Cut"] {
+    tab.tap(tool)
+    tab.finger_down(css("main"), words.x + words.width / 2.0, words.y + words.height / 2.0)
+    tab.finger_up()
+    expect headline(tab) == all_connected and shown(tab, ".purse") == "30 left in the purse"
+    expect tab.is_disabled("Undo")
+  }
+
+  // The wheel still works there.
+  tab.tap("Show all")
+  tab.scroll_by(css(".standing"), 0.0, -500.0)
+  expect tab.is_enabled("Zoom out")
 }
 
 // ## Any drag

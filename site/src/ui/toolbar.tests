@@ -54,19 +54,3 @@ test "no command changes anything more while its key is held" {
     for key in reverse keys { tab.key_up(key) }
   }
 }
-
-test "in a window of any width, the buttons are all in sight and clear of the zoom's" {
-  set_time_limit(5m)
-  tab = open_tab("/")
-  for (width, height) in [
-    (320, 640), (390, 760), (667, 375), (768, 1024), (791, 400), (851, 400), (1024, 768),
-    (1081, 700), (1221, 700),
-  ] {
-    tab.resize(width, height)
-    zooms = ["Zoom in", "Zoom out", "Show all"].map(name => tab.bounding_box(name))
-    for box in tab.bounding_boxes(css(".toolbar button")) {
-      expect box.x >= 0.0 and box.x + box.width <= F64(width) and box.y + box.height <= F64(height)
-      expect not zooms.any(zoom => zoom.overlaps(box))
-    }
-  }
-}
