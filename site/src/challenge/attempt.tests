@@ -195,29 +195,6 @@ test "Try again gives up a skip, and there's none without a run" {
 
 // ## The carpenters
 
-test "Start has the carpenters build the lanes that the player would have tapped, at their price" {
-  set_time_limit(5m)
-  (challenge, built, score, news) = each(
-    (Challenge.lost_bridge, 1, 2697, "The carpenters built 1 lane. "),
-    (Challenge.five_islands, 4, 2705, "The carpenters built 4 lanes. "),
-    (Challenge.maze, 0, 2487, ""),
-    (Challenge.narrow_bridges, 1, 1180, "The carpenters built 1 lane. "),
-    (Challenge.high_street, 0, 2333, ""),
-    (Challenge.landslide, 14, 2630, "The carpenters built 14 lanes. "),
-  )
-  var attempt = Attempt(challenge), by_hand = Attempt(challenge)
-  lanes = attempt.world.town.lanes.all().size
-  while by_hand.world.gap is some(gap) { tap_lane(edit by_hand, gap.lane) }
-
-  attempt.run()
-  expect attempt.plan == by_hand.plan and attempt.world.town == by_hand.world.town
-  expect attempt.world.town.lanes.all().size == lanes + built and attempt.world.beats == 0
-  expect news_of(attempt).headline == "{news}The hats are on their way!"
-  expect watch_to_the_end(edit attempt) == score
-  attempt.try_again()
-  expect attempt.can_undo() == (built > 0)
-}
-
 test "their lanes stay after Try again, and one Undo takes them all back" {
   set_time_limit(3m)
   var attempt = Attempt(:landslide)

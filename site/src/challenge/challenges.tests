@@ -3,7 +3,7 @@ import ../game { Game, Request }
 import ../helpers { after_first_gale, drag, marked_lane }
 import ../rules/hats { Person }
 import ./attempt { Attempt }
-import ./helpers as challenge_helpers { tap_lane, watch_to_the_end }
+import ./helpers as challenge_helpers { news_of, tap_lane, watch_to_the_end }
 import ./plan { Plan }
 
 test "the first challenge is the town as the first gale leaves a fresh page" {
@@ -32,20 +32,28 @@ test "each starts with the king in the baker's cap, and the same after any other
   }
 }
 
-test "building only the marked lanes earns one star" {
+test "the marked lanes alone earn one star, and Start's carpenters build just those, at their price" {
   set_time_limit(5m)
-  (challenge, marked, score) = each(
-    (Challenge.lost_bridge, 1, 2697),
-    (Challenge.five_islands, 4, 2705),
-    (Challenge.maze, 0, 2487),
-    (Challenge.narrow_bridges, 1, 1180),
-    (Challenge.high_street, 0, 2333),
-    (Challenge.landslide, 14, 2630),
+  (challenge, built, score, news) = each(
+    (Challenge.lost_bridge, 1, 2697, "The carpenters built 1 lane. "),
+    (Challenge.five_islands, 4, 2705, "The carpenters built 4 lanes. "),
+    (Challenge.maze, 0, 2487, ""),
+    (Challenge.narrow_bridges, 1, 1180, "The carpenters built 1 lane. "),
+    (Challenge.high_street, 0, 2333, ""),
+    (Challenge.landslide, 14, 2630, "The carpenters built 14 lanes. "),
   )
-  var attempt = Attempt(challenge)
-  for _ in 0..marked { tap_lane(edit attempt, marked_lane(attempt.world)) }
-  expect attempt.world.gap is none
+  var attempt = Attempt(challenge), by_hand = Attempt(challenge)
+  lanes = attempt.world.town.lanes.all().size
+  for _ in 0..built { tap_lane(edit by_hand, marked_lane(by_hand.world)) }
+  expect by_hand.world.gap is none
+
+  attempt.run()
+  expect attempt.plan == by_hand.plan and attempt.world.town == by_hand.world.town
+  expect attempt.world.town.lanes.all().size == lanes + built and attempt.world.beats == 0
+  expect news_of(attempt).headline == "{news}The hats are on their way!"
   expect watch_to_the_end(edit attempt) == score and challenge.stars_for(score) == 1
+  attempt.try_again()
+  expect attempt.can_undo() == (built > 0)
 }
 
 test "a plan that a search found earns three stars, but only two in High Street" {

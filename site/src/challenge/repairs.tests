@@ -7,7 +7,7 @@ import ../rules/lanes { Lanes }
 import ../rules/routes { Routes }
 import ./challenges { Challenge }
 
-// The ticket's words, done slowly: build the lane that the ripple marks, and look again.
+// A slow model: build the lane that the ripple marks, and look again.
 fn follow_the_ripple(isle: Island, laid: Lanes) -> List<Pair> {
   var built = List<Pair>(), now = laid.in_order()
   while worst_gap(isle, Routes.grow(now, isle.king)) is some(gap) {

@@ -58,7 +58,7 @@ test "the carpenters' lanes are saved with a best" {
   expect shown(tab, ".purse") == "4 left in the purse" and headline(tab) == all_connected
 }
 
-test "a best from before High Street's targets changed keeps its score, and has two stars" {
+test "a saved best keeps its score, and its stars go by the challenge's targets" {
   set_time_limit(12m)
   tab = open_town(is_drawn: false)
   tab.store(:local, "best/high_street", `{"score":1852,"plan":{"built":[],"cut":[]}}`)
