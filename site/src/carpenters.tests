@@ -1,6 +1,8 @@
 import random
 import shading { vec2 }
-import ./helpers { after_first_gale, marked_lane, run_for }
+import ./challenge/attempt { Attempt }
+import ./challenge/helpers as challenge_helpers { watch_to_the_end }
+import ./helpers { after_first_gale, marked_lane, run_for, tap }
 import ./island/streets { Layout }
 import ./island/strokes { Stroke }
 import ./rules/lanes { Lanes }
@@ -86,4 +88,28 @@ test "a visit joins any town with the fewest lanes, and leaves its lanes and hat
   built = count_groups(before.lanes) - 1
   expect world.roads.all.count(road => road.stain.glow > 0.08)
     == if built > 100 { 0 } else { built }
+}
+
+test "in the same town, a challenge's carpenters and free play's choose different bridges" {
+  set_time_limit(5m)
+  var attempt = Attempt(:lost_bridge), world = after_first_gale()
+  tap(edit attempt, :cut, vec2(0, 0))
+  tap(edit world, :cut, vec2(0, 0))
+  before = world.town.lanes
+  to_the_king: List<Pair> = [
+    Pair { a: 1709, b: 1785 },
+    Pair { a: 1784, b: 1785 },
+    Pair { a: 1785, b: 1786 },
+    Pair { a: 1785, b: 1860 },
+  ]
+
+  expect watch_to_the_end(edit attempt) == 2669 and attempt.plan.purse() == 28
+  expect lanes_since(before, attempt.world) == Set.of(to_the_king + [Pair { a: 1423, b: 1424 }])
+
+  expect watch_to_festival(edit world) == [5] and world.beats == 3151
+  expect lanes_since(before, world) == Set.of(to_the_king + [Pair { a: 970, b: 971 }])
+}
+
+fn lanes_since(before: Lanes, world: World) -> Set<Pair> {
+  Set.of(world.town.lanes.all().filter(lane => not before.join(lane.a, lane.b)))
 }

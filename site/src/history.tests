@@ -9,7 +9,9 @@ import ./island/streets { Layout }
 import ./island/strokes { Stroke }
 import ./report { Report }
 import ./rules/lanes { Lanes }
-import ./ui/helpers as page_helpers { drag_through, headline, hold, open_after_first_gale, tap_at }
+import ./ui/helpers as page_helpers {
+  drag_through, headline, hold, open_after_first_gale, open_challenge, press, shown, tap_at,
+}
 import ./ui/tools { Tool }
 import ./world { World }
 
@@ -214,4 +216,20 @@ test "each step of the crosshair's drag is undone by itself" with test_tabs {
   }
 
   expect headline(tab) == first_headline and tab.is_disabled("Undo")
+}
+
+test "in a challenge, Undo goes back through the last fifty changes too" with test_tabs {
+  set_time_limit(12m)
+  tab = open_challenge("High Street")
+  for k in 0..51 {
+    tab.press(if k % 2 == 0 { "d" } else { "c" })
+    tap_at(tab, vec2(10.25, 0.43))
+  }
+
+  for _ in 0..50 {
+    expect tab.is_enabled("Undo")
+    press(tab, "Undo")
+  }
+
+  expect tab.is_disabled("Undo") and shown(tab, ".purse") == "29 left in the purse"
 }

@@ -85,6 +85,18 @@ test "whoever is followed, in any challenge, the words agree with a slow search 
   }
 }
 
+test "in Narrow bridges, 1,015 hats have a route that's longer than their distance" {
+  set_time_limit(5m)
+  var attempt = Attempt(:narrow_bridges), news = List<Text>()
+  for person in 0..attempt.world.isle.population() {
+    attempt.obey(:follow(attempt.world.isle.place_of(person)))
+    news.push(gossip(attempt.world))
+  }
+
+  phrases = [" away, but its route takes ", " away.", " has no way home.", " has the right hat."]
+  expect phrases.map(phrase => news.count(words => words.contains(phrase))) == [1015, 1591, 964, 1]
+}
+
 test "the page gives the distance and the route of a hat that's tapped with Look" with test_tabs {
   set_time_limit(12m)
   tab = open_challenge("Narrow bridges")

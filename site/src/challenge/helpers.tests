@@ -3,6 +3,7 @@ import ../helpers { drag, marked_bridge, ring, tap }
 import ../island/island { Island }
 import ../island/strokes { Stroke, stroke_along }
 import ../report { Report }
+import ../rules/hats { Person }
 import ../rules/lanes { Pair }
 import ./attempt { Attempt }
 import ./challenges { Challenge }
@@ -35,6 +36,11 @@ pub fn watch_to_the_end(edit attempt: Attempt) -> Int {
   attempt.run()
   while attempt.stage == :running { attempt.step(0.25, :gallop) }
   attempt.score() else panic("the run didn't start")
+}
+
+// The people are listed in rising order, as a plan names its lanes.
+pub fn street_through(people: [Person]) -> Set<Pair> {
+  Set.of(List.filled_by(people.size - 1, k => Pair { a: people[k], b: people[k + 1] }))
 }
 
 pub fn lanes_and_purse(attempt: Attempt) -> (Int, Int) {

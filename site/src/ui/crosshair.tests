@@ -1,8 +1,12 @@
 import test_tabs { BrowserTab, css, role }
+import ../challenge/helpers as challenge_helpers { street_through }
 import ../helpers { first_headline }
 import ../report { Report }
 import ../world { World }
-import ./helpers as page_helpers { headline, hold, open_after_first_gale, open_town, skip_ahead }
+import ./helpers as page_helpers {
+  finish_first_run, headline, hold, next_frame, open_after_first_gale, open_challenge, open_town,
+  press, shown, skip_ahead,
+}
 import ./tools { Tool }
 
 with test_tabs
@@ -72,4 +76,26 @@ test "the crosshair's drag ends when Shift is let go, or the focus leaves" {
 
   if each(true, false) { tab.key_up("shift") } else { tab.focus("Draw") }
   expect headline(tab).starts_with("Everyone is connected.")
+}
+
+test "in a challenge, its drag builds a street, which is undone a lane at a time" {
+  set_time_limit(12m)
+  tab = open_challenge("High Street")
+  tab.focus("Use the tool here")
+  for _ in 0..20 { tab.press("right") }
+  tab.key_down("shift")
+  for _ in 0..12 { tab.press("down") }
+  tab.key_up("shift")
+  next_frame(tab)
+  expect shown(tab, ".purse") == "26 left in the purse"
+
+  best = finish_first_run(tab, :high_street)
+  expect best.plan.built == street_through([1790, 1865, 1941, 2016, 2092]) and best.score == 2296
+  press(tab, "Try again")
+  for left in 27..=30 {
+    press(tab, "Undo")
+    expect shown(tab, ".purse") == "{left} left in the purse"
+  }
+
+  expect tab.is_disabled("Undo")
 }

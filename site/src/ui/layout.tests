@@ -5,7 +5,7 @@ import ../helpers { marked_bridge }
 import ../island/island { Island }
 import ./helpers as page_helpers {
   Chart, headline, open_after_first_gale, open_challenge, open_on_touch_screen, open_town, pick,
-  press, shown, skip_to_result, survey, tap_at, touch,
+  press, shown, skip_to_result, survey, tap_at, touch, usual_chart,
 }
 
 with test_tabs
@@ -139,4 +139,33 @@ test "on an upright phone, the whole toolbar is clear of the zoom's buttons" {
   tab = open_after_first_gale()
   _ = expect_clear_view(tab, 390, 760)
   expect not tab.bounding_box(css(".toolbar")).overlaps(tab.bounding_box("Zoom in"))
+}
+
+fn expect_chart(tab: BrowserTab, expected: Chart) {
+  chart = survey(tab)
+  expect max((chart.x - expected.x).abs(), (chart.y - expected.y).abs()) < 0.05
+  expect (chart.apart - expected.apart).abs() < 0.005
+}
+
+test "on a phone, the town moves up and shrinks just as far as it has to" {
+  set_time_limit(12m)
+  tab = open_on_touch_screen("High Street", 320, 640)
+  for (width, height, y, apart) in [
+    (320, 640, 317.5, 3.48), (390, 664, 306.0, 4.24), (640, 320, 144.4, 3.08),
+    (844, 390, 179.4, 4.57),
+  ] {
+    tab.resize(width, height)
+    expect_chart(tab, Chart { x: F64(width) / 2.0, y, apart })
+  }
+
+  pick(tab, "Free play")
+  expect_chart(tab, Chart { x: 422.0, y: 195.0, apart: 5.0 })
+}
+
+test "in the tests' usual window, the town is in the middle in either kind of play" {
+  set_time_limit(12m)
+  tab = open_town(is_drawn: false)
+  expect_chart(tab, usual_chart)
+  pick(tab, "High Street")
+  expect_chart(tab, usual_chart)
 }

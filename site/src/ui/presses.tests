@@ -1,9 +1,9 @@
 // What the page does with a press of a finger or the mouse.
 import random { Rng }
 import shading { Vec2, direction, vec2 }
-import test_tabs { BrowserTab, css, role }
+import test_tabs { BoundingBox, BrowserTab, css, role }
 import ../challenge/attempt { Attempt }
-import ../challenge/helpers as challenge_helpers { news_of }
+import ../challenge/helpers as challenge_helpers { news_of, street_through }
 import ../helpers { drag, far_bank, first_headline, line, near_bank }
 import ../island/island { Island }
 import ../rules/hats { Person }
@@ -137,7 +137,33 @@ test "on a phone, a pinch zooms without cutting anything" {
   expect tab.has_text(role(:status), "Everyone is connected.")
 }
 
+test "with Gust, a press of a few pixels is a drag by the mouse, but a tap by a finger" {
+  set_time_limit(12m)
+  is_finger = each(true, false)
+  tab = open_town(is_drawn: false)
+  for key in ["p", "g"] { tab.press(key) }
+  path = [vec2(10, 10), vec2(10.8, 10)]
+  if is_finger { touch(tab, path) } else { drag_through(tab, path) }
+  skip_ahead(tab, 1s)
+  expect shown(tab, ".count strong") == if is_finger { "3,527" } else { "3,520" }
+  expect tab.is_disabled("Undo")
+}
+
 // ## In a challenge
+
+test "a click of the right button with Look is a change of its own, and refunds its lane" {
+  set_time_limit(12m)
+  tab = open_challenge("High Street")
+  tap_at(tab, vec2(10.25, 0.43))
+  expect shown(tab, ".purse") == "29 left in the purse"
+  tab.click("Look")
+  point_to(tab, vec2(10.25, 0.43))
+  tab.right_click(css("canvas"))
+  next_frame(tab)
+  expect shown(tab, ".purse") == "30 left in the purse"
+  press(tab, "Undo")
+  expect shown(tab, ".purse") == "29 left in the purse"
+}
 
 test "a finger's drag to a neighbor builds just that lane, and a shorter press is a tap" {
   set_time_limit(12m)
@@ -188,10 +214,8 @@ test "a drag carries on over the ground that the arrows slide under it, as one c
   next_frame(tab)
   expect shown(tab, ".purse") == "26 left in the purse"
 
-  street: List<Person> = [1713, 1788, 1864, 1939, 2015]
   best = finish_first_run(tab, :high_street)
-  expect best.plan.built == Set.of(List.filled_by(4, k => Pair { a: street[k], b: street[k + 1] }))
-  expect best.score == 2254
+  expect best.plan.built == street_through([1713, 1788, 1864, 1939, 2015]) and best.score == 2254
   for button in ["Try again", "Undo"] { press(tab, button) }
   expect shown(tab, ".purse") == "30 left in the purse" and tab.is_disabled("Undo")
 }
@@ -246,10 +270,24 @@ test "a tap on the purse changes no lane, though the town lies behind it" {
     expect tab.is_disabled("Undo")
   }
 
-  // The wheel still works there.
+  // The panel lets the wheel zoom.
   tab.tap("Show all")
   tab.scroll_by(css(".standing"), 0.0, -500.0)
   expect tab.is_enabled("Zoom out")
+}
+
+test "a tap on the banner goes through to the town behind it" {
+  set_time_limit(12m)
+  tab = open_on_touch_screen("High Street", 390, 664)
+  for _ in 0..4 { tab.press("+") }
+  finger = BoundingBox { x: 170.0, y: 52.0, width: 1.0, height: 1.0 }
+  expect tab.bounding_box(role(:status)).overlaps(finger)
+  tab.finger_down(css("canvas"), finger.x, finger.y)
+  tab.finger_up()
+  next_frame(tab)
+  expect shown(tab, ".purse") == "29 left in the purse"
+  best = finish_first_run(tab, :high_street)
+  expect best.plan.built == street_through([1407, 1483]) and best.score == 2332
 }
 
 // ## Any drag
