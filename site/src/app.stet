@@ -9,6 +9,7 @@ import ./draw/scene { Scene }
 import ./challenge/attempt { Attempt }
 import ./challenge/bests { Best }
 import ./challenge/challenges { Challenge }
+import ./free_play { FreePlay }
 import ./game { Game }
 import ./report { Report, Standing }
 import ./rules/hats { Hats }
@@ -25,7 +26,7 @@ import ./world { World, longest_frame }
 // Nothing on the page moves a hat or changes a lane except through the world, whose claims say how.
 claim never uses Hats.swap except [
   World.new,
-  World.obey,
+  FreePlay.obey,
   World.step,
   World.set_scene,
   World.replace_lanes,
@@ -36,7 +37,7 @@ claim never uses Hats.swap except [
 
 claim never uses Town.new except [
   World.new,
-  World.obey,
+  FreePlay.obey,
   World.step,
   World.set_scene,
   World.replace_lanes,
@@ -54,7 +55,7 @@ claim before Game.obey(_, request) {
   any controls.take_requests returned given { given.any(one => identical(one, request)) }
 }
 
-claim never uses World.obey except [Game.obey]
+claim never uses FreePlay.obey except [Game.obey]
 claim never uses controls.ask except [controls.give, controls.start, ChallengeBar, ChallengeMenu]
 claim never uses controls.start except [toolbar.press_key, ChallengeBar]
 

@@ -1,8 +1,10 @@
 import shading { direction, vec2 }
 import test_tabs { BrowserTab, css, open_tab, role }
+import ./free_play { FreePlay }
+import ./helpers { run_for }
 import ./island/names
 import ./island/shore { boats }
-import ./ui/helpers {
+import ./ui/helpers as page_helpers {
   color_of, is_gold, is_red, is_water, open_town, point_to, redraw, skip_ahead, tap_at, usual_chart,
 }
 import ./world { World }
@@ -11,9 +13,9 @@ with test_tabs
 
 // The page's own world, as it is if nobody touches it.
 fn world_after(seconds: Int) -> World {
-  var twin = World(1)
-  for _ in 0..seconds * 4 { twin.step(0.25, :dance) }
-  twin
+  var twin = FreePlay(1)
+  run_for(edit twin, seconds, :dance)
+  twin.world
 }
 
 test "a browser with no GPU is told so" {
@@ -67,10 +69,11 @@ test "as a festival begins, the king tosses his crown and catches it" {
   tab.click("Lanes")
   tab.click("Every lane")
   tab.press("3")
-  var twin = world_after(1), frames = 0
+  var twin = FreePlay(1), frames = 0
+  run_for(edit twin, 1, :dance)
   twin.obey(:gale)
   twin.obey(:lay_out(:paved))
-  while twin.phase != :festival {
+  while twin.world.phase != :festival {
     twin.step(0.25, :gallop)
     frames += 1
   }
@@ -219,11 +222,11 @@ test "a thread leads from the crown to the king, even after a hidden tab has los
   tab.show()
   redraw(tab)
 
-  var twin = World(1)
+  var twin = FreePlay(1)
   twin.obey(:gale)
   twin.obey(:lay_out(:maze))
-  way = (twin.followed_way() else panic("the maze is in pieces")).map(
-    person => twin.isle.place_of(person)
+  way = (twin.world.followed_way() else panic("the maze is in pieces")).map(
+    person => twin.world.isle.place_of(person)
   )
   expect tab.has_text(css(".gossip"), "His crown is {way.size - 1} lanes away.")
   expect is_gold(color_of(tab, way[0] + vec2(0.35, -0.1)))

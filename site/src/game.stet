@@ -2,7 +2,9 @@
 import ./challenge/attempt { Attempt }
 import ./challenge/challenges { Challenge }
 import ./challenge/plan { Plan }
-import ./world { Order, Tempo, World }
+import ./free_play { FreePlay }
+import ./orders { Order }
+import ./world { Tempo, World }
 
 // What the player can ask for. The last four only mean something in a challenge.
 pub type Request =
@@ -14,24 +16,24 @@ pub type Request =
   | skip
   | try_again
 
-pub type Game = free(World) | challenge(Attempt)
+pub type Game = free(FreePlay) | challenge(Attempt)
 
-pub fn Game.new() -> Game { :free(World(1)) }
+pub fn Game.new() -> Game { :free(FreePlay(1)) }
 
 pub fn Game.world(self) -> read World {
   match self {
-    :free(world) => world
+    :free(free) => free.world
     :challenge(attempt) => attempt.world
   }
 }
 
 pub fn Game.obey(edit self, request: Request) {
-  claim before World.obey(_, order) { request is :order(given) and identical(given, order) }
+  claim before FreePlay.obey(_, order) { request is :order(given) and identical(given, order) }
 
   if request is :free_play { self = Game() }
   if request is :pick(challenge, plan) { self = :challenge(Attempt(challenge, plan: plan)) }
   match edit self {
-    :free(world) => if request is :order(order) { world.obey(order) }
+    :free(free) => if request is :order(order) { free.obey(order) }
     :challenge(attempt) => match request {
       :order(order) => attempt.obey(order)
       :clear => attempt.clear()
@@ -45,14 +47,14 @@ pub fn Game.obey(edit self, request: Request) {
 
 pub fn Game.step(edit self, seconds: F32, tempo: Tempo) {
   match edit self {
-    :free(world) => world.step(seconds, tempo)
+    :free(free) => free.step(seconds, tempo)
     :challenge(attempt) => attempt.step(seconds, tempo)
   }
 }
 
 pub fn Game.can_undo(self) -> Bool {
   match self {
-    :free(world) => world.can_undo()
+    :free(free) => free.can_undo()
     :challenge(attempt) => attempt.can_undo()
   }
 }

@@ -2,18 +2,20 @@
 import math { tau }
 import shading { Vec2, direction, vec2 }
 import ./challenge/attempt { Attempt }
+import ./free_play { FreePlay }
 import ./island/strokes { Stroke }
+import ./orders { Order }
 import ./rules/lanes { Pair }
 import ./ui/tools { Tool }
-import ./world { Order, Tempo, World }
+import ./world { Tempo, World }
 
 // ## The first gale
 
-// The page's own world, as its first gale ends.
-pub fn after_first_gale() -> World {
-  var world = World(1)
-  while world.phase != :sorting { world.step(0.25, :dance) }
-  world
+// The page's own free play, as its first gale ends.
+pub fn after_first_gale() -> FreePlay {
+  var free = FreePlay(1)
+  while free.world.phase != :sorting { free.step(0.25, :dance) }
+  free
 }
 
 // The first gale leaves this headline, and marks the bridge that has these ends and this middle.
@@ -24,8 +26,8 @@ pub const marked_bridge = vec2(17.1, -4.88)
 
 pub fn marked_lane(world: World) -> Pair { world.gap?.lane else panic("nobody is cut off") }
 
-pub fn run_for(edit world: World, seconds: Int, tempo: Tempo) {
-  for _ in 0..seconds * 4 { world.step(0.25, tempo) }
+pub fn run_for(edit free: FreePlay, seconds: Int, tempo: Tempo) {
+  for _ in 0..seconds * 4 { free.step(0.25, tempo) }
 }
 
 // ## Paths to drag along
@@ -42,7 +44,7 @@ pub fn ring() -> List<Vec2> { List.filled_by(25, k => direction(F32(k) * tau / 2
 
 pub trait Playable { give(edit self, order: Order) }
 
-World is Playable {
+FreePlay is Playable {
   fn give(edit self, order: Order) { @obey(order) }
 }
 

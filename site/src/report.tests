@@ -1,41 +1,42 @@
 import shading { vec2 }
 import test_tabs
+import ./free_play { FreePlay }
 import ./helpers { drag, ring }
 import ./island/strokes { Stroke }
 import ./rules/hats { Person }
 import ./ui/helpers as page_helpers { open_challenge, shown, skip_ahead, tap_at }
 
 test "the gossip is of whoever was tapped, and a tap at sea goes back to the king" {
-  var world = World(1)
-  world.obey(:follow(world.isle.place_of(world.isle.baker)))
-  expect gossip(world) == "The baker has the right hat."
+  var free = FreePlay(1)
+  free.obey(:follow(free.world.isle.place_of(free.world.isle.baker)))
+  expect gossip(free.world) == "The baker has the right hat."
 
-  world.obey(:follow(vec2(60, 0)))
-  world.obey(:gale)
-  world.obey(:lay_out(:bare))
-  expect gossip(world) == "The king has the baker's cap. His crown has no way home."
-  expect advice(world) == "3,570 people are cut off. Draw a lane at Castle Square"
+  free.obey(:follow(vec2(60, 0)))
+  free.obey(:gale)
+  free.obey(:lay_out(:bare))
+  expect gossip(free.world) == "The king has the baker's cap. His crown has no way home."
+  expect advice(free.world) == "3,570 people are cut off. Draw a lane at Castle Square"
 }
 
 test "the crown's distance counts the lanes between it and the king" {
-  var world = World(1)
-  world.obey(:gale)
-  world.obey(:lay_out(:old_town))
-  var here = world.town.hats.wearer_of[world.isle.king], count = 0
-  while here != world.isle.king {
-    here = world.town.routes.nodes[here].parent
+  var free = FreePlay(1)
+  free.obey(:gale)
+  free.obey(:lay_out(:old_town))
+  var here = free.world.town.hats.wearer_of[free.world.isle.king], count = 0
+  while here != free.world.isle.king {
+    here = free.world.town.routes.nodes[here].parent
     count += 1
   }
 
-  expect gossip(world) == "The king has the baker's cap. His crown is {count} lanes away."
+  expect gossip(free.world) == "The king has the baker's cap. His crown is {count} lanes away."
 }
 
 test "the advice counts everyone who's cut off, however many groups they're in" {
-  var world = World(1)
-  world.obey(:gale)
-  world.obey(:lay_out(:old_town))
-  world.obey(:cut(Stroke { from: vec2(8, -25), to: vec2(9, 25) }))
-  expect advice(world) is some(words) and words.starts_with("1,387 people are cut off")
+  var free = FreePlay(1)
+  free.obey(:gale)
+  free.obey(:lay_out(:old_town))
+  free.obey(:cut(Stroke { from: vec2(8, -25), to: vec2(9, 25) }))
+  expect advice(free.world) is some(words) and words.starts_with("1,387 people are cut off")
 }
 
 test "a hat's distance is the shortest along lanes, and a longer route is given beside it" {

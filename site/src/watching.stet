@@ -1,7 +1,8 @@
 // The proof that every hat gets home on the page. While the player gives no orders, all that the
-// page does to the world is to call `World.step` on each frame, as `watch` does here.
+// page does to the world is to call `FreePlay.step` on each frame, as `watch` does here.
 import ./challenge/attempt { Attempt }
 import ./flight { gale_seconds }
+import ./free_play { FreePlay }
 import ./rules/homecoming { can_walk, connect_everyone, is_headed_home }
 import ./world { Tempo, World, longest_frame }
 
@@ -10,22 +11,22 @@ pub data Frame { seconds: F32, tempo: Tempo }
   where 0.001 <= seconds <= longest_frame and tempo != :paused
 
 // Gives no orders, until the town holds a festival or stalls, or the frames run out.
-pub fn watch(edit world: World, frames: [Frame]) {
-  spec start = old world
+pub fn watch(edit free: FreePlay, frames: [Frame]) {
+  spec start = old free.world
   spec square = start.town.population() * start.town.population()
   spec is_long_enough = frames.size > (square + 8) * 1024
 
-  proved require world.phase == :gale or world.is_sorting()
+  proved require free.world.phase == :gale or free.world.is_sorting()
   claim if is_long_enough and connect_everyone(start.town.lanes) {
-    world.town.hats.are_all_home() and world.phase == :festival
+    free.world.town.hats.are_all_home() and free.world.phase == :festival
   }
 
-  claim world.beats - start.beats <= square
+  claim free.world.beats - start.beats <= square
 
   // Even in a town that's in pieces, each hat that has a way home gets there.
   claim every hat, wearer in start.town.hats.wearer_of {
     if is_long_enough and can_walk(start.town.lanes, wearer, hat) {
-      world.town.hats.worn_by[hat] == hat
+      free.world.town.hats.worn_by[hat] == hat
     }
   }
 
@@ -36,32 +37,34 @@ pub fn watch(edit world: World, frames: [Frame]) {
   }
 
   for shown, frame in frames {
-    invariant world.keeps_the_plan(start) and (world.phase == :gale or world.is_sorting())
-    invariant world.town.work_left() + world.beats - start.beats <= square
-    invariant frames_left(world) + shown <= (square + 8) * 1024
+    invariant free.world.keeps_the_plan(start)
+      and (free.world.phase == :gale or free.world.is_sorting())
+    invariant free.world.town.work_left() + free.world.beats - start.beats <= square
+    invariant frames_left(free.world) + shown <= (square + 8) * 1024
 
-    show(edit world, frame)
-    if world.phase is :festival | :stalled { return }
+    show(edit free, frame)
+    if free.world.phase is :festival | :stalled { return }
   }
 }
 
-fn show(edit world: World, frame: Frame) {
-  proved require world.phase == :gale or world.is_sorting()
-  claim world.keeps_the_plan(old world)
-  claim world.town.work_left() + world.beats <= (old world.town).work_left() + old world.beats
-  claim match world.phase {
+fn show(edit free: FreePlay, frame: Frame) {
+  proved require free.world.phase == :gale or free.world.is_sorting()
+  claim free.world.keeps_the_plan(old free.world)
+  claim free.world.town.work_left() + free.world.beats
+    <= (old free.world.town).work_left() + old free.world.beats
+  claim match free.world.phase {
     :calm => false
-    :gale | :sorting => frames_left(world) < frames_left(old world)
-    :stalled => world.town.is_at_rest() and not world.town.hats.are_all_home()
-    :festival => world.town.is_at_rest()
+    :gale | :sorting => frames_left(free.world) < frames_left(old free.world)
+    :stalled => free.world.town.is_at_rest() and not free.world.town.hats.are_all_home()
+    :festival => free.world.town.is_at_rest()
   }
 
   spec gain = frame.seconds * frame.tempo.beats_a_second
   prove 0.001 <= gain <= 10
-  prove world.progress + gain < 1 or (world.progress + gain).to_int_clamped() > 0
-  world.step(frame.seconds, frame.tempo)
-  proof gains_a_tick(old world.progress, gain, world.progress)
-  proof gains_a_tick(old world.phase_seconds, frame.seconds, world.phase_seconds)
+  prove free.world.progress + gain < 1 or (free.world.progress + gain).to_int_clamped() > 0
+  free.step(frame.seconds, frame.tempo)
+  proof gains_a_tick(old free.world.progress, gain, free.world.progress)
+  proof gains_a_tick(old free.world.phase_seconds, frame.seconds, free.world.phase_seconds)
 }
 
 // Gives no orders in a challenge, until its run is finished or the frames run out.

@@ -5,36 +5,36 @@ import ./island/strokes { Stroke }
 // These show that the proof's conditions can really be met.
 test "a connected town that's only watched goes from a gale to a festival, and heals after a gust" {
   frames = List.filled(400, Frame { seconds: 0.25, tempo: :gallop })
-  var world = World(1)
-  world.obey(:gale)
-  world.obey(:lay_out(:paved))
-  watch(edit world, frames)
-  expect world.phase == :festival and world.town.hats.count_home() == 3571
+  var free = FreePlay(1)
+  free.obey(:gale)
+  free.obey(:lay_out(:paved))
+  watch(edit free, frames)
+  expect free.world.phase == :festival and free.world.town.hats.count_home() == 3571
 
-  world.obey(:gust(Stroke { from: vec2(-30, 0), to: vec2(30, 0) }))
-  watch(edit world, frames[..1])
-  expect world.phase == :sorting
-  watch(edit world, frames)
-  expect world.phase == :festival and world.town.hats.count_home() == 3571
+  free.obey(:gust(Stroke { from: vec2(-30, 0), to: vec2(30, 0) }))
+  watch(edit free, frames[..1])
+  expect free.world.phase == :sorting
+  watch(edit free, frames)
+  expect free.world.phase == :festival and free.world.town.hats.count_home() == 3571
 }
 
 test "a town that has no lanes stalls as soon as the gale is over" {
-  var world = World(1)
-  world.obey(:gale)
-  world.obey(:lay_out(:bare))
-  watch(edit world, List.filled(24, Frame { seconds: 0.25, tempo: :dance }))
-  expect world.phase == :stalled and world.beats == 0
+  var free = FreePlay(1)
+  free.obey(:gale)
+  free.obey(:lay_out(:bare))
+  watch(edit free, List.filled(24, Frame { seconds: 0.25, tempo: :dance }))
+  expect free.world.phase == :stalled and free.world.beats == 0
 }
 
 test "the town keeps the same time on a slow screen and a fast one" {
   rate = each(10, 60, 240)
-  var world = World(1)
-  world.obey(:gale)
-  watch(edit world, List.filled(24, Frame { seconds: 0.25, tempo: :dance }))
-  watch(edit world, List.filled(rate * 11 / 10, Frame { seconds: 1 / F32(rate), tempo: :dance }))
+  var free = FreePlay(1)
+  free.obey(:gale)
+  watch(edit free, List.filled(24, Frame { seconds: 0.25, tempo: :dance }))
+  watch(edit free, List.filled(rate * 11 / 10, Frame { seconds: 1 / F32(rate), tempo: :dance }))
 
   // The first beat comes at once, and then there are eight a second.
-  expect world.beats == 9
+  expect free.world.beats == 9
 }
 
 test "a challenge's run that's only watched is finished" {

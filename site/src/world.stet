@@ -4,7 +4,6 @@ import shading { Vec2 }
 import ./art/pictures { Picture }
 import ./carpenters
 import ./flight { gale_seconds }
-import ./history { History }
 import ./island/gaps { Gap, worst_gap }
 import ./island/island { Island }
 import ./island/pen { Pen }
@@ -30,19 +29,6 @@ pub table Tempo | title: Str | beats_a_second: F32 {
   dance         | "Dance"    | 8
   gallop        | "Gallop"   | 40
 }
-
-// What the player can ask for. `release` ends a tap or a drag that drew or cut. `end_change`
-// ends one step of the keyboard's drag, so that Undo takes it by itself.
-pub type Order =
-  | draw(Stroke)
-  | cut(Stroke)
-  | release
-  | end_change
-  | undo
-  | gust(Stroke)
-  | follow(Vec2)
-  | lay_out(Layout)
-  | gale
 
 // The town is only `calm` at the very start, and then goes round from one gale to the next. It's
 // `stalled` if some hats have no way home, and all the others have got there.
@@ -76,8 +62,6 @@ pub type World {
   pub readonly followed: Person,
   pub readonly gap: Gap?,
   idle_seconds: F32 = 0,
-  pen: Pen = :lifted,
-  past: History<Lanes> = History(),
   street_plan: Routes,
   signs: Signposts,
   rng: Rng,
@@ -94,7 +78,6 @@ pub type World {
   claim @signs.fit(@town.routes, @town.lanes)
   claim @roads.cover(@town.lanes)
   claim carpenters.can_work_from(@street_plan, @isle)
-  claim every laid in @past.earlier { laid.neighbors == @isle.neighbors }
 
 pub fn World.new(seed: Int) -> World {
   isle = Island()
@@ -138,159 +121,21 @@ pub spec fn World.has_king_in_bakers_cap(self) -> Bool {
   @town.hats.worn_by.get(@isle.king) == @isle.baker
 }
 
-pub fn World.can_undo(self) -> Bool { not @past.earlier.is_empty() }
+// ## What the player's orders do
 
-pub spec fn World.has_or_remembers(self, a: Person, b: Person) -> Bool {
-  @town.lanes.join(a, b) or any laid in @past.earlier { laid.join(a, b) }
-}
-
-// ## Orders
-
-pub fn World.obey(edit self, order: Order) {
-  // No order moves a hat, unless it calls up the wind. A gust moves only those that it catches.
-  claim order is :gust(_) | :gale or @town.hats == old @town.hats
-  claim if order is :gust(path) {
-    wind.moved_only(wind.caught_in_gust(path, old @isle), old @town.hats, @town.hats)
-  }
-
-  claim if order is :gale {
-    @phase == :gale and @has_king_in_bakers_cap()
-  } else {
-    @phase == old @phase and @beats == old @beats
-  }
-
-  // The pen never cuts, the scissors never draw, and a gale spares the lanes on land.
-  claim match order {
-    :draw(_) | :release => @town.lanes.include(old @town.lanes)
-    :cut(_) => (old @town.lanes).include(@town.lanes)
-    :gust(_) | :follow(_) | :end_change => @town.lanes == old @town.lanes
-    :gale => wind.took_only_bridges(@isle, old @town.lanes, @town.lanes)
-    :lay_out(_) | :undo => true
-  }
-
-  // A drag draws or cuts the lanes that it's on, and no others.
-  claim if order is :draw(path) {
-    @town.lanes.add_just((old @pen).move(path, old @isle).drawn, old @town.lanes)
-  }
-
-  claim if order is :release {
-    @town.lanes.add_just((old @pen).lanes_owed(old @isle), old @town.lanes)
-  }
-
-  claim if order is :cut(path) {
-    @town.lanes.lack_just(path.lanes_cut(old @isle, old @town.lanes), old @town.lanes)
-  }
-
-  // Undo goes back to the lanes from just before the latest change, and alters nothing else.
-  claim if order is :undo and old @can_undo() {
-    @past.earlier + [@town.lanes] == old @past.earlier
-      and identical(
-        (@wardrobe, @picture, @progress, @followed),
-        old (@wardrobe, @picture, @progress, @followed),
-      )
-  }
-
-  // A change begins with the first lane that it alters, and the last 50 are kept.
-  claim if order is not :undo | :gale {
-    is_new_change =
-      @town.lanes != old @town.lanes and (order is :lay_out(_) or not old @past.is_under_way)
-    kept = (old @past.earlier)[max(old @past.earlier.size - 49, 0)..]
-    if is_new_change {
-      @past.earlier == kept + [old @town.lanes]
-    } else {
-      @past.earlier == old @past.earlier
-    }
-  }
-
-  claim match order {
-    :draw(_) | :cut(_) | :gust(_) | :follow(_) =>
-      @past.is_under_way == (old @past.is_under_way or @town.lanes != old @town.lanes)
-    else => not @past.is_under_way
-  }
-
-  // No run of Undos can bring back what a gale wrecked, until it's been built again.
-  claim if order is :gale { not @can_undo() }
-  claim every a: Person {
-    every b: Person {
-      is_built_now = order is not :undo and @town.lanes.join(a, b)
-      if @has_or_remembers(a, b) { (old self).has_or_remembers(a, b) or is_built_now }
-    }
-  }
-
-  // The town goes back to work after any order, but for an Undo that has nothing to undo.
-  claim if order is :undo and not old @can_undo() {
-    identical(self, old self)
-  } else {
-    @phase is :calm | :gale or @is_sorting()
-  }
-
-  claim never panics
-
-  if order is :undo and not @can_undo() { return }
-  @idle_seconds = 0
-  match order {
-    :draw(stroke) => {
-      moved = @pen.move(stroke, @isle)
-      @draw_lanes(moved.drawn)
-      @pen = moved.pen
-    }
-    :release => {
-      @draw_lanes(@pen.lanes_owed(@isle))
-      @pen = :lifted
-      @past.end_change()
-    }
-    :end_change => @past.end_change()
-    :undo => @undo()
-    :cut(stroke) => @cut_lanes(stroke.lanes_cut(@isle, @town.lanes))
-    :gust(stroke) => @blow_gust(stroke)
-    :follow(place) => @follow(place)
-    :lay_out(layout) => @lay_out(layout)
-    :gale => @blow_gale(@picture.next())
-  }
-}
+// The town starts its wait for a gale or the carpenters again.
+pub fn World.notice_player(edit self) { @idle_seconds = 0 }
 
 pub fn World.follow(edit self, place: Vec2) {
   @followed = @isle.person_near(place, 1) else @isle.king
 }
 
-fn World.draw_lanes(edit self, drawn: [Pair]) {
-  claim @town.lanes.include(old @town.lanes)
-  claim @town.lanes.add_just(drawn, old @town.lanes)
-
-  @change_lanes_for_player(@town.lanes.plus(drawn))
+// They come from the same random numbers as the wind does.
+pub fn World.ready_made_streets(edit self, layout: Layout) -> Lanes {
+  streets.lay_out(layout, @isle, edit @rng)
 }
 
-fn World.cut_lanes(edit self, cut: [Pair]) {
-  claim (old @town.lanes).include(@town.lanes)
-  claim @town.lanes.lack_just(cut, old @town.lanes)
-
-  var laid = copy @town.lanes
-  for lane in cut { laid.cut(lane.a, lane.b) }
-  @change_lanes_for_player(laid)
-}
-
-fn World.lay_out(edit self, layout: Layout) {
-  @past.end_change()
-  @change_lanes_for_player(streets.lay_out(layout, @isle, edit @rng))
-  @past.end_change()
-
-  // Thousands of new lanes would flash too brightly.
-  @roads.fade(4)
-}
-
-fn World.undo(edit self) {
-  @change_lanes(@past.go_back() else return)
-  @roads.prevent_glare()
-}
-
-fn World.change_lanes_for_player(edit self, take laid: Lanes) {
-  proved require laid.neighbors == @isle.neighbors
-
-  if laid.exits != @town.lanes.exits { @past.remember(@town.lanes) }
-  @change_lanes(laid)
-}
-
-fn World.change_lanes(edit self, take laid: Lanes) {
+pub fn World.change_lanes(edit self, take laid: Lanes) {
   proved require laid.neighbors == @isle.neighbors
   claim @town.lanes == laid and @town.hats == old @town.hats
   claim never panics
@@ -302,7 +147,11 @@ fn World.change_lanes(edit self, take laid: Lanes) {
   @roads.resurvey(@isle, @town)
 }
 
-fn World.blow_gust(edit self, path: Stroke) {
+pub fn World.prevent_glare(edit self) { @roads.prevent_glare() }
+
+pub fn World.dim_roads(edit self) { @roads.fade(4) }
+
+pub fn World.blow_gust(edit self, path: Stroke) {
   caught = wind.caught_in_gust(path, @isle)
   var worn = copy @town.hats
   wind.shuffle(edit worn, caught, edit @rng)
@@ -310,7 +159,7 @@ fn World.blow_gust(edit self, path: Stroke) {
   @town.replace_hats(worn)
 }
 
-fn World.blow_gale(edit self, picture: Picture) {
+pub fn World.blow_gale(edit self, picture: Picture) {
   claim @phase == :gale and @has_king_in_bakers_cap()
   claim wind.took_only_bridges(@isle, old @town.lanes, @town.lanes)
   claim never panics
@@ -321,7 +170,7 @@ fn World.blow_gale(edit self, picture: Picture) {
   @wardrobe.blow_away(@isle, @town.hats, worn, picture, @progress)
   @town.replace_hats(worn)
   @change_lanes(laid)
-  (@picture, @beats, @past) = (picture, 0, History())
+  (@picture, @beats) = (picture, 0)
   @swaps.fill(0)
   @enter(:gale)
 }
@@ -431,9 +280,6 @@ pub fn World.step(edit self, seconds: F32, tempo: Tempo) {
     waited = if tempo == :paused { before.idle_seconds } else { before.idle_seconds + seconds }
     if waited >= 12 { connect_everyone(@town.lanes) } else { @town.lanes == before.town.lanes }
   }
-
-  // A gale forgets the player's changes, and the carpenters' visit isn't one.
-  claim if @has_new_gale(before) { not @can_undo() } else { @past == before.past }
 
   // While the town is sorting, nothing disturbs it, and it plays every beat until it's at rest.
   claim if before.is_sorting() {
@@ -654,4 +500,4 @@ fn World.beat(edit self) {
 }
 
 // At a gallop, this would take millions of years.
-fn too_many_beats() -> never { panic("the count of beats is full") }
+pub fn too_many_beats() -> never { panic("the count of beats is full") }

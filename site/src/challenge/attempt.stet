@@ -1,10 +1,10 @@
 // One challenge, from when it's picked until the player leaves it.
-import ../history { History }
-import ../island/pen { Pen }
+import ../editor { Editor }
+import ../orders { Order }
 import ../rules/homecoming { can_walk, connect_everyone }
 import ../rules/lanes { Pair, order_is_forgotten }
 import ../rules/replay { Snapshot, has_one_score, is_score_of, opening }
-import ../world { Order, Tempo, World, longest_frame }
+import ../world { Tempo, World, longest_frame }
 import ./challenges { Challenge, Start }
 import ./jam { Jam }
 import ./plan { Plan, lays_what_it_adds }
@@ -12,7 +12,7 @@ import ./repairs { would_join_everyone }
 
 pub type Stage = planning | running | finished
 
-// The world's lanes are always those of the plan, so the player's strokes come here and not there.
+// The world's lanes are always those of the plan, which is what the player edits.
 // `jam` is from the last run that was finished. A skip plays a copy of the world, `ahead`, out of
 // sight, since hats that changed so fast would flicker. `needed` has the lanes that Start would
 // have the carpenters build, and `repaired` counts those that they built for the latest run.
@@ -26,15 +26,14 @@ pub type Attempt {
   pub readonly repaired: Size = 0,
   needed: List<Pair>,
   start: Start,
-  pen: Pen = :lifted,
-  past: History<Plan> = History(),
+  editor: Editor<Plan> = Editor(),
 }
   claim @start.lanes.neighbors == @world.isle.neighbors
   claim @start.hats.count() == @world.isle.population()
   claim @start.hats.worn_by[@world.isle.king] == @world.isle.baker
   // The lanes are those of a plan that's paid for, and so are any that Undo could bring back.
   claim @plan.is_laid_as(@world.town.lanes, @start.lanes) and @plan.fits(@start.lanes)
-  claim every earlier in @past.earlier { earlier.fits(@start.lanes) }
+  claim every earlier in @editor.past.earlier { earlier.fits(@start.lanes) }
   claim if @stage == :planning { @world.town.hats == @start.hats and @world.beats == 0 }
   // The carpenters' list is never out of date, and a run never has anyone cut off.
   claim would_join_everyone(@needed, @world.town.lanes, @world.isle.king)
@@ -73,7 +72,7 @@ pub fn Attempt.new(challenge: Challenge, take plan: Plan = Plan()) -> Attempt {
 
 // ## Planning
 
-pub fn Attempt.can_undo(self) -> Bool { @stage == :planning and not @past.earlier.is_empty() }
+pub fn Attempt.can_undo(self) -> Bool { @stage == :planning and @editor.can_undo() }
 
 pub fn Attempt.jam_to_show(self) -> Jam? {
   if @stage == :planning { @jam } else { none }
@@ -82,28 +81,29 @@ pub fn Attempt.jam_to_show(self) -> Jam? {
 pub fn Attempt.obey(edit self, order: Order) {
   claim @stage == old @stage and @world.town.hats == old @world.town.hats
   claim if @stage != :planning or order is :gust(_) | :lay_out(_) | :gale {
-    @world.town == old @world.town and identical((@plan, @past), old (@plan, @past))
+    @world.town == old @world.town and identical((@plan, @editor.past), old (@plan, @editor.past))
   }
 
   match order {
     :follow(place) => @world.follow(place)
     :gust(_) | :lay_out(_) | :gale => {}
-    _ if @stage != :planning => {}
-    :draw(stroke) => {
-      moved = @pen.move(stroke, @world.isle)
-      @change_plan(@plan.plus(moved.drawn, @start.lanes))
-      @pen = moved.pen
+    :draw(_) | :cut(_) | :release | :end_change | :undo => if @stage == :planning {
+      @edit_plan(order)
     }
-    :release => {
-      @change_plan(@plan.plus(@pen.lanes_owed(@world.isle), @start.lanes))
-      @pen = :lifted
-      @past.end_change()
-    }
-    :cut(stroke) =>
-      @change_plan(@plan.minus(stroke.lanes_cut(@world.isle, @world.town.lanes), @start.lanes))
-    :end_change => @past.end_change()
-    :undo => @lay_out(@past.go_back() else return)
   }
+}
+
+fn Attempt.edit_plan(edit self, order: Order) {
+  proved require @stage == :planning
+
+  changed = @editor.obey(
+    order,
+    @world,
+    @plan,
+    drawn => @plan.plus(drawn, @start.lanes),
+    cut => @plan.minus(cut, @start.lanes),
+  )
+  @lay_out(changed else return)
 }
 
 pub fn Attempt.clear(edit self) {
@@ -112,33 +112,22 @@ pub fn Attempt.clear(edit self) {
   if @stage == :planning { @change_plan_at_once(Plan()) }
 }
 
-// Undo takes this by itself, even if it comes in the middle of a drag.
 fn Attempt.change_plan_at_once(edit self, take changed: Plan) {
   proved require @stage == :planning and changed.fits(@start.lanes)
   claim @plan == changed and @is_one_change_from(old self)
 
-  @past.end_change()
-  @change_plan(changed)
-  @past.end_change()
+  @lay_out(@editor.change_at_once(@plan, changed) else return)
 }
 
 // If the plan has been altered, one Undo would bring back just the one that there was.
 spec fn Attempt.is_one_change_from(self, before: Attempt) -> Bool {
-  kept = before.past.earlier[max(before.past.earlier.size - 49, 0)..]
-  not @past.is_under_way
+  kept = before.editor.past.earlier[max(before.editor.past.earlier.size - 49, 0)..]
+  not @editor.past.is_under_way
     and if @plan == before.plan {
-      @past.earlier == before.past.earlier
+      @editor.past.earlier == before.editor.past.earlier
     } else {
-      @past.earlier == kept + [before.plan]
+      @editor.past.earlier == kept + [before.plan]
     }
-}
-
-fn Attempt.change_plan(edit self, take changed: Plan) {
-  proved require @stage == :planning and changed.fits(@start.lanes)
-
-  if changed == @plan { return }
-  @past.remember(@plan)
-  @lay_out(changed)
 }
 
 fn Attempt.lay_out(edit self, take plan: Plan) {
@@ -180,7 +169,8 @@ pub fn Attempt.run(edit self) {
   if not @can_run() { return }
   @call_carpenters()
   @world.set_off()
-  (@stage, @pen) = (:running, :lifted)
+  @editor.drop_pen()
+  @stage = :running
 }
 
 fn Attempt.call_carpenters(edit self) {
@@ -204,7 +194,8 @@ fn Attempt.call_carpenters(edit self) {
 }
 
 pub fn Attempt.try_again(edit self) {
-  claim @stage == :planning and identical((@plan, @past, @jam), old (@plan, @past, @jam))
+  claim @stage == :planning
+    and identical((@plan, @editor.past, @jam), old (@plan, @editor.past, @jam))
 
   if @stage == :planning { return }
   @world.jump_to(@start.hats, 0, List.filled(@world.isle.population(), 0))
@@ -213,7 +204,7 @@ pub fn Attempt.try_again(edit self) {
 
 pub fn Attempt.step(edit self, seconds: F32, tempo: Tempo) {
   require 0 <= seconds <= longest_frame
-  claim identical((@plan, @past), old (@plan, @past))
+  claim identical((@plan, @editor.past), old (@plan, @editor.past))
 
   // A run that's being watched loses no beat and no time, until it's finished.
   claim if old @can_skip() and @stage != :finished {

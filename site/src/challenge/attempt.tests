@@ -47,10 +47,10 @@ test "a long drag builds its first thirty lanes, and one Undo gives them all bac
   var attempt = Attempt(:lost_bridge), free = after_first_gale()
   drag(edit attempt, :draw, across_the_island())
   drag(edit free, :draw, across_the_island())
-  expect lanes_and_purse(attempt) == (3599, 0) and free.town.lanes.all().size == 3569 + 47
+  expect lanes_and_purse(attempt) == (3599, 0) and free.world.town.lanes.all().size == 3569 + 47
 
-  isle = free.isle
-  from_the_west = free.town.lanes.all()
+  isle = free.world.isle
+  from_the_west = free.world.town.lanes.all()
     .filter(lane => not attempt.start.lanes.join(lane.a, lane.b))
     .sorted_by(lane => isle.place_of(lane.a).x + isle.place_of(lane.b).x)
   expect attempt.plan.built == Set.of(from_the_west[..30])
@@ -154,7 +154,7 @@ test "the bridge that a drag is halfway along at the start is never built, even 
   isle = attempt.world.isle
   site = stroke_along(Pair { a: 1272, b: 1273 }, isle)
   attempt.obey(:draw(Stroke { from: site.from, to: site.from.mix(site.to, 0.8) }))
-  expect attempt.pen is :waiting(_)
+  expect attempt.editor.pen is :waiting(_)
 
   attempt.run()
   if each(true, false) { attempt.try_again() }
@@ -271,7 +271,7 @@ test "they come if the purse can just pay for their visit, and build nothing if 
     expect attempt.stage == :running and attempt.plan.purse() == 0 and attempt.world.gap is none
   } else {
     expect attempt.stage == :planning and not attempt.can_run()
-    expect attempt.world.town == before.world.town and attempt.past == before.past
+    expect attempt.world.town == before.world.town and attempt.editor.past == before.editor.past
     expect news_of(attempt).headline.ends_with("! The purse can't pay for the carpenters.")
   }
 }

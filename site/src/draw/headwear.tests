@@ -1,9 +1,10 @@
 import ../camera { Camera }
+import ../free_play { FreePlay }
 import ../helpers { after_first_gale, run_for }
 import ../island/strokes { Stroke }
+import ../orders { Order }
 import ../rules/hats { Hats }
 import ../viewer { Viewer }
-import ../world { Order }
 
 test "the toss spreads from the king in a ring, reaches everyone, and comes again" {
   var world = World(1)
@@ -51,46 +52,48 @@ fn count_on_heads(world: World, sight: Sight) -> Int {
 }
 
 test "with reduced motion, every hat stays on a head through gales and gusts, however they overlap" {
-  var world = World(1)
-  world.obey(:gale)
+  var free = FreePlay(1)
+  free.obey(:gale)
   for frame in 0..48 {
     x = F32(frame) - 20
-    if frame == 16 { world.obey(:gale) }
+    if frame == 16 { free.obey(:gale) }
     if frame > 30 {
-      world.obey(:gust(Stroke { from: vec2(x, 0), to: vec2(x + 1, 0) }))
+      free.obey(:gust(Stroke { from: vec2(x, 0), to: vec2(x + 1, 0) }))
     }
 
-    world.step(0.25, :paused)
-    expect count_on_heads(world, sight_of(world, true)) == 3571
-    if frame == 11 { expect count_on_heads(world, sight_of(world, false)) == 0 }
+    free.step(0.25, :paused)
+    expect count_on_heads(free.world, sight_of(free.world, true)) == 3571
+    if frame == 11 {
+      expect count_on_heads(free.world, sight_of(free.world, false)) == 0
+    }
   }
 }
 
 test "with reduced motion, each head's old hat fades into its new one, and neither spins" {
-  var world = World(1)
-  run_for(edit world, 2, :paused)
-  before = sprites_for(world.town.hats.worn_by, world, sight_of(world, true))
+  var free = FreePlay(1)
+  run_for(edit free, 2, :paused)
+  before = sprites_for(free.world.town.hats.worn_by, free.world, sight_of(free.world, true))
   gust = Order.gust(Stroke { from: vec2(-9, 0), to: vec2(9, 0) })
-  for _ in 0..each(1, 2) { world.obey(each(Order.gale, gust)) }
+  for _ in 0..each(1, 2) { free.obey(each(Order.gale, gust)) }
 
   var opacities = List.filled(3571, F32(0))
   for _ in 0..120 {
-    world.step(0.05, :paused)
-    sight = sight_of(world, true)
-    for person, hat in world.town.hats.worn_by {
-      [going, coming] = sprites_for([hat], world, sight) else continue
+    free.step(0.05, :paused)
+    sight = sight_of(free.world, true)
+    for person, hat in free.world.town.hats.worn_by {
+      [going, coming] = sprites_for([hat], free.world, sight) else continue
       expect (going.at - before[person].at).length() < 0.001
       expect going == Sprite { ..before[person], at: going.at, opacity: 1 - coming.opacity }
-      expect coming.cut == cut_of(hat, world) and coming.lean.abs() <= 0.45
+      expect coming.cut == cut_of(hat, free.world) and coming.lean.abs() <= 0.45
       expect 0 <= coming.opacity - opacities[person] < 0.15
       opacities[person] = coming.opacity
     }
   }
 
   expect opacities.all(last => last == 0 or last > 0.99) and opacities.count(last => last > 0) > 100
-  worn = world.town.hats.worn_by
-  expect sprites_for(worn, world, sight_of(world, true))
-    == sprites_for(worn, world, sight_of(world, false))
+  worn = free.world.town.hats.worn_by
+  expect sprites_for(worn, free.world, sight_of(free.world, true))
+    == sprites_for(worn, free.world, sight_of(free.world, false))
 }
 
 test "with reduced motion, nobody tosses a hat" {
@@ -104,18 +107,20 @@ test "with reduced motion, nobody tosses a hat" {
 }
 
 test "with reduced motion, swaps glide just as they do without it" {
-  var world = after_first_gale()
+  var free = after_first_gale()
 
   // This is a beat and a half.
-  world.step(0.1875, :dance)
-  (worn, reduced) = (world.town.hats.worn_by, sight_of(world, true))
-  expect count_on_heads(world, reduced) < 3500
-  expect sprites_for(worn, world, reduced) == sprites_for(worn, world, sight_of(world, false))
+  free.step(0.1875, :dance)
+  (worn, reduced) = (free.world.town.hats.worn_by, sight_of(free.world, true))
+  expect count_on_heads(free.world, reduced) < 3500
+  expect sprites_for(worn, free.world, reduced)
+    == sprites_for(worn, free.world, sight_of(free.world, false))
 }
 
 test "after a jump to another beat, each hat fades into the next where it stands" {
-  var world = after_first_gale()
-  run_for(edit world, 2, :paused)
+  var free = after_first_gale()
+  run_for(edit free, 2, :paused)
+  var world = free.world
   before = world.town.hats
 
   // With two hats astray there's no festival, whose toss would lift the rest.

@@ -1,6 +1,7 @@
 import shading { Vec2, direction, vec2 }
 import test_tabs { BrowserTab }
 import ../camera { Camera }
+import ../free_play { FreePlay }
 import ../helpers { marked_bridge }
 import ../island/strokes { Stroke }
 import ../ui/helpers as page_helpers {
@@ -9,13 +10,13 @@ import ../ui/helpers as page_helpers {
 import ../viewer { Viewer }
 
 test "the ring on a followed hat flies with it in a gust, unless motion is reduced" {
-  var world = World(1)
-  world.obey(:follow(vec2(5, 0)))
-  world.obey(:gust(Stroke { from: vec2(3, 0), to: vec2(6.5, 0) }))
-  for _ in 0..2 { world.step(0.25, :paused) }
-  head = world.isle.place_of(world.town.hats.wearer_of[world.followed])
+  var free = FreePlay(1)
+  free.obey(:follow(vec2(5, 0)))
+  free.obey(:gust(Stroke { from: vec2(3, 0), to: vec2(6.5, 0) }))
+  for _ in 0..2 { free.step(0.25, :paused) }
+  head = free.world.isle.place_of(free.world.town.hats.wearer_of[free.world.followed])
   reduces_motion = each(true, false)
-  rings = mark_followed(world, Sight(world, Camera {}, Viewer { reduces_motion }, 800))
+  rings = mark_followed(free.world, Sight(free.world, Camera {}, Viewer { reduces_motion }, 800))
   expect ((rings[0].at - head).length() < 0.001) == reduces_motion
 }
 

@@ -94,6 +94,19 @@ pub fn Lanes.cut(edit self, a: Person, b: Person) {
   @exits[b].retain(other => other != a)
 }
 
+pub fn Lanes.minus(self, listed: [Pair]) -> Lanes {
+  claim result.neighbors == @neighbors and result.lack_just(listed, self)
+
+  var laid = copy self
+  for done, lane in listed {
+    invariant laid.lack_just(listed[..done], self)
+
+    laid.cut(lane.a, lane.b)
+  }
+
+  laid
+}
+
 spec fn Lanes.differ_only_at(self, before: Lanes, a: Person, b: Person) -> Bool {
   every x: Person {
     every y: Person {

@@ -5,8 +5,9 @@ import extra/gestures { Motion }
 import ../camera { Camera }
 import ../game { Request }
 import ../island/strokes { Stroke }
+import ../orders { Order }
 import ../viewer { Overlay }
-import ../world { Order, Tempo }
+import ../world { Tempo }
 import ./tools { Tool }
 import ./trail { Trail }
 

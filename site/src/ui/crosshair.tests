@@ -1,8 +1,8 @@
 import test_tabs { BrowserTab, css, role }
 import ../challenge/helpers as challenge_helpers { street_through }
+import ../free_play { FreePlay }
 import ../helpers { first_headline }
 import ../report { Report }
-import ../world { World }
 import ./helpers as page_helpers {
   finish_first_run, headline, hold, next_frame, open_after_first_gale, open_challenge, open_town,
   press, shown, skip_ahead,
@@ -30,13 +30,13 @@ test "each tool can tap and drag from the keyboard" {
   for key in ["p", "n"] { tab.press(key) }
   skip_ahead(tab, 7s)
   tab.press("tab")
-  var twin = World(1), at = vec2(0, 0)
+  var twin = FreePlay(1), at = vec2(0, 0)
   twin.obey(:gale)
-  while twin.phase == :gale { twin.step(0.25, :paused) }
+  while twin.world.phase == :gale { twin.step(0.25, :paused) }
 
   // Cut comes first, so that Draw has something to mend.
   for (key, tool) in [("c", Tool.cut), ("d", Tool.draw), ("g", Tool.gust), ("l", Tool.look)] {
-    before = Report(twin)
+    before = Report(twin.world)
     (arrow, step) = if tool == :draw { ("left", vec2(-0.25, 0)) } else { ("right", vec2(0.25, 0)) }
     tab.press(key)
     for _ in 0..6 {
@@ -45,13 +45,13 @@ test "each tool can tap and drag from the keyboard" {
       at += step
     }
 
-    expect_news(tab, Report(twin))
+    expect_news(tab, Report(twin.world))
     for _ in 0..2 { tab.press(arrow) }
     at += step * 2
     tab.press("enter")
     twin.obey(tool.order(Stroke { from: at, to: at }))
-    expect_news(tab, Report(twin))
-    expect Report(twin) != before
+    expect_news(tab, Report(twin.world))
+    expect Report(twin.world) != before
   }
 }
 

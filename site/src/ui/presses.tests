@@ -4,6 +4,7 @@ import shading { Vec2, direction, vec2 }
 import test_tabs { BoundingBox, BrowserTab, css, role }
 import ../challenge/attempt { Attempt }
 import ../challenge/helpers as challenge_helpers { news_of, street_through }
+import ../free_play { FreePlay }
 import ../helpers { drag, far_bank, first_headline, line, near_bank }
 import ../island/island { Island }
 import ../rules/hats { Person }
@@ -95,10 +96,10 @@ test "the right button cuts, whichever tool is chosen, and even with Shift" {
   skip_ahead(tab, 7s)
 
   // The old town has no loops, so cutting any lane strands someone.
-  var twin = World(1)
+  var twin = FreePlay(1)
   twin.obey(:gale)
   twin.obey(:lay_out(:old_town))
-  lane = twin.isle.place_of(twin.town.lanes.exits[twin.isle.king][0]) * 0.45
+  lane = twin.world.isle.place_of(twin.world.town.lanes.exits[twin.world.isle.king][0]) * 0.45
   for (key, tool) in [
     ("d", "Draw"), ("c", "Cut"), ("g", "Gust"), ("l", "Look"), ("shift", "Draw"),
   ] {

@@ -1,6 +1,6 @@
 // The tools, and which one a press uses.
 import ../island/strokes { Stroke }
-import ../world { Order }
+import ../orders { Order }
 
 const middle_button = 1
 const right_button = 2

@@ -1,6 +1,7 @@
 import random
 import shading { Vec2, vec2 }
 import test_tabs { css }
+import ./free_play { FreePlay }
 import ./helpers {
   across_the_island, after_first_gale, drag, far_bank, first_headline, line, near_bank, run_for,
   tap,
@@ -13,135 +14,134 @@ import ./ui/helpers as page_helpers {
   drag_through, headline, hold, open_after_first_gale, open_challenge, press, shown, tap_at,
 }
 import ./ui/tools { Tool }
-import ./world { World }
 
 test "Undo skips a tap that altered nothing, and leaves the hats and the beats alone" {
-  var world = after_first_gale()
-  run_for(edit world, 1, :dance)
-  (before, news) = (world.town, Report(world))
-  tap(edit world, :cut, vec2(0, 0))
-  expect world.town.lanes.all().size == 3565
-  tap(edit world, :draw, vec2(50, 0))
-  run_for(edit world, 1, :paused)
+  var free = after_first_gale()
+  run_for(edit free, 1, :dance)
+  (before, news) = (free.world.town, Report(free.world))
+  tap(edit free, :cut, vec2(0, 0))
+  expect free.world.town.lanes.all().size == 3565
+  tap(edit free, :draw, vec2(50, 0))
+  run_for(edit free, 1, :paused)
 
-  world.obey(:undo)
-  expect world.town.lanes == before.lanes and world.town.lanes.all().size == 3569
-  expect world.town.hats == before.hats and not world.can_undo()
-  expect Report(world) == news and news.headline == first_headline
+  free.obey(:undo)
+  expect free.world.town.lanes == before.lanes and free.world.town.lanes.all().size == 3569
+  expect free.world.town.hats == before.hats and not free.can_undo()
+  expect Report(free.world) == news and news.headline == first_headline
 }
 
 test "a tap, a whole drag and a pick are undone one at a time" {
-  var world = after_first_gale()
-  first = world.town.lanes
-  tap(edit world, :draw, near_bank.mix(far_bank, 0.5))
-  bridged = world.town.lanes
-  drag(edit world, :draw, across_the_island())
-  dragged = world.town.lanes
-  world.obey(:lay_out(:maze))
+  var free = after_first_gale()
+  first = free.world.town.lanes
+  tap(edit free, :draw, near_bank.mix(far_bank, 0.5))
+  bridged = free.world.town.lanes
+  drag(edit free, :draw, across_the_island())
+  dragged = free.world.town.lanes
+  free.obey(:lay_out(:maze))
   for expected in [dragged, bridged, first] {
-    expect world.town.lanes != expected
-    world.obey(:undo)
-    expect world.town.lanes == expected
+    expect free.world.town.lanes != expected
+    free.obey(:undo)
+    expect free.world.town.lanes == expected
   }
 }
 
 test "Undo takes away the carpenters' work without a flash, and a gale forgets the rest" {
-  var world = after_first_gale()
-  tap(edit world, :draw, near_bank.mix(far_bank, 0.5))
-  bridged = world.town.lanes
-  world.obey(:lay_out(:bare))
+  var free = after_first_gale()
+  tap(edit free, :draw, near_bank.mix(far_bank, 0.5))
+  bridged = free.world.town.lanes
+  free.obey(:lay_out(:bare))
   has_waited = each(true, false)
-  run_for(edit world, if has_waited { 13 } else { 1 }, :dance)
-  expect (world.gap is none) == has_waited
+  run_for(edit free, if has_waited { 13 } else { 1 }, :dance)
+  expect (free.world.gap is none) == has_waited
 
-  world.obey(:undo)
-  expect world.town.lanes == bridged and world.can_undo()
-  expect world.roads.all.count(road => road.stain.glow > 0.9) <= 2
+  free.obey(:undo)
+  expect free.world.town.lanes == bridged and free.can_undo()
+  expect free.world.roads.all.count(road => road.stain.glow > 0.9) <= 2
 
-  world.obey(:gale)
-  wrecked = world.town.lanes
-  expect not world.can_undo()
-  world.obey(:undo)
-  expect world.town.lanes == wrecked
+  free.obey(:gale)
+  wrecked = free.world.town.lanes
+  expect not free.can_undo()
+  free.obey(:undo)
+  expect free.world.town.lanes == wrecked
 }
 
 test "a gale that comes by itself in mid-drag leaves only the rest of the drag to undo" {
-  var world = World(1)
-  world.obey(:cut(Stroke { from: vec2(0, 0), to: vec2(3, 0) }))
-  run_for(edit world, 3, :dance)
-  wrecked = world.town.lanes
-  expect world.phase == :gale and not world.can_undo()
+  var free = FreePlay(1)
+  free.obey(:cut(Stroke { from: vec2(0, 0), to: vec2(3, 0) }))
+  run_for(edit free, 3, :dance)
+  wrecked = free.world.town.lanes
+  expect free.world.phase == :gale and not free.can_undo()
 
-  world.obey(:cut(Stroke { from: vec2(3, 0), to: vec2(6, 0) }))
-  world.obey(:release)
-  world.obey(:undo)
-  expect world.town.lanes == wrecked and not world.can_undo()
+  free.obey(:cut(Stroke { from: vec2(3, 0), to: vec2(6, 0) }))
+  free.obey(:release)
+  free.obey(:undo)
+  expect free.world.town.lanes == wrecked and not free.can_undo()
 }
 
 test "the last fifty changes can be undone" {
-  var world = World(1), earlier = List<Lanes>()
+  var free = FreePlay(1), earlier = List<Lanes>()
   for k in 0..60 {
-    earlier.push(world.town.lanes)
-    tap(edit world, :cut, world.isle.place_of(k * 50))
+    earlier.push(free.world.town.lanes)
+    tap(edit free, :cut, free.world.isle.place_of(k * 50))
   }
 
   for expected in reverse earlier[10..] {
-    world.obey(:undo)
-    expect world.town.lanes == expected
+    free.obey(:undo)
+    expect free.world.town.lanes == expected
   }
 
-  expect not world.can_undo()
+  expect not free.can_undo()
 }
 
 test "an Undo keeps the carpenters waiting as a stroke does, unless there's nothing to undo" {
   set_time_limit(2m)
-  var world = World(1)
-  world.obey(:lay_out(:bare))
-  world.obey(:gale)
+  var free = FreePlay(1)
+  free.obey(:lay_out(:bare))
+  free.obey(:gale)
   has_change = each(true, false)
-  if has_change { tap(edit world, :draw, vec2(0.5, 0)) }
-  run_for(edit world, 6 + 11, :dance)
-  world.obey(:undo)
-  run_for(edit world, 2, :dance)
-  expect world.town.lanes.all().size == if has_change { 0 } else { 3570 }
+  if has_change { tap(edit free, :draw, vec2(0.5, 0)) }
+  run_for(edit free, 6 + 11, :dance)
+  free.obey(:undo)
+  run_for(edit free, 2, :dance)
+  expect free.world.town.lanes.all().size == if has_change { 0 } else { 3570 }
 }
 
 test "through any meddling, Undo agrees with a plain stack of lanes" {
   set_time_limit(5m)
   seed = each(0..4)
-  var world = World(seed), rng = random.new(seed), stack = List<Lanes>()
-  world.obey(:gale)
+  var free = FreePlay(seed), rng = random.new(seed), stack = List<Lanes>()
+  free.obey(:gale)
   for _ in 0..100 {
-    before = world.town
+    before = free.world.town
     match rng.below(20) {
       0 => {
-        world.obey(:gale)
+        free.obey(:gale)
         stack.clear()
       }
       1..=7 => {
-        world.obey(:undo)
-        expect world.town.lanes == (stack.pop() else before.lanes)
-        expect world.town.hats == before.hats
+        free.obey(:undo)
+        expect free.world.town.lanes == (stack.pop() else before.lanes)
+        expect free.world.town.hats == before.hats
       }
       else => {
-        meddle(edit world, edit rng)
-        if world.town.lanes != before.lanes { stack.push(before.lanes) }
+        meddle(edit free, edit rng)
+        if free.world.town.lanes != before.lanes { stack.push(before.lanes) }
       }
     }
 
-    world.step(0.25, :dance)
-    expect world.can_undo() == not stack.is_empty()
+    free.step(0.25, :dance)
+    expect free.can_undo() == not stack.is_empty()
   }
 }
 
 // One pick, or one tap or drag with any tool.
-fn meddle(edit world: World, edit rng: random.Rng) {
+fn meddle(edit free: FreePlay, edit rng: random.Rng) {
   tool = Tool.all[rng.below(4)]
   path = List.filled_by(4, _ => vec2(F32(rng.between(-50, 50)), F32(rng.between(-30, 30))))
   match rng.below(3) {
-    0 => world.obey(:lay_out(Layout.all[rng.below(4)]))
-    1 => tap(edit world, tool, path[0])
-    else => drag(edit world, tool, path)
+    0 => free.obey(:lay_out(Layout.all[rng.below(4)]))
+    1 => tap(edit free, tool, path[0])
+    else => drag(edit free, tool, path)
   }
 }
 
