@@ -21,7 +21,7 @@ import ./ui/crosshair { Crosshair }
 import ./ui/keeping
 import ./ui/toolbar { Toolbar }
 import ./viewer { Viewer }
-import ./world { World, longest_frame }
+import ./world/world { World, longest_frame }
 
 // Nothing on the page moves a hat or changes a lane except through the world, whose claims say how.
 claim never uses Hats.swap except [

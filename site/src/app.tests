@@ -7,7 +7,7 @@ import ./island/shore { boats }
 import ./ui/helpers as page_helpers {
   color_of, is_gold, is_red, is_water, open_town, point_to, redraw, skip_ahead, tap_at, usual_chart,
 }
-import ./world { World }
+import ./world/world { World }
 
 with test_tabs
 

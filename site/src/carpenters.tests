@@ -7,7 +7,7 @@ import ./helpers { after_first_gale, marked_lane, run_for, tap }
 import ./island/streets { Layout }
 import ./island/strokes { Stroke }
 import ./rules/lanes { Lanes }
-import ./world { World }
+import ./world/world { World }
 
 // It floods the lanes, so that it owes nothing to the tree of routes.
 fn count_groups(laid: Lanes) -> Int {

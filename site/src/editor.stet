@@ -4,7 +4,7 @@ import ./history { History }
 import ./island/pen { Pen }
 import ./orders { Order }
 import ./rules/lanes { Pair }
-import ./world { World }
+import ./world/world { World }
 
 pub type Editor<T: Owned> { pub readonly pen: Pen, pub readonly past: History<T> }
 

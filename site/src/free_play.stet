@@ -5,7 +5,7 @@ import ./orders { Order }
 import ./rules/hats { Person }
 import ./rules/lanes { Lanes, Pair }
 import ./wind
-import ./world { Tempo, World, longest_frame }
+import ./world/world { Tempo, World, longest_frame }
 
 pub type FreePlay { pub readonly world: World, editor: Editor<Lanes> }
   claim every laid in @editor.past.earlier { laid.neighbors == @world.isle.neighbors }

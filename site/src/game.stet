@@ -4,7 +4,7 @@ import ./challenge/challenges { Challenge }
 import ./challenge/plan { Plan }
 import ./free_play { FreePlay }
 import ./orders { Order }
-import ./world { Tempo, World }
+import ./world/world { Tempo, World }
 
 // What the player can ask for. The last four only mean something in a challenge.
 pub type Request =

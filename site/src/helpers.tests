@@ -7,7 +7,7 @@ import ./island/strokes { Stroke }
 import ./orders { Order }
 import ./rules/lanes { Pair }
 import ./ui/tools { Tool }
-import ./world { Tempo, World }
+import ./world/world { Tempo, World }
 
 // ## The first gale
 

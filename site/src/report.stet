@@ -3,7 +3,7 @@ import ./challenge/attempt { Attempt, Stage }
 import ./challenge/challenges { Challenge }
 import ./game { Game }
 import ./island/names
-import ./world { World }
+import ./world/world { World }
 
 pub data Report { home: Int, population: Int, beats: Int, headline: Text, gossip: Text }
 

@@ -4,7 +4,7 @@ import ./challenge/attempt { Attempt }
 import ./flight { gale_seconds }
 import ./free_play { FreePlay }
 import ./rules/homecoming { can_walk, connect_everyone, is_headed_home }
-import ./world { Tempo, World, longest_frame }
+import ./world/world { Tempo, World, longest_frame }
 
 // A frame that isn't paused, on a screen that shows up to 1,000 a second.
 pub data Frame { seconds: F32, tempo: Tempo }

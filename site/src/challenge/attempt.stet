@@ -4,7 +4,7 @@ import ../orders { Order }
 import ../rules/homecoming { can_walk, connect_everyone }
 import ../rules/lanes { Pair, order_is_forgotten }
 import ../rules/replay { Snapshot, has_one_score, is_score_of, opening }
-import ../world { Tempo, World, longest_frame }
+import ../world/world { Tempo, World, longest_frame }
 import ./challenges { Challenge, Start }
 import ./jam { Jam }
 import ./plan { Plan, lays_what_it_adds }

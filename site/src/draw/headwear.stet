@@ -5,7 +5,7 @@ import shading { Quad, Rgb, Rgba, Vec2, mix, modulo, random, saturate, smoothste
 import ../flight { Likeness }
 import ../rules/hats { Hat }
 import ../wardrobe { Look }
-import ../world { World }
+import ../world/world { World }
 import ./millinery { Cut }
 import ./people { common_size, kings_size }
 import ./sight { Sight }

@@ -4,7 +4,7 @@ import graphics { RenderPass }
 import shading { Quad, Rgb, Rgba, Vec2, black, fract, mix, srgb, transparent }
 import ../challenge/attempt { Attempt }
 import ../island/strokes { stroke_along }
-import ../world { World }
+import ../world/world { World }
 import ./sight { Sight, layer, segment }
 
 const beacon = srgb(0xffffff)

@@ -6,7 +6,7 @@ import shading {
   Quad, Rgb, Rgba, Vec2, black, fract, mix, random, sin, srgb, step, transparent, vec2, white,
 }
 import ../rules/hats { Person }
-import ../world { World }
+import ../world/world { World }
 import ./sight { Sight, block, circle, ellipse, layer, segment }
 
 const fair_skin = srgb(0xffd2ac)

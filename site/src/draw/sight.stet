@@ -4,7 +4,7 @@ import ../camera { Camera }
 import ../flight { gale_seconds }
 import ../island/strokes { Stroke }
 import ../viewer { Viewer }
-import ../world { World }
+import ../world/world { World }
 
 // `pixel` is the size of one pixel in the world's units, and `page_pixel` that of one of the
 // page's, which is several on a phone. `closeness` goes from 0.0, where the town is seen from

@@ -7,7 +7,7 @@ import ../game { Request }
 import ../island/strokes { Stroke }
 import ../orders { Order }
 import ../viewer { Overlay }
-import ../world { Tempo }
+import ../world/world { Tempo }
 import ./tools { Tool }
 import ./trail { Trail }
 

@@ -9,7 +9,7 @@ import ../helpers { drag, far_bank, first_headline, line, near_bank }
 import ../island/island { Island }
 import ../rules/hats { Person }
 import ../rules/lanes { Pair }
-import ../world { World }
+import ../world/world { World }
 import ./helpers as page_helpers {
   all_connected, color_of, crosshair_pixel, drag_through, finish_first_run, headline, is_water,
   next_frame, open_after_first_gale, open_challenge, open_on_touch_screen, open_town, point_to,

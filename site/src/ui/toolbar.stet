@@ -5,7 +5,7 @@ import widgets/shortcuts { Command }
 import ../island/streets { Layout }
 import ../report { Standing }
 import ../viewer { Overlay }
-import ../world { Tempo }
+import ../world/world { Tempo }
 import ./challenge_bar { ChallengeBar, ChallengeMenu }
 import ./controls
 import ./tools { Tool }
