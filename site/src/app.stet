@@ -19,6 +19,7 @@ import ./ui/challenge_bar { ChallengeBar, ChallengeMenu }
 import ./ui/controls
 import ./ui/crosshair { Crosshair }
 import ./ui/keeping
+import ./ui/looking
 import ./ui/toolbar { Toolbar }
 import ./viewer { Viewer }
 import ./world/world { World, longest_frame }
@@ -103,7 +104,7 @@ task play {
     if @has_gpu != true { continue }
 
     advance(edit played, seconds)
-    eye.step(seconds, controls.overlay, controls.lantern)
+    eye.step(seconds, looking.overlay, looking.lantern)
     eye.reduces_motion = Window.matches_media("(prefers-reduced-motion: reduce)")
     @can_undo = played.can_undo()
     if Standing.of(played) != @standing { (@standing, news_due) = (Standing.of(played), now) }
@@ -114,7 +115,7 @@ task play {
     graphics.resize_to_display(canvas)
     fit_view(canvas)
     if @stage is none { @stage = Scene(played.world().isle) }
-    @stage?.draw(canvas, played, controls.lens, eye)
+    @stage?.draw(canvas, played, looking.lens, eye)
   }
 }
 
@@ -122,7 +123,7 @@ task play {
 fn fit_view(canvas: HTMLCanvasElement) {
   bar = page.rect(".toolbar") else panic("the page has no toolbar")
   height = F64(canvas.client_height)
-  controls.resize(F64(canvas.client_width), height, height - bar.y)
+  looking.resize(F64(canvas.client_width), height, height - bar.y)
 }
 
 fn advance(edit played: Game, seconds: F32) {
@@ -155,7 +156,7 @@ fn hurry(edit attempt: Attempt, seconds: F32) {
 view Page() {
   <main
     class="dark"
-    class.zoomed={controls.lens.zoom.scale > 1.05}
+    class.zoomed={looking.lens.zoom.scale > 1.05}
     on.keydown={toolbar.press_key(event, @standing is not none)}
   >
     <canvas
@@ -168,15 +169,15 @@ view Page() {
       on.pointerup={controls.lift(event)}
       on.pointercancel={controls.cancel(event)}
       on.contextmenu={event.prevent_default()}
-      on.wheel={controls.turn_wheel(event)}
+      on.wheel={looking.turn_wheel(event)}
     ></canvas>
     if @news is some(news) { <Banner news={news} standing={@standing}/> }
     <Crosshair/>
     <Toolbar can_undo={@can_undo} standing={@standing}/>
     <Buttons
-      can_zoom_in={controls.lens.zoom.scale < controls.lens.closest_scale()}
-      can_zoom_out={controls.lens.zoom.scale > 1.0}
-      on.zoom={controls.zoom_by(value)}
+      can_zoom_in={looking.lens.zoom.scale < looking.lens.closest_scale()}
+      can_zoom_out={looking.lens.zoom.scale > 1.0}
+      on.zoom={looking.zoom_by(value)}
     />
     <Tooltips popup_class="tip"/>
     if @has_gpu == false { <p class="no-gpu">"This page needs WebGPU."</p> }

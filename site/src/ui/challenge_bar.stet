@@ -5,6 +5,7 @@ import ../challenge/challenges { Challenge }
 import ../report { Standing }
 import ./controls
 import ./keeping
+import ./looking
 
 pub view ChallengeMenu() {
   <menus.Menu>
@@ -32,7 +33,7 @@ pub view ChallengeBar(standing: Standing) {
   is_planning = standing.stage == :planning
 
   <section class="challenge" aria-label={challenge.title}>
-    <div class="standing" aria-live="polite" on.wheel={controls.turn_wheel(event)}>
+    <div class="standing" aria-live="polite" on.wheel={looking.turn_wheel(event)}>
       if standing.score is some(score) {
         <p class="result">
           <Stars count={challenge.stars_for(score)}/>" "

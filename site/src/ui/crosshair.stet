@@ -4,6 +4,7 @@ import shading { Vec2, vec2 }
 import extra/gestures
 import ../island/strokes { Stroke }
 import ./controls
+import ./looking
 
 // A press is fine enough to pick out one lane, and a key that's held soon crosses the town.
 const press_step: F32 = 0.25
@@ -21,10 +22,10 @@ fn near_crowd(place: Vec2) -> Vec2 { vec2(place.x.clamp(-42, 42), place.y.clamp(
 
 pub view Crosshair() {
   var at = vec2(0, 0)
-  live pixel = controls.lens.pixel_of(@at)
+  live pixel = looking.lens.pixel_of(@at)
 
   fn come_into_view() {
-    lens = controls.lens
+    lens = looking.lens
     if not (0.0 < @pixel.0 < lens.width and 0.0 < @pixel.1 < lens.height) {
       @at = lens.place_under(lens.width / 2.0, lens.height / 2.0)
     }
@@ -32,15 +33,16 @@ pub view Crosshair() {
 
   // It takes over the keys that steer the view, and has the view keep up with it.
   fn steer(event: KeyEvent) {
-    motion = gestures.key(event, controls.lens.width, controls.lens.height) else return
+    motion = gestures.key(event, looking.lens.width, looking.lens.height) else return
     event.stop_propagation()
     if not event.shift { controls.release() }
     from = @at
     to = near_crowd(from + heading(event.key) * if event.repeat { held_step } else { press_step })
     if event.shift and motion.scale == 1.0 and from != to { drag_one_step(Stroke { from, to }) }
     @at = to
-    controls.zoom_by(motion.scale)
-    controls.aim_at(to)
+    looking.zoom_by(motion.scale)
+    looking.center_on(to)
+    if controls.tool is :draw | :cut { looking.light_lantern(to) }
   }
 
   <button

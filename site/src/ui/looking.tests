@@ -1,4 +1,3 @@
-// Moving the view, by the wheel, the keys and the mouse.
 import shading { vec2 }
 import test_tabs { BrowserTab, css, role }
 import ./helpers { drag_through, open_town, skip_ahead, tap_at }

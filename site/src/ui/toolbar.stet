@@ -8,6 +8,7 @@ import ../viewer { Overlay }
 import ../world/world { Tempo }
 import ./challenge_bar { ChallengeBar, ChallengeMenu }
 import ./controls
+import ./looking
 import ./tools { Tool }
 
 type Choice = tool(Tool) | tempo(Tempo) | overlay(Overlay) | undo | gale | start
@@ -38,11 +39,11 @@ pub fn press_key(event: KeyEvent, is_in_challenge: Bool) {
     some(:tool(:gust)) if is_in_challenge => {}
     some(:tool(chosen)) => controls.choose_tool(chosen)
     some(:tempo(chosen)) => controls.choose_tempo(chosen)
-    some(:overlay(chosen)) => controls.toggle_overlay(chosen)
+    some(:overlay(chosen)) => looking.toggle_overlay(chosen)
     some(:undo) => controls.give(:undo)
     some(:gale) => controls.give(:gale)
     some(:start) => controls.start()
-    none => controls.steer(event)
+    none => looking.steer(event)
   }
 }
 
@@ -135,10 +136,10 @@ view TempoButton(tempo: Tempo, children: view()) {
 view OverlayButton(overlay: Overlay, children: view()) {
   <button
     aria-label={overlay.title}
-    aria-pressed={controls.overlay == overlay}
+    aria-pressed={looking.overlay == overlay}
     data-tip={overlay.title}
     data-tip-keys={key_for(:overlay(overlay))}
-    on.click={controls.toggle_overlay(overlay)}
+    on.click={looking.toggle_overlay(overlay)}
   >
     children()
   </button>
