@@ -20,6 +20,7 @@ import ./ui/controls
 import ./ui/crosshair { Crosshair }
 import ./ui/keeping
 import ./ui/looking
+import ./ui/pointer
 import ./ui/toolbar { Toolbar }
 import ./viewer { Viewer }
 import ./world/world { World, longest_frame }
@@ -61,9 +62,9 @@ claim never uses controls.ask except [controls.give, controls.start, ChallengeBa
 claim never uses controls.start except [toolbar.press_key, ChallengeBar]
 
 claim never uses controls.give except [
-  controls.move,
-  controls.lift,
-  controls.release,
+  pointer.move,
+  pointer.up,
+  controls.lift_pen,
   toolbar.press_key,
   Toolbar,
   Crosshair,
@@ -164,10 +165,10 @@ view Page() {
       role="img"
       aria-label="A town whose people are swapping hats"
       on.mount={@screen = element}
-      on.pointerdown={controls.press(event)}
-      on.pointermove={controls.move(event)}
-      on.pointerup={controls.lift(event)}
-      on.pointercancel={controls.cancel(event)}
+      on.pointerdown={pointer.down(event)}
+      on.pointermove={pointer.move(event)}
+      on.pointerup={pointer.up(event)}
+      on.pointercancel={pointer.cancel(event)}
       on.contextmenu={event.prevent_default()}
       on.wheel={looking.turn_wheel(event)}
     ></canvas>

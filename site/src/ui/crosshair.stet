@@ -5,6 +5,7 @@ import extra/gestures
 import ../island/strokes { Stroke }
 import ./controls
 import ./looking
+import ./pointer
 
 // A press is fine enough to pick out one lane, and a key that's held soon crosses the town.
 const press_step: F32 = 0.25
@@ -35,14 +36,14 @@ pub view Crosshair() {
   fn steer(event: KeyEvent) {
     motion = gestures.key(event, looking.lens.width, looking.lens.height) else return
     event.stop_propagation()
-    if not event.shift { controls.release() }
+    if not event.shift { end_drag() }
     from = @at
     to = near_crowd(from + heading(event.key) * if event.repeat { held_step } else { press_step })
     if event.shift and motion.scale == 1.0 and from != to { drag_one_step(Stroke { from, to }) }
     @at = to
     looking.zoom_by(motion.scale)
     looking.center_on(to)
-    if controls.tool is :draw | :cut { looking.light_lantern(to) }
+    if controls.tool.changes_lanes() { looking.light_lantern(to) }
   }
 
   <button
@@ -53,8 +54,8 @@ pub view Crosshair() {
     style.top="{@pixel.1}px"
     on.focus={come_into_view()}
     on.keydown={steer(event)}
-    on.keyup={if event.key == "Shift" { controls.release() }}
-    on.blur={controls.release()}
+    on.keyup={if event.key == "Shift" { end_drag() }}
+    on.blur={end_drag()}
     on.click={tap(@at)}
   >
     <Icon name={icons.crosshair}/>
@@ -66,11 +67,16 @@ fn drag_one_step(stroke: Stroke) {
   controls.give(:end_change)
 }
 
+// The crosshair can move the view during a pointer's drag, and mustn't end that one.
+fn end_drag() {
+  if not pointer.is_on_lanes() { controls.lift_pen() }
+}
+
 // A tap is no part of any drag, even if Shift is still down.
 fn tap(place: Vec2) {
-  controls.release()
+  end_drag()
   use_tool(Stroke { from: place, to: place })
-  controls.release()
+  end_drag()
 }
 
 fn use_tool(stroke: Stroke) { controls.give(controls.tool.order(stroke)) }

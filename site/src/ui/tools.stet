@@ -12,6 +12,8 @@ pub table Tool | title: Str | hint: Str {
   look         | "Look"     | "Drag to look around, or tap someone to follow their hat"
 }
 
+pub fn Tool.changes_lanes(self) -> Bool { self is :draw | :cut }
+
 // `pointer_count` includes the one that has just been pressed.
 pub fn Tool.for_press(chosen: Tool, button: Int, has_shift: Bool, pointer_count: Size) -> Tool {
   // A second finger only moves the view. Otherwise the right button always cuts.

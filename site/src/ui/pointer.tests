@@ -1,4 +1,3 @@
-// What the page does with a press of a finger or the mouse.
 import random { Rng }
 import shading { Vec2, direction, vec2 }
 import test_tabs { BoundingBox, BrowserTab, css, role }
@@ -7,8 +6,6 @@ import ../challenge/helpers as challenge_helpers { news_of, street_through }
 import ../free_play { FreePlay }
 import ../helpers { drag, far_bank, first_headline, line, near_bank }
 import ../island/island { Island }
-import ../rules/hats { Person }
-import ../rules/lanes { Pair }
 import ../world/world { World }
 import ./helpers as page_helpers {
   all_connected, color_of, crosshair_pixel, drag_through, finish_first_run, headline, is_water,
