@@ -58,8 +58,7 @@ claim before Game.obey(_, request) {
 }
 
 claim never uses FreePlay.obey except [Game.obey]
-claim never uses controls.ask except [controls.give, controls.start, ChallengeBar, ChallengeMenu]
-claim never uses controls.start except [toolbar.press_key, ChallengeBar]
+claim never uses controls.ask except [controls.give, toolbar.press_key, ChallengeBar, ChallengeMenu]
 
 claim never uses controls.give except [
   pointer.move,
@@ -128,14 +127,7 @@ fn fit_view(canvas: HTMLCanvasElement) {
 }
 
 fn advance(edit played: Game, seconds: F32) {
-  for request in controls.take_requests() {
-    if request is :start and played is :challenge(attempt) and attempt.can_run() {
-      controls.begin_run()
-    }
-
-    played.obey(request)
-  }
-
+  controls.pass_requests(edit played)
   was_running = played is :challenge(attempt) and attempt.stage == :running
   played.step(seconds, controls.tempo)
   if edit played is :challenge(attempt) {

@@ -58,3 +58,5 @@ pub fn Game.can_undo(self) -> Bool {
     :challenge(attempt) => attempt.can_undo()
   }
 }
+
+pub fn Game.can_start(self) -> Bool { self is :challenge(attempt) and attempt.can_run() }

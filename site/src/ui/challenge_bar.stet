@@ -73,7 +73,7 @@ pub view ChallengeBar(standing: Standing) {
         disabled={not standing.can_run}
         data-tip="Let the hats go"
         data-tip-keys="S"
-        on.click={controls.start()}
+        on.click={controls.ask(:start)}
       >
         "Start"
       </button>

@@ -33,6 +33,9 @@ const commands: List<Command<Choice>> = [
 var listener = shortcuts.Listener()
 
 pub fn press_key(event: KeyEvent, is_in_challenge: Bool) {
+  // A key gives an order or starts a run, and never leaves a challenge or clears its plan.
+  claim before controls.ask(request) { request is :order(_) | :start }
+
   match @listener.press(event, commands) {
     // A key that's held goes on steering, but gives its command just once.
     some(_) if event.repeat => {}
@@ -42,7 +45,7 @@ pub fn press_key(event: KeyEvent, is_in_challenge: Bool) {
     some(:overlay(chosen)) => looking.toggle_overlay(chosen)
     some(:undo) => controls.give(:undo)
     some(:gale) => controls.give(:gale)
-    some(:start) => controls.start()
+    some(:start) => controls.ask(:start)
     none => looking.steer(event)
   }
 }
