@@ -34,7 +34,7 @@ claim never uses Hats.swap except [
   World.replace_lanes,
   World.set_off,
   World.jump_to,
-  Challenge.start,
+  Challenge.setup,
 ]
 
 claim never uses Town.new except [
@@ -48,8 +48,8 @@ claim never uses Town.new except [
 
 // Free play is changed by its orders and its frames alone.
 claim never uses World.set_scene except [Attempt.new]
-claim never uses World.replace_lanes except [Attempt.obey, Attempt.clear, Attempt.run]
-claim never uses World.set_off except [Attempt.run]
+claim never uses World.replace_lanes except [Attempt.obey, Attempt.clear, Attempt.start]
+claim never uses World.set_off except [Attempt.start]
 claim never uses World.jump_to except [Attempt.try_again, Attempt.hurry]
 
 // The game gets no requests but those that the player makes, by the pointer, a key or a button.

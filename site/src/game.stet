@@ -37,7 +37,7 @@ pub fn Game.obey(edit self, request: Request) {
     :challenge(attempt) => match request {
       :order(order) => attempt.obey(order)
       :clear => attempt.clear()
-      :start => attempt.run()
+      :start => attempt.start()
       :skip => attempt.skip()
       :try_again => attempt.try_again()
       :free_play | :pick(_, _) => {}
@@ -59,4 +59,4 @@ pub fn Game.can_undo(self) -> Bool {
   }
 }
 
-pub fn Game.can_start(self) -> Bool { self is :challenge(attempt) and attempt.can_run() }
+pub fn Game.can_start(self) -> Bool { self is :challenge(attempt) and attempt.can_start() }

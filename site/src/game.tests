@@ -45,7 +45,7 @@ test "through any meddling in a challenge, the purse and the new lanes come to t
   set_time_limit(5m)
   challenge = each(Challenge.all)
   var played = Game(), rng = random.new(Int(challenge)), purses = Set<Int>()
-  start = challenge.start(played.world().isle)
+  setup = challenge.setup(played.world().isle)
   played.obey(:pick(challenge, Plan()))
   for _ in 0..150 {
     played.obey(random_request(edit rng))
@@ -55,10 +55,10 @@ test "through any meddling in a challenge, the purse and the new lanes come to t
     }
 
     standing = Standing.of(played) else panic("the challenge was left")
-    new_lanes = played.world().town.lanes.all().count(lane => not start.lanes.join(lane.a, lane.b))
+    new_lanes = played.world().town.lanes.all().count(lane => not setup.lanes.join(lane.a, lane.b))
     expect standing.purse + new_lanes == 30 and new_lanes <= 30
     expect standing.stage == :planning or played.world().gap is none
-    expect standing.stage != :planning or played.world().town.hats == start.hats
+    expect standing.stage != :planning or played.world().town.hats == setup.hats
     expect (standing.score is not none) == Report.of(played).headline.starts_with("Every hat")
     purses.add(standing.purse)
   }

@@ -32,7 +32,7 @@ fn challenge_headline(attempt: Attempt) -> Text {
   match attempt.stage {
     :planning => match advice(attempt.world) {
       none => "Everyone is connected. Start when ready."
-      some(words) if attempt.can_run() => "{words}, or Start and leave it to the carpenters."
+      some(words) if attempt.can_start() => "{words}, or Start and leave it to the carpenters."
       some(words) => "{words}! The purse can't pay for the carpenters."
     }
     :running if attempt.repaired == 0 => "The hats are on their way!"
@@ -86,7 +86,7 @@ pub data Standing {
   challenge: Challenge,
   stage: Stage,
   purse: Int,
-  can_run: Bool,
+  can_start: Bool,
   can_skip: Bool,
   score: Int?,
   jam: Text?,
@@ -98,7 +98,7 @@ pub fn Standing.of(played: Game) -> Standing? {
     challenge: attempt.challenge,
     stage: attempt.stage,
     purse: attempt.plan.purse(),
-    can_run: attempt.can_run(),
+    can_start: attempt.can_start(),
     can_skip: attempt.can_skip(),
     score: attempt.score(),
     jam: news_of_jam(attempt),

@@ -12,34 +12,34 @@ pub data Frame { seconds: F32, tempo: Tempo }
 
 // Gives no orders, until the town holds a festival or stalls, or the frames run out.
 pub fn watch(edit free: FreePlay, frames: [Frame]) {
-  spec start = old free.world
-  spec square = start.town.population() * start.town.population()
+  spec before = old free.world
+  spec square = before.town.population() * before.town.population()
   spec is_long_enough = frames.size > (square + 8) * 1024
 
   proved require free.world.phase == :gale or free.world.is_sorting()
-  claim if is_long_enough and connect_everyone(start.town.lanes) {
+  claim if is_long_enough and connect_everyone(before.town.lanes) {
     free.world.town.hats.are_all_home() and free.world.phase == :festival
   }
 
-  claim free.world.beats - start.beats <= square
+  claim free.world.beats - before.beats <= square
 
   // Even in a town that's in pieces, each hat that has a way home gets there.
-  claim every hat, wearer in start.town.hats.wearer_of {
-    if is_long_enough and can_walk(start.town.lanes, wearer, hat) {
+  claim every hat, wearer in before.town.hats.wearer_of {
+    if is_long_enough and can_walk(before.town.lanes, wearer, hat) {
       free.world.town.hats.worn_by[hat] == hat
     }
   }
 
-  prove every hat, wearer in start.town.hats.wearer_of {
-    if can_walk(start.town.lanes, wearer, hat) { start.town.goal.wearer_of[hat] == hat }
+  prove every hat, wearer in before.town.hats.wearer_of {
+    if can_walk(before.town.lanes, wearer, hat) { before.town.goal.wearer_of[hat] == hat }
   } by {
-    is_headed_home(start.town, hat)
+    is_headed_home(before.town, hat)
   }
 
   for shown, frame in frames {
-    invariant free.world.keeps_the_plan(start)
+    invariant free.world.keeps_its_course(before)
       and (free.world.phase == :gale or free.world.is_sorting())
-    invariant free.world.town.work_left() + free.world.beats - start.beats <= square
+    invariant free.world.town.work_left() + free.world.beats - before.beats <= square
     invariant frames_left(free.world) + shown <= (square + 8) * 1024
 
     show(edit free, frame)
@@ -49,7 +49,7 @@ pub fn watch(edit free: FreePlay, frames: [Frame]) {
 
 fn show(edit free: FreePlay, frame: Frame) {
   proved require free.world.phase == :gale or free.world.is_sorting()
-  claim free.world.keeps_the_plan(old free.world)
+  claim free.world.keeps_its_course(old free.world)
   claim free.world.town.work_left() + free.world.beats
     <= (old free.world.town).work_left() + old free.world.beats
   claim match free.world.phase {

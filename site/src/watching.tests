@@ -39,7 +39,7 @@ test "the town keeps the same time on a slow screen and a fast one" {
 
 test "a challenge's run that's only watched is finished" {
   var attempt = with_ring_and_bridge()
-  attempt.run()
+  attempt.start()
   watch_run(edit attempt, List.filled(200, Frame { seconds: 0.25, tempo: :gallop }))
   expect attempt.score() == 1578 and attempt.world.town.hats.count_home() == 3571
 }

@@ -5,7 +5,7 @@ import ../rules/homecoming { can_walk, connect_everyone }
 import ../rules/lanes { Pair, order_is_forgotten }
 import ../rules/replay { Snapshot, has_one_score, is_score_of, opening }
 import ../world/world { Tempo, World, longest_frame }
-import ./challenges { Challenge, Start }
+import ./challenges { Challenge, Setup }
 import ./jam { Jam }
 import ./plan { Plan, lays_what_it_adds }
 import ./repairs { would_join_everyone }
@@ -25,37 +25,37 @@ pub type Attempt {
   pub readonly ahead: World? = none,
   pub readonly repaired: Size = 0,
   needed: List<Pair>,
-  start: Start,
+  setup: Setup,
   editor: Editor<Plan> = Editor(),
 }
-  claim @start.lanes.neighbors == @world.isle.neighbors
-  claim @start.hats.count() == @world.isle.population()
-  claim @start.hats.worn_by[@world.isle.king] == @world.isle.baker
+  claim @setup.lanes.neighbors == @world.isle.neighbors
+  claim @setup.hats.count() == @world.isle.population()
+  claim @setup.hats.worn_by[@world.isle.king] == @world.isle.baker
   // The lanes are those of a plan that's paid for, and so are any that Undo could bring back.
-  claim @plan.is_laid_as(@world.town.lanes, @start.lanes) and @plan.fits(@start.lanes)
-  claim every earlier in @editor.past.earlier { earlier.fits(@start.lanes) }
-  claim if @stage == :planning { @world.town.hats == @start.hats and @world.beats == 0 }
+  claim @plan.is_laid_as(@world.town.lanes, @setup.lanes) and @plan.fits(@setup.lanes)
+  claim every earlier in @editor.past.earlier { earlier.fits(@setup.lanes) }
+  claim if @stage == :planning { @world.town.hats == @setup.hats and @world.beats == 0 }
   // The carpenters' list is never out of date, and a run never has anyone cut off.
   claim would_join_everyone(@needed, @world.town.lanes, @world.isle.king)
   claim every lane in @needed {
-    @start.lanes.are_neighbors(lane.a, lane.b) and not can_walk(@world.town.lanes, lane.a, lane.b)
+    @setup.lanes.are_neighbors(lane.a, lane.b) and not can_walk(@world.town.lanes, lane.a, lane.b)
   }
   claim @stage == :planning or connect_everyone(@world.town.lanes)
   // A run is bound for home, whether it's watched or skipped.
-  claim if @stage == :running { is_on_its_way(@world, opening_of(@start, @world)) }
+  claim if @stage == :running { is_on_its_way(@world, opening_of(@setup, @world)) }
   claim if @ahead is some(skipping) {
     @stage == :running
       and skipping.town.lanes == @world.town.lanes
-      and is_on_its_way(skipping, opening_of(@start, @world))
+      and is_on_its_way(skipping, opening_of(@setup, @world))
   }
   claim if @stage == :finished {
     @world.phase == :festival
       and @world.town.hats.are_all_home()
-      and is_score_of(opening_of(@start, @world), @world.beats)
+      and is_score_of(opening_of(@setup, @world), @world.beats)
   }
 
-spec fn opening_of(start: Start, world: World) -> Snapshot? {
-  opening(start.hats, world.town.lanes, world.isle.king)
+spec fn opening_of(setup: Setup, world: World) -> Snapshot? {
+  opening(setup.hats, world.town.lanes, world.isle.king)
 }
 
 spec fn is_on_its_way(world: World, first: Snapshot?) -> Bool {
@@ -64,10 +64,16 @@ spec fn is_on_its_way(world: World, first: Snapshot?) -> Bool {
 
 pub fn Attempt.new(challenge: Challenge, take plan: Plan = Plan()) -> Attempt {
   var world = World(1)
-  start = challenge.start(world.isle)
-  if not plan.fits(start.lanes) { panic("the plan isn't one for this challenge") }
-  world.set_scene(start.hats, plan.lanes(start.lanes), challenge.picture)
-  Attempt { needed: repairs.lanes_needed(world.isle, world.town), challenge, plan, world, start }
+  setup = challenge.setup(world.isle)
+  if not plan.fits(setup.lanes) { panic("the plan isn't one for this challenge") }
+  world.set_scene(setup.hats, plan.lanes(setup.lanes), challenge.picture)
+  Attempt {
+    needed: repairs.lanes_by_the_ripple(world.isle, world.town),
+    challenge,
+    plan,
+    world,
+    setup,
+  }
 }
 
 // ## Planning
@@ -100,10 +106,10 @@ fn Attempt.edit_plan(edit self, order: Order) {
     order,
     @world,
     @plan,
-    drawn => @plan.plus(drawn, @start.lanes),
-    cut => @plan.minus(cut, @start.lanes),
+    drawn => @plan.plus(drawn, @setup.lanes),
+    cut => @plan.minus(cut, @setup.lanes),
   )
-  @lay_out(changed else return)
+  @apply_plan(changed else return)
 }
 
 pub fn Attempt.clear(edit self) {
@@ -113,10 +119,10 @@ pub fn Attempt.clear(edit self) {
 }
 
 fn Attempt.change_plan_at_once(edit self, take changed: Plan) {
-  proved require @stage == :planning and changed.fits(@start.lanes)
+  proved require @stage == :planning and changed.fits(@setup.lanes)
   claim @plan == changed and @is_one_change_from(old self)
 
-  @lay_out(@editor.change_at_once(@plan, changed) else return)
+  @apply_plan(@editor.change_at_once(@plan, changed) else return)
 }
 
 // If the plan has been altered, one Undo would bring back just the one that there was.
@@ -130,23 +136,23 @@ spec fn Attempt.is_one_change_from(self, before: Attempt) -> Bool {
     }
 }
 
-fn Attempt.lay_out(edit self, take plan: Plan) {
-  proved require @stage == :planning and plan.fits(@start.lanes)
+fn Attempt.apply_plan(edit self, take plan: Plan) {
+  proved require @stage == :planning and plan.fits(@setup.lanes)
 
-  @world.replace_lanes(plan.lanes(@start.lanes))
-  (@plan, @needed) = (plan, repairs.lanes_needed(@world.isle, @world.town))
+  @world.replace_lanes(plan.lanes(@setup.lanes))
+  (@plan, @needed) = (plan, repairs.lanes_by_the_ripple(@world.isle, @world.town))
 }
 
 // ## Running
 
 // The carpenters pay from the purse, since no plan may have more than thirty new lanes.
-pub fn Attempt.can_run(self) -> Bool {
-  @stage == :planning and @plan.can_afford(@needed, @start.lanes)
+pub fn Attempt.can_start(self) -> Bool {
+  @stage == :planning and @plan.can_afford(@needed, @setup.lanes)
 }
 
 // A drag that's under way ends here, and what its pen was waiting to draw is dropped.
-pub fn Attempt.run(edit self) {
-  claim if old @can_run() {
+pub fn Attempt.start(edit self) {
+  claim if old @can_start() {
     @stage == :running and connect_everyone(@world.town.lanes)
   } else {
     identical(self, old self)
@@ -154,7 +160,7 @@ pub fn Attempt.run(edit self) {
 
   // The carpenters build their whole list and nothing else, cut nothing and move no hat.
   claim @world.town.hats == old @world.town.hats and @world.beats == old @world.beats
-  claim if old @can_run() {
+  claim if old @can_start() {
     @world.town.lanes.add_just(old @needed, old @world.town.lanes) and @repaired == old @needed.size
   }
 
@@ -164,9 +170,9 @@ pub fn Attempt.run(edit self) {
   }
 
   // Their whole visit is one change, which one Undo takes back.
-  claim if old @can_run() { @is_one_change_from(old self) }
+  claim if old @can_start() { @is_one_change_from(old self) }
 
-  if not @can_run() { return }
+  if not @can_start() { return }
   @call_carpenters()
   @world.set_off()
   @editor.drop_pen()
@@ -176,19 +182,19 @@ pub fn Attempt.run(edit self) {
 fn Attempt.call_carpenters(edit self) {
   spec before = old self
 
-  proved require @can_run()
-  claim @stage == :planning and @start == before.start and @world.gap is none
+  proved require @can_start()
+  claim @stage == :planning and @setup == before.setup and @world.gap is none
   claim @world.town.lanes.add_just(before.needed, before.world.town.lanes)
   claim @repaired == before.needed.size and @is_one_change_from(before)
   claim if before.needed.is_empty() { @plan == before.plan }
 
   @repaired = @needed.size
-  @change_plan_at_once(@plan.plus(@needed, @start.lanes))
+  @change_plan_at_once(@plan.plus(@needed, @setup.lanes))
   proof lays_what_it_adds(
     (before.plan, @plan),
     (before.world.town.lanes, @world.town.lanes),
     before.needed,
-    @start.lanes,
+    @setup.lanes,
   )
   prove repairs.has_all(@world.town.lanes, before.world.town.lanes, before.needed)
 }
@@ -198,7 +204,7 @@ pub fn Attempt.try_again(edit self) {
     and identical((@plan, @editor.past, @jam), old (@plan, @editor.past, @jam))
 
   if @stage == :planning { return }
-  @world.jump_to(@start.hats, 0, List.filled(@world.isle.population(), 0))
+  @world.jump_to(@setup.hats, 0, List.filled(@world.isle.population(), 0))
   (@stage, @ahead) = (:planning, none)
 }
 
@@ -258,12 +264,12 @@ pub fn Attempt.score(self) -> Int? {
 
 // However the two were planned and played.
 pub proof fn same_lanes_give_the_same_score(one: Attempt, other: Attempt) {
-  require one.start == other.start and one.world.isle.king == other.world.isle.king
+  require one.setup == other.setup and one.world.isle.king == other.world.isle.king
   require one.world.town.lanes.include(other.world.town.lanes)
   require other.world.town.lanes.include(one.world.town.lanes)
   require one.stage == :finished and other.stage == :finished
   claim one.score() == other.score()
 
   order_is_forgotten(one.world.town.lanes, other.world.town.lanes)
-  has_one_score(opening_of(one.start, one.world), one.world.beats, other.world.beats)
+  has_one_score(opening_of(one.setup, one.world), one.world.beats, other.world.beats)
 }

@@ -51,7 +51,7 @@ test "a long drag builds its first thirty lanes, and one Undo gives them all bac
 
   isle = free.world.isle
   from_the_west = free.world.town.lanes.all()
-    .filter(lane => not attempt.start.lanes.join(lane.a, lane.b))
+    .filter(lane => not attempt.setup.lanes.join(lane.a, lane.b))
     .sorted_by(lane => isle.place_of(lane.a).x + isle.place_of(lane.b).x)
   expect attempt.plan.built == Set.of(from_the_west[..30])
   expect attempt.plan.built.all(lane => isle.spots[lane.b].quarter != :weavers)
@@ -87,7 +87,7 @@ test "the marked bridge alone earns one star, and the king is the jam" {
   var attempt = Attempt(:lost_bridge)
   tap(edit attempt, :draw, marked_bridge)
   planned = attempt.world.town
-  attempt.run()
+  attempt.start()
   for _ in 0..4 { attempt.step(0.25, :dance) }
   tap(edit attempt, :draw, vec2(0.25, 0.43))
   tap(edit attempt, :cut, vec2(0, 0))
@@ -107,7 +107,7 @@ test "the marked bridge alone earns one star, and the king is the jam" {
   expect jam.busiest.size == 5 and jam.busiest[0] == attempt.world.isle.king and jam.percent > 90
 
   // A run that's given up leaves the marks alone.
-  attempt.run()
+  attempt.start()
   attempt.step(0.25, :gallop)
   attempt.try_again()
   expect attempt.jam == jam and attempt.world.swaps.all(count => count == 0)
@@ -115,7 +115,7 @@ test "the marked bridge alone earns one star, and the king is the jam" {
 
 test "the swaps that are counted are the changes of hat that can be seen" {
   var attempt = with_ring_and_bridge(), seen = List.filled(3571, 0)
-  attempt.run()
+  attempt.start()
   for _ in 0..100 {
     before = attempt.world.town.hats
     attempt.step(0.0625, :dance)
@@ -143,7 +143,7 @@ test "the same lanes give the same score, whatever the order of drawing and the 
     tap(edit attempt, :draw, isle.place_of(lane.a).mix(isle.place_of(lane.b), 0.5))
   }
 
-  attempt.run()
+  attempt.start()
   for frame in 0..200 { attempt.step(F32(frame % 7) / 30, Tempo.all[frame % 4]) }
   expect watch_to_the_end(edit attempt) == 1578 and attempt.jam == jam
 }
@@ -156,7 +156,7 @@ test "the bridge that a drag is halfway along at the start is never built, even 
   attempt.obey(:draw(Stroke { from: site.from, to: site.from.mix(site.to, 0.8) }))
   expect attempt.editor.pen is :waiting(_)
 
-  attempt.run()
+  attempt.start()
   if each(true, false) { attempt.try_again() }
   attempt.obey(:release)
   expect lanes_and_purse(attempt) == (3570, 29)
@@ -165,7 +165,7 @@ test "the bridge that a drag is halfway along at the start is never built, even 
 test "a skip holds the town still, and then ends as if it had been watched" {
   set_time_limit(3m)
   var attempt = with_ring_and_bridge()
-  attempt.run()
+  attempt.start()
   var watched = copy attempt
   skipped_at = each(0, 500)
   while attempt.world.beats < skipped_at { attempt.step(0.0625, :dance) }
@@ -184,7 +184,7 @@ test "a skip holds the town still, and then ends as if it had been watched" {
 test "Try again gives up a skip, and there's none without a run" {
   var attempt = with_ring_and_bridge()
   planned = attempt.world.town
-  attempt.run()
+  attempt.start()
   attempt.skip()
   attempt.hurry()
   attempt.try_again()
@@ -198,7 +198,7 @@ test "Try again gives up a skip, and there's none without a run" {
 test "their lanes stay after Try again, and one Undo takes them all back" {
   set_time_limit(3m)
   var attempt = Attempt(:landslide)
-  attempt.run()
+  attempt.start()
   while attempt.world.beats < 100 { attempt.step(0.0625, :dance) }
   attempt.try_again()
   expect lanes_and_purse(attempt) == (3570, 16) and attempt.world.gap is none
@@ -206,12 +206,12 @@ test "their lanes stay after Try again, and one Undo takes them all back" {
   expect lanes_and_purse(attempt) == (3556, 30) and attempt.world.gap?.people == 1007
   expect not attempt.can_undo()
 
-  attempt.run()
+  attempt.start()
   attempt.skip()
   while attempt.stage == :running { attempt.hurry() }
   expect attempt.score() == 2630
   attempt.try_again()
-  attempt.run()
+  attempt.start()
   expect news_of(attempt).headline == "The hats are on their way!"
   expect watch_to_the_end(edit attempt) == 2630
 }
@@ -266,11 +266,11 @@ test "they come if the purse can just pay for their visit, and build nothing if 
   left = each(4, 3, 0)
   spend_down_to(edit attempt, left)
   before = attempt
-  attempt.run()
+  attempt.start()
   if left == 4 {
     expect attempt.stage == :running and attempt.plan.purse() == 0 and attempt.world.gap is none
   } else {
-    expect attempt.stage == :planning and not attempt.can_run()
+    expect attempt.stage == :planning and not attempt.can_start()
     expect attempt.world.town == before.world.town and attempt.editor.past == before.editor.past
     expect news_of(attempt).headline.ends_with("! The purse can't pay for the carpenters.")
   }
@@ -282,7 +282,7 @@ test "they rebuild a starting lane even with an empty purse" {
   planned = attempt.plan
   tap(edit attempt, :cut, vec2(-0.5, 0))
   expect attempt.plan.purse() == 0 and attempt.world.gap is not none
-  attempt.run()
+  attempt.start()
   expect attempt.stage == :running and attempt.repaired == 1 and attempt.plan == planned
 }
 
@@ -290,7 +290,7 @@ test "a visit rebuilds nearly a whole town without a flash, and its plan can be 
   set_time_limit(3m)
   var attempt = Attempt(:narrow_bridges, plan: only_the_canal_banks())
   before = attempt.world.town.lanes.all().size
-  attempt.run()
+  attempt.start()
   expect attempt.world.town.lanes.all().size == before + 3285
   expect news_of(attempt).headline == "The carpenters built 3,285 lanes. The hats are on their way!"
   expect attempt.world.gap is none and attempt.world.roads.all.all(road => road.stain.glow == 0)

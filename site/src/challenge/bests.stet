@@ -11,13 +11,13 @@ pub Best is Json { is_saved = true }
 
 // It's none if the text is damaged, or if no run could have been started with its plan.
 pub fn Best.read(text: Str, challenge: Challenge) -> Best? {
-  claim if result is some(best) { best.plan.fits(challenge.start(Island()).lanes) }
+  claim if result is some(best) { best.plan.fits(challenge.setup(Island()).lanes) }
 
   saved = try json.try_decode<Best>(text)
   isle = Island()
-  start = challenge.start(isle).lanes
-  if not saved.plan.fits(start) { return none }
-  routes = Routes.grow(saved.plan.lanes(start), isle.king)
+  starting = challenge.setup(isle).lanes
+  if not saved.plan.fits(starting) { return none }
+  routes = Routes.grow(saved.plan.lanes(starting), isle.king)
   if worst_gap(isle, routes) is none { saved } else { none }
 }
 

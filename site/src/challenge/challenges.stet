@@ -35,13 +35,13 @@ test Challenge.stars_for {
 }
 
 // The town just after a gale.
-pub data Start { hats: Hats, lanes: Lanes }
+pub data Setup { hats: Hats, lanes: Lanes }
 
 // It cuts the routes that run south from the king.
 const scar = Stroke { from: vec2(-11, 6.5), to: vec2(11, 6.5) }
 
 // It draws its random numbers as a fresh page does, so the first challenge is that page's town.
-pub fn Challenge.start(self, isle: Island) -> Start {
+pub fn Challenge.setup(self, isle: Island) -> Setup {
   claim result.lanes.neighbors == isle.neighbors and result.hats.count() == isle.population()
   claim result.hats.worn_by[isle.king] == isle.baker
 
@@ -61,7 +61,7 @@ pub fn Challenge.start(self, isle: Island) -> Start {
     :maze | :high_street => {}
   }
 
-  Start { hats: worn, lanes: laid }
+  Setup { hats: worn, lanes: laid }
 }
 
 fn wreck(edit laid: Lanes, doomed: [Pair]) {

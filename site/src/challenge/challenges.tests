@@ -8,10 +8,10 @@ import ./plan { Plan }
 
 test "the first challenge is the town as the first gale leaves a fresh page" {
   fresh = after_first_gale()
-  start = Challenge.lost_bridge.start(fresh.world.isle)
+  setup = Challenge.lost_bridge.setup(fresh.world.isle)
   expect fresh.world.beats == 0
-    and start.hats == fresh.world.town.hats
-    and start.lanes == fresh.world.town.lanes
+    and setup.hats == fresh.world.town.hats
+    and setup.lanes == fresh.world.town.lanes
   expect Challenge.lost_bridge.picture == fresh.world.picture
 }
 
@@ -49,7 +49,7 @@ test "the marked lanes alone earn one star, and Start's carpenters build just th
   for _ in 0..built { tap_lane(edit by_hand, marked_lane(by_hand.world)) }
   expect by_hand.world.gap is none
 
-  attempt.run()
+  attempt.start()
   expect attempt.plan == by_hand.plan and attempt.world.town == by_hand.world.town
   expect attempt.world.town.lanes.all().size == lanes + built and attempt.world.beats == 0
   expect news_of(attempt).headline == "{news}The hats are on their way!"

@@ -25,15 +25,15 @@ pub fn with_ring_and_bridge() -> Attempt {
 // than the purse could pay for.
 pub fn only_the_canal_banks() -> Plan {
   isle = Island()
-  start = Challenge.narrow_bridges.start(isle).lanes
+  starting = Challenge.narrow_bridges.setup(isle).lanes
   inland =
-    start.all().filter(lane => [lane.a, lane.b].any(end => isle.bridges_from(end).is_empty()))
-  Plan().minus(inland, start)
+    starting.all().filter(lane => [lane.a, lane.b].any(end => isle.bridges_from(end).is_empty()))
+  Plan().minus(inland, starting)
 }
 
 // Starts if it hasn't yet, and returns the score.
 pub fn watch_to_the_end(edit attempt: Attempt) -> Int {
-  attempt.run()
+  attempt.start()
   while attempt.stage == :running { attempt.step(0.25, :gallop) }
   attempt.score() else panic("the run didn't start")
 }

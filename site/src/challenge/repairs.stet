@@ -32,9 +32,9 @@ fn is_marked_first(one: Step, other: Step, arrivals: [Step?]) -> Bool {
 // be taken are `walks` along lanes, and `gaps` that lead into another group.
 type Search { arrivals: List<Step?>, walks: Deque<Step> = Deque(), gaps: Heap<Step> = Heap() }
 
-pub fn lanes_needed(isle: Island, town: Town) -> List<Pair> {
+pub fn lanes_by_the_ripple(isle: Island, town: Town) -> List<Pair> {
   proved require town.lanes.neighbors == isle.neighbors
-  proved require any plan: Routes { can_work_from(plan, isle) }
+  proved require any streets: Routes { can_work_from(streets, isle) }
   claim would_join_everyone(result, town.lanes, isle.king)
   claim every lane in result {
     town.lanes.are_neighbors(lane.a, lane.b) and not can_walk(town.lanes, lane.a, lane.b)
@@ -64,11 +64,11 @@ pub fn lanes_needed(isle: Island, town: Town) -> List<Pair> {
   }
 
   prove every person in 0..isle.population() {
-    every plan: Routes {
-      if can_work_from(plan, isle) { search.has_joined(person) }
+    every streets: Routes {
+      if can_work_from(streets, isle) { search.has_joined(person) }
     }
   } by {
-    if can_work_from(plan, isle) { joins_everyone(search, town, isle, plan, person) }
+    if can_work_from(streets, isle) { joins_everyone(search, town, isle, streets, person) }
   }
 
   prove every lane in needed { not can_walk(town.lanes, lane.a, lane.b) } by {
@@ -184,15 +184,15 @@ spec fn Search.is_over(self, town: Town) -> Bool {
 }
 
 // The first streets lead from the king to everyone, and it has followed each step of them.
-proof fn joins_everyone(search: Search, town: Town, isle: Island, plan: Routes, person: Person) {
-  require search.is_over(town) and search.has_joined(isle.king) and can_work_from(plan, isle)
+proof fn joins_everyone(search: Search, town: Town, isle: Island, streets: Routes, person: Person) {
+  require search.is_over(town) and search.has_joined(isle.king) and can_work_from(streets, isle)
   require town.lanes.neighbors == isle.neighbors and person < isle.population()
   claim search.has_joined(person)
-  decreases plan.nodes[person].rank
+  decreases streets.nodes[person].rank
 
-  parent = plan.nodes[person].parent
+  parent = streets.nodes[person].parent
   if parent == person { return }
-  joins_everyone(search, town, isle, plan, parent)
+  joins_everyone(search, town, isle, streets, parent)
   joins_whole_groups(search, town, parent)
   joins_whole_groups(search, town, person)
 }

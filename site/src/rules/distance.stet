@@ -6,7 +6,7 @@ import ./outermost { branch, branch_is_a_walk, is_within, no_walk_is_shorter }
 import ./routes { Routes }
 
 // Some walk takes just this many lanes, and none takes fewer. It's none if there's no walk at all.
-pub spec fn is_distance(found: Int?, lanes: Lanes, from: Person, to: Person) -> Bool {
+pub spec fn is_shortest_distance(found: Int?, lanes: Lanes, from: Person, to: Person) -> Bool {
   count = found else return not can_walk(lanes, from, to)
   is_within(lanes, from, to, count) and every walk: List<Person> {
     if is_walk(lanes, walk, from, to) { walk.size - 1 >= count }
@@ -14,9 +14,9 @@ pub spec fn is_distance(found: Int?, lanes: Lanes, from: Person, to: Person) -> 
 }
 
 // A tree only has the shortest ways from its own root, so this grows one from `from`.
-pub fn distance_between(lanes: Lanes, from: Person, to: Person) -> Int? {
+pub fn shortest_distance(lanes: Lanes, from: Person, to: Person) -> Int? {
   require max(from, to) < lanes.population()
-  claim is_distance(result, lanes, from, to)
+  claim is_shortest_distance(result, lanes, from, to)
   claim never panics
 
   tree = Routes.grow(lanes, from)

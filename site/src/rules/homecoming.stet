@@ -24,14 +24,14 @@ pub spec fn connect_everyone(lanes: Lanes) -> Bool {
 
 // Leaves the lanes alone, and plays one beat for each list of wishes, whatever they ask for.
 pub fn leave_alone(edit town: Town, beats: [List<Pair>]) {
-  spec start = old town
-  spec is_long_enough = beats.size >= start.population() * start.population()
+  spec before = old town
+  spec is_long_enough = beats.size >= before.population() * before.population()
 
-  claim if is_long_enough and connect_everyone(start.lanes) { town.hats.are_all_home() }
+  claim if is_long_enough and connect_everyone(before.lanes) { town.hats.are_all_home() }
 
   // Even in a town that's in pieces, each hat that has a way home gets there.
-  claim every hat, wearer in start.hats.wearer_of {
-    if is_long_enough and can_walk(start.lanes, wearer, hat) { town.hats.worn_by[hat] == hat }
+  claim every hat, wearer in before.hats.wearer_of {
+    if is_long_enough and can_walk(before.lanes, wearer, hat) { town.hats.worn_by[hat] == hat }
   }
 
   claim never panics
@@ -44,10 +44,10 @@ pub fn leave_alone(edit town: Town, beats: [List<Pair>]) {
     _ = town.beat(wishes)
   }
 
-  prove every hat, wearer in start.hats.wearer_of {
-    if can_walk(start.lanes, wearer, hat) { start.goal.wearer_of[hat] == hat }
+  prove every hat, wearer in before.hats.wearer_of {
+    if can_walk(before.lanes, wearer, hat) { before.goal.wearer_of[hat] == hat }
   } by {
-    is_headed_home(start, hat)
+    is_headed_home(before, hat)
   }
 }
 
@@ -93,7 +93,7 @@ pub proof fn tree_gives_a_walk(town: Town, from: Person, to: Person) {
 
 spec fn way_along_tree(town: Town, from: Person, to: Person) -> [Person] {
   require town.routes.connect(from, to)
-  claim result.size == town.routes.distance(from, to) + 1
+  claim result.size == town.routes.tree_distance(from, to) + 1
   decreases town.routes.nodes[from].rank + town.routes.nodes[to].rank
 
   if from == to { return [from] }

@@ -79,22 +79,22 @@ pub proof fn root_is_in_the_tree(routes: Routes, person: Person) {
   if parent != person { root_is_in_the_tree(routes, parent) }
 }
 
-// How many lanes lie between two people who are in the same tree.
-pub spec fn Routes.distance(self, a: Person, b: Person) -> Int {
+// How many lanes lie between two people along their tree. Other lanes may give a shorter walk.
+pub spec fn Routes.tree_distance(self, a: Person, b: Person) -> Int {
   require @connect(a, b)
   claim 0 <= result <= max(@nodes[a].rank, @nodes[b].rank)
   claim (result == 0) == (a == b)
   decreases @nodes[a].rank + @nodes[b].rank
 
   if a == b { return 0 }
-  if @nodes[a].rank > @nodes[b].rank { return 1 + @distance(@nodes[a].parent, b) }
-  1 + @distance(a, @nodes[b].parent)
+  if @nodes[a].rank > @nodes[b].rank { return 1 + @tree_distance(@nodes[a].parent, b) }
+  1 + @tree_distance(a, @nodes[b].parent)
 }
 
 // The next person on the way from one person to another.
 pub fn Routes.next(self, from: Person, to: Person) -> Person {
   require from != to and @connect(from, to)
-  claim @connect(result, to) and @distance(result, to) == @distance(from, to) - 1
+  claim @connect(result, to) and @tree_distance(result, to) == @tree_distance(from, to) - 1
   claim result != from and (result == @nodes[from].parent or from == @nodes[result].parent)
   claim @nodes[result].rank <= max(@nodes[from].rank, @nodes[to].rank)
 
@@ -102,11 +102,11 @@ pub fn Routes.next(self, from: Person, to: Person) -> Person {
   above = @nodes[from].parent
   var climber = to
   while @nodes[climber].rank > @nodes[from].rank {
-    invariant @distance(from, to) - @distance(from, climber)
-      == @distance(above, to) - @distance(above, climber)
+    invariant @tree_distance(from, to) - @tree_distance(from, climber)
+      == @tree_distance(above, to) - @tree_distance(above, climber)
     invariant every inner: Person {
       if @connect(inner, to) and @nodes[inner].rank <= @nodes[climber].rank {
-        @distance(inner, to) == @distance(inner, climber) + @distance(climber, to)
+        @tree_distance(inner, to) == @tree_distance(inner, climber) + @tree_distance(climber, to)
       }
     }
 

@@ -90,7 +90,7 @@ spec fn Signposts.remoteness(self, routes: Routes, from: Person, to: Person) -> 
     return @gates.size + distance
   }
 
-  routes.distance(from, to)
+  routes.tree_distance(from, to)
 }
 
 proof fn point_nearer(signs: Signposts, town: Town, from: Person, to: Person) {
@@ -126,7 +126,7 @@ proof fn leaving_is_a_detour(
   require are_wards(gates, routes) and routes.connect(inside, to) and routes.connect(outside, to)
   require gates[inside] == gates[to] and gates[outside] != gates[to]
   require routes.nodes[inside].parent == outside or routes.nodes[outside].parent == inside
-  claim routes.distance(outside, to) == routes.distance(inside, to) + 1
+  claim routes.tree_distance(outside, to) == routes.tree_distance(inside, to) + 1
   decreases routes.nodes[to].rank
 
   if routes.nodes[to].rank > max(routes.nodes[inside].rank, routes.nodes[outside].rank) {

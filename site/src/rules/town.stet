@@ -37,7 +37,7 @@ spec fn is_frontier(rank: Size, routes: Routes, hats: Hats, goal: Hats) -> Bool 
   }
 }
 
-// Plans the routes afresh, so this is also how a change of lanes takes effect.
+// Grows the routes afresh, so this is also how a change of lanes takes effect.
 pub fn Town.new(take hats: Hats, take lanes: Lanes, king: Person) -> Town {
   require king < hats.count() and hats.count() == lanes.population()
   claim result.hats == hats and result.lanes == lanes and result.routes.nodes[king].rank == 0
@@ -118,7 +118,11 @@ pub fn Town.first_errand(self) -> Errand {
 }
 
 pub spec fn Town.errand_length(self) -> Int {
-  if @is_at_rest() { 0 } else { @routes.distance(@first_errand().from, @first_errand().to) }
+  if @is_at_rest() {
+    0
+  } else {
+    @routes.tree_distance(@first_errand().from, @first_errand().to)
+  }
 }
 
 // This falls on every beat, since an errand is always shorter than the population.

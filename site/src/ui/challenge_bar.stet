@@ -69,8 +69,8 @@ pub view ChallengeBar(standing: Standing) {
         "Clear"
       </button>
       <button
-        class.primary={standing.can_run}
-        disabled={not standing.can_run}
+        class.primary={standing.can_start}
+        disabled={not standing.can_start}
         data-tip="Let the hats go"
         data-tip-keys="S"
         on.click={controls.ask(:start)}

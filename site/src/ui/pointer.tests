@@ -374,7 +374,7 @@ test "any drag changes the lanes along its path, by finger or mouse, however the
     }
   }
 
-  twin.run()
+  twin.start()
   expect finish_first_run(tab, :high_street).plan == twin.plan
 
   // Each drag was one change.

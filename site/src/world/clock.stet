@@ -42,7 +42,7 @@ pub fn World.step(edit self, seconds: F32, tempo: Tempo) {
 
   // While the town is sorting, nothing disturbs it, and it plays every beat until it's at rest.
   claim if before.is_sorting() {
-    @keeps_the_plan(before) and @phase == phase_of(@town) and @has_played(due, before)
+    @keeps_its_course(before) and @phase == phase_of(@town) and @has_played(due, before)
   }
 
   // Which beats those are doesn't depend on the tempo, or on where the frames fall.
@@ -113,7 +113,7 @@ pub spec fn World.runs_on_from(self, before: World) -> Bool {
 }
 
 // The lanes and the routes are as they were, and whoever was settled still is, in the same hat.
-pub spec fn World.keeps_the_plan(self, before: World) -> Bool {
+pub spec fn World.keeps_its_course(self, before: World) -> Bool {
   @town.lanes == before.town.lanes
     and @town.routes == before.town.routes
     and @town.goal == before.town.goal
@@ -122,7 +122,7 @@ pub spec fn World.keeps_the_plan(self, before: World) -> Bool {
 
 fn World.keep_time(edit self, seconds: F32, tempo: Tempo) {
   proved require @phase != :gale and 0 <= seconds <= longest_frame
-  claim @keeps_the_plan(old self) and @phase == old @phase
+  claim @keeps_its_course(old self) and @phase == old @phase
   claim are_beats_apart(@town.lanes, old @town.hats, @town.hats, @beats - old @beats)
   claim @has_played((old self).beats_due(seconds, tempo), old self)
   claim identical(@idle_seconds, old @idle_seconds)
@@ -163,7 +163,7 @@ fn fraction_of(amount: F32) -> F32 {
 
 fn World.beat(edit self) {
   claim is_one_beat(@town.lanes, old @town.hats, @town.hats) and @beats == old @beats + 1
-  claim @keeps_the_plan(old self) and @phase == old @phase
+  claim @keeps_its_course(old self) and @phase == old @phase
   claim if not (old @town).is_at_rest() { @runs_on_from(old self) }
 
   // That one beat is just what the player sees: each hat glides from its last wearer to its next.

@@ -70,13 +70,13 @@ fn World.call_carpenters(edit self) {
   claim never panics
 
   if @gap is some(gap) {
-    needed = carpenters.lanes_needed(@street_plan, @town.routes, gap.lane)
+    needed = carpenters.lanes_from_first_streets(@first_streets, @town.routes, gap.lane)
     prove every lane in needed { @town.lanes.are_neighbors(lane.a, lane.b) }
     @change_lanes(@town.lanes.plus(needed))
     proof carpenters.leave_nobody_out(old @town, needed, @town, gap.lane.a)
     @roads.prevent_glare()
   } else {
-    proof carpenters.have_nothing_to_do(@street_plan, @town, @isle)
+    proof carpenters.have_nothing_to_do(@first_streets, @town, @isle)
   }
 
   @enter(phase_of(@town))

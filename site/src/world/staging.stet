@@ -44,7 +44,7 @@ pub fn World.set_off(edit self) {
   claim @has_run_from(opening(old @town.hats, old @town.lanes, @isle.king)) and @is_sorting()
   claim connect_everyone(@town.lanes) and @town.goal.are_all_home()
 
-  proof carpenters.have_nothing_to_do(@street_plan, @town, @isle)
+  proof carpenters.have_nothing_to_do(@first_streets, @town, @isle)
   @town = Town(@town.hats, @town.lanes, @isle.king)
   (@signs, @gap, @progress) = (Signposts(@town), worst_gap(@isle, @town.routes), 0)
   prove every hat in 0..@town.population() { @town.goal.wearer_of[hat] == hat } by {

@@ -11,7 +11,7 @@ import ../island/streets { Layout }
 import ../island/strokes { Stroke }
 import ../roads { Roads }
 import ../rules/beats { are_beats_apart, is_one_beat, swaps_make_a_beat }
-import ../rules/distance { distance_between, is_distance }
+import ../rules/distance { shortest_distance, is_shortest_distance }
 import ../rules/hats { Hats, Person }
 import ../rules/homecoming { connect_everyone, is_headed_home, is_walk }
 import ../rules/lanes { Lanes, Pair }
@@ -26,7 +26,7 @@ import ../wind
 part changes, clock, phases, staging
 
 // `progress` goes from 0.0 to 1.0 as the latest beat's hats cross their lanes. `idle_seconds` is
-// how long the town has played in this phase since the player last touched it. `street_plan` has
+// how long the town has played in this phase since the player last touched it. `first_streets` has
 // the routes that it began with, for the carpenters to work from. `swaps` says on how many of the
 // beats each person has swapped.
 pub type World {
@@ -44,7 +44,7 @@ pub type World {
   pub readonly followed: Person,
   pub readonly gap: Gap?,
   idle_seconds: F32 = 0,
-  street_plan: Routes,
+  first_streets: Routes,
   signs: Signposts,
   rng: Rng,
 }
@@ -59,7 +59,7 @@ pub type World {
   claim gaps.is_true_of(@gap, @isle, @town.routes)
   claim @signs.fit(@town.routes, @town.lanes)
   claim @roads.cover(@town.lanes)
-  claim carpenters.can_work_from(@street_plan, @isle)
+  claim carpenters.can_work_from(@first_streets, @isle)
 
 pub fn World.new(seed: Int) -> World {
   isle = Island()
@@ -71,7 +71,7 @@ pub fn World.new(seed: Int) -> World {
     swaps: List.filled(isle.population(), 0),
     followed: isle.king,
     gap: worst_gap(isle, town.routes),
-    street_plan: carpenters.plan_of(town, isle),
+    first_streets: carpenters.first_streets_of(town, isle),
     signs: Signposts(town),
     isle,
     town,
@@ -93,8 +93,8 @@ pub fn World.followed_way(self) -> List<Person>? {
 
 // How many lanes away that hat is. Its way home may be longer.
 pub fn World.followed_distance(self) -> Int? {
-  claim is_distance(result, @town.lanes, @followed, @town.hats.wearer_of[@followed])
+  claim is_shortest_distance(result, @town.lanes, @followed, @town.hats.wearer_of[@followed])
   claim never panics
 
-  distance_between(@town.lanes, @followed, @town.hats.wearer_of[@followed])
+  shortest_distance(@town.lanes, @followed, @town.hats.wearer_of[@followed])
 }
