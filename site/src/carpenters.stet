@@ -4,10 +4,10 @@
 import ./island/gaps
 import ./island/island { Island }
 import ./rules/hats { Person }
-import ./rules/homecoming { connect_everyone, tree_gives_a_walk }
 import ./rules/lanes { Pair }
 import ./rules/routes { Routes, root_is_in_the_tree }
 import ./rules/town { Town }
+import ./rules/walks { can_walk, connect_everyone, tree_gives_a_walk }
 
 // The streets lead from the king to everyone, and any two neighbors can have a lane.
 pub spec fn can_work_from(streets: Routes, isle: Island) -> Bool {
@@ -112,7 +112,7 @@ pub proof fn leave_nobody_out(before: Town, built: [Pair], after: Town, hub: Per
 
   prove every person in 0..after.population() { after.routes.connect(person, hub) }
   prove every from in 0..after.population() {
-    every to in 0..after.population() { homecoming.can_walk(after.lanes, from, to) }
+    every to in 0..after.population() { can_walk(after.lanes, from, to) }
   } by {
     tree_gives_a_walk(after, from, to)
   }

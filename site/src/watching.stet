@@ -3,7 +3,8 @@
 import ./challenge/attempt { Attempt }
 import ./flight { gale_seconds }
 import ./free_play { FreePlay }
-import ./rules/homecoming { can_walk, connect_everyone, is_headed_home }
+import ./rules/homecoming { is_headed_home }
+import ./rules/walks { can_walk, connect_everyone }
 import ./world/world { Tempo, World, longest_frame }
 
 // A frame that isn't paused, on a screen that shows up to 1,000 a second.

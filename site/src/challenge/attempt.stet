@@ -1,9 +1,9 @@
 // One challenge, from when it's picked until the player leaves it.
 import ../editor { Editor }
 import ../orders { Order }
-import ../rules/homecoming { can_walk, connect_everyone }
 import ../rules/lanes { Pair, order_is_forgotten }
 import ../rules/replay { Snapshot, has_one_score, is_score_of, opening }
+import ../rules/walks { can_walk, connect_everyone }
 import ../world/world { Tempo, World, longest_frame }
 import ./challenges { Challenge, Setup }
 import ./jam { Jam }

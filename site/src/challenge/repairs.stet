@@ -4,10 +4,10 @@
 import ../carpenters { can_work_from }
 import ../island/island { Island }
 import ../rules/hats { Person }
-import ../rules/homecoming { can_walk, has_no_walk_between_trees }
 import ../rules/lanes { Lanes, Pair }
 import ../rules/routes { Routes }
 import ../rules/town { Town }
+import ../rules/walks { can_walk, has_no_walk_between_trees }
 
 // A step from someone who's joined to the king, to the neighbor whom they list at `turn`. It ends
 // `depth` lanes from the king. `gain` is the size of the group that a new lane there would join,

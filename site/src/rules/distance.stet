@@ -1,9 +1,8 @@
 // How far apart two people are, along lanes.
 import ./hats { Person }
-import ./homecoming { can_walk, is_walk }
 import ./lanes { Lanes }
-import ./outermost { branch, branch_is_a_walk, is_within, no_walk_is_shorter }
 import ./routes { Routes }
+import ./walks { branch, branch_is_a_walk, can_walk, is_walk, is_within, no_walk_is_shorter }
 
 // Some walk takes just this many lanes, and none takes fewer. It's none if there's no walk at all.
 pub spec fn is_shortest_distance(found: Int?, lanes: Lanes, from: Person, to: Person) -> Bool {

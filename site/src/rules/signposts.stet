@@ -3,10 +3,10 @@
 // follows those along any lanes until it's in the right ward, and follows the tree from there.
 // Where the lanes have no loops, that's the same as following the tree all the way.
 import ./hats { Person }
-import ./homecoming { is_walk }
 import ./lanes { Lanes }
 import ./routes { Routes }
 import ./town { Town }
+import ./walks { is_walk }
 
 part signpost_proofs
 

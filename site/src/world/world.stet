@@ -13,13 +13,14 @@ import ../roads { Roads }
 import ../rules/beats { are_beats_apart, is_one_beat, swaps_make_a_beat }
 import ../rules/distance { shortest_distance, is_shortest_distance }
 import ../rules/hats { Hats, Person }
-import ../rules/homecoming { connect_everyone, is_headed_home, is_walk }
+import ../rules/homecoming { is_headed_home }
 import ../rules/lanes { Lanes, Pair }
 import ../rules/replay { Snapshot, opening, replay }
 import ../rules/routes { Routes }
 import ../rules/signposts { Signposts }
 import ../rules/town { Town }
 import ../rules/traffic
+import ../rules/walks { connect_everyone, is_walk }
 import ../wardrobe { Wardrobe }
 import ../wind
 
