@@ -3,39 +3,42 @@ import shading { Camera2d, Vec2, vec2 }
 import extra/gestures { Motion }
 import extra/zoomable/zoom { Extent, Zoom, drawn_at, point_at }
 
-// The island with its shore, and the room that's kept for the bars above and below it.
+// The island with its shore.
 const island_width = 92.0
 const island_height = 54.0
-const bars_pixels = 120.0
+
+// At least this much of the window's height is left as open sea, whatever the controls take.
+const sea_pixels = 120.0
 
 // Everyone stands within this far of the king's row, with room for their rugs and hats.
 const crowd_reach = 23.5
 
-// A town that has to make way for the toolbar still leaves this much for the banner.
+// The room that's kept for the banner, above the crowd.
 const banner_pixels = 72.0
 
 // At the closest, neighbors are this many pixels apart.
 const most_pixels_apart = 110.0
 
-// `toolbar` is how much of the window's height the controls take, from the bottom.
+// `toolbar_pixels` is how much of the window's height the controls take, from the bottom.
 pub data Camera {
   width: F64 = 1280.0,
   height: F64 = 800.0,
-  toolbar: F64 = 0.0,
+  toolbar_pixels: F64 = 0.0,
   zoom: Zoom = Zoom(),
 }
 
-// The pixels between neighbors when the whole island is in sight.
+// The pixels between neighbors when the whole island is in sight. The island has to fit the window,
+// and the crowd has to fit between the two bars, which may cover the shore.
 fn Camera.fitted_unit(self) -> F64 {
-  for_island = min(@width / island_width, (@height - bars_pixels) / island_height)
-  for_crowd = (@height - @toolbar - banner_pixels) / (2.0 * crowd_reach)
+  for_island = min(@width / island_width, (@height - sea_pixels) / island_height)
+  for_crowd = (@height - @toolbar_pixels - banner_pixels) / (2.0 * crowd_reach)
   max(min(for_island, for_crowd), 1.0)
 }
 
 // The king's pixel when the whole island is in sight. It's the middle of the window, unless the
 // toolbar would then cover someone.
 pub fn Camera.middle(self) -> (F64, F64) {
-  (@width / 2.0, min(@height / 2.0, @height - @toolbar - crowd_reach * @fitted_unit()))
+  (@width / 2.0, min(@height / 2.0, @height - @toolbar_pixels - crowd_reach * @fitted_unit()))
 }
 
 pub fn Camera.pixels_apart(self) -> F64 { @fitted_unit() * @zoom.scale }

@@ -25,12 +25,12 @@ test "a place is under the pixel that it's drawn at, and can be brought to the m
 }
 
 test "the town makes way for a toolbar only if it must, and still zooms about the king" {
-  expect Camera { width: 920.0, height: 660.0, toolbar: 90.0 }.bounds()
+  expect Camera { width: 920.0, height: 660.0, toolbar_pixels: 90.0 }.bounds()
     == Camera { width: 920.0, height: 660.0 }.bounds()
 
-  (width, height, toolbar) = each((640.0, 320.0, 104.0), (320.0, 640.0, 300.0))
-  var lens = Camera { width, height, toolbar }
-  expect lens.pixel_of(vec2(0, 23.25)).1 < height - toolbar
+  (width, height, toolbar_pixels) = each((640.0, 320.0, 104.0), (320.0, 640.0, 300.0))
+  var lens = Camera { width, height, toolbar_pixels }
+  expect lens.pixel_of(vec2(0, 23.25)).1 < height - toolbar_pixels
   expect lens.pixel_of(vec2(0, -23.25)).1 > 60.0
   (x, y) = lens.middle()
   for _ in 0..4 {
@@ -41,6 +41,6 @@ test "the town makes way for a toolbar only if it must, and still zooms about th
 }
 
 test "a window that the toolbar more than fills still has a view" {
-  lens = Camera { width: each(1.0, 200.0), height: each(1.0, 90.0), toolbar: 400.0 }
+  lens = Camera { width: each(1.0, 200.0), height: each(1.0, 90.0), toolbar_pixels: 400.0 }
   expect 0 < lens.bounds().size.x < 1000 and 0 < lens.bounds().size.y < 1000
 }

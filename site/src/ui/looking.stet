@@ -13,8 +13,8 @@ pub fn toggle_overlay(chosen: Overlay) {
   @overlay = if @overlay == chosen { :plain } else { chosen }
 }
 
-pub fn resize(width: F64, height: F64, toolbar: F64) {
-  resized = Camera { ..@lens, width, height, toolbar }
+pub fn resize(width: F64, height: F64, toolbar_pixels: F64) {
+  resized = Camera { ..@lens, width, height, toolbar_pixels }
   if resized != @lens { @lens = resized }
 }
 
