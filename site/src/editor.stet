@@ -26,7 +26,9 @@ pub fn Editor.obey<T: Copy + Equal + Owned>(
     :draw(stroke) => {
       moved = @pen.move(stroke, world.isle)
       @pen = moved.pen
-      @change(now, plus(moved.drawn))
+
+      // Most moves reach no new person, and so need no copy to be made and compared.
+      if moved.drawn.is_empty() { none } else { @change(now, plus(moved.drawn)) }
     }
     :release => {
       changed = @change(now, plus(@pen.lanes_owed(world.isle)))
@@ -34,7 +36,10 @@ pub fn Editor.obey<T: Copy + Equal + Owned>(
       @past.end_change()
       changed
     }
-    :cut(stroke) => @change(now, minus(stroke.lanes_cut(world.isle, world.town.lanes)))
+    :cut(stroke) => {
+      severed = stroke.lanes_cut(world.isle, world.town.lanes)
+      if severed.is_empty() { none } else { @change(now, minus(severed)) }
+    }
     :end_change => {
       @past.end_change()
       none
