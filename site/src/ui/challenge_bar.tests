@@ -11,6 +11,26 @@ with test_tabs
 
 fn disabled_buttons(tab: BrowserTab) -> List<Text> { tab.texts(css(".toolbar button:disabled")) }
 
+test "README.md's example goes from one star to three" {
+  set_time_limit(12m)
+  tab = open_challenge("High Street")
+  expect skip_to_result(tab) == "★☆☆ 2,333 beats A new best!"
+  press(tab, "Try again")
+  expect shown(tab, ".purse") == "30 left in the purse" and tab.count(css(".jam")) == 1
+
+  tab_to(tab, "Use the tool here", key: "shift+tab")
+  for _ in 0..9 { tab.press("right") }
+  for _ in 0..50 { tab.press("up") }
+  tab.key_down("shift")
+
+  // The first is just enough to empty the purse, and the second runs on to the shore.
+  hold(tab, "down", repeats: each(35, 60))
+  tab.key_up("shift")
+  next_frame(tab)
+  expect shown(tab, ".purse") == "The purse is empty."
+  expect skip_to_result(tab) == "★★★ 1,574 beats A new best!"
+}
+
 test "a challenge waits for its plan, and Free play begins afresh" {
   set_time_limit(12m)
   tab = open_town(is_drawn: false)
@@ -153,10 +173,10 @@ test "a challenge can be picked, planned, run and tried again with only a keyboa
   expect headline(tab) == first_offer and tab.count(css(".jam")) == 1
 }
 
-fn tab_to(tab: BrowserTab, button: Str) {
+fn tab_to(tab: BrowserTab, button: Str, key: Str = "tab") {
   for _ in 0..40 {
     if tab.is_focused(button) { return }
-    tab.press("tab")
+    tab.press(key)
   }
 
   panic("Tab never comes to {button}")
